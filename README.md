@@ -1,0 +1,2 @@
+# boxsplit
+A split grammar that divides boxes into floors, bays, panels and parts.

@@ -1,0 +1,71 @@
+// Boxes in whole units. x runs from left to right, y from bottom to top and z from front to back.
+
+// This keeps the product of two lengths, which sharing out a length needs, inside an Int.
+pub const max_coordinate = 1_000_000_000
+
+pub type Coordinate = Int where -max_coordinate <= it <= max_coordinate
+pub type Length = Int where 1 <= it <= 2 * max_coordinate
+
+pub type Axis = x | y | z
+
+// A face of a box, or the direction in which that face looks.
+pub table Face | axis: Axis | is_high: Bool {
+  left         | :x         | false
+  right        | :x         | true
+  bottom       | :y         | false
+  top          | :y         | true
+  front        | :z         | false
+  back         | :z         | true
+}
+
+// The units from `low` up to, but not including, `high`.
+pub data Span { low: Coordinate, high: Coordinate } where low < high
+
+pub data Bounds { x: Span, y: Span, z: Span }
+
+pub data BadBounds { at: [Int; 3], size: [Int; 3] }
+
+pub BadBounds is Shown {
+  fn text(self) -> Text {
+    "can't have a box of size {@size} at {@at}: each size must be at least 1, and each "
+      + "coordinate within {max_coordinate.with_commas()} of 0"
+  }
+}
+
+// Returns the box whose left, bottom, front corner is `at`, with this width, height and depth.
+pub fn Bounds.new(at: [Int; 3], size: [Int; 3]) -> Bounds fails BadBounds {
+  x = span_at(at[0], size[0]) else fail BadBounds { at, size }
+  y = span_at(at[1], size[1]) else fail BadBounds { at, size }
+  z = span_at(at[2], size[2]) else fail BadBounds { at, size }
+  Bounds { x, y, z }
+}
+
+fn span_at(at: Int, size: Int) -> Span? {
+  low = try Coordinate.of(at)
+  length = try Length.of(size)
+  Span { low, high: try Coordinate.of(low + length) }
+}
+
+pub fn Bounds.span(self, axis: Axis) -> Span {
+  match axis {
+    :x => @x
+    :y => @y
+    :z => @z
+  }
+}
+
+pub fn Bounds.length(self, axis: Axis) -> Length { @span(axis).high - @span(axis).low }
+
+// Returns the slice of a box that begins `offset` units in, for a split that runs toward a face.
+pub fn slice(whole: Bounds, toward: Face, offset: Int, length: Length) -> Bounds {
+  require 0 <= offset <= whole.length(toward.axis) - length
+
+  outer = whole.span(toward.axis)
+  low = if toward.is_high { outer.low + offset } else { outer.high - offset - length }
+  span = Span { low, high: low + length }
+  match toward.axis {
+    :x => Bounds { ..whole, x: span }
+    :y => Bounds { ..whole, y: span }
+    :z => Bounds { ..whole, z: span }
+  }
+}

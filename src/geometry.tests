@@ -1,0 +1,22 @@
+test "a box is made from a corner and a size" {
+  bounds = Bounds([-5, 0, 7], [10, 20, 1])
+  expect bounds.x == Span { low: -5, high: 5 }
+  expect bounds.length(:y) == 20
+  expect bounds.span(:z) == Span { low: 7, high: 8 }
+}
+
+test "a box that's flat, inside out or too far away is refused" {
+  size = each(0, -1, max_coordinate + 1, Int.max_value(), Int.min_value())
+  expect Bounds([0, 0, 0], [1, size, 1]) fails BadBounds { .. }
+  expect Bounds([0, 0, Int.max_value()], [1, 1, 1]) fails BadBounds { .. }
+}
+
+expect Bounds([-max_coordinate, 0, 0], [2 * max_coordinate, 1, 1]).x.high == max_coordinate
+
+test "a slice is measured from where its split begins" {
+  whole = Bounds([10, 0, 0], [10, 5, 5])
+  expect slice(whole, :right, 1, 3) == Bounds([11, 0, 0], [3, 5, 5])
+  expect slice(whole, :left, 1, 3) == Bounds([16, 0, 0], [3, 5, 5])
+  expect slice(whole, :top, 4, 1) == Bounds([10, 4, 0], [10, 1, 5])
+  expect slice(whole, :back, 0, 2) == Bounds([10, 0, 0], [10, 5, 2])
+}
