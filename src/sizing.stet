@@ -1,0 +1,121 @@
+// Shares out a length among a row of fixed and stretchy pieces.
+
+import ./geometry { Length }
+
+// How long a piece may be. A stretchy one takes a share in proportion to its ideal length.
+pub data Sizing { minimum: Length, ideal: Length, stretches: Bool }
+  where minimum <= ideal and (stretches or minimum == ideal)
+
+pub fn fixed(length: Length) -> Sizing {
+  Sizing { minimum: length, ideal: length, stretches: false }
+}
+
+pub fn stretchy(ideal: Length, minimum: Length = 1) -> Sizing {
+  require minimum <= ideal
+
+  Sizing { minimum, ideal, stretches: true }
+}
+
+pub spec fn allows(sizing: Sizing, length: Int) -> Bool {
+  if sizing.stretches { length >= sizing.minimum } else { length == sizing.minimum }
+}
+
+// Fixed pieces can't take up any slack, so without a stretchy one the length has to be exact.
+pub fn can_fill(row: [Sizing], length: Length) -> Bool {
+  needed = row.sum(piece => piece.minimum)
+  needed == length or (needed < length and row.any(piece => piece.stretches))
+}
+
+// The lengths add up to the total, and each is one that its piece allows.
+pub spec fn fills(row: [Sizing], lengths: [Length], total: Int) -> Bool {
+  lengths.size == row.size
+    and lengths.sum() == total
+    and every i in 0..row.size { allows(row[i], lengths[i]) }
+}
+
+// Returns each piece's length, or none if the row can't fill `length`.
+pub fn share_out(row: [Sizing], length: Length) -> List<Length>? {
+  claim (result is not none) == can_fill(row, length)
+  claim if result is some(lengths) { fills(row, lengths, length) }
+
+  if not can_fill(row, length) { return none }
+
+  // A piece whose share is too small is pinned at its minimum. That leaves less for the others, so
+  // it may take several passes.
+  var pinned = copy row
+  var room = length - row.sum(fixed_length), weight = row.sum(weight_of)
+  while pinned.any(piece => is_cramped(piece, room, weight)) {
+    invariant is_pinning_of(row, pinned) and is_left_over(pinned, length, room, weight)
+    decreases weight
+
+    spec weight_before = weight
+    for i in 0..pinned.size {
+      invariant is_pinning_of(row, pinned) and is_left_over(pinned, length, room, weight)
+      invariant weight <= weight_before
+      invariant weight < weight_before
+        or any j in i..pinned.size { is_cramped(pinned[j], room, weight) }
+
+      piece = pinned[i]
+      if is_cramped(piece, room, weight) {
+        room -= piece.minimum
+        weight -= piece.ideal
+        pinned[i] = fixed(piece.minimum)
+        proof sum_le(pinned, each => each.minimum, each => fixed_length(each) + weight_of(each))
+      }
+    }
+  }
+
+  share_by_weight(pinned, room, weight)
+}
+
+spec fn is_pinning_of(row: [Sizing], pinned: [Sizing]) -> Bool {
+  pinned.size == row.size
+    and every i in 0..row.size { pinned[i] == row[i] or pinned[i] == fixed(row[i].minimum) }
+}
+
+// `room` is what the fixed pieces leave, and there's a stretchy piece to take it.
+spec fn is_left_over(row: [Sizing], length: Int, room: Int, weight: Int) -> Bool {
+  room == length - row.sum(fixed_length)
+    and weight == row.sum(weight_of)
+    and row.sum(piece => piece.minimum) <= length
+    and (weight > 0 or room == 0)
+}
+
+fn weight_of(piece: Sizing) -> Int {
+  if piece.stretches { piece.ideal } else { 0 }
+}
+
+fn fixed_length(piece: Sizing) -> Int {
+  if piece.stretches { 0 } else { piece.minimum }
+}
+
+fn is_cramped(piece: Sizing, room: Int, weight: Int) -> Bool {
+  piece.stretches and i128(room) * piece.ideal < i128(weight) * piece.minimum
+}
+
+// Each remainder is carried to the next piece, so every cut is at the unit nearest to its exact
+// place, and spare units are spread along the row instead of piling up at one end.
+fn share_by_weight(row: [Sizing], room: Int, weight: Int) -> List<Length> {
+  proved require weight == row.sum(weight_of) and (weight > 0 or room == 0)
+  proved require every piece in row { not is_cramped(piece, room, weight) }
+  claim fills(row, result, room + row.sum(fixed_length))
+
+  var lengths = List<Length>(), carry = weight / 2
+  spec var given = 0
+  for at, piece in row {
+    invariant fills(row[..at], lengths, given + row[..at].sum(fixed_length))
+    invariant if weight > 0 { 0 <= carry < weight } else { given == 0 }
+    invariant given * weight + carry == room * row[..at].sum(weight_of) + weight / 2
+
+    if piece.stretches {
+      due = room * piece.ideal + carry
+      lengths.push(due / weight)
+      spec given += due / weight
+      carry = due % weight
+    } else {
+      lengths.push(piece.minimum)
+    }
+  }
+
+  lengths
+}
