@@ -1,0 +1,153 @@
+// Reads a grammar's text. README.md describes the language.
+
+import scan { ParseError, Scanner }
+import ./geometry { Face, Length, max_coordinate }
+import ./rules { Alternative, Piece, Rule, RuleId, Split, empty_rule }
+import ./sizing { Sizing, fixed, stretchy }
+
+const name_bytes = ascii_set_where(c => c is 'a'..='z' | 'A'..='Z' | '0'..='9' | '_')
+
+pub type Grammar { pub readonly rules: List<Rule>, ids: Map<Text, RuleId> }
+
+// Fails with the line and column of the first mistake.
+pub fn Grammar.parse(text: Str) -> Grammar fails ParseError {
+  var parser = Parser {
+    input: scan.new(text, scan.Comments { line: "#" }),
+    grammar: Grammar {
+      rules: [Rule { label: "empty" }],
+      ids: Map.of_pairs([("empty", empty_rule)]),
+    },
+  }
+
+  while parser.input.skip_to_token() is not none { parser.declaration() }
+
+  // Otherwise a misspelled label would pass for a finished part.
+  for label, at in parser.undeclared {
+    fail parser.input.error_at(at, "{label} is used, but there's no `part {label}`")
+  }
+
+  parser.grammar
+}
+
+pub fn rule_id(grammar: Grammar, label: Str) -> RuleId? { try grammar.ids.get(label) }
+
+type Parser {
+  input: Scanner,
+  grammar: Grammar,
+  // A label may be used above its rule. This has the offset where each such label was first used.
+  undeclared: Map<Text, Size> = Map(),
+}
+
+fn Parser.declaration(edit self) {
+  if not @eat("part") { fail @input.error("expected `part` or `->`") }
+
+  var ids: List<RuleId> = [@declare_label()]
+  while @input.eat_token(",") { ids.push(@declare_label()) }
+
+  var alternatives = List<Alternative>()
+  while @input.eat_token("->") { alternatives.push(@alternative()) }
+  for id in ids { @grammar.rules[id].alternatives = alternatives }
+}
+
+fn Parser.alternative(edit self) -> Alternative {
+  // Giving a box another label is a split into one piece.
+  split = if @eat("split") {
+    @split()
+  } else {
+    Split { toward: :right, pieces: [@piece_of(stretchy(1))] }
+  }
+
+  Alternative { split }
+}
+
+fn Parser.split(edit self) -> Split {
+  at = @next_offset()
+  toward: Face = match @input.eat_word(name_bytes) {
+    "x" => :right
+    "y" => :top
+    "z" => :back
+    else => fail @input.error_at(at, "expected x, y or z")
+  }
+
+  @input.expect_token("(")
+  var pieces = List<Piece>()
+  loop {
+    pieces.push(@piece())
+    if @is_list_over() { return Split { toward, pieces } }
+  }
+}
+
+// Reads what follows an item in parentheses. The last one may have a comma too.
+fn Parser.is_list_over(edit self) -> Bool {
+  has_comma = @input.eat_token(",")
+  if @input.eat_token(")") { return true }
+  if not has_comma { fail @input.error("expected `,` or `)`") }
+  false
+}
+
+fn Parser.piece(edit self) -> Piece {
+  if not @input.eat_token("~") { return @piece_of(fixed(@length())) }
+
+  ideal = @length()
+  at = @next_offset()
+  minimum = if @eat("min") { @length() } else { 1 }
+  if minimum > ideal {
+    fail @input.error_at(at, "min {minimum} is more than the size, ~{ideal}")
+  }
+
+  @piece_of(stretchy(ideal, minimum))
+}
+
+fn Parser.piece_of(edit self, sizing: Sizing) -> Piece { Piece { sizing, rule: @use_label() } }
+
+fn Parser.declare_label(edit self) -> RuleId {
+  at = @next_offset()
+  label = @label()
+  id = rule_id(@grammar, label) else return @add_rule(label)
+  if @undeclared.swap_remove(label) is none {
+    fail @input.error_at(at, "{label} is declared twice")
+  }
+
+  id
+}
+
+fn Parser.use_label(edit self) -> RuleId {
+  if @eat("empty") { return empty_rule }
+
+  at = @next_offset()
+  label = @label()
+  if rule_id(@grammar, label) is some(id) { return id }
+  @undeclared[label] = at
+  @add_rule(label)
+}
+
+fn Parser.add_rule(edit self, label: Str) -> RuleId {
+  id = @grammar.rules.size
+  @grammar.ids[label] = id
+  @grammar.rules.push(Rule { label })
+  id
+}
+
+// The capital letter keeps labels apart from keywords, including any that are added later.
+fn Parser.label(edit self) -> Text {
+  at = @next_offset()
+  word = @input.eat_word(name_bytes)
+  if word.get(0) is some('A'..='Z') { return word }
+  fail @input.error_at(at, "expected a label, which begins with a capital letter")
+}
+
+fn Parser.length(edit self) -> Length {
+  at = @next_offset()
+  if @input.eat_word(name_bytes).to_int() is some(number) and Length.of(number) is some(length) {
+    return length
+  }
+
+  fail @input.error_at(at, "expected a size from 1 to {(2 * max_coordinate).with_commas()}")
+}
+
+fn Parser.eat(edit self, keyword: Str) -> Bool { @input.eat_keyword(keyword, name_bytes) }
+
+fn Parser.next_offset(edit self) -> Size {
+  _ = @input.skip_to_token()
+  @input.offset()
+}

@@ -1,0 +1,42 @@
+fn mistake_in(text: Str) -> Text {
+  _ = Grammar.parse(text) catch e { return "{e.line}:{e.column} {e.message}" }
+  "none"
+}
+
+test "a rule has alternatives, whose labels may be declared later" {
+  grammar = Grammar.parse("""
+    part Shelf  # A comment.
+      -> split y (2 Board, ~30 min 20 empty,)
+      -> Board
+    part Board
+    """)
+
+  expect grammar.rules.map(rule => rule.label) == ["empty", "Shelf", "Board"]
+  [first, second] = grammar.rules[1].alternatives else panic("there are two")
+  expect first.split.toward == :top
+  expect first.split.pieces.map(piece => (piece.sizing, piece.rule))
+    == [(fixed(2), 2), (stretchy(30, 20), 0)]
+  expect second.split.pieces == [Piece { sizing: stretchy(1), rule: 2 }]
+}
+
+test "several labels can share a rule" {
+  grammar = Grammar.parse("part A, B -> empty")
+  expect grammar.rules.map(rule => rule.alternatives.size) == [0, 1, 1]
+}
+
+test "a mistake is reported where it is" {
+  expect mistake_in("part A\n  -> Wal\npart Wall") == "2:6 Wal is used, but there's no `part Wal`"
+  expect mistake_in("part A part A") == "1:13 A is declared twice"
+  expect mistake_in("part empty") == "1:6 expected a label, which begins with a capital letter"
+  expect mistake_in("A -> B") == "1:1 expected `part` or `->`"
+  expect mistake_in("part A -> split w (1 A)") == "1:17 expected x, y or z"
+  expect mistake_in("part A -> split x (1 A 2 A)") == "1:24 expected `,` or `)`"
+  expect mistake_in("part A -> split x (~3 min 4 A)") == "1:23 min 4 is more than the size, ~3"
+}
+
+test "a size has to be a whole number in range" {
+  piece = each("", "0 A", "-1 A", "2000000001 A", "99999999999999999999 A", "3cm A")
+  expect mistake_in("part A -> split x ({piece})") == "1:20 expected a size from 1 to 2,000,000,000"
+}
+
+test "no text crashes the parser" (text: Str) { _ = mistake_in(text) }

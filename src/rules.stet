@@ -1,0 +1,20 @@
+// A grammar's rules, as data. parse.stet reads them from text.
+
+import ./geometry { Face }
+import ./sizing { Sizing }
+
+// A position in a grammar's list of rules.
+pub type RuleId = Size
+
+// Every grammar's first rule is `empty`, which stands for open air.
+pub const empty_rule: RuleId = 0
+
+// What becomes of a box with this label. A rule with no alternatives is a finished part.
+pub data Rule { label: Text, alternatives: List<Alternative> = [] }
+
+pub data Alternative { split: Split }
+
+// The pieces are laid out in order, toward a face of the box.
+pub data Split { toward: Face, pieces: List<Piece> }
+
+pub data Piece { sizing: Sizing, rule: RuleId }
