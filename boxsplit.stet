@@ -3,14 +3,37 @@
 
 pub module
 
+import scan
 import ./src/geometry
+import ./src/grow
+import ./src/parse
+import ./src/tree
 
-pub type Coordinate = geometry.Coordinate
-
-pub type Length = geometry.Length
-
+// Where things are.
 pub type Bounds = geometry.Bounds
 pub type Span = geometry.Span
+pub type Coordinate = geometry.Coordinate
+pub type Length = geometry.Length
 pub type Axis = geometry.Axis
 pub type Face = geometry.Face
+
+// What goes in.
+pub type Grammar = parse.Grammar
+pub type Start = grow.Start
+pub type Options = grow.Options
+
+// What comes out.
+pub type Part = tree.Part
+pub type Outcome = tree.Outcome
+pub type Choice = tree.Choice
+
+// What can go wrong.
 pub type BadBounds = geometry.BadBounds
+pub type ParseError = scan.ParseError
+pub type Problem = grow.Problem
+
+// Applies the grammar to each starting box, and returns their trees in the same order.
+pub fn apply(grammar: Grammar, starts: [Start], options: Options = Options {}) -> List<Part>
+    fails Problem {
+  grow.grow_all(grammar, starts, options)
+}

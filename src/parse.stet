@@ -7,7 +7,7 @@ import ./sizing { Sizing, fixed, stretchy }
 
 const name_bytes = ascii_set_where(c => c is 'a'..='z' | 'A'..='Z' | '0'..='9' | '_')
 
-pub type Grammar { pub readonly rules: List<Rule>, ids: Map<Text, RuleId> }
+pub type Grammar { internal rules: List<Rule>, ids: Map<Text, RuleId> }
 
 // Fails with the line and column of the first mistake.
 pub fn Grammar.parse(text: Str) -> Grammar fails ParseError {

@@ -1,0 +1,44 @@
+// The tree of placed parts that a grammar makes.
+
+import ./geometry { Bounds, Face }
+import ./rules { RuleId, empty_rule }
+
+// What a part's rule did with it.
+pub type Outcome = finished | split(Choice) | no_fit
+
+// Which of its rule's alternatives split a part, counting from 0, and which way the pieces run.
+pub data Choice { alternative: Size, toward: Face }
+
+pub type Part {
+  pub readonly label: Text,
+  pub readonly bounds: Bounds,
+  pub readonly outcome: Outcome,
+  pub readonly children: List<Part>,
+  rule: RuleId,
+}
+
+// Whether this is open air, which a rule asked for by the label `empty`.
+pub fn Part.is_empty(self) -> Bool { @rule == empty_rule }
+
+// Returns what there is to draw or build: the parts that aren't split or empty, in the rules'
+// order.
+pub fn Part.solids(self) -> List<Part> {
+  var solids = List<Part>()
+  @add_solids(edit solids)
+  solids
+}
+
+fn Part.add_solids(self, edit solids: List<Part>) {
+  if @children.is_empty() and not @is_empty() { solids.push(self) }
+  for child in @children { child.add_solids(edit solids) }
+}
+
+pub fn new_part(
+  label: Str,
+  rule: RuleId,
+  bounds: Bounds,
+  outcome: Outcome,
+  take children: List<Part> = [],
+) -> Part {
+  Part { label, bounds, outcome, children, rule }
+}
