@@ -3,7 +3,7 @@
 import ./geometry { Bounds, Face, slice }
 import ./parse { Grammar, rule_id }
 import ./rules { Alternative, Rule, RuleId }
-import ./sizing { share_out }
+import ./rows { lay_out, row_size }
 import ./tree { Choice, Part, new_part }
 
 // A rule may use itself, so it may never stop. A tree of this depth still fits on the stack.
@@ -66,7 +66,7 @@ fn grow(rules: [Rule], site: Site, level: Int, edit progress: Progress) -> Part 
   }
 
   for index, alternative in rule.alternatives {
-    plan = plan_for(alternative, site) else continue
+    plan = plan_for(alternative, site, progress) else continue
     progress.count_parts(plan.pieces.size)
 
     var children = List<Part>()
@@ -81,16 +81,20 @@ fn grow(rules: [Rule], site: Site, level: Int, edit progress: Progress) -> Part 
 }
 
 // Returns none if the alternative doesn't suit the site.
-fn plan_for(alternative: Alternative, site: Site) -> Plan? {
+fn plan_for(alternative: Alternative, site: Site, progress: Progress) -> Plan? fails Problem {
   split = alternative.split
-  row = split.pieces.map(piece => piece.sizing)
-  lengths = try share_out(row, site.bounds.length(split.toward.axis))
+  length = site.bounds.length(split.toward.axis)
+  size = try row_size(split, length)
+
+  // This comes before the row is built, since that alone could use up memory.
+  if size > progress.options.max_parts { fail :too_many_parts(progress.options.max_parts) }
+  lengths = try lay_out(split, size, length)
 
   var pieces = List<Site>(), offset = 0
-  for i, piece in split.pieces {
-    bounds = slice(site.bounds, split.toward, offset, lengths[i])
-    pieces.push(Site { rule: piece.rule, bounds })
-    offset += lengths[i]
+  for i, piece_length in lengths {
+    bounds = slice(site.bounds, split.toward, offset, piece_length)
+    pieces.push(Site { rule: split.piece(lengths.size, i).rule, bounds })
+    offset += piece_length
   }
 
   Plan { toward: split.toward, pieces }

@@ -54,7 +54,7 @@ fn Parser.alternative(edit self) -> Alternative {
   split = if @eat("split") {
     @split()
   } else {
-    Split { toward: :right, pieces: [@piece_of(stretchy(1))] }
+    Split { toward: :right, before: [@piece_of(stretchy(1))] }
   }
 
   Alternative { split }
@@ -70,10 +70,30 @@ fn Parser.split(edit self) -> Split {
   }
 
   @input.expect_token("(")
-  var pieces = List<Piece>()
+  var split = Split { toward }
   loop {
-    pieces.push(@piece())
-    if @is_list_over() { return Split { toward, pieces } }
+    @add_item(edit split)
+    if @is_list_over() { return split }
+  }
+}
+
+fn Parser.add_item(edit self, edit split: Split) {
+  at = @next_offset()
+  if not @eat("repeat") {
+    piece = @piece()
+    if split.repeated.is_empty() { split.before.push(piece) } else { split.after.push(piece) }
+    return
+  }
+
+  // With two, nothing would say how much of the length each one gets.
+  if not split.repeated.is_empty() {
+    fail @input.error_at(at, "a split has one `repeat`, so give this one a rule of its own")
+  }
+
+  @input.expect_token("(")
+  loop {
+    split.repeated.push(@piece())
+    if @is_list_over() { return }
   }
 }
 

@@ -14,9 +14,9 @@ test "a rule has alternatives, whose labels may be declared later" {
   expect grammar.rules.map(rule => rule.label) == ["empty", "Shelf", "Board"]
   [first, second] = grammar.rules[1].alternatives else panic("there are two")
   expect first.split.toward == :top
-  expect first.split.pieces.map(piece => (piece.sizing, piece.rule))
+  expect first.split.before.map(piece => (piece.sizing, piece.rule))
     == [(fixed(2), 2), (stretchy(30, 20), 0)]
-  expect second.split.pieces == [Piece { sizing: stretchy(1), rule: 2 }]
+  expect second.split.before == [Piece { sizing: stretchy(1), rule: 2 }]
 }
 
 test "several labels can share a rule" {
@@ -32,6 +32,8 @@ test "a mistake is reported where it is" {
   expect mistake_in("part A -> split w (1 A)") == "1:17 expected x, y or z"
   expect mistake_in("part A -> split x (1 A 2 A)") == "1:24 expected `,` or `)`"
   expect mistake_in("part A -> split x (~3 min 4 A)") == "1:23 min 4 is more than the size, ~3"
+  expect mistake_in("part A -> split x (repeat(1 A), repeat(1 A))")
+    == "1:33 a split has one `repeat`, so give this one a rule of its own"
 }
 
 test "a size has to be a whole number in range" {

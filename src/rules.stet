@@ -14,7 +14,20 @@ pub data Rule { label: Text, alternatives: List<Alternative> = [] }
 
 pub data Alternative { split: Split }
 
-// The pieces are laid out in order, toward a face of the box.
-pub data Split { toward: Face, pieces: List<Piece> }
+// The pieces are laid out in order, toward a face of the box. Those in `repeated` come at least
+// once.
+pub data Split {
+  toward: Face,
+  before: List<Piece> = [],
+  repeated: List<Piece> = [],
+  after: List<Piece> = [],
+}
 
 pub data Piece { sizing: Sizing, rule: RuleId }
+
+// Returns piece number `at`, when the split is written out as a row of `size` pieces.
+pub fn Split.piece(self, size: Size, at: Size) -> read Piece {
+  if at < @before.size { return @before[at] }
+  if at >= size - @after.size { return @after[at - (size - @after.size)] }
+  @repeated[(at - @before.size) % @repeated.size]
+}
