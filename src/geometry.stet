@@ -69,3 +69,20 @@ pub fn slice(whole: Bounds, toward: Face, offset: Int, length: Length) -> Bounds
     :z => Bounds { ..whole, z: span }
   }
 }
+
+// Whether `other` covers any of this face. Meeting it along an edge doesn't count.
+pub fn is_against(bounds: Bounds, face: Face, other: Bounds) -> Bool {
+  own = bounds.span(face.axis)
+  beyond = if face.is_high { own.high } else { own.low - 1 }
+  other.span(face.axis).low <= beyond < other.span(face.axis).high
+    and (face.axis == :x or overlap(bounds.x, other.x))
+    and (face.axis == :y or overlap(bounds.y, other.y))
+    and (face.axis == :z or overlap(bounds.z, other.z))
+}
+
+fn overlap(a: Span, b: Span) -> Bool { a.low < b.high and b.low < a.high }
+
+// Whether two boxes have any point in common. If not, neither can hide a part of the other.
+pub fn touch(a: Bounds, b: Bounds) -> Bool { meet(a.x, b.x) and meet(a.y, b.y) and meet(a.z, b.z) }
+
+fn meet(a: Span, b: Span) -> Bool { a.low <= b.high and b.low <= a.high }

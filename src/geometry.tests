@@ -1,3 +1,5 @@
+import arrays
+
 test "a box is made from a corner and a size" {
   bounds = Bounds([-5, 0, 7], [10, 20, 1])
   expect bounds.x == Span { low: -5, high: 5 }
@@ -19,4 +21,18 @@ test "a slice is measured from where its split begins" {
   expect slice(whole, :left, 1, 3) == Bounds([16, 0, 0], [3, 5, 5])
   expect slice(whole, :top, 4, 1) == Bounds([10, 4, 0], [10, 1, 5])
   expect slice(whole, :back, 0, 2) == Bounds([10, 0, 0], [10, 5, 2])
+}
+
+test "a box beside another is against just one of its faces" {
+  face = each(Face.all)
+  step = if face.is_high { 1 } else { -1 }
+  beside = Bounds(arrays.map([Axis.x, :y, :z], axis => if axis == face.axis { step } else { 0 }), [
+    1, 1, 1,
+  ])
+  expect Face.all.filter(side => is_against(Bounds([0, 0, 0], [1, 1, 1]), side, beside)) == [face]
+}
+
+test "a box that only shares an edge, or is a unit away, isn't against a face" {
+  other = Bounds(each([2, 2, 0], [3, 0, 0]), [2, 2, 2])
+  expect not is_against(Bounds([0, 0, 0], [2, 2, 2]), each(Face.all), other)
 }

@@ -1,8 +1,9 @@
 // Applies a grammar's rules to boxes.
 
-import ./geometry { Bounds, Face, slice }
+import ./geometry { Bounds, Face, slice, touch }
+import ./neighbors { is_open, neighbors_of_each }
 import ./parse { Grammar, rule_id }
-import ./rules { Alternative, Rule, RuleId }
+import ./rules { Alternative, Condition, Rule, RuleId, empty_rule }
 import ./rows { lay_out, row_size }
 import ./tree { Choice, Part, new_part }
 
@@ -17,12 +18,18 @@ pub data Options {
   max_parts: Size = 10_000_000,
 }
 
-pub type Problem = unknown_label(Text) | too_deep(Text) | too_many_parts(Size)
+pub type Problem =
+  | unknown_label(Text)
+  | hidden_start(Size, Face)
+  | too_deep(Text)
+  | too_many_parts(Size)
 
 pub Problem is Shown {
   fn text(self) -> Text {
     match self {
       :unknown_label(label) => "the grammar has no part called {label}"
+      :hidden_start(index, face) =>
+        "start {index} needs an open {face.name}, but another start is against it"
       :too_deep(label) =>
         "{label} is over {max_levels} levels deep: does a rule use itself without end?"
       :too_many_parts(limit) => "the rules need more parts than max_parts, which is {limit}"
@@ -35,10 +42,13 @@ pub fn grow_all(grammar: Grammar, starts: [Start], options: Options) -> List<Par
   var progress = Progress { options, parts_left: options.max_parts }
   progress.count_parts(starts.size)
 
+  neighbors = neighbors_of_each(starts.map(start => start.bounds))
   var trees = List<Part>()
-  for start in starts {
+  for i, start in starts {
     rule = rule_id(grammar, start.label) else fail :unknown_label(start.label)
-    trees.push(grow(grammar.rules, Site { rule, bounds: start.bounds }, 1, edit progress))
+    site = Site { rule, bounds: start.bounds }
+    if unmet_need(grammar.rules, site, neighbors[i]) is some(face) { fail :hidden_start(i, face) }
+    trees.push(grow(grammar.rules, site, neighbors[i], 1, edit progress))
   }
 
   trees
@@ -58,7 +68,9 @@ fn Progress.count_parts(edit self, count: Size) fails Problem {
   @parts_left -= count
 }
 
-fn grow(rules: [Rule], site: Site, level: Int, edit progress: Progress) -> Part fails Problem {
+// `neighbors` has the solid boxes outside the site that may hide its faces.
+fn grow(rules: [Rule], site: Site, neighbors: [Bounds], level: Int, edit progress: Progress) -> Part
+    fails Problem {
   rule = rules[site.rule]
   if level > max_levels { fail :too_deep(rule.label) }
   if rule.alternatives.is_empty() {
@@ -66,12 +78,17 @@ fn grow(rules: [Rule], site: Site, level: Int, edit progress: Progress) -> Part 
   }
 
   for index, alternative in rule.alternatives {
+    if not alternative.conditions.all(condition => holds(condition, site, neighbors)) { continue }
     plan = plan_for(alternative, site, progress) else continue
+    if not meets_needs(rules, plan.pieces, neighbors) { continue }
     progress.count_parts(plan.pieces.size)
 
     var children = List<Part>()
     children.reserve(plan.pieces.size)
-    for piece in plan.pieces { children.push(grow(rules, piece, level + 1, edit progress)) }
+    for i, piece in plan.pieces {
+      around = neighbors_of_piece(plan.pieces, i, neighbors)
+      children.push(grow(rules, piece, around, level + 1, edit progress))
+    }
 
     choice = Choice { alternative: index, toward: plan.toward }
     return new_part(rule.label, site.rule, site.bounds, :split(choice), children)
@@ -80,7 +97,41 @@ fn grow(rules: [Rule], site: Site, level: Int, edit progress: Progress) -> Part 
   new_part(rule.label, site.rule, site.bounds, :no_fit)
 }
 
-// Returns none if the alternative doesn't suit the site.
+fn holds(condition: Condition, site: Site, neighbors: [Bounds]) -> Bool {
+  match condition {
+    :at_least(axis, length) => site.bounds.length(axis) >= length
+    :open(face) => is_open(site.bounds, face, neighbors)
+    :hidden(face) => not is_open(site.bounds, face, neighbors)
+  }
+}
+
+// Returns a face that the site's label needs open, and that isn't.
+fn unmet_need(rules: [Rule], site: Site, neighbors: [Bounds]) -> Face? {
+  try rules[site.rule].open_faces.first_where(face => not is_open(site.bounds, face, neighbors))
+}
+
+fn meets_needs(rules: [Rule], pieces: [Site], outside: [Bounds]) -> Bool {
+  for i, piece in pieces {
+    if rules[piece.rule].open_faces.is_empty() { continue }
+    if unmet_need(rules, piece, neighbors_of_piece(pieces, i, outside)) is not none { return false }
+  }
+
+  true
+}
+
+// The pieces on either side count as solid even if their own rules hollow them out later, so that a
+// choice never depends on one that's still to be made.
+fn neighbors_of_piece(pieces: [Site], at: Size, outside: [Bounds]) -> List<Bounds> {
+  var neighbors = outside.filter(other => touch(pieces[at].bounds, other))
+  if at > 0 and pieces[at - 1].rule != empty_rule { neighbors.push(pieces[at - 1].bounds) }
+  if at + 1 < pieces.size and pieces[at + 1].rule != empty_rule {
+    neighbors.push(pieces[at + 1].bounds)
+  }
+
+  neighbors
+}
+
+// Returns none if the alternative's pieces can't fill the site.
 fn plan_for(alternative: Alternative, site: Site, progress: Progress) -> Plan? fails Problem {
   split = alternative.split
   length = site.bounds.length(split.toward.axis)

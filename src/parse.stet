@@ -2,7 +2,7 @@
 
 import scan { ParseError, Scanner }
 import ./geometry { Face, Length, max_coordinate }
-import ./rules { Alternative, Piece, Rule, RuleId, Split, empty_rule }
+import ./rules { Alternative, Condition, Piece, Rule, RuleId, Split, empty_rule }
 import ./sizing { Sizing, fixed, stretchy }
 
 const name_bytes = ascii_set_where(c => c is 'a'..='z' | 'A'..='Z' | '0'..='9' | '_')
@@ -44,9 +44,17 @@ fn Parser.declaration(edit self) {
   var ids: List<RuleId> = [@declare_label()]
   while @input.eat_token(",") { ids.push(@declare_label()) }
 
+  var open_faces = List<Face>()
+  while @eat(if open_faces.is_empty() { "needs" } else { "and" }) {
+    if not @eat("open") { fail @input.error("expected `open` and a face") }
+    open_faces.push(@face())
+  }
+
   var alternatives = List<Alternative>()
   while @input.eat_token("->") { alternatives.push(@alternative()) }
-  for id in ids { @grammar.rules[id].alternatives = alternatives }
+  for id in ids {
+    @grammar.rules[id] = Rule { label: @grammar.rules[id].label, open_faces, alternatives }
+  }
 }
 
 fn Parser.alternative(edit self) -> Alternative {
@@ -57,7 +65,32 @@ fn Parser.alternative(edit self) -> Alternative {
     Split { toward: :right, before: [@piece_of(stretchy(1))] }
   }
 
-  Alternative { split }
+  var conditions = List<Condition>()
+  while @eat(if conditions.is_empty() { "if" } else { "and" }) { conditions.push(@condition()) }
+  Alternative { split, conditions }
+}
+
+fn Parser.condition(edit self) -> Condition {
+  at = @next_offset()
+  match @input.eat_word(name_bytes) {
+    "open" => :open(@face())
+    "hidden" => :hidden(@face())
+    "width" => :at_least(:x, @lower_limit())
+    "height" => :at_least(:y, @lower_limit())
+    "depth" => :at_least(:z, @lower_limit())
+    else => fail @input.error_at(at, "expected open, hidden, width, height or depth")
+  }
+}
+
+fn Parser.lower_limit(edit self) -> Length {
+  @input.expect_token(">=")
+  @length()
+}
+
+fn Parser.face(edit self) -> Face {
+  at = @next_offset()
+  Face.from_name(@input.eat_word(name_bytes))
+    else fail @input.error_at(at, "expected left, right, bottom, top, front or back")
 }
 
 fn Parser.split(edit self) -> Split {

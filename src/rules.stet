@@ -1,6 +1,6 @@
 // A grammar's rules, as data. parse.stet reads them from text.
 
-import ./geometry { Face }
+import ./geometry { Axis, Face, Length }
 import ./sizing { Sizing }
 
 // A position in a grammar's list of rules.
@@ -10,9 +10,11 @@ pub type RuleId = Size
 pub const empty_rule: RuleId = 0
 
 // What becomes of a box with this label. A rule with no alternatives is a finished part.
-pub data Rule { label: Text, alternatives: List<Alternative> = [] }
+pub data Rule { label: Text, open_faces: List<Face> = [], alternatives: List<Alternative> = [] }
 
-pub data Alternative { split: Split }
+pub data Alternative { split: Split, conditions: List<Condition> }
+
+pub type Condition = at_least(Axis, Length) | open(Face) | hidden(Face)
 
 // The pieces are laid out in order, toward a face of the box. Those in `repeated` come at least
 // once.
