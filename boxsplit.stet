@@ -16,6 +16,7 @@ pub type Coordinate = geometry.Coordinate
 pub type Length = geometry.Length
 pub type Axis = geometry.Axis
 pub type Face = geometry.Face
+pub type Facing = geometry.Facing
 
 // What goes in.
 pub type Grammar = parse.Grammar

@@ -18,6 +18,45 @@ pub table Face | axis: Axis | is_high: Bool {
   back         | :z         | true
 }
 
+// Which side a box's own front is on. A box only turns about y, so its top is always up.
+pub type Facing = front | right | back | left
+
+// Returns where a turned box's own face is, as seen from outside it.
+pub table outer_face(facing: Facing, own: Face) -> Face {
+  _      | :top    => :top
+  _      | :bottom => :bottom
+  :front | :front  => :front
+  :front | :right  => :right
+  :front | :back   => :back
+  :front | :left   => :left
+  :right | :front  => :right
+  :right | :right  => :back
+  :right | :back   => :left
+  :right | :left   => :front
+  :back  | :front  => :back
+  :back  | :right  => :left
+  :back  | :back   => :front
+  :back  | :left   => :right
+  :left  | :front  => :left
+  :left  | :right  => :front
+  :left  | :back   => :right
+  :left  | :left   => :back
+}
+
+// Returns where a turned box's own axis is, as seen from outside it.
+pub table outer_axis(facing: Facing, own: Axis) -> Axis {
+  _               | :y => :y
+  :front or :back | :x => :x
+  :front or :back | :z => :z
+  :left or :right | :x => :z
+  :left or :right | :z => :x
+}
+
+// Returns which way a piece faces, if it's turned within a box that is itself turned.
+pub fn outer_facing(facing: Facing, own: Facing) -> Facing {
+  Facing.all[(Int(facing) + Int(own)) % 4]
+}
+
 // The units from `low` up to, but not including, `high`.
 pub data Span { low: Coordinate, high: Coordinate } where low < high
 

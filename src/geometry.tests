@@ -36,3 +36,11 @@ test "a box that only shares an edge, or is a unit away, isn't against a face" {
   other = Bounds(each([2, 2, 0], [3, 0, 0]), [2, 2, 2])
   expect not is_against(Bounds([0, 0, 0], [2, 2, 2]), each(Face.all), other)
 }
+
+test "turning twice moves each face as the combined turn does" {
+  (first, second, face) = (each(Facing.all), each(Facing.all), each(Face.all))
+  expect outer_face(outer_facing(first, second), face)
+    == outer_face(first, outer_face(second, face))
+  expect outer_face(first, face).axis == outer_axis(first, face.axis)
+  expect outer_face(first, :front).name == first.name
+}

@@ -1,17 +1,17 @@
 // Applies a grammar's rules to boxes.
 
-import ./geometry { Bounds, Face, slice, touch }
+import ./geometry { Bounds, Face, Facing, outer_axis, outer_face, outer_facing, slice, touch }
 import ./neighbors { is_open, neighbors_of_each }
 import ./parse { Grammar, rule_id }
 import ./rules { Alternative, Condition, Rule, RuleId, empty_rule }
 import ./rows { lay_out, row_size }
-import ./tree { Choice, Part, new_part }
+import ./tree { Choice, Part, Site, new_part }
 
 // A rule may use itself, so it may never stop. A tree of this depth still fits on the stack.
 pub const max_levels = 1000
 
 // A box to begin from, and the label whose rule applies to it.
-pub data Start { label: Text, bounds: Bounds }
+pub data Start { label: Text, bounds: Bounds, facing: Facing = :front }
 
 pub data Options {
   // The most parts that the trees may have in all, so that a slip in a size can't use up memory.
@@ -46,16 +46,13 @@ pub fn grow_all(grammar: Grammar, starts: [Start], options: Options) -> List<Par
   var trees = List<Part>()
   for i, start in starts {
     rule = rule_id(grammar, start.label) else fail :unknown_label(start.label)
-    site = Site { rule, bounds: start.bounds }
+    site = Site { rule, bounds: start.bounds, facing: start.facing }
     if unmet_need(grammar.rules, site, neighbors[i]) is some(face) { fail :hidden_start(i, face) }
     trees.push(grow(grammar.rules, site, neighbors[i], 1, edit progress))
   }
 
   trees
 }
-
-// A box that has its place and its label, and is waiting for its rule.
-data Site { rule: RuleId, bounds: Bounds }
 
 // How an alternative would split a site.
 data Plan { toward: Face, pieces: List<Site> }
@@ -73,9 +70,7 @@ fn grow(rules: [Rule], site: Site, neighbors: [Bounds], level: Int, edit progres
     fails Problem {
   rule = rules[site.rule]
   if level > max_levels { fail :too_deep(rule.label) }
-  if rule.alternatives.is_empty() {
-    return new_part(rule.label, site.rule, site.bounds, :finished)
-  }
+  if rule.alternatives.is_empty() { return new_part(rule.label, site, :finished) }
 
   for index, alternative in rule.alternatives {
     if not alternative.conditions.all(condition => holds(condition, site, neighbors)) { continue }
@@ -91,23 +86,25 @@ fn grow(rules: [Rule], site: Site, neighbors: [Bounds], level: Int, edit progres
     }
 
     choice = Choice { alternative: index, toward: plan.toward }
-    return new_part(rule.label, site.rule, site.bounds, :split(choice), children)
+    return new_part(rule.label, site, :split(choice), children)
   }
 
-  new_part(rule.label, site.rule, site.bounds, :no_fit)
+  new_part(rule.label, site, :no_fit)
 }
 
 fn holds(condition: Condition, site: Site, neighbors: [Bounds]) -> Bool {
   match condition {
-    :at_least(axis, length) => site.bounds.length(axis) >= length
-    :open(face) => is_open(site.bounds, face, neighbors)
-    :hidden(face) => not is_open(site.bounds, face, neighbors)
+    :at_least(axis, length) => site.bounds.length(outer_axis(site.facing, axis)) >= length
+    :open(face) => is_open(site.bounds, outer_face(site.facing, face), neighbors)
+    :hidden(face) => not is_open(site.bounds, outer_face(site.facing, face), neighbors)
   }
 }
 
 // Returns a face that the site's label needs open, and that isn't.
 fn unmet_need(rules: [Rule], site: Site, neighbors: [Bounds]) -> Face? {
-  try rules[site.rule].open_faces.first_where(face => not is_open(site.bounds, face, neighbors))
+  try rules[site.rule].open_faces.first_where(
+    face => not is_open(site.bounds, outer_face(site.facing, face), neighbors)
+  )
 }
 
 fn meets_needs(rules: [Rule], pieces: [Site], outside: [Bounds]) -> Bool {
@@ -134,7 +131,8 @@ fn neighbors_of_piece(pieces: [Site], at: Size, outside: [Bounds]) -> List<Bound
 // Returns none if the alternative's pieces can't fill the site.
 fn plan_for(alternative: Alternative, site: Site, progress: Progress) -> Plan? fails Problem {
   split = alternative.split
-  length = site.bounds.length(split.toward.axis)
+  toward = outer_face(site.facing, split.toward)
+  length = site.bounds.length(toward.axis)
   size = try row_size(split, length)
 
   // This comes before the row is built, since that alone could use up memory.
@@ -143,10 +141,11 @@ fn plan_for(alternative: Alternative, site: Site, progress: Progress) -> Plan? f
 
   var pieces = List<Site>(), offset = 0
   for i, piece_length in lengths {
-    bounds = slice(site.bounds, split.toward, offset, piece_length)
-    pieces.push(Site { rule: split.piece(lengths.size, i).rule, bounds })
+    piece = split.piece(lengths.size, i)
+    bounds = slice(site.bounds, toward, offset, piece_length)
+    pieces.push(Site { rule: piece.rule, bounds, facing: outer_facing(site.facing, piece.facing) })
     offset += piece_length
   }
 
-  Plan { toward: split.toward, pieces }
+  Plan { toward, pieces }
 }

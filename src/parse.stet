@@ -1,7 +1,7 @@
 // Reads a grammar's text. README.md describes the language.
 
 import scan { ParseError, Scanner }
-import ./geometry { Face, Length, max_coordinate }
+import ./geometry { Face, Facing, Length, max_coordinate }
 import ./rules { Alternative, Condition, Piece, Rule, RuleId, Split, empty_rule }
 import ./sizing { Sizing, fixed, stretchy }
 
@@ -151,7 +151,17 @@ fn Parser.piece(edit self) -> Piece {
   @piece_of(stretchy(ideal, minimum))
 }
 
-fn Parser.piece_of(edit self, sizing: Sizing) -> Piece { Piece { sizing, rule: @use_label() } }
+fn Parser.piece_of(edit self, sizing: Sizing) -> Piece {
+  var piece = Piece { sizing, rule: @use_label() }
+  if @eat("facing") { piece.facing = @facing() }
+  piece
+}
+
+fn Parser.facing(edit self) -> Facing {
+  at = @next_offset()
+  Facing.from_name(@input.eat_word(name_bytes))
+    else fail @input.error_at(at, "expected front, right, back or left")
+}
 
 fn Parser.declare_label(edit self) -> RuleId {
   at = @next_offset()

@@ -32,6 +32,7 @@ test "a mistake is reported where it is" {
   expect mistake_in("part A -> split w (1 A)") == "1:17 expected x, y or z"
   expect mistake_in("part A -> split x (1 A 2 A)") == "1:24 expected `,` or `)`"
   expect mistake_in("part A -> split x (~3 min 4 A)") == "1:23 min 4 is more than the size, ~3"
+  expect mistake_in("part A -> A facing top") == "1:20 expected front, right, back or left"
   expect mistake_in("part A needs front") == "1:14 expected `open` and a face"
   expect mistake_in("part A needs open up")
     == "1:19 expected left, right, bottom, top, front or back"

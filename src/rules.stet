@@ -1,6 +1,7 @@
-// A grammar's rules, as data. parse.stet reads them from text.
+// A grammar's rules, as data. parse.stet reads them from text. Their faces and axes are those of
+// the box that they're applied to, however it's turned.
 
-import ./geometry { Axis, Face, Length }
+import ./geometry { Axis, Face, Facing, Length }
 import ./sizing { Sizing }
 
 // A position in a grammar's list of rules.
@@ -25,7 +26,7 @@ pub data Split {
   after: List<Piece> = [],
 }
 
-pub data Piece { sizing: Sizing, rule: RuleId }
+pub data Piece { sizing: Sizing, rule: RuleId, facing: Facing = :front }
 
 // Returns piece number `at`, when the split is written out as a row of `size` pieces.
 pub fn Split.piece(self, size: Size, at: Size) -> read Piece {

@@ -1,6 +1,6 @@
 // The tree of placed parts that a grammar makes.
 
-import ./geometry { Bounds, Face }
+import ./geometry { Bounds, Face, Facing }
 import ./rules { RuleId, empty_rule }
 
 // What a part's rule did with it.
@@ -9,9 +9,14 @@ pub type Outcome = finished | split(Choice) | no_fit
 // Which of its rule's alternatives split a part, counting from 0, and which way the pieces run.
 pub data Choice { alternative: Size, toward: Face }
 
+// A box that has its place and its label, and is waiting for its rule.
+pub data Site { rule: RuleId, bounds: Bounds, facing: Facing }
+
+// Its bounds and directions are in the starting boxes' coordinates, however it's turned.
 pub type Part {
   pub readonly label: Text,
   pub readonly bounds: Bounds,
+  pub readonly facing: Facing,
   pub readonly outcome: Outcome,
   pub readonly children: List<Part>,
   rule: RuleId,
@@ -33,12 +38,6 @@ fn Part.add_solids(self, edit solids: List<Part>) {
   for child in @children { child.add_solids(edit solids) }
 }
 
-pub fn new_part(
-  label: Str,
-  rule: RuleId,
-  bounds: Bounds,
-  outcome: Outcome,
-  take children: List<Part> = [],
-) -> Part {
-  Part { label, bounds, outcome, children, rule }
+pub fn new_part(label: Str, site: Site, outcome: Outcome, take children: List<Part> = []) -> Part {
+  Part { label, bounds: site.bounds, facing: site.facing, outcome, children, rule: site.rule }
 }
