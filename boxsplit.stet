@@ -7,6 +7,7 @@ import scan
 import ./src/geometry
 import ./src/grow
 import ./src/parse
+import ./src/rules
 import ./src/tree
 
 // Where things are.
@@ -22,6 +23,7 @@ pub type Facing = geometry.Facing
 pub type Grammar = parse.Grammar
 pub type Start = grow.Start
 pub type Options = grow.Options
+pub type Detail = rules.Detail
 
 // What comes out.
 pub type Part = tree.Part

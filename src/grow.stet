@@ -3,7 +3,7 @@
 import ./geometry { Bounds, Face, Facing, outer_axis, outer_face, outer_facing, slice, touch }
 import ./neighbors { is_open, neighbors_of_each }
 import ./parse { Grammar, rule_id }
-import ./rules { Alternative, Condition, Rule, RuleId, empty_rule }
+import ./rules { Alternative, Condition, Detail, Rule, RuleId, empty_rule }
 import ./rows { lay_out, row_size }
 import ./tree { Choice, Part, Site, new_part }
 
@@ -14,6 +14,8 @@ pub const max_levels = 1000
 pub data Start { label: Text, bounds: Bounds, facing: Facing = :front }
 
 pub data Options {
+  // Only rules of this level or a lower one are applied. By default, all of them are.
+  detail: Detail = Int.max_value(),
   // The most parts that the trees may have in all, so that a slip in a size can't use up memory.
   max_parts: Size = 10_000_000,
 }
@@ -71,6 +73,7 @@ fn grow(rules: [Rule], site: Site, neighbors: [Bounds], level: Int, edit progres
   rule = rules[site.rule]
   if level > max_levels { fail :too_deep(rule.label) }
   if rule.alternatives.is_empty() { return new_part(rule.label, site, :finished) }
+  if rule.detail > progress.options.detail { return new_part(rule.label, site, :coarse) }
 
   for index, alternative in rule.alternatives {
     if not alternative.conditions.all(condition => holds(condition, site, neighbors)) { continue }

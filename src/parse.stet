@@ -2,7 +2,7 @@
 
 import scan { ParseError, Scanner }
 import ./geometry { Face, Facing, Length, max_coordinate }
-import ./rules { Alternative, Condition, Piece, Rule, RuleId, Split, empty_rule }
+import ./rules { Alternative, Condition, Detail, Piece, Rule, RuleId, Split, empty_rule }
 import ./sizing { Sizing, fixed, stretchy }
 
 const name_bytes = ascii_set_where(c => c is 'a'..='z' | 'A'..='Z' | '0'..='9' | '_')
@@ -50,10 +50,11 @@ fn Parser.declaration(edit self) {
     open_faces.push(@face())
   }
 
+  detail = if @eat("detail") { @detail() } else { 0 }
   var alternatives = List<Alternative>()
   while @input.eat_token("->") { alternatives.push(@alternative()) }
   for id in ids {
-    @grammar.rules[id] = Rule { label: @grammar.rules[id].label, open_faces, alternatives }
+    @grammar.rules[id] = Rule { label: @grammar.rules[id].label, open_faces, detail, alternatives }
   }
 }
 
@@ -199,13 +200,19 @@ fn Parser.label(edit self) -> Text {
   fail @input.error_at(at, "expected a label, which begins with a capital letter")
 }
 
-fn Parser.length(edit self) -> Length {
+fn Parser.length(edit self) -> Length { @number("a size", 1, 2 * max_coordinate) }
+
+fn Parser.detail(edit self) -> Detail { @number("a level of detail", 0, Int.max_value()) }
+
+fn Parser.number(edit self, what: Str, low: Int, high: Int) -> Int {
+  claim if succeeds { low <= result <= high }
+
   at = @next_offset()
-  if @input.eat_word(name_bytes).to_int() is some(number) and Length.of(number) is some(length) {
-    return length
+  if @input.eat_word(name_bytes).to_int() is some(number) and low <= number <= high {
+    return number
   }
 
-  fail @input.error_at(at, "expected a size from 1 to {(2 * max_coordinate).with_commas()}")
+  fail @input.error_at(at, "expected {what} from {low} to {high.with_commas()}")
 }
 
 fn Parser.eat(edit self, keyword: Str) -> Bool { @input.eat_keyword(keyword, name_bytes) }

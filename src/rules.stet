@@ -10,8 +10,16 @@ pub type RuleId = Size
 // Every grammar's first rule is `empty`, which stands for open air.
 pub const empty_rule: RuleId = 0
 
+// A level of detail, where 0 is the coarsest.
+pub type Detail = Int where it >= 0
+
 // What becomes of a box with this label. A rule with no alternatives is a finished part.
-pub data Rule { label: Text, open_faces: List<Face> = [], alternatives: List<Alternative> = [] }
+pub data Rule {
+  label: Text,
+  open_faces: List<Face> = [],
+  detail: Detail = 0,  // At any lower level, the box is left whole.
+  alternatives: List<Alternative> = [],
+}
 
 pub data Alternative { split: Split, conditions: List<Condition> }
 

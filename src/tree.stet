@@ -3,8 +3,9 @@
 import ./geometry { Bounds, Face, Facing }
 import ./rules { RuleId, empty_rule }
 
-// What a part's rule did with it.
-pub type Outcome = finished | split(Choice) | no_fit
+// What a part's rule did with it. It's `finished` if the rule has no alternatives, `coarse` if the
+// rule is for a higher level of detail, and `no_fit` if no alternative suited it.
+pub type Outcome = split(Choice) | finished | coarse | no_fit
 
 // Which of its rule's alternatives split a part, counting from 0, and which way the pieces run.
 pub data Choice { alternative: Size, toward: Face }
