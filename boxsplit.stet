@@ -23,6 +23,7 @@ pub type Facing = geometry.Facing
 pub type Grammar = parse.Grammar
 pub type Start = grow.Start
 pub type Options = grow.Options
+pub type GuideLine = grow.GuideLine
 pub type Detail = rules.Detail
 
 // What comes out.

@@ -95,6 +95,11 @@ pub fn Bounds.span(self, axis: Axis) -> Span {
 
 pub fn Bounds.length(self, axis: Axis) -> Length { @span(axis).high - @span(axis).low }
 
+// Returns the coordinate where a split that runs toward this face begins.
+pub fn origin_of(whole: Bounds, toward: Face) -> Coordinate {
+  if toward.is_high { whole.span(toward.axis).low } else { whole.span(toward.axis).high }
+}
+
 // Returns the slice of a box that begins `offset` units in, for a split that runs toward a face.
 pub fn slice(whole: Bounds, toward: Face, offset: Int, length: Length) -> Bounds {
   require 0 <= offset <= whole.length(toward.axis) - length

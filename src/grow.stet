@@ -1,8 +1,12 @@
 // Applies a grammar's rules to boxes.
 
-import ./geometry { Bounds, Face, Facing, outer_axis, outer_face, outer_facing, slice, touch }
+import ./geometry {
+  Axis, Bounds, Coordinate, Face, Facing, origin_of, outer_axis, outer_face, outer_facing, slice,
+  touch,
+}
+import ./guides { Guides, Track }
 import ./neighbors { is_open, neighbors_of_each }
-import ./parse { Grammar, rule_id }
+import ./parse { Grammar, guide_id, rule_id }
 import ./rules { Alternative, Condition, Detail, Rule, RuleId, empty_rule }
 import ./rows { lay_out, row_size }
 import ./tree { Choice, Part, Site, new_part }
@@ -13,15 +17,20 @@ pub const max_levels = 1000
 // A box to begin from, and the label whose rule applies to it.
 pub data Start { label: Text, bounds: Bounds, facing: Facing = :front }
 
+// A line of one of the grammar's guides: the plane where `axis` has this coordinate.
+pub data GuideLine { guide: Text, axis: Axis, at: Coordinate }
+
 pub data Options {
   // Only rules of this level or a lower one are applied. By default, all of them are.
   detail: Detail = Int.max_value(),
+  guide_lines: List<GuideLine> = [],
   // The most parts that the trees may have in all, so that a slip in a size can't use up memory.
   max_parts: Size = 10_000_000,
 }
 
 pub type Problem =
   | unknown_label(Text)
+  | unknown_guide(Text)
   | hidden_start(Size, Face)
   | too_deep(Text)
   | too_many_parts(Size)
@@ -30,6 +39,7 @@ pub Problem is Shown {
   fn text(self) -> Text {
     match self {
       :unknown_label(label) => "the grammar has no part called {label}"
+      :unknown_guide(name) => "the grammar has no guide called {name}"
       :hidden_start(index, face) =>
         "start {index} needs an open {face.name}, but another start is against it"
       :too_deep(label) =>
@@ -41,7 +51,8 @@ pub Problem is Shown {
 
 // Returns a tree for each start, in the same order.
 pub fn grow_all(grammar: Grammar, starts: [Start], options: Options) -> List<Part> fails Problem {
-  var progress = Progress { options, parts_left: options.max_parts }
+  guides = given_guides(grammar, options.guide_lines)
+  var progress = Progress { options, guides, parts_left: options.max_parts }
   progress.count_parts(starts.size)
 
   neighbors = neighbors_of_each(starts.map(start => start.bounds))
@@ -56,11 +67,21 @@ pub fn grow_all(grammar: Grammar, starts: [Start], options: Options) -> List<Par
   trees
 }
 
+fn given_guides(grammar: Grammar, lines: [GuideLine]) -> Guides fails Problem {
+  var guides = Guides(grammar.guide_reaches)
+  for line in lines {
+    guide = guide_id(grammar, line.guide) else fail :unknown_guide(line.guide)
+    guides.add(guide, line.axis, line.at)
+  }
+
+  guides
+}
+
 // How an alternative would split a site.
 data Plan { toward: Face, pieces: List<Site> }
 
 // What one call keeps track of across all of its trees.
-data Progress { options: Options, parts_left: Size }
+data Progress { options: Options, guides: Guides, parts_left: Size }
 
 fn Progress.count_parts(edit self, count: Size) fails Problem {
   if count > @parts_left { fail :too_many_parts(@options.max_parts) }
@@ -140,7 +161,8 @@ fn plan_for(alternative: Alternative, site: Site, progress: Progress) -> Plan? f
 
   // This comes before the row is built, since that alone could use up memory.
   if size > progress.options.max_parts { fail :too_many_parts(progress.options.max_parts) }
-  lengths = try lay_out(split, size, length)
+  track = Track { origin: origin_of(site.bounds, toward), toward }
+  lengths = try lay_out(split, size, length, progress.guides, track)
 
   var pieces = List<Site>(), offset = 0
   for i, piece_length in lengths {

@@ -2,12 +2,17 @@
 
 import scan { ParseError, Scanner }
 import ./geometry { Face, Facing, Length, max_coordinate }
-import ./rules { Alternative, Condition, Detail, Piece, Rule, RuleId, Split, empty_rule }
+import ./rules { Alternative, Condition, Detail, GuideId, Piece, Rule, RuleId, Split, empty_rule }
 import ./sizing { Sizing, fixed, stretchy }
 
 const name_bytes = ascii_set_where(c => c is 'a'..='z' | 'A'..='Z' | '0'..='9' | '_')
 
-pub type Grammar { internal rules: List<Rule>, ids: Map<Text, RuleId> }
+pub type Grammar {
+  internal rules: List<Rule>,
+  ids: Map<Text, RuleId>,
+  internal guide_reaches: List<Length> = [],
+  guide_ids: Map<Text, GuideId> = Map(),
+}
 
 // Fails with the line and column of the first mistake.
 pub fn Grammar.parse(text: Str) -> Grammar fails ParseError {
@@ -31,6 +36,8 @@ pub fn Grammar.parse(text: Str) -> Grammar fails ParseError {
 
 pub fn rule_id(grammar: Grammar, label: Str) -> RuleId? { try grammar.ids.get(label) }
 
+pub fn guide_id(grammar: Grammar, name: Str) -> GuideId? { try grammar.guide_ids.get(name) }
+
 type Parser {
   input: Scanner,
   grammar: Grammar,
@@ -39,8 +46,21 @@ type Parser {
 }
 
 fn Parser.declaration(edit self) {
-  if not @eat("part") { fail @input.error("expected `part` or `->`") }
+  if @eat("part") { return @declare_part() }
+  if @eat("guide") { return @declare_guide() }
+  fail @input.error("expected `part`, `guide` or `->`")
+}
 
+fn Parser.declare_guide(edit self) {
+  at = @next_offset()
+  name = @guide_name()
+  if @grammar.guide_ids.has(name) { fail @input.error_at(at, "{name} is declared twice") }
+  if not @eat("within") { fail @input.error("expected `within` and a distance") }
+  @grammar.guide_ids[name] = @grammar.guide_reaches.size
+  @grammar.guide_reaches.push(@length())
+}
+
+fn Parser.declare_part(edit self) {
   var ids: List<RuleId> = [@declare_label()]
   while @input.eat_token(",") { ids.push(@declare_label()) }
 
@@ -155,7 +175,20 @@ fn Parser.piece(edit self) -> Piece {
 fn Parser.piece_of(edit self, sizing: Sizing) -> Piece {
   var piece = Piece { sizing, rule: @use_label() }
   if @eat("facing") { piece.facing = @facing() }
+  if @eat("snap") { piece.snap = @use_guide() }
   piece
+}
+
+fn Parser.use_guide(edit self) -> GuideId {
+  at = @next_offset()
+  name = @guide_name()
+  guide_id(@grammar, name) else fail @input.error_at(at, "there's no `guide {name}` above this")
+}
+
+fn Parser.guide_name(edit self) -> Text {
+  name = @input.eat_word(name_bytes)
+  if name.is_empty() { fail @input.error("expected a guide's name") }
+  name
 }
 
 fn Parser.facing(edit self) -> Facing {

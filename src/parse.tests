@@ -28,10 +28,13 @@ test "a mistake is reported where it is" {
   expect mistake_in("part A\n  -> Wal\npart Wall") == "2:6 Wal is used, but there's no `part Wal`"
   expect mistake_in("part A part A") == "1:13 A is declared twice"
   expect mistake_in("part empty") == "1:6 expected a label, which begins with a capital letter"
-  expect mistake_in("A -> B") == "1:1 expected `part` or `->`"
+  expect mistake_in("A -> B") == "1:1 expected `part`, `guide` or `->`"
   expect mistake_in("part A -> split w (1 A)") == "1:17 expected x, y or z"
   expect mistake_in("part A -> split x (1 A 2 A)") == "1:24 expected `,` or `)`"
   expect mistake_in("part A -> split x (~3 min 4 A)") == "1:23 min 4 is more than the size, ~3"
+  expect mistake_in("part A -> split x (1 A snap g)") == "1:29 there's no `guide g` above this"
+  expect mistake_in("guide g part A") == "1:9 expected `within` and a distance"
+  expect mistake_in("guide g within 1 guide g within 2") == "1:24 g is declared twice"
   expect mistake_in("part A -> A facing top") == "1:20 expected front, right, back or left"
   expect mistake_in("part A needs front") == "1:14 expected `open` and a face"
   expect mistake_in("part A needs open up")

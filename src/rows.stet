@@ -1,8 +1,9 @@
 // Writes a split out as a row of pieces, and decides how long each one is.
 
 import ./geometry { Length }
+import ./guides { Guides, Track }
 import ./rules { Piece, Split }
-import ./sizing { share_out }
+import ./sizing { Sizing, share_out }
 
 // Returns how many pieces the split has at this length, or none if it can't fill that length. The
 // repeated pieces come as many times as is nearest to their ideal sizes, if their minimums allow.
@@ -29,7 +30,82 @@ fn ideal_of(pieces: [Piece]) -> Int { pieces.sum(piece => piece.sizing.ideal) }
 
 fn stretches(pieces: [Piece]) -> Bool { pieces.any(piece => piece.sizing.stretches) }
 
-// Returns the lengths of a row of `size` pieces, or none if it can't fill `length`.
-pub fn lay_out(split: Split, size: Size, length: Length) -> List<Length>? {
-  share_out(List.filled_by(size, at => split.piece(size, at).sizing), length)
+// Returns the lengths of a row of about `size` pieces, or none if it can't fill `length`. It has
+// one repeat more or fewer if that suits the guide lines better.
+pub fn lay_out(
+  split: Split,
+  size: Size,
+  length: Length,
+  guides: Guides,
+  track: Track,
+) -> List<Length>? {
+  var best = try line_up(split, size, length, guides, track)
+  if best.is_lined_up or split.repeated.is_empty() { return best.lengths }
+
+  for other_size in [size - split.repeated.size, size + split.repeated.size] {
+    if other_size <= split.before.size + split.after.size { continue }
+    other = line_up(split, other_size, length, guides, track) else continue
+    if other.score > max(best.score, 0) { best = other }
+  }
+
+  best.lengths
+}
+
+data Row {
+  lengths: List<Length> = [],
+  // Whether each cut that should snap, and is free to move, is on a line.
+  is_lined_up: Bool = true,
+  // Such a cut scores 1 if it's on a line, and -1 if a minimum size keeps it off one that's in
+  // reach.
+  score: Int = 0,
+}
+
+// Each cut that snaps ends a section of the row, and each section is shared out by itself. So the
+// pieces on both sides of a cut give way together.
+fn line_up(split: Split, size: Size, length: Length, guides: Guides, track: Track) -> Row? {
+  sizings = List.filled_by(size, at => split.piece(size, at).sizing)
+  unguided = try share_out(sizings, length)
+
+  var row = Row {}, placed = 0, cut = 0
+  var behind = Demand {}, ahead = Demand.of(sizings)
+  for at, sizing in sizings {
+    cut += unguided[at]
+    behind.count_in(sizing, 1)
+    ahead.count_in(sizing, -1)
+    guide = split.piece(size, at).snap else continue
+    if behind.stretchy_count == 0 or ahead.stretchy_count == 0 { continue }
+
+    line = guides.nearest(guide, track, cut, placed + behind.minimum, length - ahead.minimum) else {
+      row.is_lined_up = false
+      if guides.nearest(guide, track, cut, 1, length - 1) is not none { row.score -= 1 }
+      continue
+    }
+
+    row.lengths.append(section(sizings[row.lengths.size..at + 1], line - placed))
+    row.score += 1
+    (placed, behind) = (line, Demand {})
+  }
+
+  if placed == 0 { return Row { ..row, lengths: unguided } }
+  row.lengths.append(section(sizings[row.lengths.size..], length - placed))
+  row
+}
+
+fn section(sizings: [Sizing], length: Length) -> List<Length> {
+  share_out(sizings, length) else panic("a cut only snaps where the pieces on both sides fit")
+}
+
+// What some pieces ask for in all.
+data Demand { minimum: Int = 0, stretchy_count: Int = 0 }
+
+fn Demand.of(sizings: [Sizing]) -> Demand {
+  Demand {
+    minimum: sizings.sum(each => each.minimum),
+    stretchy_count: sizings.count(each => each.stretches),
+  }
+}
+
+fn Demand.count_in(edit self, sizing: Sizing, times: Int) {
+  @minimum += times * sizing.minimum
+  if sizing.stretches { @stretchy_count += times }
 }

@@ -7,6 +7,9 @@ import ./sizing { Sizing }
 // A position in a grammar's list of rules.
 pub type RuleId = Size
 
+// A position in a grammar's list of guides.
+pub type GuideId = Size
+
 // Every grammar's first rule is `empty`, which stands for open air.
 pub const empty_rule: RuleId = 0
 
@@ -34,7 +37,12 @@ pub data Split {
   after: List<Piece> = [],
 }
 
-pub data Piece { sizing: Sizing, rule: RuleId, facing: Facing = :front }
+pub data Piece {
+  sizing: Sizing,
+  rule: RuleId,
+  facing: Facing = :front,
+  snap: GuideId? = none,  // The guide that the piece's far end lines up with.
+}
 
 // Returns piece number `at`, when the split is written out as a row of `size` pieces.
 pub fn Split.piece(self, size: Size, at: Size) -> read Piece {
