@@ -7,7 +7,7 @@ import ./geometry {
 import ./guides { Guides, Track }
 import ./neighbors { is_open, neighbors_of_each }
 import ./parse { Grammar, guide_id, rule_id }
-import ./rules { Alternative, Condition, Detail, Rule, RuleId, empty_rule }
+import ./rules { Alternative, Condition, Detail, GuideId, Rule, RuleId, empty_rule }
 import ./rows { lay_out, row_size }
 import ./tree { Choice, Part, Site, new_part }
 
@@ -61,7 +61,7 @@ pub fn grow_all(grammar: Grammar, starts: [Start], options: Options) -> List<Par
     rule = rule_id(grammar, start.label) else fail :unknown_label(start.label)
     site = Site { rule, bounds: start.bounds, facing: start.facing }
     if unmet_need(grammar.rules, site, neighbors[i]) is some(face) { fail :hidden_start(i, face) }
-    trees.push(grow(grammar.rules, site, neighbors[i], 1, edit progress))
+    trees.push(grow(grammar.rules, site, neighbors[i], Descent {}, edit progress))
   }
 
   trees
@@ -71,14 +71,17 @@ fn given_guides(grammar: Grammar, lines: [GuideLine]) -> Guides fails Problem {
   var guides = Guides(grammar.guide_reaches)
   for line in lines {
     guide = guide_id(grammar, line.guide) else fail :unknown_guide(line.guide)
-    guides.add(guide, line.axis, line.at)
+    guides.add(guide, line.axis, line.at, detail: 0)
   }
 
   guides
 }
 
 // How an alternative would split a site.
-data Plan { toward: Face, pieces: List<Site> }
+data Plan { toward: Face, pieces: List<Site>, marks: List<(GuideId, Int)> }
+
+// How far down its tree a site is, and the lowest level of detail at which it exists.
+data Descent { level: Int = 1, detail: Detail = 0 }
 
 // What one call keeps track of across all of its trees.
 data Progress { options: Options, guides: Guides, parts_left: Size }
@@ -89,24 +92,33 @@ fn Progress.count_parts(edit self, count: Size) fails Problem {
 }
 
 // `neighbors` has the solid boxes outside the site that may hide its faces.
-fn grow(rules: [Rule], site: Site, neighbors: [Bounds], level: Int, edit progress: Progress) -> Part
-    fails Problem {
+fn grow(
+  rules: [Rule],
+  site: Site,
+  neighbors: [Bounds],
+  descent: Descent,
+  edit progress: Progress,
+) -> Part fails Problem {
   rule = rules[site.rule]
-  if level > max_levels { fail :too_deep(rule.label) }
+  if descent.level > max_levels { fail :too_deep(rule.label) }
   if rule.alternatives.is_empty() { return new_part(rule.label, site, :finished) }
   if rule.detail > progress.options.detail { return new_part(rule.label, site, :coarse) }
 
+  inner = Descent { level: descent.level + 1, detail: max(descent.detail, rule.detail) }
   for index, alternative in rule.alternatives {
     if not alternative.conditions.all(condition => holds(condition, site, neighbors)) { continue }
-    plan = plan_for(alternative, site, progress) else continue
+    plan = plan_for(alternative, site, inner.detail, progress) else continue
     if not meets_needs(rules, plan.pieces, neighbors) { continue }
     progress.count_parts(plan.pieces.size)
+    for (guide, at) in plan.marks {
+      progress.guides.add(guide, plan.toward.axis, at, inner.detail)
+    }
 
     var children = List<Part>()
     children.reserve(plan.pieces.size)
     for i, piece in plan.pieces {
       around = neighbors_of_piece(plan.pieces, i, neighbors)
-      children.push(grow(rules, piece, around, level + 1, edit progress))
+      children.push(grow(rules, piece, around, inner, edit progress))
     }
 
     choice = Choice { alternative: index, toward: plan.toward }
@@ -153,7 +165,8 @@ fn neighbors_of_piece(pieces: [Site], at: Size, outside: [Bounds]) -> List<Bound
 }
 
 // Returns none if the alternative's pieces can't fill the site.
-fn plan_for(alternative: Alternative, site: Site, progress: Progress) -> Plan? fails Problem {
+fn plan_for(alternative: Alternative, site: Site, detail: Detail, progress: Progress) -> Plan?
+    fails Problem {
   split = alternative.split
   toward = outer_face(site.facing, split.toward)
   length = site.bounds.length(toward.axis)
@@ -161,16 +174,17 @@ fn plan_for(alternative: Alternative, site: Site, progress: Progress) -> Plan? f
 
   // This comes before the row is built, since that alone could use up memory.
   if size > progress.options.max_parts { fail :too_many_parts(progress.options.max_parts) }
-  track = Track { origin: origin_of(site.bounds, toward), toward }
+  track = Track { origin: origin_of(site.bounds, toward), toward, detail }
   lengths = try lay_out(split, size, length, progress.guides, track)
 
-  var pieces = List<Site>(), offset = 0
+  var pieces = List<Site>(), marks = List<(GuideId, Int)>(), offset = 0
   for i, piece_length in lengths {
     piece = split.piece(lengths.size, i)
     bounds = slice(site.bounds, toward, offset, piece_length)
     pieces.push(Site { rule: piece.rule, bounds, facing: outer_facing(site.facing, piece.facing) })
     offset += piece_length
+    if piece.mark is some(guide) { marks.push((guide, track.coordinate(offset))) }
   }
 
-  Plan { toward, pieces }
+  Plan { toward, pieces, marks }
 }

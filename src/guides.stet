@@ -2,16 +2,18 @@
 
 import sorted { SortedSet }
 import ./geometry { Axis, Coordinate, Face, Length }
-import ./rules { GuideId }
+import ./rules { Detail, GuideId }
 
 pub type Guides {
   // For each guide, how far it may pull a cut.
   reaches: List<Length>,
-  lines: Map<(GuideId, Axis), SortedSet<Int>> = Map(),
+  // Lines are kept by the level of detail that drew them, and a coarser split doesn't see them.
+  // Otherwise asking for more detail could move it.
+  lines: Map<(GuideId, Axis), Map<Detail, SortedSet<Int>>> = Map(),
 }
 
-// Where a split begins and which way it runs, which turns an offset into a coordinate.
-pub data Track { origin: Coordinate, toward: Face }
+// Where a split begins, which way it runs, and the lowest level of detail at which it's made.
+pub data Track { origin: Coordinate, toward: Face, detail: Detail }
 
 pub fn Track.coordinate(self, offset: Int) -> Int {
   if @toward.is_high { @origin + offset } else { @origin - offset }
@@ -19,8 +21,9 @@ pub fn Track.coordinate(self, offset: Int) -> Int {
 
 pub fn Guides.new(reaches: [Length]) -> Guides { Guides { reaches } }
 
-pub fn Guides.add(edit self, guide: GuideId, axis: Axis, at: Int) {
-  _ = @lines.get_or_insert((guide, axis), SortedSet.new()).add(at)
+pub fn Guides.add(edit self, guide: GuideId, axis: Axis, at: Int, detail: Detail) {
+  edit layers = @lines.get_or_insert((guide, axis), Map())
+  _ = layers.get_or_insert(detail, SortedSet.new()).add(at)
 }
 
 // Returns the offset of the line that's nearest to `cut`, among those that are in reach and are
@@ -31,9 +34,15 @@ pub fn Guides.nearest(self, guide: GuideId, track: Track, cut: Int, first: Int, 
   if from > to { return none }
 
   (a, b) = (track.coordinate(from), track.coordinate(to))
-  lines = try @lines.get((guide, track.toward.axis))
   target = track.coordinate(cut)
-  line = try nearby(lines, target, min(a, b), max(a, b)).min_by(at => ((at - target).abs(), at))
+  var candidates = List<Int>()
+  for detail, lines in try @lines.get((guide, track.toward.axis)) {
+    if detail <= track.detail {
+      candidates.append(nearby(lines, target, min(a, b), max(a, b)))
+    }
+  }
+
+  line = try candidates.min_by(at => ((at - target).abs(), at))
   (line - track.origin).abs()
 }
 

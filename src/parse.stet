@@ -176,6 +176,7 @@ fn Parser.piece_of(edit self, sizing: Sizing) -> Piece {
   var piece = Piece { sizing, rule: @use_label() }
   if @eat("facing") { piece.facing = @facing() }
   if @eat("snap") { piece.snap = @use_guide() }
+  if @eat("mark") { piece.mark = @use_guide() }
   piece
 }
 

@@ -42,6 +42,7 @@ pub data Piece {
   rule: RuleId,
   facing: Facing = :front,
   snap: GuideId? = none,  // The guide that the piece's far end lines up with.
+  mark: GuideId? = none,  // The guide that gets a new line at the piece's far end.
 }
 
 // Returns piece number `at`, when the split is written out as a row of `size` pieces.
