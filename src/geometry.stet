@@ -130,3 +130,10 @@ fn overlap(a: Span, b: Span) -> Bool { a.low < b.high and b.low < a.high }
 pub fn touch(a: Bounds, b: Bounds) -> Bool { meet(a.x, b.x) and meet(a.y, b.y) and meet(a.z, b.z) }
 
 fn meet(a: Span, b: Span) -> Bool { a.low <= b.high and b.low <= a.high }
+
+// Returns the smallest box that holds both.
+pub fn around_both(a: Bounds, b: Bounds) -> Bounds {
+  Bounds { x: joined(a.x, b.x), y: joined(a.y, b.y), z: joined(a.z, b.z) }
+}
+
+fn joined(a: Span, b: Span) -> Span { Span { low: min(a.low, b.low), high: max(a.high, b.high) } }

@@ -5,7 +5,7 @@ import ./geometry {
   touch,
 }
 import ./guides { Guides, Track }
-import ./neighbors { is_open, neighbors_of_each }
+import ./neighbors { Crowd, Member, is_open }
 import ./parse { Grammar, guide_id, rule_id }
 import ./rules { Alternative, Condition, Detail, GuideId, Rule, RuleId, empty_rule }
 import ./rows { lay_out, row_size }
@@ -55,13 +55,14 @@ pub fn grow_all(grammar: Grammar, starts: [Start], options: Options) -> List<Par
   var progress = Progress { options, guides, parts_left: options.max_parts }
   progress.count_parts(starts.size)
 
-  neighbors = neighbors_of_each(starts.map(start => start.bounds))
+  crowd = Crowd.of(starts.map(start => start.bounds))
   var trees = List<Part>()
   for i, start in starts {
     rule = rule_id(grammar, start.label) else fail :unknown_label(start.label)
     site = Site { rule, bounds: start.bounds, facing: start.facing }
-    if unmet_need(grammar.rules, site, neighbors[i]) is some(face) { fail :hidden_start(i, face) }
-    trees.push(grow(grammar.rules, site, neighbors[i], Descent {}, edit progress))
+    neighbors = crowd.neighbors_of(Member { index: i, bounds: start.bounds })
+    if unmet_need(grammar.rules, site, neighbors) is some(face) { fail :hidden_start(i, face) }
+    trees.push(grow(grammar.rules, site, neighbors, Descent {}, edit progress))
   }
 
   trees

@@ -1,19 +1,61 @@
 // Finds which boxes are against each other.
 
-import ./geometry { Bounds, Face, is_against, touch }
+import ./geometry { Axis, Bounds, Face, around_both, is_against, touch }
 
 pub fn is_open(bounds: Bounds, face: Face, neighbors: [Bounds]) -> Bool {
   not neighbors.any(other => is_against(bounds, face, other))
 }
 
-// Returns, for each box, the others that touch it.
-pub fn neighbors_of_each(boxes: [Bounds]) -> List<List<Bounds>> {
-  var neighbors = List.filled(boxes.size, List<Bounds>())
-  for i, bounds in boxes {
-    for j, other in boxes {
-      if i != j and touch(bounds, other) { neighbors[i].push(other) }
+// Some boxes, in a tree of nested hulls, so that a search visits only those nearby.
+pub type Crowd = nobody | one(Member) | halves(Bounds, Crowd, Crowd)
+
+// A box, and its position in the list that it came from.
+pub data Member { index: Size, bounds: Bounds }
+
+pub fn Crowd.of(boxes: [Bounds]) -> Crowd {
+  gather(List.filled_by(boxes.size, index => Member { index, bounds: boxes[index] }))
+}
+
+fn gather(take members: List<Member>) -> Crowd {
+  [first, ..] = members else return :nobody
+  if members.size == 1 { return :one(first) }
+
+  var hull = first.bounds
+  for member in members { hull = around_both(hull, member.bounds) }
+
+  axis = widest_spread(members)
+  members.sort_by_int(member => member.bounds.span(axis).low)
+  upper = members.split_off(members.size / 2)
+  :halves(hull, gather(members), gather(upper))
+}
+
+// The hull's longest axis wouldn't do, since that may only mean that every box is tall.
+fn widest_spread(members: [Member]) -> Axis {
+  Axis.all.max_by(axis => {
+    lows = members.map(member => Int(member.bounds.span(axis).low))
+    (lows.max() else 0) - (lows.min() else 0)
+  }) else panic("there are three axes")
+}
+
+// Returns the other boxes that touch this member.
+pub fn Crowd.neighbors_of(self, member: Member) -> List<Bounds> {
+  var found = List<Bounds>()
+  @add_neighbors(member, edit found)
+  found
+}
+
+fn Crowd.add_neighbors(self, member: Member, edit found: List<Bounds>) {
+  match self {
+    :nobody => {}
+    :one(other) => {
+      if other.index != member.index and touch(member.bounds, other.bounds) {
+        found.push(other.bounds)
+      }
+    }
+    :halves(hull, lower, upper) => {
+      if not touch(member.bounds, hull) { return }
+      lower.add_neighbors(member, edit found)
+      upper.add_neighbors(member, edit found)
     }
   }
-
-  neighbors
 }
