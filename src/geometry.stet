@@ -103,6 +103,9 @@ pub fn origin_of(whole: Bounds, toward: Face) -> Coordinate {
 // Returns the slice of a box that begins `offset` units in, for a split that runs toward a face.
 pub fn slice(whole: Bounds, toward: Face, offset: Int, length: Length) -> Bounds {
   require 0 <= offset <= whole.length(toward.axis) - length
+  claim same_across(result, whole, toward.axis)
+  claim near_end(result, toward) == near_end(whole, toward) + offset
+  claim far_end(result, toward) == near_end(result, toward) + length
 
   outer = whole.span(toward.axis)
   low = if toward.is_high { outer.low + offset } else { outer.high - offset - length }
@@ -112,6 +115,41 @@ pub fn slice(whole: Bounds, toward: Face, offset: Int, length: Length) -> Bounds
     :y => Bounds { ..whole, y: span }
     :z => Bounds { ..whole, z: span }
   }
+}
+
+// Where a box begins and ends, counted in the direction of a face.
+pub spec fn near_end(bounds: Bounds, toward: Face) -> Int {
+  if toward.is_high { bounds.span(toward.axis).low } else { -bounds.span(toward.axis).high }
+}
+
+pub spec fn far_end(bounds: Bounds, toward: Face) -> Int {
+  if toward.is_high { bounds.span(toward.axis).high } else { -bounds.span(toward.axis).low }
+}
+
+pub spec fn same_across(a: Bounds, b: Bounds, axis: Axis) -> Bool {
+  (axis == :x or a.x == b.x) and (axis == :y or a.y == b.y) and (axis == :z or a.z == b.z)
+}
+
+// The pieces are slices of the whole, and each begins where the last one ended.
+pub spec fn are_slices(whole: Bounds, toward: Face, pieces: [Bounds]) -> Bool {
+  every i in 0..pieces.size {
+    same_across(pieces[i], whole, toward.axis)
+      and near_end(pieces[i], toward) == reached(whole, toward, pieces, i)
+  }
+}
+
+// How far the first `count` pieces reach.
+pub spec fn reached(whole: Bounds, toward: Face, pieces: [Bounds], count: Int) -> Int {
+  if 0 < count <= pieces.size {
+    far_end(pieces[count - 1], toward)
+  } else {
+    near_end(whole, toward)
+  }
+}
+
+pub spec fn tile(whole: Bounds, toward: Face, pieces: [Bounds]) -> Bool {
+  are_slices(whole, toward, pieces)
+    and reached(whole, toward, pieces, pieces.size) == far_end(whole, toward)
 }
 
 // Whether `other` covers any of this face. Meeting it along an edge doesn't count.

@@ -2,7 +2,7 @@
 
 import ./geometry {
   Axis, Bounds, Coordinate, Face, Facing, origin_of, outer_axis, outer_face, outer_facing, slice,
-  touch,
+  touch, tile, are_slices, reached, near_end,
 }
 import ./guides { Guides, Track }
 import ./neighbors { Crowd, Member, is_open }
@@ -81,6 +81,8 @@ fn given_guides(grammar: Grammar, lines: [GuideLine]) -> Guides fails Problem {
 // How an alternative would split a site.
 data Plan { toward: Face, pieces: List<Site>, marks: List<(GuideId, Int)> }
 
+spec fn bounds_of(sites: [Site]) -> [Bounds] { sites.map(site => site.bounds) }
+
 // How far down its tree a site is, and the lowest level of detail at which it exists.
 data Descent { level: Int = 1, detail: Detail = 0 }
 
@@ -100,6 +102,8 @@ fn grow(
   descent: Descent,
   edit progress: Progress,
 ) -> Part fails Problem {
+  claim if succeeds { result.bounds == site.bounds }
+
   rule = rules[site.rule]
   if descent.level > max_levels { fail :too_deep(rule.label) }
   if rule.alternatives.is_empty() { return new_part(rule.label, site, :finished) }
@@ -118,10 +122,14 @@ fn grow(
     var children = List<Part>()
     children.reserve(plan.pieces.size)
     for i, piece in plan.pieces {
+      invariant children.size == i
+        and every j in 0..i { children[j].bounds == plan.pieces[j].bounds }
+
       around = neighbors_of_piece(plan.pieces, i, neighbors)
       children.push(grow(rules, piece, around, inner, edit progress))
     }
 
+    prove children.map(child => child.bounds) == bounds_of(plan.pieces)
     choice = Choice { alternative: index, toward: plan.toward }
     return new_part(rule.label, site, :split(choice), children)
   }
@@ -168,6 +176,10 @@ fn neighbors_of_piece(pieces: [Site], at: Size, outside: [Bounds]) -> List<Bound
 // Returns none if the alternative's pieces can't fill the site.
 fn plan_for(alternative: Alternative, site: Site, detail: Detail, progress: Progress) -> Plan?
     fails Problem {
+  claim if succeeds and result is some(plan) {
+    tile(site.bounds, plan.toward, bounds_of(plan.pieces))
+  }
+
   split = alternative.split
   toward = outer_face(site.facing, split.toward)
   length = site.bounds.length(toward.axis)
@@ -180,6 +192,11 @@ fn plan_for(alternative: Alternative, site: Site, detail: Detail, progress: Prog
 
   var pieces = List<Site>(), marks = List<(GuideId, Int)>(), offset = 0
   for i, piece_length in lengths {
+    invariant pieces.size == i and offset == lengths[..i].sum()
+    invariant are_slices(site.bounds, toward, bounds_of(pieces))
+    invariant reached(site.bounds, toward, bounds_of(pieces), i)
+      == near_end(site.bounds, toward) + offset
+
     piece = split.piece(lengths.size, i)
     bounds = slice(site.bounds, toward, offset, piece_length)
     pieces.push(Site { rule: piece.rule, bounds, facing: outer_facing(site.facing, piece.facing) })

@@ -39,6 +39,8 @@ pub fn lay_out(
   guides: Guides,
   track: Track,
 ) -> List<Length>? {
+  claim if result is some(lengths) { lengths.sum() == length }
+
   var best = try line_up(split, size, length, guides, track)
   if best.is_lined_up or split.repeated.is_empty() { return best.lengths }
 
@@ -63,12 +65,16 @@ data Row {
 // Each cut that snaps ends a section of the row, and each section is shared out by itself. So the
 // pieces on both sides of a cut give way together.
 fn line_up(split: Split, size: Size, length: Length, guides: Guides, track: Track) -> Row? {
+  claim if result is some(row) { row.lengths.sum() == length }
+
   sizings = List.filled_by(size, at => split.piece(size, at).sizing)
   unguided = try share_out(sizings, length)
 
   var row = Row {}, placed = 0, cut = 0
   var behind = Demand {}, ahead = Demand.of(sizings)
   for at, sizing in sizings {
+    invariant row.lengths.sum() == placed
+
     cut += unguided[at]
     behind.count_in(sizing, 1)
     ahead.count_in(sizing, -1)

@@ -1,6 +1,6 @@
 // The tree of placed parts that a grammar makes.
 
-import ./geometry { Bounds, Face, Facing }
+import ./geometry { Bounds, Face, Facing, tile }
 import ./rules { RuleId, empty_rule }
 
 // What a part's rule did with it. It's `finished` if the rule has no alternatives, `coarse` if the
@@ -22,6 +22,13 @@ pub type Part {
   pub readonly children: List<Part>,
   rule: RuleId,
 }
+  // The pieces of a split fill their parent exactly.
+  claim are_pieces_of(@bounds, @outcome, @children)
+
+spec fn are_pieces_of(whole: Bounds, outcome: Outcome, children: [Part]) -> Bool {
+  :split(choice) = outcome else return children.is_empty()
+  tile(whole, choice.toward, children.map(child => child.bounds))
+}
 
 // Whether this is open air, which a rule asked for by the label `empty`.
 pub fn Part.is_empty(self) -> Bool { @rule == empty_rule }
@@ -39,6 +46,13 @@ fn Part.add_solids(self, edit solids: List<Part>) {
   for child in @children { child.add_solids(edit solids) }
 }
 
-pub fn new_part(label: Str, site: Site, outcome: Outcome, take children: List<Part> = []) -> Part {
+internal fn new_part(
+  label: Str,
+  site: Site,
+  outcome: Outcome,
+  take children: List<Part> = [],
+) -> Part {
+  proved require are_pieces_of(site.bounds, outcome, children)
+
   Part { label, bounds: site.bounds, facing: site.facing, outcome, children, rule: site.rule }
 }
