@@ -7,6 +7,7 @@ import scan
 import ./src/geometry
 import ./src/grow
 import ./src/parse
+import ./src/promises
 import ./src/rules
 import ./src/tree
 
@@ -39,5 +40,10 @@ pub type Problem = grow.Problem
 // Applies the grammar to each starting box, and returns their trees in the same order.
 pub fn apply(grammar: Grammar, starts: [Start], options: Options = Options {}) -> List<Part>
     fails Problem {
+  // Each tree fills its start, and each alternative that it uses has room for its minimum sizes.
+  claim if succeeds {
+    grow.are_trees_of(starts, result) and promises.minimum_sizes_fit(grammar, result)
+  }
+
   grow.grow_all(grammar, starts, options)
 }

@@ -7,7 +7,11 @@ import ./geometry {
 import ./guides { Guides, Track }
 import ./neighbors { Crowd, Member, is_open }
 import ./parse { Grammar, guide_id, rule_id }
-import ./rules { Alternative, Condition, Detail, GuideId, Rule, RuleId, empty_rule }
+import ./promises { minimum_sizes_fit, sizes_fit }
+import ./sizing { allows }
+import ./rules {
+  is_row_size, piece_at, Alternative, Condition, Detail, GuideId, Rule, RuleId, empty_rule,
+}
 import ./rows { lay_out, row_size }
 import ./tree { Choice, Part, Site, new_part }
 
@@ -51,6 +55,10 @@ pub Problem is Shown {
 
 // Returns a tree for each start, in the same order.
 pub fn grow_all(grammar: Grammar, starts: [Start], options: Options) -> List<Part> fails Problem {
+  claim if succeeds {
+    are_trees_of(starts, result) and minimum_sizes_fit(grammar, result)
+  }
+
   guides = given_guides(grammar, options.guide_lines)
   var progress = Progress { options, guides, parts_left: options.max_parts }
   progress.count_parts(starts.size)
@@ -58,6 +66,8 @@ pub fn grow_all(grammar: Grammar, starts: [Start], options: Options) -> List<Par
   crowd = Crowd.of(starts.map(start => start.bounds))
   var trees = List<Part>()
   for i, start in starts {
+    invariant are_trees_of(starts[..i], trees) and minimum_sizes_fit(grammar, trees)
+
     rule = rule_id(grammar, start.label) else fail :unknown_label(start.label)
     site = Site { rule, bounds: start.bounds, facing: start.facing }
     neighbors = crowd.neighbors_of(Member { index: i, bounds: start.bounds })
@@ -66,6 +76,12 @@ pub fn grow_all(grammar: Grammar, starts: [Start], options: Options) -> List<Par
   }
 
   trees
+}
+
+pub spec fn are_trees_of(starts: [Start], trees: [Part]) -> Bool {
+  trees.size == starts.size and every i in 0..trees.size {
+    trees[i].bounds == starts[i].bounds and trees[i].facing == starts[i].facing
+  }
 }
 
 fn given_guides(grammar: Grammar, lines: [GuideLine]) -> Guides fails Problem {
@@ -102,7 +118,7 @@ fn grow(
   descent: Descent,
   edit progress: Progress,
 ) -> Part fails Problem {
-  claim if succeeds { result.bounds == site.bounds }
+  claim if succeeds { is_at(result, site) and sizes_fit(rules, result) }
 
   rule = rules[site.rule]
   if descent.level > max_levels { fail :too_deep(rule.label) }
@@ -122,8 +138,9 @@ fn grow(
     var children = List<Part>()
     children.reserve(plan.pieces.size)
     for i, piece in plan.pieces {
-      invariant children.size == i
-        and every j in 0..i { children[j].bounds == plan.pieces[j].bounds }
+      invariant children.size == i and every j in 0..i {
+        is_at(children[j], plan.pieces[j]) and sizes_fit(rules, children[j])
+      }
 
       around = neighbors_of_piece(plan.pieces, i, neighbors)
       children.push(grow(rules, piece, around, inner, edit progress))
@@ -135,6 +152,10 @@ fn grow(
   }
 
   new_part(rule.label, site, :no_fit)
+}
+
+spec fn is_at(part: Part, site: Site) -> Bool {
+  part.rule == site.rule and part.bounds == site.bounds and part.facing == site.facing
 }
 
 fn holds(condition: Condition, site: Site, neighbors: [Bounds]) -> Bool {
@@ -180,6 +201,16 @@ fn plan_for(alternative: Alternative, site: Site, detail: Detail, progress: Prog
     tile(site.bounds, plan.toward, bounds_of(plan.pieces))
   }
 
+  claim if succeeds and result is some(plan) {
+    plan.toward == outer_face(site.facing, alternative.split.toward)
+      and is_row_size(alternative.split, plan.pieces.size)
+      and every i, placed in plan.pieces {
+        piece_at(alternative.split, plan.pieces.size, i) is some(piece)
+          and placed.rule == piece.rule
+          and allows(piece.sizing, placed.bounds.length(plan.toward.axis))
+      }
+  }
+
   split = alternative.split
   toward = outer_face(site.facing, split.toward)
   length = site.bounds.length(toward.axis)
@@ -193,6 +224,12 @@ fn plan_for(alternative: Alternative, site: Site, detail: Detail, progress: Prog
   var pieces = List<Site>(), marks = List<(GuideId, Int)>(), offset = 0
   for i, piece_length in lengths {
     invariant pieces.size == i and offset == lengths[..i].sum()
+    invariant every j in 0..i {
+      piece_at(split, lengths.size, j) is some(earlier)
+        and pieces[j].rule == earlier.rule
+        and pieces[j].bounds.length(toward.axis) == lengths[j]
+    }
+
     invariant are_slices(site.bounds, toward, bounds_of(pieces))
     invariant reached(site.bounds, toward, bounds_of(pieces), i)
       == near_end(site.bounds, toward) + offset

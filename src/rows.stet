@@ -2,12 +2,14 @@
 
 import ./geometry { Length }
 import ./guides { Guides, Track }
-import ./rules { Piece, Split }
-import ./sizing { Sizing, share_out }
+import ./rules { Piece, Split, is_row_size, piece_at }
+import ./sizing { Sizing, allows, fills, share_out }
 
 // Returns how many pieces the split has at this length, or none if it can't fill that length. The
 // repeated pieces come as many times as is nearest to their ideal sizes, if their minimums allow.
 pub fn row_size(split: Split, length: Length) -> Size? {
+  claim if result is some(size) { is_row_size(split, size) }
+
   spare = length - minimum_of(split.before) - minimum_of(split.after)
   if spare < minimum_of(split.repeated) { return none }
 
@@ -39,18 +41,28 @@ pub fn lay_out(
   guides: Guides,
   track: Track,
 ) -> List<Length>? {
-  claim if result is some(lengths) { lengths.sum() == length }
+  proved require is_row_size(split, size)
+  claim if result is some(lengths) { is_row_of(split, lengths, length) }
 
   var best = try line_up(split, size, length, guides, track)
   if best.is_lined_up or split.repeated.is_empty() { return best.lengths }
 
   for other_size in [size - split.repeated.size, size + split.repeated.size] {
+    invariant is_row_of(split, best.lengths, length)
+
     if other_size <= split.before.size + split.after.size { continue }
     other = line_up(split, other_size, length, guides, track) else continue
     if other.score > max(best.score, 0) { best = other }
   }
 
   best.lengths
+}
+
+// The lengths add up to the total, and each is one that its piece of the split allows.
+pub spec fn is_row_of(split: Split, lengths: [Length], total: Int) -> Bool {
+  is_row_size(split, lengths.size) and lengths.sum() == total and every i in 0..lengths.size {
+    piece_at(split, lengths.size, i) is some(piece) and allows(piece.sizing, lengths[i])
+  }
 }
 
 data Row {
@@ -65,7 +77,8 @@ data Row {
 // Each cut that snaps ends a section of the row, and each section is shared out by itself. So the
 // pieces on both sides of a cut give way together.
 fn line_up(split: Split, size: Size, length: Length, guides: Guides, track: Track) -> Row? {
-  claim if result is some(row) { row.lengths.sum() == length }
+  proved require is_row_size(split, size)
+  claim if result is some(row) { is_row_of(split, row.lengths, length) }
 
   sizings = List.filled_by(size, at => split.piece(size, at).sizing)
   unguided = try share_out(sizings, length)
@@ -73,7 +86,7 @@ fn line_up(split: Split, size: Size, length: Length, guides: Guides, track: Trac
   var row = Row {}, placed = 0, cut = 0
   var behind = Demand {}, ahead = Demand.of(sizings)
   for at, sizing in sizings {
-    invariant row.lengths.sum() == placed
+    invariant row.lengths.size <= at and fills(sizings[..row.lengths.size], row.lengths, placed)
 
     cut += unguided[at]
     behind.count_in(sizing, 1)

@@ -47,7 +47,26 @@ pub data Piece {
 
 // Returns piece number `at`, when the split is written out as a row of `size` pieces.
 pub fn Split.piece(self, size: Size, at: Size) -> read Piece {
+  claim piece_at(self, size, at) == some(result)
+
   if at < @before.size { return @before[at] }
   if at >= size - @after.size { return @after[at - (size - @after.size)] }
   @repeated[(at - @before.size) % @repeated.size]
+}
+
+pub spec fn piece_at(split: Split, size: Int, at: Int) -> Piece? {
+  if at < split.before.size { return try split.before.get(at) }
+  if at >= size - split.after.size { return try split.after.get(at - (size - split.after.size)) }
+  if split.repeated.is_empty() { return none }
+  try split.repeated.get((at - split.before.size) % split.repeated.size)
+}
+
+// A row of this size has every piece, and the repeated ones a whole number of times.
+pub spec fn is_row_size(split: Split, size: Int) -> Bool {
+  repeats = size - split.before.size - split.after.size
+  if split.repeated.is_empty() {
+    repeats == 0
+  } else {
+    repeats > 0 and repeats % split.repeated.size == 0
+  }
 }

@@ -20,7 +20,7 @@ pub type Part {
   pub readonly facing: Facing,
   pub readonly outcome: Outcome,
   pub readonly children: List<Part>,
-  rule: RuleId,
+  internal readonly rule: RuleId,
 }
   // The pieces of a split fill their parent exactly.
   claim are_pieces_of(@bounds, @outcome, @children)

@@ -1,0 +1,41 @@
+// What it means for a tree to keep the grammar's rules. Only claims use these.
+
+import ./geometry { Face, outer_axis, outer_face }
+import ./parse { Grammar }
+import ./rules { Alternative, Condition, Rule, is_row_size, piece_at }
+import ./sizing { allows }
+import ./tree { Part }
+
+pub spec fn minimum_sizes_fit(grammar: Grammar, trees: [Part]) -> Bool {
+  every tree in trees { sizes_fit(grammar.rules, tree) }
+}
+
+// Each split in the tree is by one of its own rule's alternatives, whose minimum sizes fit.
+pub spec fn sizes_fit(rules: [Rule], part: Part) -> Bool {
+  rule = rules.get(part.rule) else return false
+  if part.label != rule.label { return false }
+  :split(choice) = part.outcome else return true
+  chosen = rule.alternatives.get(choice.alternative) else return false
+  is_big_enough(part, chosen.conditions)
+    and has_pieces_of(part, chosen, choice.toward)
+    and every child in part.children { sizes_fit(rules, child) }
+}
+
+spec fn is_big_enough(part: Part, conditions: [Condition]) -> Bool {
+  every condition in conditions {
+    if condition is :at_least(axis, length) {
+      part.bounds.length(outer_axis(part.facing, axis)) >= length
+    }
+  }
+}
+
+// The children are the alternative's pieces, in order, and each has a length that its piece allows.
+spec fn has_pieces_of(part: Part, chosen: Alternative, toward: Face) -> Bool {
+  toward == outer_face(part.facing, chosen.split.toward)
+    and is_row_size(chosen.split, part.children.size)
+    and every i, child in part.children {
+      piece_at(chosen.split, part.children.size, i) is some(piece)
+        and child.rule == piece.rule
+        and allows(piece.sizing, child.bounds.length(toward.axis))
+    }
+}
