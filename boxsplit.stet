@@ -45,5 +45,8 @@ pub fn apply(grammar: Grammar, starts: [Start], options: Options = Options {}) -
     grow.are_trees_of(starts, result) and promises.minimum_sizes_fit(grammar, result)
   }
 
+  // A part that needs an open face is never placed against another box.
+  claim if succeeds { promises.needed_faces_are_open(grammar, result) }
+
   grow.grow_all(grammar, starts, options)
 }

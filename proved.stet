@@ -1,6 +1,6 @@
 // The package's promises, in a user's terms. This file is only here for its proofs.
 
-import ./src/geometry { Bounds, Face, are_slices, near_end, reached, same_across }
+import ./src/geometry { Bounds, Face, are_slices, is_against, near_end, reached, same_across }
 import ./src/tree { Part }
 
 pub data Unit { x: Int, y: Int, z: Int }
@@ -67,4 +67,30 @@ spec fn position(unit: Unit, toward: Face) -> Int {
   }
 
   if toward.is_high { along } else { -along - 1 }
+}
+
+// `is_against`, which the code and the claims share, misses no contact: it's true whenever one step
+// out through a face leads from a unit of a box to a unit of the other.
+pub proof fn any_contact_counts(
+  bounds: Bounds,
+  face: Face,
+  other: Bounds,
+  inside: Unit,
+  outside: Unit,
+) {
+  require holds(bounds, inside) and not holds(bounds, outside) and holds(other, outside)
+  require is_one_step(inside, face, outside)
+  claim is_against(bounds, face, other)
+}
+
+spec fn is_one_step(from: Unit, face: Face, to: Unit) -> Bool {
+  (x, y, z) = (to.x - from.x, to.y - from.y, to.z - from.z)
+  match face {
+    :left => x == -1 and y == 0 and z == 0
+    :right => x == 1 and y == 0 and z == 0
+    :bottom => x == 0 and y == -1 and z == 0
+    :top => x == 0 and y == 1 and z == 0
+    :front => x == 0 and y == 0 and z == -1
+    :back => x == 0 and y == 0 and z == 1
+  }
 }

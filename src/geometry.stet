@@ -1,5 +1,7 @@
 // Boxes in whole units. x runs from left to right, y from bottom to top and z from front to back.
 
+part proofs/geometry
+
 // This keeps the product of two lengths, which sharing out a length needs, inside an Int.
 pub const max_coordinate = 1_000_000_000
 
@@ -175,3 +177,12 @@ pub fn around_both(a: Bounds, b: Bounds) -> Bounds {
 }
 
 fn joined(a: Span, b: Span) -> Span { Span { low: min(a.low, b.low), high: max(a.high, b.high) } }
+
+pub spec fn is_inside(inner: Bounds, outer: Bounds) -> Bool {
+  outer.x.low <= inner.x.low
+    and inner.x.high <= outer.x.high
+    and outer.y.low <= inner.y.low
+    and inner.y.high <= outer.y.high
+    and outer.z.low <= inner.z.low
+    and inner.z.high <= outer.z.high
+}

@@ -1,13 +1,18 @@
 // Applies a grammar's rules to boxes.
 
+part proofs/grow
+
 import ./geometry {
   Axis, Bounds, Coordinate, Face, Facing, origin_of, outer_axis, outer_face, outer_facing, slice,
-  touch, tile, are_slices, reached, near_end,
+  is_against, only_adjacent_tiles_touch, touch, tile, are_slices, reached, near_end,
 }
 import ./guides { Guides, Track }
-import ./neighbors { Crowd, Member, is_open }
+import ./neighbors { Crowd, Member, is_neighbor, is_open }
 import ./parse { Grammar, guide_id, rule_id }
-import ./promises { minimum_sizes_fit, sizes_fit }
+import ./promises {
+  distant_box_hides_nothing, is_clear_of, is_clear_within, minimum_sizes_fit, needed_faces_are_open,
+  sizes_fit,
+}
 import ./sizing { allows }
 import ./rules {
   is_row_size, piece_at, Alternative, Condition, Detail, GuideId, Rule, RuleId, empty_rule,
@@ -59,6 +64,8 @@ pub fn grow_all(grammar: Grammar, starts: [Start], options: Options) -> List<Par
     are_trees_of(starts, result) and minimum_sizes_fit(grammar, result)
   }
 
+  claim if succeeds { needed_faces_are_open(grammar, result) }
+
   guides = given_guides(grammar, options.guide_lines)
   var progress = Progress { options, guides, parts_left: options.max_parts }
   progress.count_parts(starts.size)
@@ -67,12 +74,29 @@ pub fn grow_all(grammar: Grammar, starts: [Start], options: Options) -> List<Par
   var trees = List<Part>()
   for i, start in starts {
     invariant are_trees_of(starts[..i], trees) and minimum_sizes_fit(grammar, trees)
+    invariant every k, tree in trees {
+      is_clear_within(grammar.rules, tree)
+        and every j, other in starts { j == k or is_clear_of(grammar.rules, tree, other.bounds) }
+    }
 
     rule = rule_id(grammar, start.label) else fail :unknown_label(start.label)
     site = Site { rule, bounds: start.bounds, facing: start.facing }
     neighbors = crowd.neighbors_of(Member { index: i, bounds: start.bounds })
     if unmet_need(grammar.rules, site, neighbors) is some(face) { fail :hidden_start(i, face) }
-    trees.push(grow(grammar.rules, site, neighbors, Descent {}, edit progress))
+    tree = grow(grammar.rules, site, neighbors, Descent {}, edit progress)
+    prove every j, other in starts { j == i or is_clear_of(grammar.rules, tree, other.bounds) } by {
+      if not touch(start.bounds, other.bounds) {
+        distant_box_hides_nothing(grammar.rules, tree, other.bounds)
+      } else if j != i {
+        prove is_neighbor(
+          crowd,
+          Member { index: i, bounds: start.bounds },
+          Member { index: j, bounds: other.bounds },
+        )
+      }
+    }
+
+    trees.push(tree)
   }
 
   trees
@@ -97,8 +121,6 @@ fn given_guides(grammar: Grammar, lines: [GuideLine]) -> Guides fails Problem {
 // How an alternative would split a site.
 data Plan { toward: Face, pieces: List<Site>, marks: List<(GuideId, Int)> }
 
-spec fn bounds_of(sites: [Site]) -> [Bounds] { sites.map(site => site.bounds) }
-
 // How far down its tree a site is, and the lowest level of detail at which it exists.
 data Descent { level: Int = 1, detail: Detail = 0 }
 
@@ -118,7 +140,12 @@ fn grow(
   descent: Descent,
   edit progress: Progress,
 ) -> Part fails Problem {
+  proved require has_needs_met(rules, site, neighbors)
   claim if succeeds { is_at(result, site) and sizes_fit(rules, result) }
+  claim if succeeds {
+    is_clear_within(rules, result)
+      and every other in neighbors { is_clear_of(rules, result, other) }
+  }
 
   rule = rules[site.rule]
   if descent.level > max_levels { fail :too_deep(rule.label) }
@@ -142,8 +169,14 @@ fn grow(
         is_at(children[j], plan.pieces[j]) and sizes_fit(rules, children[j])
       }
 
+      invariant every j in 0..i {
+        is_clear_among(rules, children[j], plan.pieces, j, neighbors)
+      }
+
       around = neighbors_of_piece(plan.pieces, i, neighbors)
-      children.push(grow(rules, piece, around, inner, edit progress))
+      child = grow(rules, piece, around, inner, edit progress)
+      proof clear_of_what_touches(rules, child, site.bounds, plan, i, neighbors, around)
+      children.push(child)
     }
 
     prove children.map(child => child.bounds) == bounds_of(plan.pieces)
@@ -152,10 +185,6 @@ fn grow(
   }
 
   new_part(rule.label, site, :no_fit)
-}
-
-spec fn is_at(part: Part, site: Site) -> Bool {
-  part.rule == site.rule and part.bounds == site.bounds and part.facing == site.facing
 }
 
 fn holds(condition: Condition, site: Site, neighbors: [Bounds]) -> Bool {
@@ -174,7 +203,17 @@ fn unmet_need(rules: [Rule], site: Site, neighbors: [Bounds]) -> Face? {
 }
 
 fn meets_needs(rules: [Rule], pieces: [Site], outside: [Bounds]) -> Bool {
+  claim if result {
+    every i, piece in pieces {
+      has_needs_met(rules, piece, around_piece(pieces, i, outside))
+    }
+  }
+
   for i, piece in pieces {
+    invariant every j in 0..i {
+      has_needs_met(rules, pieces[j], around_piece(pieces, j, outside))
+    }
+
     if rules[piece.rule].open_faces.is_empty() { continue }
     if unmet_need(rules, piece, neighbors_of_piece(pieces, i, outside)) is not none { return false }
   }
@@ -185,6 +224,9 @@ fn meets_needs(rules: [Rule], pieces: [Site], outside: [Bounds]) -> Bool {
 // The pieces on either side count as solid even if their own rules hollow them out later, so that a
 // choice never depends on one that's still to be made.
 fn neighbors_of_piece(pieces: [Site], at: Size, outside: [Bounds]) -> List<Bounds> {
+  require at < pieces.size
+  claim result == around_piece(pieces, at, outside)
+
   var neighbors = outside.filter(other => touch(pieces[at].bounds, other))
   if at > 0 and pieces[at - 1].rule != empty_rule { neighbors.push(pieces[at - 1].bounds) }
   if at + 1 < pieces.size and pieces[at + 1].rule != empty_rule {

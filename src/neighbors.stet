@@ -1,6 +1,6 @@
 // Finds which boxes are against each other.
 
-import ./geometry { Axis, Bounds, Face, around_both, is_against, touch }
+import ./geometry { Axis, Bounds, Face, around_both, is_against, is_inside, touch }
 
 pub fn is_open(bounds: Bounds, face: Face, neighbors: [Bounds]) -> Bool {
   not neighbors.any(other => is_against(bounds, face, other))
@@ -12,16 +12,35 @@ pub type Crowd = nobody | one(Member) | halves(Bounds, Crowd, Crowd)
 // A box, and its position in the list that it came from.
 pub data Member { index: Size, bounds: Bounds }
 
+// The member is in the crowd, and inside each hull on the way to it.
+pub spec fn has_member(crowd: Crowd, member: Member) -> Bool {
+  match crowd {
+    :nobody => false
+    :one(only) => only == member
+    :halves(hull, lower, upper) =>
+      is_inside(member.bounds, hull) and (has_member(lower, member) or has_member(upper, member))
+  }
+}
+
 pub fn Crowd.of(boxes: [Bounds]) -> Crowd {
+  claim every index in 0..boxes.size { has_member(result, Member { index, bounds: boxes[index] }) }
+
   gather(List.filled_by(boxes.size, index => Member { index, bounds: boxes[index] }))
 }
 
 fn gather(take members: List<Member>) -> Crowd {
+  decreases members.size
+  claim every member in old members { has_member(result, member) }
+
   [first, ..] = members else return :nobody
   if members.size == 1 { return :one(first) }
 
   var hull = first.bounds
-  for member in members { hull = around_both(hull, member.bounds) }
+  for at, member in members {
+    invariant every earlier in members[..at] { is_inside(earlier.bounds, hull) }
+
+    hull = around_both(hull, member.bounds)
+  }
 
   axis = widest_spread(members)
   members.sort_by_int(member => member.bounds.span(axis).low)
@@ -39,12 +58,25 @@ fn widest_spread(members: [Member]) -> Axis {
 
 // Returns the other boxes that touch this member.
 pub fn Crowd.neighbors_of(self, member: Member) -> List<Bounds> {
+  claim every other: Member {
+    if is_neighbor(self, member, other) { result.has(other.bounds) }
+  }
+
   var found = List<Bounds>()
   @add_neighbors(member, edit found)
   found
 }
 
+pub spec fn is_neighbor(crowd: Crowd, member: Member, other: Member) -> Bool {
+  has_member(crowd, other) and other.index != member.index and touch(member.bounds, other.bounds)
+}
+
 fn Crowd.add_neighbors(self, member: Member, edit found: List<Bounds>) {
+  claim every earlier in old found { found.has(earlier) }
+  claim every other: Member {
+    if is_neighbor(self, member, other) { found.has(other.bounds) }
+  }
+
   match self {
     :nobody => {}
     :one(other) => {

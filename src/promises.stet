@@ -1,6 +1,6 @@
 // What it means for a tree to keep the grammar's rules. Only claims use these.
 
-import ./geometry { Face, outer_axis, outer_face }
+import ./geometry { Bounds, Face, is_against, outer_axis, outer_face, tile_is_inside, touch }
 import ./parse { Grammar }
 import ./rules { Alternative, Condition, Rule, is_row_size, piece_at }
 import ./sizing { allows }
@@ -38,4 +38,44 @@ spec fn has_pieces_of(part: Part, chosen: Alternative, toward: Face) -> Bool {
         and child.rule == piece.rule
         and allows(piece.sizing, child.bounds.length(toward.axis))
     }
+}
+
+// No part that needs an open face has it against another tree's box, or a solid piece of its own
+// tree.
+pub spec fn needed_faces_are_open(grammar: Grammar, trees: [Part]) -> Bool {
+  every i, tree in trees {
+    is_clear_within(grammar.rules, tree)
+      and every j, other in trees { j == i or is_clear_of(grammar.rules, tree, other.bounds) }
+  }
+}
+
+// No part of the tree, at any depth, has `other` against a face that it needs open.
+pub spec fn is_clear_of(rules: [Rule], part: Part, other: Bounds) -> Bool {
+  rule = rules.get(part.rule) else return false
+  (every face in rule.open_faces {
+    not is_against(part.bounds, outer_face(part.facing, face), other)
+  }) and every child in part.children { is_clear_of(rules, child, other) }
+}
+
+// In each split of the tree, each piece is clear of all the other solid ones.
+pub spec fn is_clear_within(rules: [Rule], part: Part) -> Bool {
+  (every child in part.children { is_clear_within(rules, child) })
+    and every i, child in part.children {
+      every j, other in part.children {
+        j == i or other.is_empty() or is_clear_of(rules, child, other.bounds)
+      }
+    }
+}
+
+// This is why a search needs only the boxes that touch.
+pub proof fn distant_box_hides_nothing(rules: [Rule], part: Part, other: Bounds) {
+  require sizes_fit(rules, part) and not touch(part.bounds, other)
+  claim is_clear_of(rules, part, other)
+
+  if part.outcome is :split(choice) {
+    prove every i, child in part.children { is_clear_of(rules, child, other) } by {
+      tile_is_inside(part.bounds, choice.toward, part.children.map(each => each.bounds), i)
+      distant_box_hides_nothing(rules, child, other)
+    }
+  }
 }
