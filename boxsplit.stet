@@ -48,5 +48,7 @@ pub fn apply(grammar: Grammar, starts: [Start], options: Options = Options {}) -
   // A part that needs an open face is never placed against another box.
   claim if succeeds { promises.needed_faces_are_open(grammar, result) }
 
+  claim terminates
+
   grow.grow_all(grammar, starts, options)
 }

@@ -1,5 +1,3 @@
-import arrays
-
 test "a box is made from a corner and a size" {
   bounds = Bounds([-5, 0, 7], [10, 20, 1])
   expect bounds.x == Span { low: -5, high: 5 }
@@ -26,9 +24,9 @@ test "a slice is measured from where its split begins" {
 test "a box beside another is against just one of its faces" {
   face = each(Face.all)
   step = if face.is_high { 1 } else { -1 }
-  beside = Bounds(arrays.map([Axis.x, :y, :z], axis => if axis == face.axis { step } else { 0 }), [
-    1, 1, 1,
-  ])
+  var at = [0, 0, 0]
+  at[Int(face.axis)] = step
+  beside = Bounds(at, [1, 1, 1])
   expect Face.all.filter(side => is_against(Bounds([0, 0, 0], [1, 1, 1]), side, beside)) == [face]
 }
 

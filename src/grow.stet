@@ -140,6 +140,7 @@ fn grow(
   descent: Descent,
   edit progress: Progress,
 ) -> Part fails Problem {
+  decreases max(max_levels + 1 - descent.level, 0)
   proved require has_needs_met(rules, site, neighbors)
   claim if succeeds { is_at(result, site) and sizes_fit(rules, result) }
   claim if succeeds {
@@ -174,6 +175,8 @@ fn grow(
       }
 
       around = neighbors_of_piece(plan.pieces, i, neighbors)
+
+      // allow(deep-input): max_levels limits the depth.
       child = grow(rules, piece, around, inner, edit progress)
       proof clear_of_what_touches(rules, child, site.bounds, plan, i, neighbors, around)
       children.push(child)

@@ -16,6 +16,8 @@ pub type Grammar {
 
 // Fails with the line and column of the first mistake.
 pub fn Grammar.parse(text: Str) -> Grammar fails ParseError {
+  claim terminates
+
   var parser = Parser {
     input: scan.new(text, scan.Comments { line: "#" }),
     grammar: Grammar {
@@ -44,6 +46,7 @@ type Parser {
   // A label may be used above its rule. This has the offset where each such label was first used.
   undeclared: Map<Text, Size> = Map(),
 }
+  claim every method { @input.remaining() <= (old self).input.remaining() }
 
 fn Parser.declaration(edit self) {
   if @eat("part") { return @declare_part() }

@@ -50,3 +50,19 @@ test "a size has to be a whole number in range" {
 }
 
 test "no text crashes the parser" (text: Str) { _ = mistake_in(text) }
+
+// Random text rarely gets past the first word, so this damages a grammar that uses every feature.
+test "no damaged grammar crashes the parser" (changes: List<(u8, u8)>) {
+  words = """
+    guide g within 2 part A , B needs open top and open left detail 1 -> split x ( ~ 4 min 2 A
+    facing left snap g mark g , repeat ( 1 empty , 2 B ) ) if width >= 3 and hidden back -> B
+    """.words()
+    .list()
+
+  var damaged = copy words
+  expect mistake_in(damaged.join(" ")) == "none"
+  for (to, from) in changes {
+    damaged[Int(to) % words.size] = words.get(Int(from) % 64) else ""
+    _ = mistake_in(damaged.join(" "))
+  }
+}

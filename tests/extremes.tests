@@ -1,0 +1,38 @@
+import boxsplit { Bounds, Facing, Grammar, GuideLine, Options, Start }
+import random
+
+const billion = 1_000_000_000
+const lengths = [1, 2, 7, 300_000_000, billion - 1, billion, 2 * billion - 1, 2 * billion]
+
+test "the largest sizes and coordinates give a full split or a clear failure" (seed: Int) {
+  var rng = random.new(seed)
+  n = List.filled_by(8, _ => lengths[rng.below(lengths.size)])
+  grammar = Grammar.parse("""
+    guide g within {n[0]}
+    part A
+    part Root -> split x (
+      ~{n[1]} A snap g,
+      repeat(~{max(n[2], n[3])} min {min(n[2], n[3])} A snap g mark g, ~{n[4]} A),
+      {n[5]} A snap g, ~{n[6]} A)
+    """)
+
+  bounds = Bounds([-billion, billion - 1, billion - n[7]], [n[7], 1, n[7]])
+  starts = Facing.all.map(facing => Start { label: "Root", bounds, facing })
+  guide_lines = [-billion, 1 - billion, 0, billion].flat_map(at => [
+    GuideLine { guide: "g", axis: :x, at },
+    GuideLine { guide: "g", axis: :z, at },
+  ])
+
+  trees = boxsplit.apply(grammar, starts, Options { guide_lines, max_parts: 200 }) catch problem {
+    expect problem == :too_many_parts(200)
+    return
+  }
+
+  for tree in trees {
+    match tree.outcome {
+      :split(choice) =>
+        expect tree.children.sum(part => part.bounds.length(choice.toward.axis)) == n[7]
+      else => expect 3 + min(n[2], n[3]) + n[5] > n[7]
+    }
+  }
+}
