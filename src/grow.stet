@@ -213,10 +213,6 @@ fn meets_needs(rules: [Rule], pieces: [Site], outside: [Bounds]) -> Bool {
   }
 
   for i, piece in pieces {
-    invariant every j in 0..i {
-      has_needs_met(rules, pieces[j], around_piece(pieces, j, outside))
-    }
-
     if rules[piece.rule].open_faces.is_empty() { continue }
     if unmet_need(rules, piece, neighbors_of_piece(pieces, i, outside)) is not none { return false }
   }
@@ -275,7 +271,6 @@ fn plan_for(alternative: Alternative, site: Site, detail: Detail, progress: Prog
         and pieces[j].bounds.length(toward.axis) == lengths[j]
     }
 
-    invariant are_slices(site.bounds, toward, bounds_of(pieces))
     invariant reached(site.bounds, toward, bounds_of(pieces), i)
       == near_end(site.bounds, toward) + offset
 

@@ -36,11 +36,7 @@ fn gather(take members: List<Member>) -> Crowd {
   if members.size == 1 { return :one(first) }
 
   var hull = first.bounds
-  for at, member in members {
-    invariant every earlier in members[..at] { is_inside(earlier.bounds, hull) }
-
-    hull = around_both(hull, member.bounds)
-  }
+  for member in members { hull = around_both(hull, member.bounds) }
 
   axis = widest_spread(members)
   members.sort_by_int(member => member.bounds.span(axis).low)

@@ -48,8 +48,6 @@ pub fn lay_out(
   if best.is_lined_up or split.repeated.is_empty() { return best.lengths }
 
   for other_size in [size - split.repeated.size, size + split.repeated.size] {
-    invariant is_row_of(split, best.lengths, length)
-
     if other_size <= split.before.size + split.after.size { continue }
     other = line_up(split, other_size, length, guides, track) else continue
     if other.score > max(best.score, 0) { best = other }

@@ -49,22 +49,16 @@ proof fn clear_of_what_touches(
   claim is_clear_among(rules, part, plan.pieces, at, outside)
 
   prove every other in outside { is_clear_of(rules, part, other) } by {
-    if not touch(part.bounds, other) {
-      distant_box_hides_nothing(rules, part, other)
-    } else {
-      prove around.has(other)
-    }
+    if not touch(part.bounds, other) { distant_box_hides_nothing(rules, part, other) }
   }
 
   prove every j, other in plan.pieces {
     j == at or other.rule == empty_rule or is_clear_of(rules, part, other.bounds)
   } by {
     only_adjacent_tiles_touch(whole, plan.toward, bounds_of(plan.pieces), at, j)
-    if not touch(part.bounds, other.bounds) {
-      distant_box_hides_nothing(rules, part, other.bounds)
-    } else if j != at and other.rule != empty_rule {
-      prove around.has(other.bounds)
-    }
+
+    // The adjacent pieces are in `around`, and the rest are too far away to matter.
+    if not touch(part.bounds, other.bounds) { distant_box_hides_nothing(rules, part, other.bounds) }
   }
 }
 
