@@ -15,3 +15,24 @@
 3. A part that needs an open face is never placed against another box.
 4. Asking for more detail only splits parts further. It never moves or replaces one.
 5. Any rules and any boxes give a tree or a clear failure, and never a crash or an endless run.
+
+## Other rules that a user would notice
+- A piece that isn't `empty` hides its neighbors' faces with its whole box, even if its own rule later
+  hollows it out. One unit of air is enough to leave a face open.
+- There's no ground, so a bottom face is open unless a start is under it.
+- Starts may overlap. Both are split in full, and one hides only those faces that it reaches past.
+- Choosing an alternative looks at its own pieces, and no deeper. A piece whose rule then finds no
+  fit stays whole, and doesn't undo the choice.
+- Spare units are spread along a row, so equal pieces may differ by one.
+- Starts are split in order, and each piece is finished before the next. A split sees only the lines
+  that were marked before it, so list the box that should lead first.
+- A guide line is an endless plane that all the starts of one call share.
+- A line that's marked at some level of detail is unseen by splits of a lower level. A split's level
+  is the highest `detail` of its rule and the rules above it.
+- A guide's reach is measured from where the cut would be with no guides. Cuts snap in order, and a
+  tie between two lines goes to the lower coordinate.
+- A cut only moves if there's a stretchy piece on each side of it, after the last cut that snapped.
+- If a repeat leaves a cut off its guide, it comes once more or once less where that suits the lines
+  better.
+- A single split of more than `max_parts` pieces fails the call, even if a hidden face would have
+  ruled that alternative out.

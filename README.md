@@ -1,2 +1,126 @@
 # boxsplit
-A split grammar that divides boxes into floors, bays, panels and parts.
+A split grammar for building fronts, shelving, machine panels and anything else that repeats parts to
+fill a space. You write rules that split a labeled box into fixed, stretchy or repeated pieces. The
+package applies them to your starting boxes, and returns a tree of placed parts for each.
+
+Add it to a program with `stet add PATH_TO_THIS_FOLDER local/boxsplit`.
+
+```stet
+import local/boxsplit { Bounds, Grammar, Options, Start }
+
+const rules = """
+  part Front -> split x (2 Wall, repeat(~20 min 16 Bay), 2 Wall)
+  part Bay detail 1
+    -> split x (~1 Wall, 10 Window, ~1 Wall)
+    -> Wall
+  part Window needs open front
+  part Wall
+  """
+
+fn main() {
+  starts = [
+    Start { label: "Front", bounds: Bounds(at: [0, 0, 0], size: [48, 30, 4]) },
+    Start { label: "Wall", bounds: Bounds(at: [30, 0, -10], size: [18, 30, 10]) },  // A porch.
+  ]
+
+  trees = boxsplit.apply(Grammar.parse(rules), starts, Options { detail: 1 })
+  for part in trees[0].solids() {
+    Console.print("{part.label} {part.bounds.x.low}..{part.bounds.x.high}")
+  }
+}
+```
+The front has room for two bays. The porch hides the second, which gets a wall in place of a window:
+```text
+Wall 0..2
+Wall 2..8
+Window 8..18
+Wall 18..24
+Wall 24..46
+Wall 46..48
+```
+
+demo/ draws a street, shelves and machine cabinets, each from a short .rules file to start from:
+
+    stet build demo/main.stet -o tmp/demo
+    tmp/demo street > tmp/street.svg       # or shelves, or panel
+    tmp/demo street 0 > tmp/coarse.svg     # at level of detail 0
+
+## Rules
+Sizes are whole units. x runs from left to right, y from bottom to top and z from front to back. A
+label begins with a capital letter, and each one needs a `part` line, above or below its uses. Line
+breaks don't matter, and `#` begins a comment. Where a line below has several options, write those
+that you need in that order.
+
+    guide NAME within DISTANCE
+    part LABEL, LABEL  needs open FACE and open FACE  detail LEVEL
+      -> split AXIS (PIECE, repeat(PIECE, PIECE), PIECE)  if CONDITION and CONDITION
+      -> LABEL  if CONDITION
+
+A part with no `->` is finished. Otherwise it takes the first alternative whose conditions hold, whose
+pieces can fill it, and which leaves open each face that those pieces need. If there's none, it stays
+whole. `-> LABEL` gives the whole box to another rule.
+
+| In a split | Means |
+|-|-|
+| `10 Door` | Exactly 10 units. Fixed pieces alone fit only if they come out exactly. |
+| `~30 Floor` | About 30, and at least 1. Stretchy pieces share what's left in proportion to their sizes. |
+| `~30 min 24 Floor` | The same, but at least 24. |
+| `repeat(1 Post, ~20 Bay)` | The group, once or more: as often as is nearest to its sizes, if its minimums allow. A split may have one. |
+| `2 empty` | Open air, as in a recess. |
+
+| After a piece's label | Means |
+|-|-|
+| `facing left` | Its front is its parent's left (or `right`, `back`), so one rule can serve every side. |
+| `snap floors` | Its far end moves to the nearest line of that guide that's within reach and that the sizes allow. |
+| `mark floors` | Its far end becomes a line of that guide, for later splits to snap to. |
+
+| Condition | Holds if |
+|-|-|
+| `width >= 8`, `height >= 8`, `depth >= 8` | The box is at least that large. |
+| `open front` | Nothing is against that face: `left`, `right`, `bottom`, `top`, `front` or `back`. |
+| `hidden front` | Another start, or a piece that isn't `empty`, covers some of it. |
+
+A part that `needs open front` is only placed where `open front` holds. Put the fallback in the rule
+that places it, as Bay does above. A rule with `detail 2` is only applied at level 2 or higher.
+
+## Calls
+| Call | What it does |
+|-|-|
+| `Grammar.parse(text)` | Reads rules, or fails with the line and column of a mistake. |
+| `Bounds(at, size)` | Makes a box. Its sizes must be at least 1, and its coordinates within a billion of 0. |
+| `Start { label, bounds, facing }` | A starting box. `facing` is `:front` by default. |
+| `boxsplit.apply(grammar, starts, options)` | Returns a `Part` for each start, in order. |
+| `part.solids()` | Lists what there is to draw: the parts that aren't split or empty. |
+
+A `Part` has a `label`, `bounds`, `facing`, `children`, `is_empty()` and an `outcome`. That's
+`:split(choice)`, `:finished`, `:coarse` if it's waiting for more detail, or `:no_fit`.
+
+| Option | Default | What it's for |
+|-|-|-|
+| `detail` | Every level | The level of detail, from 0 up. |
+| `guide_lines` | None | Your own lines, as in `GuideLine { guide: "floors", axis: :y, at: 40 }`. |
+| `max_parts` | 10,000,000 | The most parts in all. That many take about 2 GB, and a second or two. |
+
+`apply` fails if a label or a guide is unknown, a start's own label needs a face that's hidden, there
+are too many parts, or a tree is over 1,000 levels deep, as when a rule uses itself without end.
+
+## What's proved
+These hold for every tree that `apply` returns, at any depth.
+- **The pieces of a split fill their parent exactly.** Each unit of the parent is in just one piece,
+  and no piece reaches outside it.
+- **An alternative is chosen only if its minimum sizes fit.** Its size conditions hold, and the
+  children are its pieces in order, each fixed one at its size and each stretchy one at its minimum
+  or more.
+- **A part that needs an open face is never placed against another box,** whether that's another
+  start or a piece of its own tree that isn't `empty`.
+
+`apply` and `Grammar.parse` are also proved never to run forever. The claims are in boxsplit.stet,
+proved.stet and src/promises.stet.
+
+## What's only tested
+- That the rules' text is read as described, that a start gets the rule for its label, and which way
+  a turned piece faces. The proofs begin from the rules as they were read.
+- That the *first* alternative that suits is the one chosen, and the conditions `open` and `hidden`.
+- The number of repeats, the stretchy pieces' proportions, and lining up with guides.
+- That more detail only splits parts further, and never moves one.
+- `solids()`, and that no input causes a panic. Indexes and arithmetic are checked at run time.
