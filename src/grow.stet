@@ -206,10 +206,8 @@ fn unmet_need(rules: [Rule], site: Site, neighbors: [Bounds]) -> Face? {
 }
 
 fn meets_needs(rules: [Rule], pieces: [Site], outside: [Bounds]) -> Bool {
-  claim if result {
-    every i, piece in pieces {
-      has_needs_met(rules, piece, around_piece(pieces, i, outside))
-    }
+  claim result == every i, piece in pieces {
+    has_needs_met(rules, piece, around_piece(pieces, i, outside))
   }
 
   for i, piece in pieces {
