@@ -1,5 +1,5 @@
 import boxsplit { Bounds, Facing, Grammar, Start }
-import ./helpers { along, grown }
+import ./helpers { along, grown, start }
 
 // Returns the bounds of what's at the left end of a front, in a box of 10 by 1 by 20.
 fn sign_on(facing: Facing) -> Bounds {
@@ -35,4 +35,24 @@ test "a turned piece has its own front and its own width" {
 test "turns add up" {
   tree = grown("part Root -> A facing right  part A -> B facing back  part B", [1, 1, 1])
   expect tree.solids()[0].facing == :left
+}
+
+test "`open` and `hidden` ask about a turned part's own faces" {
+  // A wall is against the side that looks toward -z. This is which of the part's faces that is.
+  (facing, covered) = each(
+    (Facing.front, "front"),
+    (Facing.right, "left"),
+    (Facing.back, "back"),
+    (Facing.left, "right"),
+  )
+
+  (word, face) = (each("open", "hidden"), each("left", "right", "bottom", "top", "front", "back"))
+  grammar = Grammar.parse("part Root -> Yes if {word} {face} -> No  part Yes, No, Wall")
+  starts = [
+    Start { label: "Root", bounds: Bounds([0, 0, 0], [1, 1, 1]), facing },
+    start("Wall", [0, 0, -1], [1, 1, 1]),
+  ]
+
+  holds = (word == "hidden") == (face == covered)
+  expect boxsplit.apply(grammar, starts)[0].children[0].label == if holds { "Yes" } else { "No" }
 }

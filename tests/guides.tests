@@ -19,6 +19,24 @@ test "a cut moves to the nearest line that's in reach" {
   expect cuts("~1 A, ~1 A", 40, [21]) == [20]
 }
 
+test "each guide has its own reach, on both sides of a cut" {
+  near_and_far = "guide near within 2  guide far within 6"
+  guides = each(near_and_far, "guide far within 6  guide near within 2")
+  (guide, reach) = each(("near", 2), ("far", 6))
+  rules = "{guides}  part A  part Root -> split x (~1 A snap {guide}, ~1 A)"
+
+  away = each(-7..8)
+  options = Options { guide_lines: [GuideLine { guide, axis: :x, at: 20 + away }] }
+  expect grown(rules, [40, 1, 1], options).children[1].bounds.x.low
+    == if away.abs() <= reach { 20 + away } else { 20 }
+}
+
+test "a split at any level of detail sees the caller's lines" {
+  rules =
+    "guide g within 5  part A  part Root detail {each(0, 1, 7)} -> split x (~1 A snap g, ~1 A)"
+  expect along(:x, grown(rules, [40, 1, 1], lines_across_x([23]))) == "A 0..23, A 23..40"
+}
+
 test "the pieces on each side of a snapped cut share the change" {
   expect cuts("~1 A, ~1 A snap g, ~1 A, ~1 A", 40, [24]) == [12, 24, 32]
 }

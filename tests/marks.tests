@@ -33,6 +33,11 @@ test "a line that fine detail marked doesn't move a coarser split" {
   expect wing_beside("detail 1 {marking}", "detail 1 -> Storeys", 1) == "F 0..40, F 40..70"
 }
 
+test "a finer split sees the lines that were marked at a coarser level" {
+  tower_rule = "detail {each(0, 1)} {marking}"
+  expect wing_beside(tower_rule, "detail 2 -> Storeys") == "F 0..40, F 40..70"
+}
+
 test "a later piece of the same tree follows an earlier one, even from the other end" {
   rules = """
     guide g within 3
