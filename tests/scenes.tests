@@ -68,7 +68,7 @@ fn random_condition(edit rng: Rng) -> Condition {
 }
 
 fn random_rule(edit rng: Rng, label: Int) -> Rule {
-  alternatives = List.filled_by(if label < label_count - 1 { rng.between(2, 4) } else { 0 }, _ => {
+  alternatives = List.filled_by(if label < label_count - 1 { rng.between(3, 6) } else { 0 }, _ => {
     repeated = random_pieces(edit rng, label, rng.below(3))
     Alternative {
       axis: pick(edit rng, Axis.all),

@@ -1,0 +1,206 @@
+// Compares whole trees with those of a slow, plain model of README.md and NOTES.md. The model looks
+// at every unit, every repeat count and every line, and shares no code with the package.
+
+import boxsplit { Axis, Bounds, Choice, Face, Facing, Outcome, Part, Span }
+import ./scenes {
+  Alternative, Condition, Piece, Scene, all_parts, cells, direction_of, name_of, random_scene,
+  step_out,
+}
+
+data Spot { label: Int, bounds: Bounds, facing: Facing }
+data Line { guide: Text, axis: Axis, at: Int, detail: Int }
+
+// One part of a tree, without its children.
+data Entry { label: Text, bounds: Bounds, facing: Facing, outcome: Outcome }
+
+// `entries` lists each part before its pieces.
+data Model { scene: Scene, detail: Int, lines: List<Line>, entries: List<Entry> = [] }
+
+// The box that's being split, the way that its pieces run, and the split's level of detail.
+data Run { bounds: Bounds, toward: Face, detail: Int }
+
+fn Run.length(self) -> Int { @bounds.length(@toward.axis) }
+
+fn Run.coordinate(self, offset: Int) -> Int {
+  span = @bounds.span(@toward.axis)
+  if @toward.is_high { span.low + offset } else { span.high - offset }
+}
+
+fn Run.slice(self, from: Int, to: Int) -> Bounds {
+  (a, b) = (@coordinate(from), @coordinate(to))
+  span = Span { low: min(a, b), high: max(a, b) }
+  match @toward.axis {
+    :x => Bounds { ..@bounds, x: span }
+    :y => Bounds { ..@bounds, y: span }
+    :z => Bounds { ..@bounds, z: span }
+  }
+}
+
+fn has_unit(bounds: Bounds, x: Int, y: Int, z: Int) -> Bool {
+  bounds.x.low <= x < bounds.x.high
+    and bounds.y.low <= y < bounds.y.high
+    and bounds.z.low <= z < bounds.z.high
+}
+
+fn Spot.is_open(self, face: Face, others: [Bounds]) -> Bool {
+  (dx, dy, dz) = step_out(@facing, face)
+  every (x, y, z) in cells(@bounds) {
+    has_unit(@bounds, x + dx, y + dy, z + dz)
+      or not others.any(other => has_unit(other, x + dx, y + dy, z + dz))
+  }
+}
+
+fn Spot.meets(self, condition: Condition, others: [Bounds]) -> Bool {
+  match condition {
+    :at_least(axis, length) => @bounds.length(direction_of(@facing, axis).axis) >= length
+    :open(face) => @is_open(face, others)
+    :hidden(face) => not @is_open(face, others)
+  }
+}
+
+fn fits(row: [Piece], length: Int) -> Bool {
+  spare = length - row.sum(piece => piece.minimum)
+  spare == 0 or (spare > 0 and row.any(piece => piece.stretches))
+}
+
+// Returns where each piece ends, with no guides, in a row that fits.
+fn even_cuts(row: [Piece], length: Int) -> List<Int> {
+  fixed = row.map(piece => if piece.stretches { 0 } else { piece.minimum })
+  weights = row.map(piece => if piece.stretches { piece.ideal } else { 0 })
+  (room, weight) = (length - fixed.sum(), max(weights.sum(), 1))
+  for i, piece in row {
+    if piece.stretches and room * piece.ideal < weight * piece.minimum {
+      return even_cuts(row[..i] + [Piece { ..piece, stretches: false }] + row[i + 1..], length)
+    }
+  }
+
+  List.filled_by(row.size, i => {
+    fixed[..i + 1].sum() + (2 * room * weights[..i + 1].sum() + weight) / (2 * weight)
+  })
+}
+
+// `score` counts the cuts that are on a line, less those that a minimum size keeps off one.
+data Layout { row: List<Piece>, cuts: List<Int> = [], has_miss: Bool = false, score: Int = 0 }
+
+fn Model.lined_up(self, row: [Piece], run: Run) -> Layout {
+  even = even_cuts(row, run.length())
+  var layout = Layout { row }
+  for i, piece in row {
+    guide = piece.snap else continue
+    (behind, ahead, from) = (row[layout.cuts.size..i + 1], row[i + 1..], layout.cuts.last() else 0)
+    if not behind.any(each => each.stretches) or not ahead.any(each => each.stretches) { continue }
+
+    in_reach = List.filled_by(run.length() - 1, n => n + 1).filter(cut => {
+      (cut - even[i]).abs() <= @scene.reaches[guide] and @lines.any(line => {
+        (line.guide, line.axis, line.at) == (guide, run.toward.axis, run.coordinate(cut))
+          and line.detail <= run.detail
+      })
+    })
+
+    allowed = in_reach.filter(cut => fits(behind, cut - from) and fits(ahead, run.length() - cut))
+    if allowed.min_by(cut => ((cut - even[i]).abs(), run.coordinate(cut))) is some(to) {
+      layout.cuts.append(even_cuts(behind, to - from).map(cut => from + cut))
+      layout.score += 1
+    } else {
+      layout.has_miss = true
+      if not in_reach.is_empty() { layout.score -= 1 }
+    }
+  }
+
+  last = layout.cuts.last() else 0
+  layout.cuts.append(even_cuts(row[layout.cuts.size..], run.length() - last).map(cut => last + cut))
+  layout
+}
+
+fn Model.layout(self, option: Alternative, run: Run) -> Layout? {
+  counts = List.filled_by(run.length(), n => n + 1).filter(n => fits(option.row(n), run.length()))
+  nearest =
+    try counts.min_by(n => ((option.row(n).sum(each => each.ideal) - run.length()).abs(), -n))
+  var best = @lined_up(option.row(nearest), run)
+  if not best.has_miss { return best }
+
+  for count in counts.filter(n => (n - nearest).abs() == 1) {
+    other = @lined_up(option.row(count), run)
+    if other.score > 0 and other.score > best.score { best = other }
+  }
+
+  best
+}
+
+fn turned(facing: Facing, piece: Piece) -> Facing {
+  own_front = Face.from_name(piece.facing.name) else panic("a facing is named for a face")
+  Facing.all.first_where(each => step_out(each, :front) == step_out(facing, own_front))
+    else panic("a box only turns about y")
+}
+
+fn solids_beside(spots: [Spot], at: Size) -> List<Bounds> {
+  (spots[..at] + spots[at + 1..])
+    .filter(spot => name_of(spot.label) != "empty")
+    .map(spot => spot.bounds)
+}
+
+fn Model.record(edit self, spot: Spot, outcome: Outcome) {
+  label = name_of(spot.label)
+  @entries.push(Entry { label, bounds: spot.bounds, facing: spot.facing, outcome })
+}
+
+// `others` has every solid box outside the spot, however far away it is.
+fn Model.grow(edit self, spot: Spot, others: [Bounds], detail_above: Int) {
+  rule = @scene.rules.get(spot.label) else return @record(spot, :finished)
+  if rule.alternatives.is_empty() { return @record(spot, :finished) }
+  if rule.detail > @detail { return @record(spot, :coarse) }
+
+  for alternative, option in copy rule.alternatives {
+    if not option.conditions.all(condition => spot.meets(condition, others)) { continue }
+    toward = direction_of(spot.facing, option.axis)
+    run = Run { bounds: spot.bounds, toward, detail: max(detail_above, rule.detail) }
+    layout = @layout(option, run) else continue
+    spots = List.filled_by(layout.row.size, i => Spot {
+      label: layout.row[i].label,
+      bounds: run.slice(if i == 0 { 0 } else { layout.cuts[i - 1] }, layout.cuts[i]),
+      facing: turned(spot.facing, layout.row[i]),
+    })
+
+    has_needs_met = every i, piece in spots {
+      every face in (@scene.rules.get(piece.label)?.needs else []) {
+        piece.is_open(face, others + solids_beside(spots, i))
+      }
+    }
+
+    if not has_needs_met { continue }
+    @record(spot, :split(Choice { alternative, toward }))
+    for i, piece in layout.row {
+      guide = piece.mark else continue
+      at = run.coordinate(layout.cuts[i])
+      @lines.push(Line { guide, axis: toward.axis, at, detail: run.detail })
+    }
+
+    for i, piece in spots { @grow(piece, others + solids_beside(spots, i), run.detail) }
+    return
+  }
+
+  @record(spot, :no_fit)
+}
+
+fn expected_parts(scene: Scene, detail: Int) -> List<Entry> {
+  lines =
+    scene.lines.map(line => Line { guide: line.guide, axis: line.axis, at: line.at, detail: 0 })
+  spots = scene.starts.map(start => Spot { label: 0, bounds: start.bounds, facing: start.facing })
+  var model = Model { scene, detail, lines }
+  for i, spot in spots { model.grow(spot, solids_beside(spots, i), 0) }
+  model.entries
+}
+
+fn entry_of(part: Part) -> Entry {
+  Entry { label: part.label, bounds: part.bounds, facing: part.facing, outcome: part.outcome }
+}
+
+fn agrees_with_model(seed: Int, detail: Size) {
+  scene = random_scene(seed)
+  expect scene.trees(detail).flat_map(all_parts).map(entry_of) == expected_parts(scene, detail)
+}
+
+test "every part is as the model has it" (seed: Int) { agrees_with_model(seed, each(0..3)) }
+
+// A quick run gives the test above only a few seeds, and a rare tie between lines takes many.
+test "the same, in the first thousand scenes" { agrees_with_model(each(0..1000), 2) }
