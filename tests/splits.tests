@@ -51,6 +51,20 @@ test "max_parts counts every part of the tree" {
   expect grown(door, [30, 25, 2], Options { max_parts: 5 }) fails :too_many_parts(5)
 }
 
+test "max_parts is shared by all the starts, and counts each of them" {
+  starts = List.filled_by(2, i => start("Root", [40 * i, 0, 0], [30, 25, 2]))
+  expect boxsplit.apply(Grammar.parse(door), starts, Options { max_parts: 12 }).size == 2
+  expect boxsplit.apply(Grammar.parse(door), starts, Options {
+    max_parts: 11,
+  }) fails :too_many_parts(11)
+}
+
+test "an alternative that's passed over only counts if it's more than max_parts by itself" {
+  rules = "part Root -> split x (repeat(1 Vent)) -> Wall  part Vent needs open left  part Wall"
+  expect along(:x, grown(rules, [5, 1, 1], Options { max_parts: 5 })) == "Wall 0..5"
+  expect grown(rules, [6, 1, 1], Options { max_parts: 5 }) fails :too_many_parts(5)
+}
+
 test "each start gets a tree, and needs a label that the grammar has" {
   grammar = Grammar.parse(door)
   starts = [start("Wall", [-9, 0, 0], [1, 1, 1]), start("Root", [-5, 0, 0], [6, 1, 1])]
