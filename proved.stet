@@ -1,6 +1,9 @@
 // The package's promises, in a user's terms. This file is only here for its proofs.
 
-import ./src/geometry { Bounds, Face, are_slices, is_against, near_end, reached, same_across }
+import ./src/geometry {
+  Bounds, Face, Facing, Span, are_slices, is_against, near_end, outer_axis, outer_face,
+  outer_facing, reached,
+}
 import ./src/tree { Part }
 
 pub data Unit { x: Int, y: Int, z: Int }
@@ -83,14 +86,57 @@ pub proof fn any_contact_counts(
   claim is_against(bounds, face, other)
 }
 
-spec fn is_one_step(from: Unit, face: Face, to: Unit) -> Bool {
-  (x, y, z) = (to.x - from.x, to.y - from.y, to.z - from.z)
-  match face {
-    :left => x == -1 and y == 0 and z == 0
-    :right => x == 1 and y == 0 and z == 0
-    :bottom => x == 0 and y == -1 and z == 0
-    :top => x == 0 and y == 1 and z == 0
-    :front => x == 0 and y == 0 and z == -1
-    :back => x == 0 and y == 0 and z == 1
+// Nor does it see a contact where there's none. The step is from the lowest unit that could make
+// one.
+pub proof fn only_contact_counts(bounds: Bounds, face: Face, other: Bounds) {
+  require is_against(bounds, face, other)
+
+  spec step = step_out(face)
+  spec inside = Unit {
+    x: edge_or_corner(bounds.x, other.x, step.x),
+    y: edge_or_corner(bounds.y, other.y, step.y),
+    z: edge_or_corner(bounds.z, other.z, step.z),
   }
+
+  spec outside = Unit { x: inside.x + step.x, y: inside.y + step.y, z: inside.z + step.z }
+  claim holds(bounds, inside) and not holds(bounds, outside) and holds(other, outside)
+}
+
+spec fn edge_or_corner(own: Span, other: Span, step: Int) -> Int {
+  if step > 0 { own.high - 1 } else if step < 0 { own.low } else { max(own.low, other.low) }
+}
+
+spec fn is_one_step(from: Unit, face: Face, to: Unit) -> Bool {
+  step = step_out(face)
+  to.x == from.x + step.x and to.y == from.y + step.y and to.z == from.z + step.z
+}
+
+spec data Step { x: Int, y: Int, z: Int }
+
+spec fn step_out(face: Face) -> Step {
+  match face {
+    :left => Step { x: -1, y: 0, z: 0 }
+    :right => Step { x: 1, y: 0, z: 0 }
+    :bottom => Step { x: 0, y: -1, z: 0 }
+    :top => Step { x: 0, y: 1, z: 0 }
+    :front => Step { x: 0, y: 0, z: -1 }
+    :back => Step { x: 0, y: 0, z: 1 }
+  }
+}
+
+spec fn turned(step: Step, facing: Facing) -> Step {
+  match facing {
+    :front => step
+    :right => Step { x: -step.z, y: step.y, z: step.x }
+    :back => Step { x: -step.x, y: step.y, z: -step.z }
+    :left => Step { x: step.z, y: step.y, z: -step.x }
+  }
+}
+
+// The code and the claims also share the tables for a turned box. They're those of a turn about y,
+// and two turns add up.
+pub proof fn turns_are_about_y(facing: Facing, then: Facing, face: Face) {
+  claim step_out(outer_face(facing, face)) == turned(step_out(face), facing)
+  claim outer_axis(facing, face.axis) == outer_face(facing, face).axis
+  claim outer_face(outer_facing(facing, then), face) == outer_face(facing, outer_face(then, face))
 }

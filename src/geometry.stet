@@ -75,6 +75,21 @@ pub BadBounds is Shown {
 
 // Returns the box whose left, bottom, front corner is `at`, with this width, height and depth.
 pub fn Bounds.new(at: [Int; 3], size: [Int; 3]) -> Bounds fails BadBounds {
+  claim succeeds == every i in 0..3 {
+    size[i] >= 1 and at[i] >= -max_coordinate and at[i] + size[i] <= max_coordinate
+  }
+
+  claim if succeeds {
+    result.x.low == at[0]
+      and result.y.low == at[1]
+      and result.z.low == at[2]
+      and result.length(:x) == size[0]
+      and result.length(:y) == size[1]
+      and result.length(:z) == size[2]
+  }
+
+  claim never panics
+
   x = span_at(at[0], size[0]) else fail BadBounds { at, size }
   y = span_at(at[1], size[1]) else fail BadBounds { at, size }
   z = span_at(at[2], size[2]) else fail BadBounds { at, size }
