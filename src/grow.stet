@@ -104,7 +104,9 @@ pub fn grow_all(grammar: Grammar, starts: [Start], options: Options) -> List<Par
 
 pub spec fn are_trees_of(starts: [Start], trees: [Part]) -> Bool {
   trees.size == starts.size and every i in 0..trees.size {
-    trees[i].bounds == starts[i].bounds and trees[i].facing == starts[i].facing
+    trees[i].label == starts[i].label
+      and trees[i].bounds == starts[i].bounds
+      and trees[i].facing == starts[i].facing
   }
 }
 

@@ -2,21 +2,32 @@
 
 import scan { ParseError, Scanner }
 import ./geometry { Face, Facing, Length, max_coordinate }
-import ./rules { Alternative, Condition, Detail, GuideId, Piece, Rule, RuleId, Split, empty_rule }
+import ./rules {
+  Alternative, Condition, Detail, GuideId, Piece, Rule, RuleId, Split, are_linked, empty_rule,
+}
 import ./sizing { Sizing, fixed, stretchy }
 
 const name_bytes = ascii_set_where(c => c is 'a'..='z' | 'A'..='Z' | '0'..='9' | '_')
 
 pub type Grammar {
-  internal rules: List<Rule>,
+  internal readonly rules: List<Rule>,
   ids: Map<Text, RuleId>,
-  internal guide_reaches: List<Length> = [],
+  internal readonly guide_reaches: List<Length> = [],
   guide_ids: Map<Text, GuideId> = Map(),
 }
+  // Each label has one rule, which is found by that label.
+  claim every label, id in @ids { id < @rules.size and @rules[id].label == label }
+  claim every id, rule in @rules { @ids.get(rule.label) == id }
+  // The first rule is open air, and no text can give it pieces or needs.
+  claim @rules.size > 0 and @rules[empty_rule] == Rule { label: "empty" }
+  // No rule or name refers to something that's missing.
+  claim are_linked(@rules, @rules.size, @guide_reaches.size)
+  claim every _, id in @guide_ids { id < @guide_reaches.size }
 
 // Fails with the line and column of the first mistake.
 pub fn Grammar.parse(text: Str) -> Grammar fails ParseError {
   claim terminates
+  claim never panics
 
   var parser = Parser {
     input: scan.new(text, scan.Comments { line: "#" }),
@@ -47,6 +58,19 @@ type Parser {
   undeclared: Map<Text, Size> = Map(),
 }
   claim every method { @input.remaining() <= (old self).input.remaining() }
+  // So an id stays valid once it's given out.
+  claim every method {
+    @grammar.rules.size >= (old self).grammar.rules.size
+      and @grammar.guide_reaches.size >= (old self).grammar.guide_reaches.size
+  }
+
+spec fn Parser.knows(self, split: Split) -> Bool {
+  split.is_linked(@grammar.rules.size, @grammar.guide_reaches.size)
+}
+
+spec fn Parser.knows_piece(self, piece: Piece) -> Bool {
+  piece.is_linked(@grammar.rules.size, @grammar.guide_reaches.size)
+}
 
 fn Parser.declaration(edit self) {
   if @eat("part") { return @declare_part() }
@@ -59,13 +83,18 @@ fn Parser.declare_guide(edit self) {
   name = @guide_name()
   if @grammar.guide_ids.has(name) { fail @input.error_at(at, "{name} is declared twice") }
   if not @eat("within") { fail @input.error("expected `within` and a distance") }
+  reach = @length()
   @grammar.guide_ids[name] = @grammar.guide_reaches.size
-  @grammar.guide_reaches.push(@length())
+  @grammar.guide_reaches.push(reach)
 }
 
 fn Parser.declare_part(edit self) {
   var ids: List<RuleId> = [@declare_label()]
-  while @input.eat_token(",") { ids.push(@declare_label()) }
+  while @input.eat_token(",") {
+    invariant every id in ids { empty_rule < id < @grammar.rules.size }
+
+    ids.push(@declare_label())
+  }
 
   var open_faces = List<Face>()
   while @eat(if open_faces.is_empty() { "needs" } else { "and" }) {
@@ -75,13 +104,25 @@ fn Parser.declare_part(edit self) {
 
   detail = if @eat("detail") { @detail() } else { 0 }
   var alternatives = List<Alternative>()
-  while @input.eat_token("->") { alternatives.push(@alternative()) }
+  while @input.eat_token("->") {
+    invariant every id in ids { empty_rule < id < @grammar.rules.size }
+    invariant every alternative in alternatives { @knows(alternative.split) }
+
+    alternatives.push(@alternative())
+  }
+
   for id in ids {
+    invariant every each in ids { empty_rule < each < @grammar.rules.size }
+    invariant every alternative in alternatives { @knows(alternative.split) }
+    invariant @grammar.rules.size > 0 and @grammar.rules[empty_rule] == Rule { label: "empty" }
+
     @grammar.rules[id] = Rule { label: @grammar.rules[id].label, open_faces, detail, alternatives }
   }
 }
 
 fn Parser.alternative(edit self) -> Alternative {
+  claim if succeeds { @knows(result.split) }
+
   // Giving a box another label is a split into one piece.
   split = if @eat("split") {
     @split()
@@ -118,6 +159,8 @@ fn Parser.face(edit self) -> Face {
 }
 
 fn Parser.split(edit self) -> Split {
+  claim if succeeds { @knows(result) }
+
   at = @next_offset()
   toward: Face = match @input.eat_word(name_bytes) {
     "x" => :right
@@ -135,6 +178,9 @@ fn Parser.split(edit self) -> Split {
 }
 
 fn Parser.add_item(edit self, edit split: Split) {
+  proved require @knows(split)
+  claim @knows(split)
+
   at = @next_offset()
   if not @eat("repeat") {
     piece = @piece()
@@ -163,6 +209,8 @@ fn Parser.is_list_over(edit self) -> Bool {
 }
 
 fn Parser.piece(edit self) -> Piece {
+  claim if succeeds { @knows_piece(result) }
+
   if not @input.eat_token("~") { return @piece_of(fixed(@length())) }
 
   ideal = @length()
@@ -176,6 +224,8 @@ fn Parser.piece(edit self) -> Piece {
 }
 
 fn Parser.piece_of(edit self, sizing: Sizing) -> Piece {
+  claim if succeeds { @knows_piece(result) }
+
   var piece = Piece { sizing, rule: @use_label() }
   if @eat("facing") { piece.facing = @facing() }
   if @eat("snap") { piece.snap = @use_guide() }
@@ -184,6 +234,8 @@ fn Parser.piece_of(edit self, sizing: Sizing) -> Piece {
 }
 
 fn Parser.use_guide(edit self) -> GuideId {
+  claim if succeeds { result < @grammar.guide_reaches.size }
+
   at = @next_offset()
   name = @guide_name()
   guide_id(@grammar, name) else fail @input.error_at(at, "there's no `guide {name}` above this")
@@ -202,6 +254,8 @@ fn Parser.facing(edit self) -> Facing {
 }
 
 fn Parser.declare_label(edit self) -> RuleId {
+  claim if succeeds { empty_rule < result < @grammar.rules.size }
+
   at = @next_offset()
   label = @label()
   id = rule_id(@grammar, label) else return @add_rule(label)
@@ -213,6 +267,8 @@ fn Parser.declare_label(edit self) -> RuleId {
 }
 
 fn Parser.use_label(edit self) -> RuleId {
+  claim if succeeds { result < @grammar.rules.size }
+
   if @eat("empty") { return empty_rule }
 
   at = @next_offset()
@@ -223,6 +279,9 @@ fn Parser.use_label(edit self) -> RuleId {
 }
 
 fn Parser.add_rule(edit self, label: Str) -> RuleId {
+  proved require not @grammar.ids.has(label)
+  claim empty_rule < result < @grammar.rules.size
+
   id = @grammar.rules.size
   @grammar.ids[label] = id
   @grammar.rules.push(Rule { label })
@@ -231,6 +290,8 @@ fn Parser.add_rule(edit self, label: Str) -> RuleId {
 
 // The capital letter keeps labels apart from keywords, including any that are added later.
 fn Parser.label(edit self) -> Text {
+  claim if succeeds { result != "empty" }
+
   at = @next_offset()
   word = @input.eat_word(name_bytes)
   if word.get(0) is some('A'..='Z') { return word }

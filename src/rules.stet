@@ -70,3 +70,22 @@ pub spec fn is_row_size(split: Split, size: Int) -> Bool {
     repeats > 0 and repeats % split.repeated.size == 0
   }
 }
+
+// Every label and guide that these rules use is among the first `rule_count` and `guide_count`.
+pub spec fn are_linked(rules: [Rule], rule_count: Int, guide_count: Int) -> Bool {
+  every rule in rules {
+    every alternative in rule.alternatives { alternative.split.is_linked(rule_count, guide_count) }
+  }
+}
+
+pub spec fn Split.is_linked(self, rule_count: Int, guide_count: Int) -> Bool {
+  (every piece in @before { piece.is_linked(rule_count, guide_count) })
+    and (every piece in @repeated { piece.is_linked(rule_count, guide_count) })
+    and (every piece in @after { piece.is_linked(rule_count, guide_count) })
+}
+
+pub spec fn Piece.is_linked(self, rule_count: Int, guide_count: Int) -> Bool {
+  @rule < rule_count
+    and (if @snap is some(guide) { guide < guide_count })
+    and (if @mark is some(guide) { guide < guide_count })
+}
