@@ -6,7 +6,7 @@ import ./geometry {
   Axis, Bounds, Coordinate, Face, Facing, origin_of, outer_axis, outer_face, outer_facing, slice,
   is_against, only_adjacent_tiles_touch, touch, tile, are_slices, reached, near_end,
 }
-import ./guides { Guides, Track }
+import ./guides { Guides, Line, Track }
 import ./neighbors { Crowd, Member, is_neighbor, is_open }
 import ./parse { Grammar, guide_id, rule_id }
 import ./promises {
@@ -114,14 +114,14 @@ fn given_guides(grammar: Grammar, lines: [GuideLine]) -> Guides fails Problem {
   var guides = Guides(grammar.guide_reaches)
   for line in lines {
     guide = guide_id(grammar, line.guide) else fail :unknown_guide(line.guide)
-    guides.add(guide, line.axis, line.at, detail: 0)
+    guides.add(Line { guide, axis: line.axis, at: line.at, detail: 0 })
   }
 
   guides
 }
 
 // How an alternative would split a site.
-data Plan { toward: Face, pieces: List<Site>, marks: List<(GuideId, Int)> }
+data Plan { toward: Face, pieces: List<Site>, marks: List<Line> }
 
 // How far down its tree a site is, and the lowest level of detail at which it exists.
 data Descent { level: Int = 1, detail: Detail = 0 }
@@ -161,9 +161,7 @@ fn grow(
     plan = plan_for(alternative, site, inner.detail, progress) else continue
     if not meets_needs(rules, plan.pieces, neighbors) { continue }
     progress.count_parts(plan.pieces.size)
-    for (guide, at) in plan.marks {
-      progress.guides.add(guide, plan.toward.axis, at, inner.detail)
-    }
+    for line in plan.marks { progress.guides.add(line) }
 
     var children = List<Part>()
     children.reserve(plan.pieces.size)
@@ -262,7 +260,7 @@ fn plan_for(alternative: Alternative, site: Site, detail: Detail, progress: Prog
   track = Track { origin: origin_of(site.bounds, toward), toward, detail }
   lengths = try lay_out(split, size, length, progress.guides, track)
 
-  var pieces = List<Site>(), marks = List<(GuideId, Int)>(), offset = 0
+  var pieces = List<Site>(), marks = List<Line>(), offset = 0
   for i, piece_length in lengths {
     invariant pieces.size == i and offset == lengths[..i].sum()
     invariant every j in 0..i {
@@ -278,7 +276,9 @@ fn plan_for(alternative: Alternative, site: Site, detail: Detail, progress: Prog
     bounds = slice(site.bounds, toward, offset, piece_length)
     pieces.push(Site { rule: piece.rule, bounds, facing: outer_facing(site.facing, piece.facing) })
     offset += piece_length
-    if piece.mark is some(guide) { marks.push((guide, track.coordinate(offset))) }
+    if piece.mark is some(guide) {
+      marks.push(Line { guide, axis: toward.axis, at: track.coordinate(offset), detail })
+    }
   }
 
   Plan { toward, pieces, marks }

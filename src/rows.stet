@@ -1,7 +1,7 @@
 // Writes a split out as a row of pieces, and decides how long each one is.
 
 import ./geometry { Length }
-import ./guides { Guides, Track }
+import ./guides { Guides, Search, Track }
 import ./rules { Piece, Split, is_row_size, piece_at }
 import ./sizing { Sizing, allows, fills, share_out }
 
@@ -92,9 +92,11 @@ fn line_up(split: Split, size: Size, length: Length, guides: Guides, track: Trac
     guide = split.piece(size, at).snap else continue
     if behind.stretchy_count == 0 or ahead.stretchy_count == 0 { continue }
 
-    line = guides.nearest(guide, track, cut, placed + behind.minimum, length - ahead.minimum) else {
+    (first, last) = (placed + behind.minimum, length - ahead.minimum)
+    line = guides.nearest(Search { guide, track, cut, first, last }) else {
       row.is_lined_up = false
-      if guides.nearest(guide, track, cut, 1, length - 1) is not none { row.score -= 1 }
+      anywhere = Search { guide, track, cut, first: 1, last: length - 1 }
+      if guides.nearest(anywhere) is not none { row.score -= 1 }
       continue
     }
 
