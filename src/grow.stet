@@ -17,7 +17,7 @@ import ./sizing { allows }
 import ./rules {
   is_row_size, piece_at, Alternative, Condition, Detail, GuideId, Rule, RuleId, empty_rule,
 }
-import ./rows { lay_out, row_size }
+import ./rows { can_be_filled, lay_out, row_size }
 import ./tree { Choice, Part, Site, new_part }
 
 // A rule may use itself, so it may never stop. A tree of this depth still fits on the stack.
@@ -236,6 +236,13 @@ fn neighbors_of_piece(pieces: [Site], at: Size, outside: [Bounds]) -> List<Bound
 // Returns none if the alternative's pieces can't fill the site.
 fn plan_for(alternative: Alternative, site: Site, detail: Detail, progress: Progress) -> Plan?
     fails Problem {
+  claim if succeeds and result is none {
+    not can_be_filled(
+      alternative.split,
+      site.bounds.length(outer_face(site.facing, alternative.split.toward).axis),
+    )
+  }
+
   claim if succeeds and result is some(plan) {
     tile(site.bounds, plan.toward, bounds_of(plan.pieces))
   }
@@ -258,7 +265,7 @@ fn plan_for(alternative: Alternative, site: Site, detail: Detail, progress: Prog
   // This comes before the row is built, since that alone could use up memory.
   if size > progress.options.max_parts { fail :too_many_parts(progress.options.max_parts) }
   track = Track { origin: origin_of(site.bounds, toward), toward, detail }
-  lengths = try lay_out(split, size, length, progress.guides, track)
+  lengths = lay_out(split, size, length, progress.guides, track)
 
   var pieces = List<Site>(), marks = List<Line>(), offset = 0
   for i, piece_length in lengths {

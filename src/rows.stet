@@ -1,20 +1,30 @@
 // Writes a split out as a row of pieces, and decides how long each one is.
 
+part proofs/rows
+
 import ./geometry { Length }
 import ./guides { Guides, Search, Track }
 import ./rules { Piece, Split, is_row_size, piece_at }
-import ./sizing { Sizing, allows, fills, share_out }
+import ./sizing { Sizing, allows, filled_row_is_fillable, fills, is_fillable, share_out }
 
 // Returns how many pieces the split has at this length, or none if it can't fill that length. The
 // repeated pieces come as many times as is nearest to their ideal sizes, if their minimums allow.
 pub fn row_size(split: Split, length: Length) -> Size? {
-  claim if result is some(size) { is_row_size(split, size) }
+  claim if result is some(size) { has_room(split, size, length) }
+  claim if result is none { not can_be_filled(split, length) } by {
+    prove every lengths: List<Length> { not is_row_of(split, lengths, length) } by {
+      if is_row_of(split, lengths, length) { any_row_has_room(split, lengths, length) }
+    }
+  }
+
+  // Each piece takes at least a unit. Ruling out a longer split keeps its sums inside an Int.
+  unrepeated = split.before.size + split.after.size
+  if unrepeated + split.repeated.size > length { return none }
 
   spare = length - minimum_of(split.before) - minimum_of(split.after)
   if spare < minimum_of(split.repeated) { return none }
 
   can_stretch = stretches(split.before) or stretches(split.repeated) or stretches(split.after)
-  unrepeated = split.before.size + split.after.size
   if split.repeated.is_empty() {
     return if can_stretch or spare == 0 { unrepeated } else { none }
   }
@@ -26,25 +36,25 @@ pub fn row_size(split: Split, length: Length) -> Size? {
   unrepeated + nearest.clamp(1, spare / minimum_of(split.repeated)) * split.repeated.size
 }
 
-fn minimum_of(pieces: [Piece]) -> Int { pieces.sum(piece => piece.sizing.minimum) }
+inline fn minimum_of(pieces: [Piece]) -> Int { pieces.sum(piece => piece.sizing.minimum) }
 
-fn ideal_of(pieces: [Piece]) -> Int { pieces.sum(piece => piece.sizing.ideal) }
+inline fn ideal_of(pieces: [Piece]) -> Int { pieces.sum(piece => piece.sizing.ideal) }
 
 fn stretches(pieces: [Piece]) -> Bool { pieces.any(piece => piece.sizing.stretches) }
 
-// Returns the lengths of a row of about `size` pieces, or none if it can't fill `length`. It has
-// one repeat more or fewer if that suits the guide lines better.
+// Returns the lengths of a row of about `size` pieces. It has one repeat more or fewer if that
+// suits the guide lines better.
 pub fn lay_out(
   split: Split,
   size: Size,
   length: Length,
   guides: Guides,
   track: Track,
-) -> List<Length>? {
-  proved require is_row_size(split, size)
-  claim if result is some(lengths) { is_row_of(split, lengths, length) }
+) -> List<Length> {
+  proved require has_room(split, size, length)
+  claim is_row_of(split, result, length)
 
-  var best = try line_up(split, size, length, guides, track)
+  var best = line_up(split, size, length, guides, track) else never
   if best.is_lined_up or split.repeated.is_empty() { return best.lengths }
 
   for other_size in [size - split.repeated.size, size + split.repeated.size] {
@@ -63,6 +73,11 @@ pub spec fn is_row_of(split: Split, lengths: [Length], total: Int) -> Bool {
   }
 }
 
+// Some number of repeats, and some length for each piece, would fill the total.
+pub spec fn can_be_filled(split: Split, total: Int) -> Bool {
+  any lengths: List<Length> { is_row_of(split, lengths, total) }
+}
+
 data Row {
   lengths: List<Length> = [],
   // Whether each cut that should snap, and is free to move, is on a line.
@@ -76,9 +91,11 @@ data Row {
 // pieces on both sides of a cut give way together.
 fn line_up(split: Split, size: Size, length: Length, guides: Guides, track: Track) -> Row? {
   proved require is_row_size(split, size)
+  claim (result is not none) == has_room(split, size, length)
   claim if result is some(row) { is_row_of(split, row.lengths, length) }
 
   sizings = List.filled_by(size, at => split.piece(size, at).sizing)
+  proof room_is_as_written_out(split, sizings, length)
   unguided = try share_out(sizings, length)
 
   var row = Row {}, placed = 0, cut = 0

@@ -21,7 +21,17 @@ pub spec fn allows(sizing: Sizing, length: Int) -> Bool {
 }
 
 // Fixed pieces can't take up any slack, so without a stretchy one the length has to be exact.
-pub fn can_fill(row: [Sizing], length: Length) -> Bool {
+pub spec fn is_fillable(row: [Sizing], length: Int) -> Bool {
+  needed = row.sum(piece => piece.minimum)
+  needed == length or (needed < length and row.any(piece => piece.stretches))
+}
+
+fn can_fill(row: [Sizing], length: Length) -> Bool {
+  claim result == is_fillable(row, length)
+  claim if result { row.size <= length }
+
+  // Each piece takes at least a unit. Ruling out a longer row keeps its sums inside an Int.
+  if row.size > length { return false }
   needed = row.sum(piece => piece.minimum)
   needed == length or (needed < length and row.any(piece => piece.stretches))
 }
@@ -33,9 +43,17 @@ pub spec fn fills(row: [Sizing], lengths: [Length], total: Int) -> Bool {
     and every i in 0..row.size { allows(row[i], lengths[i]) }
 }
 
+// No lengths fill a row that isn't fillable.
+pub proof fn filled_row_is_fillable(row: [Sizing], lengths: [Length], total: Int) {
+  require fills(row, lengths, total)
+  claim is_fillable(row, total)
+
+  prove every n in 0..=row.size { is_fillable(row[..n], lengths[..n].sum()) }
+}
+
 // Returns each piece's length, or none if the row can't fill `length`.
 pub fn share_out(row: [Sizing], length: Length) -> List<Length>? {
-  claim (result is not none) == can_fill(row, length)
+  claim (result is not none) == is_fillable(row, length)
   claim if result is some(lengths) { fills(row, lengths, length) }
 
   if not can_fill(row, length) { return none }

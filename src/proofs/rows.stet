@@ -1,0 +1,69 @@
+// The terms and lemmas of rows.stet's proofs.
+
+part of rows
+
+// The split can fill the length, as a row of `size` pieces.
+pub spec fn has_room(split: Split, size: Int, length: Int) -> Bool {
+  needed =
+    least(split.before) + least(split.after) + repeats_in(split, size) * least(split.repeated)
+  can_stretch = any_stretch(split.before) or any_stretch(split.repeated) or any_stretch(split.after)
+  is_row_size(split, size) and (needed == length or (needed < length and can_stretch))
+}
+
+spec fn least(pieces: [Piece]) -> Int {
+  claim result >= pieces.size
+
+  pieces.sum(piece => piece.sizing.minimum)
+}
+
+spec fn any_stretch(pieces: [Piece]) -> Bool { pieces.any(piece => piece.sizing.stretches) }
+
+spec fn repeats_in(split: Split, size: Int) -> Int {
+  if split.repeated.is_empty() { return 0 }
+  (size - split.before.size - split.after.size) / split.repeated.size
+}
+
+spec fn is_written_out(split: Split, row: [Sizing]) -> Bool {
+  is_row_size(split, row.size) and every i in 0..row.size {
+    piece_at(split, row.size, i) is some(piece) and row[i] == piece.sizing
+  }
+}
+
+// `has_room` multiplies, and gets the same answer as adding up the whole row would.
+proof fn room_is_as_written_out(split: Split, row: [Sizing], length: Int) {
+  require is_written_out(split, row)
+  claim is_fillable(row, length) == has_room(split, row.size, length)
+
+  spec (from, to) = (split.before.size, row.size - split.after.size)
+  copies_add_up(split.before, row[..from], 1)
+  copies_add_up(split.repeated, row[from..to], repeats_in(split, row.size))
+  copies_add_up(split.after, row[to..], 1)
+  prove row == row[..from] + row[from..to] + row[to..]
+}
+
+proof fn copies_add_up(group: [Piece], row: [Sizing], copies: Int) {
+  require copies >= 0 and row.size == copies * group.size
+  require every i in 0..row.size { group.size > 0 and row[i] == group[i % group.size].sizing }
+  decreases copies
+  claim row.sum(piece => piece.minimum) == copies * least(group)
+  claim row.any(piece => piece.stretches) == (copies > 0 and any_stretch(group))
+
+  if copies > 0 {
+    prove row[..group.size] == group.map(piece => piece.sizing)
+    copies_add_up(group, row[group.size..], copies - 1)
+  }
+}
+
+// So an alternative is only said not to fit if no lengths at all would do.
+proof fn any_row_has_room(split: Split, lengths: [Length], length: Int) {
+  require is_row_of(split, lengths, length)
+  claim has_room(split, lengths.size, length)
+
+  spec row = range_list(0, lengths.size).map(i => sizing_at(split, lengths.size, i))
+  filled_row_is_fillable(row, lengths, length)
+  room_is_as_written_out(split, row, length)
+}
+
+spec fn sizing_at(split: Split, size: Int, at: Int) -> Sizing {
+  piece_at(split, size, at)?.sizing else Sizing { minimum: 1, ideal: 1, stretches: false }
+}
