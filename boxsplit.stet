@@ -4,6 +4,7 @@
 pub module
 
 import scan
+import sorted
 import ./src/geometry
 import ./src/grow
 import ./src/parse
@@ -49,6 +50,10 @@ pub fn apply(grammar: Grammar, starts: [Start], options: Options = Options {}) -
   claim if succeeds { promises.needed_faces_are_open(grammar, result) }
 
   claim terminates
+
+  // The recursion is at most 1,000 levels deep. The exception in std is for a guide with 2^48
+  // lines.
+  claim never panics except ["deep recursion", sorted.SortedMap.count_one_more]
 
   grow.grow_all(grammar, starts, options)
 }

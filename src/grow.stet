@@ -83,7 +83,7 @@ pub fn grow_all(grammar: Grammar, starts: [Start], options: Options) -> List<Par
     site = Site { rule, bounds: start.bounds, facing: start.facing }
     neighbors = crowd.neighbors_of(Member { index: i, bounds: start.bounds })
     if unmet_need(grammar.rules, site, neighbors) is some(face) { fail :hidden_start(i, face) }
-    tree = grow(grammar.rules, site, neighbors, Descent {}, edit progress)
+    tree = grow(grammar, site, neighbors, Descent {}, edit progress)
     prove every j, other in starts { j == i or is_clear_of(grammar.rules, tree, other.bounds) } by {
       if not touch(start.bounds, other.bounds) {
         distant_box_hides_nothing(grammar.rules, tree, other.bounds)
@@ -111,6 +111,8 @@ pub spec fn are_trees_of(starts: [Start], trees: [Part]) -> Bool {
 }
 
 fn given_guides(grammar: Grammar, lines: [GuideLine]) -> Guides fails Problem {
+  claim if succeeds { result.reaches == grammar.guide_reaches }
+
   var guides = Guides(grammar.guide_reaches)
   for line in lines {
     guide = guide_id(grammar, line.guide) else fail :unknown_guide(line.guide)
@@ -136,20 +138,24 @@ fn Progress.count_parts(edit self, count: Size) fails Problem {
 
 // `neighbors` has the solid boxes outside the site that may hide its faces.
 fn grow(
-  rules: [Rule],
+  grammar: Grammar,
   site: Site,
   neighbors: [Bounds],
   descent: Descent,
   edit progress: Progress,
 ) -> Part fails Problem {
   decreases max(max_levels + 1 - descent.level, 0)
-  proved require has_needs_met(rules, site, neighbors)
-  claim if succeeds { is_at(result, site) and sizes_fit(rules, result) }
+  proved require has_needs_met(grammar.rules, site, neighbors)
+  proved require progress.guides.reaches == grammar.guide_reaches
+  claim progress.guides.reaches == grammar.guide_reaches
+    and progress.options == old progress.options
+  claim if succeeds { is_at(result, site) and sizes_fit(grammar.rules, result) }
   claim if succeeds {
-    is_clear_within(rules, result)
-      and every other in neighbors { is_clear_of(rules, result, other) }
+    is_clear_within(grammar.rules, result)
+      and every other in neighbors { is_clear_of(grammar.rules, result, other) }
   }
 
+  rules = grammar.rules
   rule = rules[site.rule]
   if descent.level > max_levels { fail :too_deep(rule.label) }
   if rule.alternatives.is_empty() { return new_part(rule.label, site, :finished) }
@@ -177,7 +183,7 @@ fn grow(
       around = neighbors_of_piece(plan.pieces, i, neighbors)
 
       // allow(deep-input): max_levels limits the depth.
-      child = grow(rules, piece, around, inner, edit progress)
+      child = grow(grammar, piece, around, inner, edit progress)
       proof clear_of_what_touches(rules, child, site.bounds, plan, i, neighbors, around)
       children.push(child)
     }
@@ -200,12 +206,15 @@ fn holds(condition: Condition, site: Site, neighbors: [Bounds]) -> Bool {
 
 // Returns a face that the site's label needs open, and that isn't.
 fn unmet_need(rules: [Rule], site: Site, neighbors: [Bounds]) -> Face? {
+  proved require site.rule < rules.size
+
   try rules[site.rule].open_faces.first_where(
     face => not is_open(site.bounds, outer_face(site.facing, face), neighbors)
   )
 }
 
 fn meets_needs(rules: [Rule], pieces: [Site], outside: [Bounds]) -> Bool {
+  proved require every piece in pieces { piece.rule < rules.size }
   claim result == every i, piece in pieces {
     has_needs_met(rules, piece, around_piece(pieces, i, outside))
   }
@@ -236,6 +245,7 @@ fn neighbors_of_piece(pieces: [Site], at: Size, outside: [Bounds]) -> List<Bound
 // Returns none if the alternative's pieces can't fill the site.
 fn plan_for(alternative: Alternative, site: Site, detail: Detail, progress: Progress) -> Plan?
     fails Problem {
+  proved require alternative.split.uses_guides_below(progress.guides.reaches.size)
   claim if succeeds and result is none {
     not can_be_filled(
       alternative.split,

@@ -49,7 +49,7 @@ fn widest_spread(members: [Member]) -> Axis {
   Axis.all.max_by(axis => {
     lows = members.map(member => Int(member.bounds.span(axis).low))
     (lows.max() else 0) - (lows.min() else 0)
-  }) else panic("there are three axes")
+  }) else never
 }
 
 // Returns the other boxes that touch this member.

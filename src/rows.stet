@@ -51,7 +51,7 @@ pub fn lay_out(
   guides: Guides,
   track: Track,
 ) -> List<Length> {
-  proved require has_room(split, size, length)
+  proved require has_room(split, size, length) and split.uses_guides_below(guides.reaches.size)
   claim is_row_of(split, result, length)
 
   var best = line_up(split, size, length, guides, track) else never
@@ -90,9 +90,10 @@ data Row {
 // Each cut that snaps ends a section of the row, and each section is shared out by itself. So the
 // pieces on both sides of a cut give way together.
 fn line_up(split: Split, size: Size, length: Length, guides: Guides, track: Track) -> Row? {
-  proved require is_row_size(split, size)
+  proved require is_row_size(split, size) and split.uses_guides_below(guides.reaches.size)
   claim (result is not none) == has_room(split, size, length)
   claim if result is some(row) { is_row_of(split, row.lengths, length) }
+  claim never panics
 
   sizings = List.filled_by(size, at => split.piece(size, at).sizing)
   proof room_is_as_written_out(split, sizings, length)
@@ -102,6 +103,9 @@ fn line_up(split: Split, size: Size, length: Length, guides: Guides, track: Trac
   var behind = Demand {}, ahead = Demand.of(sizings)
   for at, sizing in sizings {
     invariant row.lengths.size <= at and fills(sizings[..row.lengths.size], row.lengths, placed)
+    invariant cut == unguided[..at].sum()
+    invariant behind.is_of(sizings[row.lengths.size..at]) and ahead.is_of(sizings[at..])
+    invariant is_fillable(sizings[row.lengths.size..], length - placed)
 
     cut += unguided[at]
     behind.count_in(sizing, 1)
@@ -109,6 +113,9 @@ fn line_up(split: Split, size: Size, length: Length, guides: Guides, track: Trac
     guide = split.piece(size, at).snap else continue
     if behind.stretchy_count == 0 or ahead.stretchy_count == 0 { continue }
 
+    prove behind.is_of(sizings[row.lengths.size..at + 1]) and ahead.is_of(sizings[at + 1..])
+    prove sizings[row.lengths.size..at + 1].any(each => each.stretches)
+    prove sizings[at + 1..].any(each => each.stretches)
     (first, last) = (placed + behind.minimum, length - ahead.minimum)
     line = guides.nearest(Search { guide, track, cut, first, last }) else {
       row.is_lined_up = false
@@ -128,20 +135,28 @@ fn line_up(split: Split, size: Size, length: Length, guides: Guides, track: Trac
 }
 
 fn section(sizings: [Sizing], length: Length) -> List<Length> {
-  share_out(sizings, length) else panic("a cut only snaps where the pieces on both sides fit")
+  proved require is_fillable(sizings, length)
+  claim fills(sizings, result, length)
+
+  share_out(sizings, length) else never
 }
 
 // What some pieces ask for in all.
 data Demand { minimum: Int = 0, stretchy_count: Int = 0 }
 
-fn Demand.of(sizings: [Sizing]) -> Demand {
+spec fn Demand.is_of(self, sizings: [Sizing]) -> Bool {
+  @minimum == sizings.sum(each => each.minimum)
+    and @stretchy_count == sizings.count(each => each.stretches)
+}
+
+inline fn Demand.of(sizings: [Sizing]) -> Demand {
   Demand {
     minimum: sizings.sum(each => each.minimum),
     stretchy_count: sizings.count(each => each.stretches),
   }
 }
 
-fn Demand.count_in(edit self, sizing: Sizing, times: Int) {
+inline fn Demand.count_in(edit self, sizing: Sizing, times: Int) {
   @minimum += times * sizing.minimum
   if sizing.stretches { @stretchy_count += times }
 }

@@ -47,6 +47,7 @@ pub data Piece {
 
 // Returns piece number `at`, when the split is written out as a row of `size` pieces.
 pub fn Split.piece(self, size: Size, at: Size) -> read Piece {
+  proved require is_row_size(self, size) and at < size
   claim piece_at(self, size, at) == some(result)
 
   if at < @before.size { return @before[at] }
@@ -82,6 +83,12 @@ pub spec fn Split.is_linked(self, rule_count: Int, guide_count: Int) -> Bool {
   (every piece in @before { piece.is_linked(rule_count, guide_count) })
     and (every piece in @repeated { piece.is_linked(rule_count, guide_count) })
     and (every piece in @after { piece.is_linked(rule_count, guide_count) })
+}
+
+pub spec fn Split.uses_guides_below(self, guide_count: Int) -> Bool {
+  every piece in @before + @repeated + @after {
+    if piece.snap is some(guide) { guide < guide_count }
+  }
 }
 
 pub spec fn Piece.is_linked(self, rule_count: Int, guide_count: Int) -> Bool {

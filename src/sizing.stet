@@ -1,6 +1,6 @@
 // Shares out a length among a row of fixed and stretchy pieces.
 
-import ./geometry { Length }
+import ./geometry { Length, max_coordinate }
 
 // How long a piece may be. A stretchy one takes a share in proportion to its ideal length.
 pub data Sizing { minimum: Length, ideal: Length, stretches: Bool }
@@ -55,6 +55,7 @@ pub proof fn filled_row_is_fillable(row: [Sizing], lengths: [Length], total: Int
 pub fn share_out(row: [Sizing], length: Length) -> List<Length>? {
   claim (result is not none) == is_fillable(row, length)
   claim if result is some(lengths) { fills(row, lengths, length) }
+  claim never panics
 
   if not can_fill(row, length) { return none }
 
@@ -116,7 +117,9 @@ fn is_cramped(piece: Sizing, room: Int, weight: Int) -> Bool {
 fn share_by_weight(row: [Sizing], room: Int, weight: Int) -> List<Length> {
   proved require weight == row.sum(weight_of) and (weight > 0 or room == 0)
   proved require every piece in row { not is_cramped(piece, room, weight) }
+  proved require 0 <= room <= 2 * max_coordinate and row.size <= 2 * max_coordinate
   claim fills(row, result, room + row.sum(fixed_length))
+  claim never panics
 
   var lengths = List<Length>(), carry = weight / 2
   spec var given = 0
