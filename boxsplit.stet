@@ -49,6 +49,10 @@ pub fn apply(grammar: Grammar, starts: [Start], options: Options = Options {}) -
   // A part that needs an open face is never placed against another box.
   claim if succeeds { promises.needed_faces_are_open(grammar, result) }
 
+  // Each part takes the first alternative of its rule that suits it, and is `:no_fit` only if none
+  // does.
+  claim if succeeds { grow.are_grown_by_rules(grammar, starts, options, result) }
+
   claim terminates
 
   // The recursion is at most 1,000 levels deep. The exception in std is for a guide with 2^48

@@ -2,12 +2,17 @@
 
 part proofs/grow
 
+import ./choices {
+  bounds_of, follows_rules, gives, has_needs_met, is_met, is_ruled_out, leave_faces_open,
+  lengths_of, marks_by, marks_of, marks_of_all, own_marks, site_of, sites_of, solids_beside, suits,
+  takes_first_that_suits, trees_follow_rules,
+}
 import ./geometry {
   Axis, Bounds, Coordinate, Face, Facing, origin_of, outer_axis, outer_face, outer_facing, slice,
-  is_against, only_adjacent_tiles_touch, touch, tile, are_slices, reached, near_end,
+  is_against, only_adjacent_tiles_touch, tile_is_inside, touch, tile, are_slices, reached, near_end,
 }
-import ./guides { Guides, Line, Track }
-import ./neighbors { Crowd, Member, is_neighbor, is_open }
+import ./guides { Guides, Line, Track, seen_at }
+import ./neighbors { Crowd, Member, has_member, is_another, is_neighbor, is_open, members_of }
 import ./parse { Grammar, guide_id, rule_id }
 import ./promises {
   distant_box_hides_nothing, is_clear_of, is_clear_within, minimum_sizes_fit, needed_faces_are_open,
@@ -15,9 +20,9 @@ import ./promises {
 }
 import ./sizing { allows }
 import ./rules {
-  is_row_size, piece_at, Alternative, Condition, Detail, GuideId, Rule, RuleId, empty_rule,
+  is_row_size, piece_at, Alternative, Condition, Detail, GuideId, Rule, RuleId, Split, empty_rule,
 }
-import ./rows { can_be_filled, lay_out, row_size }
+import ./rows { can_be_filled, is_layout, lay_out, row_size }
 import ./tree { Choice, Part, Site, new_part }
 
 // A rule may use itself, so it may never stop. A tree of this depth still fits on the stack.
@@ -65,12 +70,15 @@ pub fn grow_all(grammar: Grammar, starts: [Start], options: Options) -> List<Par
   }
 
   claim if succeeds { needed_faces_are_open(grammar, result) }
+  claim if succeeds { are_grown_by_rules(grammar, starts, options, result) }
 
   guides = given_guides(grammar, options.guide_lines)
   var progress = Progress { options, guides, parts_left: options.max_parts }
   progress.count_parts(starts.size)
 
-  crowd = Crowd.of(starts.map(start => start.bounds))
+  boxes = starts.map(start => start.bounds)
+  crowd = Crowd.of(boxes)
+  spec given = given_lines(grammar, options.guide_lines)
   var trees = List<Part>()
   for i, start in starts {
     invariant are_trees_of(starts[..i], trees) and minimum_sizes_fit(grammar, trees)
@@ -79,11 +87,15 @@ pub fn grow_all(grammar: Grammar, starts: [Start], options: Options) -> List<Par
         and every j, other in starts { j == k or is_clear_of(grammar.rules, tree, other.bounds) }
     }
 
+    invariant trees_follow_rules(grammar, options.detail, trees, boxes, given)
+    invariant progress.guides.lines == given + marks_of_all(grammar.rules, trees, 0)
+
     rule = rule_id(grammar, start.label) else fail :unknown_label(start.label)
     site = Site { rule, bounds: start.bounds, facing: start.facing }
     neighbors = crowd.neighbors_of(Member { index: i, bounds: start.bounds })
     if unmet_need(grammar.rules, site, neighbors) is some(face) { fail :hidden_start(i, face) }
-    tree = grow(grammar, site, neighbors, Descent {}, edit progress)
+    proof crowd_finds_the_others(crowd, boxes, i, neighbors)
+    tree = grow(grammar, site, neighbors, proof_only(boxes.without(i)), Descent {}, edit progress)
     prove every j, other in starts { j == i or is_clear_of(grammar.rules, tree, other.bounds) } by {
       if not touch(start.bounds, other.bounds) {
         distant_box_hides_nothing(grammar.rules, tree, other.bounds)
@@ -96,6 +108,7 @@ pub fn grow_all(grammar: Grammar, starts: [Start], options: Options) -> List<Par
       }
     }
 
+    proof one_more_tree(grammar, options.detail, trees, tree, boxes, given)
     trees.push(tree)
   }
 
@@ -110,11 +123,42 @@ pub spec fn are_trees_of(starts: [Start], trees: [Part]) -> Bool {
   }
 }
 
+pub spec fn are_grown_by_rules(
+  grammar: Grammar,
+  starts: [Start],
+  options: Options,
+  trees: [Part],
+) -> Bool {
+  boxes = starts.map(start => start.bounds)
+  trees_follow_rules(
+    grammar,
+    options.detail,
+    trees,
+    boxes,
+    given_lines(grammar, options.guide_lines),
+  )
+}
+
+// The caller's lines are at level 0, so every split sees them.
+pub spec fn given_lines(grammar: Grammar, lines: [GuideLine]) -> [Line] {
+  lines.flat_map(line => given_line(grammar, line))
+}
+
+spec fn given_line(grammar: Grammar, line: GuideLine) -> [Line] {
+  guide = guide_id(grammar, line.guide) else return []
+  [Line { guide, axis: line.axis, at: line.at, detail: 0 }]
+}
+
 fn given_guides(grammar: Grammar, lines: [GuideLine]) -> Guides fails Problem {
-  claim if succeeds { result.reaches == grammar.guide_reaches }
+  claim if succeeds {
+    result.reaches == grammar.guide_reaches and result.lines == given_lines(grammar, lines)
+  }
 
   var guides = Guides(grammar.guide_reaches)
-  for line in lines {
+  for i, line in lines {
+    invariant guides.reaches == grammar.guide_reaches
+      and guides.lines == given_lines(grammar, lines[..i])
+
     guide = guide_id(grammar, line.guide) else fail :unknown_guide(line.guide)
     guides.add(Line { guide, axis: line.axis, at: line.at, detail: 0 })
   }
@@ -136,23 +180,35 @@ fn Progress.count_parts(edit self, count: Size) fails Problem {
   @parts_left -= count
 }
 
-// `neighbors` has the solid boxes outside the site that may hide its faces.
+// `neighbors` has the solid boxes outside the site that may hide its faces. `others` has the rest
+// of them too, for the claims.
 fn grow(
   grammar: Grammar,
   site: Site,
   neighbors: [Bounds],
+  others: ProofOnly<List<Bounds>>,
   descent: Descent,
   edit progress: Progress,
 ) -> Part fails Problem {
   decreases max(max_levels + 1 - descent.level, 0)
   proved require has_needs_met(grammar.rules, site, neighbors)
+  proved require are_nearest(neighbors, others, site.bounds)
   proved require progress.guides.reaches == grammar.guide_reaches
   claim progress.guides.reaches == grammar.guide_reaches
     and progress.options == old progress.options
-  claim if succeeds { is_at(result, site) and sizes_fit(grammar.rules, result) }
+  claim if succeeds { site_of(result) == site and sizes_fit(grammar.rules, result) }
   claim if succeeds {
     is_clear_within(grammar.rules, result)
       and every other in neighbors { is_clear_of(grammar.rules, result, other) }
+  }
+
+  spec lines = old progress.guides.lines
+  claim if succeeds {
+    follows_rules(grammar, progress.options.detail, result, others, lines, descent.detail)
+  }
+
+  claim if succeeds {
+    progress.guides.lines == lines + marks_of(grammar.rules, result, descent.detail)
   }
 
   rules = grammar.rules
@@ -162,41 +218,114 @@ fn grow(
   if rule.detail > progress.options.detail { return new_part(rule.label, site, :coarse) }
 
   inner = Descent { level: descent.level + 1, detail: max(descent.detail, rule.detail) }
-  for index, alternative in rule.alternatives {
-    if not alternative.conditions.all(condition => holds(condition, site, neighbors)) { continue }
-    plan = plan_for(alternative, site, inner.detail, progress) else continue
-    if not meets_needs(rules, plan.pieces, neighbors) { continue }
-    progress.count_parts(plan.pieces.size)
-    for line in plan.marks { progress.guides.add(line) }
+  (index, plan) = choose(grammar, site, neighbors, others, inner.detail, progress)
+    else return new_part(rule.label, site, :no_fit)
+  progress.count_parts(plan.pieces.size)
+  progress.guides.add_all(plan.marks)
 
-    var children = List<Part>()
-    children.reserve(plan.pieces.size)
-    for i, piece in plan.pieces {
-      invariant children.size == i and every j in 0..i {
-        is_at(children[j], plan.pieces[j]) and sizes_fit(rules, children[j])
-      }
-
-      invariant every j in 0..i {
-        is_clear_among(rules, children[j], plan.pieces, j, neighbors)
-      }
-
-      around = neighbors_of_piece(plan.pieces, i, neighbors)
-
-      // allow(deep-input): max_levels limits the depth.
-      child = grow(grammar, piece, around, inner, edit progress)
-      proof clear_of_what_touches(rules, child, site.bounds, plan, i, neighbors, around)
-      children.push(child)
+  var children = List<Part>()
+  children.reserve(plan.pieces.size)
+  for i, piece in plan.pieces {
+    invariant children.size == i and every j in 0..i {
+      site_of(children[j]) == plan.pieces[j] and sizes_fit(rules, children[j])
     }
 
-    prove children.map(child => child.bounds) == bounds_of(plan.pieces)
-    choice = Choice { alternative: index, toward: plan.toward }
-    return new_part(rule.label, site, :split(choice), children)
+    invariant every j in 0..i {
+      is_clear_among(rules, children[j], plan.pieces, j, neighbors)
+    }
+
+    invariant progress.guides.reaches == grammar.guide_reaches
+      and progress.options == old progress.options
+    invariant progress.guides.lines
+      == lines + plan.marks + marks_of_all(rules, children, inner.detail)
+    invariant pieces_follow_rules(
+      grammar,
+      progress.options.detail,
+      children,
+      plan.pieces,
+      others,
+      lines + plan.marks,
+      inner.detail,
+    )
+
+    around = neighbors_of_piece(plan.pieces, i, neighbors)
+    spec beside = others + solids_beside(plan.pieces, i)
+    proof piece_has_its_nearest(site.bounds, plan.toward, plan.pieces, i, neighbors, others)
+
+    // allow(deep-input): max_levels limits the depth.
+    child = grow(grammar, piece, around, proof_only(beside), inner, edit progress)
+    proof clear_of_what_touches(rules, child, site.bounds, plan, i, neighbors, around)
+    proof one_more_piece(
+      grammar,
+      progress.options.detail,
+      children,
+      child,
+      plan.pieces,
+      others,
+      lines + plan.marks,
+      inner.detail,
+    )
+    children.push(child)
   }
 
-  new_part(rule.label, site, :no_fit)
+  prove children.map(child => child.bounds) == bounds_of(plan.pieces)
+  prove sites_of(children) == plan.pieces
+  new_part(rule.label, site, :split(Choice { alternative: index, toward: plan.toward }), children)
+}
+
+// Returns the first of the site's alternatives that suits it, and its position among them.
+fn choose(
+  grammar: Grammar,
+  site: Site,
+  neighbors: [Bounds],
+  others: ProofOnly<List<Bounds>>,
+  detail: Detail,
+  progress: Progress,
+) -> (Size, Plan)? fails Problem {
+  proved require site.rule < grammar.rules.size and are_nearest(neighbors, others, site.bounds)
+  proved require progress.guides.reaches == grammar.guide_reaches
+  spec options = grammar.rules[site.rule].alternatives
+  spec seen = seen_at(progress.guides.lines, detail)
+  claim if succeeds and result is none {
+    every skipped in options { is_ruled_out(grammar, skipped, site, others, seen, detail) }
+  }
+
+  claim if succeeds and result is some((index, plan)) {
+    index < options.size
+      and plan.is_for(options[index].split, site, detail)
+      and suits(grammar, options[index], site, others, seen, detail, plan.pieces)
+      and (every condition in options[index].conditions { is_met(condition, site, others) })
+      and (every i, piece in plan.pieces {
+        has_needs_met(grammar.rules, piece, around_piece(plan.pieces, i, neighbors))
+      })
+      and every k in 0..index {
+        is_ruled_out(grammar, options[k], site, others, seen, detail)
+      }
+  }
+
+  for index, alternative in grammar.rules[site.rule].alternatives {
+    invariant every k in 0..index {
+      is_ruled_out(grammar, options[k], site, others, seen, detail)
+    }
+
+    prove every condition in alternative.conditions {
+      is_met(condition, site, neighbors) == is_met(condition, site, others)
+    }
+
+    if not alternative.conditions.all(condition => holds(condition, site, neighbors)) { continue }
+    plan = plan_for(alternative, site, detail, progress) else continue
+    proof nearest_decide_needs(
+      grammar.rules, site.bounds, plan.toward, plan.pieces, neighbors, others,
+    )
+    if meets_needs(grammar.rules, plan.pieces, neighbors) { return (index, plan) }
+  }
+
+  none
 }
 
 fn holds(condition: Condition, site: Site, neighbors: [Bounds]) -> Bool {
+  claim result == is_met(condition, site, neighbors)
+
   match condition {
     :at_least(axis, length) => site.bounds.length(outer_axis(site.facing, axis)) >= length
     :open(face) => is_open(site.bounds, outer_face(site.facing, face), neighbors)
@@ -253,18 +382,16 @@ fn plan_for(alternative: Alternative, site: Site, detail: Detail, progress: Prog
     )
   }
 
+  claim if succeeds and result is some(plan) { plan.is_for(alternative.split, site, detail) }
   claim if succeeds and result is some(plan) {
-    tile(site.bounds, plan.toward, bounds_of(plan.pieces))
-  }
-
-  claim if succeeds and result is some(plan) {
-    plan.toward == outer_face(site.facing, alternative.split.toward)
-      and is_row_size(alternative.split, plan.pieces.size)
-      and every i, placed in plan.pieces {
-        piece_at(alternative.split, plan.pieces.size, i) is some(piece)
-          and placed.rule == piece.rule
-          and allows(piece.sizing, placed.bounds.length(plan.toward.axis))
-      }
+    gives(
+      alternative.split,
+      site,
+      progress.guides.reaches,
+      seen_at(progress.guides.lines, detail),
+      detail,
+      plan.pieces,
+    )
   }
 
   split = alternative.split
@@ -283,9 +410,11 @@ fn plan_for(alternative: Alternative, site: Site, detail: Detail, progress: Prog
     invariant every j in 0..i {
       piece_at(split, lengths.size, j) is some(earlier)
         and pieces[j].rule == earlier.rule
+        and pieces[j].facing == outer_facing(site.facing, earlier.facing)
         and pieces[j].bounds.length(toward.axis) == lengths[j]
     }
 
+    invariant marks == marks_by(split, lengths.size, toward, pieces, detail)
     invariant reached(site.bounds, toward, bounds_of(pieces), i)
       == near_end(site.bounds, toward) + offset
 
@@ -298,5 +427,14 @@ fn plan_for(alternative: Alternative, site: Site, detail: Detail, progress: Prog
     }
   }
 
+  prove lengths_of(pieces, toward) == lengths
+  prove is_layout(
+    split,
+    length,
+    track,
+    progress.guides.reaches,
+    seen_at(progress.guides.lines, detail),
+    lengths,
+  )
   Plan { toward, pieces, marks }
 }

@@ -10,6 +10,11 @@ type Place = Int where -3 * max_coordinate <= it <= 3 * max_coordinate
 // A line, and the level of detail that drew it.
 pub data Line { guide: GuideId, axis: Axis, at: Place, detail: Detail }
 
+// The lines that a split at this level sees.
+pub spec fn seen_at(lines: [Line], level: Int) -> [Line] {
+  lines.filter(line => line.detail <= level)
+}
+
 // This is a set, but only the sorted map has claims.
 type Positions = SortedMap<Place, ()>
 
@@ -68,6 +73,12 @@ pub fn Guides.add(edit self, line: Line) {
   edit layers = @layers.get_or_insert((line.guide, line.axis), Map())
   add_position(edit layers.get_or_insert(line.detail, no_positions()), line.at)
   @lines = proof_only(@lines + [line])
+}
+
+pub fn Guides.add_all(edit self, lines: [Line]) {
+  claim @lines == old @lines + lines and @reaches == old @reaches
+
+  for line in lines { @add(line) }
 }
 
 fn no_positions() -> Positions {

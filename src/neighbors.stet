@@ -22,8 +22,17 @@ pub spec fn has_member(crowd: Crowd, member: Member) -> Bool {
   }
 }
 
+pub spec fn members_of(crowd: Crowd) -> [Member] {
+  match crowd {
+    :nobody => []
+    :one(only) => [only]
+    :halves(_, lower, upper) => members_of(lower) + members_of(upper)
+  }
+}
+
 pub fn Crowd.of(boxes: [Bounds]) -> Crowd {
   claim every index in 0..boxes.size { has_member(result, Member { index, bounds: boxes[index] }) }
+  claim every member in members_of(result) { boxes.get(member.index) == member.bounds }
 
   gather(List.filled_by(boxes.size, index => Member { index, bounds: boxes[index] }))
 }
@@ -31,6 +40,7 @@ pub fn Crowd.of(boxes: [Bounds]) -> Crowd {
 fn gather(take members: List<Member>) -> Crowd {
   decreases members.size
   claim every member in old members { has_member(result, member) }
+  claim every member in members_of(result) { (old members).has(member) }
 
   [first, ..] = members else return :nobody
   if members.size == 1 { return :one(first) }
@@ -58,6 +68,8 @@ pub fn Crowd.neighbors_of(self, member: Member) -> List<Bounds> {
     if is_neighbor(self, member, other) { result.has(other.bounds) }
   }
 
+  claim every bounds in result { is_another(self, member, bounds) }
+
   var found = List<Bounds>()
   @add_neighbors(member, edit found)
   found
@@ -67,8 +79,14 @@ pub spec fn is_neighbor(crowd: Crowd, member: Member, other: Member) -> Bool {
   has_member(crowd, other) and other.index != member.index and touch(member.bounds, other.bounds)
 }
 
+// These are the bounds of some other member of the crowd.
+pub spec fn is_another(crowd: Crowd, member: Member, bounds: Bounds) -> Bool {
+  any other in members_of(crowd) { other.index != member.index and other.bounds == bounds }
+}
+
 fn Crowd.add_neighbors(self, member: Member, edit found: List<Bounds>) {
   claim every earlier in old found { found.has(earlier) }
+  claim every bounds in found { (old found).has(bounds) or is_another(self, member, bounds) }
   claim every other: Member {
     if is_neighbor(self, member, other) { found.has(other.bounds) }
   }

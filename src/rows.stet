@@ -3,13 +3,15 @@
 part proofs/rows
 
 import ./geometry { Length }
-import ./guides { Guides, Search, Track }
+import ./guides { Guides, Line, Search, Track, seen_at }
 import ./rules { Piece, Split, is_row_size, piece_at }
 import ./sizing { Sizing, allows, filled_row_is_fillable, fills, is_fillable, share_out }
 
 // Returns how many pieces the split has at this length, or none if it can't fill that length. The
 // repeated pieces come as many times as is nearest to their ideal sizes, if their minimums allow.
 pub fn row_size(split: Split, length: Length) -> Size? {
+  claim never panics
+  claim terminates
   claim if result is some(size) { has_room(split, size, length) }
   claim if result is none { not can_be_filled(split, length) } by {
     prove every lengths: List<Length> { not is_row_of(split, lengths, length) } by {
@@ -53,6 +55,8 @@ pub fn lay_out(
 ) -> List<Length> {
   proved require has_room(split, size, length) and split.uses_guides_below(guides.reaches.size)
   claim is_row_of(split, result, length)
+  claim never panics
+  claim terminates
 
   var best = line_up(split, size, length, guides, track) else never
   if best.is_lined_up or split.repeated.is_empty() { return best.lengths }
@@ -76,6 +80,25 @@ pub spec fn is_row_of(split: Split, lengths: [Length], total: Int) -> Bool {
 // Some number of repeats, and some length for each piece, would fill the total.
 pub spec fn can_be_filled(split: Split, total: Int) -> Bool {
   any lengths: List<Length> { is_row_of(split, lengths, total) }
+}
+
+// These are the lengths that `row_size` and `lay_out` give, when the split sees just these lines.
+pub spec fn is_layout(
+  split: Split,
+  length: Length,
+  track: Track,
+  reaches: [Length],
+  seen: [Line],
+  lengths: [Length],
+) -> Bool {
+  split.uses_guides_below(reaches.size)
+    and row_size(split, length) is some(size)
+    and any guides: Guides {
+      guides.reaches == reaches
+        and seen_at(guides.lines, track.detail) == seen
+        and lay_out(split, size, length, guides, track) returns _
+        and lay_out(split, size, length, guides, track) == lengths
+    }
 }
 
 data Row {

@@ -2,19 +2,17 @@
 
 part of grow
 
-spec fn bounds_of(sites: [Site]) -> [Bounds] { sites.map(site => site.bounds) }
-
-spec fn is_at(part: Part, site: Site) -> Bool {
-  part.rule == site.rule and part.bounds == site.bounds and part.facing == site.facing
-}
-
-spec fn has_needs_met(rules: [Rule], site: Site, neighbors: [Bounds]) -> Bool {
-  rule = rules.get(site.rule) else return false
-  every face in rule.open_faces {
-    every other in neighbors {
-      not is_against(site.bounds, outer_face(site.facing, face), other)
+// The plan's pieces tile the site as the split allows, and it marks the lines that the split names.
+spec fn Plan.is_for(self, split: Split, site: Site, level: Detail) -> Bool {
+  @toward == outer_face(site.facing, split.toward)
+    and tile(site.bounds, @toward, bounds_of(@pieces))
+    and @marks == marks_by(split, @pieces.size, @toward, @pieces, level)
+    and is_row_size(split, @pieces.size)
+    and every i, placed in @pieces {
+      piece_at(split, @pieces.size, i) is some(piece)
+        and placed.rule == piece.rule
+        and allows(piece.sizing, placed.bounds.length(@toward.axis))
     }
-  }
 }
 
 // The part, which is piece number `at`, is clear of the other solid pieces and of what's outside.
@@ -43,7 +41,9 @@ proof fn clear_of_what_touches(
   around: [Bounds],
 ) {
   require tile(whole, plan.toward, bounds_of(plan.pieces)) and at < plan.pieces.size
-  require is_at(part, plan.pieces[at]) and sizes_fit(rules, part) and is_clear_within(rules, part)
+  require site_of(part) == plan.pieces[at]
+    and sizes_fit(rules, part)
+    and is_clear_within(rules, part)
   require around == around_piece(plan.pieces, at, outside)
   require every other in around { is_clear_of(rules, part, other) }
   claim is_clear_among(rules, part, plan.pieces, at, outside)
@@ -71,4 +71,150 @@ spec fn around_piece(pieces: [Site], at: Int, outside: [Bounds]) -> [Bounds] {
 
 spec fn solid_at(pieces: [Site], at: Int) -> [Bounds] {
   if pieces.get(at) is some(piece) and piece.rule != empty_rule { [piece.bounds] } else { [] }
+}
+
+// `neighbors` has just some of the `others`, but it has all those that touch the box.
+spec fn are_nearest(neighbors: [Bounds], others: [Bounds], bounds: Bounds) -> Bool {
+  (every other in neighbors { others.has(other) })
+    and every other in others { not touch(bounds, other) or neighbors.has(other) }
+}
+
+proof fn crowd_finds_the_others(crowd: Crowd, boxes: [Bounds], at: Size, neighbors: [Bounds]) {
+  require at < boxes.size
+  require every index in 0..boxes.size { has_member(crowd, Member { index, bounds: boxes[index] }) }
+  require every member in members_of(crowd) { boxes.get(member.index) == member.bounds }
+
+  spec member = Member { index: at, bounds: boxes[at] }
+
+  require every other: Member {
+    if is_neighbor(crowd, member, other) { neighbors.has(other.bounds) }
+  }
+
+  require every bounds in neighbors { is_another(crowd, member, bounds) }
+
+  claim are_nearest(neighbors, boxes.without(at), boxes[at])
+}
+
+proof fn piece_has_its_nearest(
+  whole: Bounds,
+  toward: Face,
+  pieces: [Site],
+  at: Int,
+  neighbors: [Bounds],
+  others: [Bounds],
+) {
+  require tile(whole, toward, bounds_of(pieces)) and 0 <= at < pieces.size
+  require are_nearest(neighbors, others, whole)
+  claim are_nearest(
+    around_piece(pieces, at, neighbors),
+    others + solids_beside(pieces, at),
+    pieces[at].bounds,
+  )
+
+  tile_is_inside(whole, toward, bounds_of(pieces), at)
+  prove every j, other in pieces {
+    if touch(pieces[at].bounds, other.bounds) { at - 1 <= j <= at + 1 }
+  } by {
+    only_adjacent_tiles_touch(whole, toward, bounds_of(pieces), at, j)
+  }
+}
+
+proof fn nearest_decide_needs(
+  rules: [Rule],
+  whole: Bounds,
+  toward: Face,
+  pieces: [Site],
+  neighbors: [Bounds],
+  others: [Bounds],
+) {
+  require tile(whole, toward, bounds_of(pieces)) and are_nearest(neighbors, others, whole)
+  claim leave_faces_open(rules, pieces, others) == every i, piece in pieces {
+    has_needs_met(rules, piece, around_piece(pieces, i, neighbors))
+  }
+
+  prove every i, piece in pieces {
+    has_needs_met(rules, piece, around_piece(pieces, i, neighbors))
+      == has_needs_met(rules, piece, others + solids_beside(pieces, i))
+  } by {
+    piece_has_its_nearest(whole, toward, pieces, i, neighbors, others)
+    same_needs_met(
+      rules,
+      piece,
+      around_piece(pieces, i, neighbors),
+      others + solids_beside(pieces, i),
+    )
+  }
+}
+
+proof fn same_needs_met(rules: [Rule], site: Site, neighbors: [Bounds], others: [Bounds]) {
+  require are_nearest(neighbors, others, site.bounds)
+  claim has_needs_met(rules, site, neighbors) == has_needs_met(rules, site, others)
+}
+
+// The first pieces of a split have grown into `parts`, each by its own rule.
+spec fn pieces_follow_rules(
+  grammar: Grammar,
+  detail: Detail,
+  parts: [Part],
+  pieces: [Site],
+  others: [Bounds],
+  lines: [Line],
+  level: Detail,
+) -> Bool {
+  every i, part in parts {
+    follows_rules(
+      grammar,
+      detail,
+      part,
+      others + solids_beside(pieces, i),
+      lines + marks_of_all(grammar.rules, parts[..i], level),
+      level,
+    )
+  }
+}
+
+proof fn one_more_piece(
+  grammar: Grammar,
+  detail: Detail,
+  parts: [Part],
+  next: Part,
+  pieces: [Site],
+  others: [Bounds],
+  lines: [Line],
+  level: Detail,
+) {
+  require pieces_follow_rules(grammar, detail, parts, pieces, others, lines, level)
+  require follows_rules(
+    grammar,
+    detail,
+    next,
+    others + solids_beside(pieces, parts.size),
+    lines + marks_of_all(grammar.rules, parts, level),
+    level,
+  )
+  claim pieces_follow_rules(grammar, detail, parts + [next], pieces, others, lines, level)
+
+  prove every i in 0..=parts.size { (parts + [next])[..i] == parts[..i] }
+}
+
+proof fn one_more_tree(
+  grammar: Grammar,
+  detail: Detail,
+  trees: [Part],
+  next: Part,
+  boxes: [Bounds],
+  given: [Line],
+) {
+  require trees_follow_rules(grammar, detail, trees, boxes, given) and trees.size < boxes.size
+  require follows_rules(
+    grammar,
+    detail,
+    next,
+    boxes.without(trees.size),
+    given + marks_of_all(grammar.rules, trees, 0),
+    0,
+  )
+  claim trees_follow_rules(grammar, detail, trees + [next], boxes, given)
+
+  prove every i in 0..=trees.size { (trees + [next])[..i] == trees[..i] }
 }

@@ -1,0 +1,243 @@
+// What it means for a tree to make the choices that its rules ask for. Only claims use these.
+
+import ./geometry {
+  Bounds, Face, Length, is_against, origin_of, outer_axis, outer_face, outer_facing, tile,
+}
+import ./guides { Line, Track, seen_at }
+import ./parse { Grammar }
+import ./rows { can_be_filled, is_layout, is_row_of }
+import ./rules { Alternative, Condition, Detail, Rule, Split, empty_rule, piece_at }
+import ./tree { Part, Site }
+
+// Each tree follows the rules, among all the other starts and the lines of the trees before it.
+pub spec fn trees_follow_rules(
+  grammar: Grammar,
+  detail: Detail,
+  trees: [Part],
+  boxes: [Bounds],
+  given: [Line],
+) -> Bool {
+  trees.size <= boxes.size and every i, tree in trees {
+    follows_rules(
+      grammar,
+      detail,
+      tree,
+      boxes.without(i),
+      given + marks_of_all(grammar.rules, trees[..i], 0),
+      0,
+    )
+  }
+}
+
+// At every depth, a part is finished, is left coarse, or takes the first alternative that suits it.
+// `detail` is the level that was asked for, and `level_above` is that of the split that made the
+// part. `others` has every solid box outside the part, and `lines` every guide line so far.
+pub spec fn follows_rules(
+  grammar: Grammar,
+  detail: Detail,
+  part: Part,
+  others: [Bounds],
+  lines: [Line],
+  level_above: Detail,
+) -> Bool {
+  rule = grammar.rules.get(part.rule) else return false
+  if rule.alternatives.is_empty() { return part.outcome == :finished }
+  if rule.detail > detail { return part.outcome == :coarse }
+
+  level = max(level_above, rule.detail)
+  takes_first_that_suits(grammar, rule.alternatives, part, others, seen_at(lines, level), level)
+    and every i, child in part.children {
+      follows_rules(
+        grammar,
+        detail,
+        child,
+        others + solids_beside(sites_of(part.children), i),
+        lines
+          + own_marks(grammar.rules, part, level)
+          + marks_of_all(grammar.rules, part.children[..i], level),
+        level,
+      )
+    }
+}
+
+pub spec fn takes_first_that_suits(
+  grammar: Grammar,
+  alternatives: [Alternative],
+  part: Part,
+  others: [Bounds],
+  seen: [Line],
+  level: Detail,
+) -> Bool {
+  site = site_of(part)
+  match part.outcome {
+    :no_fit => every skipped in alternatives {
+      is_ruled_out(grammar, skipped, site, others, seen, level)
+    }
+    :split(choice) => alternatives.get(choice.alternative) is some(chosen)
+      and choice.toward == outer_face(part.facing, chosen.split.toward)
+      and suits(grammar, chosen, site, others, seen, level, sites_of(part.children))
+      and every k in 0..choice.alternative {
+        is_ruled_out(grammar, alternatives[k], site, others, seen, level)
+      }
+    :finished | :coarse => false
+  }
+}
+
+// Its conditions hold, it gives these pieces, and each face that they need is open.
+pub spec fn suits(
+  grammar: Grammar,
+  alternative: Alternative,
+  site: Site,
+  others: [Bounds],
+  seen: [Line],
+  level: Detail,
+  pieces: [Site],
+) -> Bool {
+  opaque
+  (every condition in alternative.conditions { is_met(condition, site, others) })
+    and gives(alternative.split, site, grammar.guide_reaches, seen, level, pieces)
+    and leave_faces_open(grammar.rules, pieces, others)
+}
+
+// A condition is false, or no lengths would fill the box, or a face that a piece needs is hidden.
+pub spec fn is_ruled_out(
+  grammar: Grammar,
+  alternative: Alternative,
+  site: Site,
+  others: [Bounds],
+  seen: [Line],
+  level: Detail,
+) -> Bool {
+  opaque
+  split = alternative.split
+  (any condition in alternative.conditions { not is_met(condition, site, others) })
+    or not can_be_filled(split, site.bounds.length(outer_face(site.facing, split.toward).axis))
+    or any pieces: List<Site> {
+      gives(split, site, grammar.guide_reaches, seen, level, pieces)
+        and not leave_faces_open(grammar.rules, pieces, others)
+    }
+}
+
+pub spec fn is_met(condition: Condition, site: Site, others: [Bounds]) -> Bool {
+  match condition {
+    :at_least(axis, length) => site.bounds.length(outer_axis(site.facing, axis)) >= length
+    :open(face) => not is_hidden(site, face, others)
+    :hidden(face) => is_hidden(site, face, others)
+  }
+}
+
+// One of the boxes is against the site's own face, however the site is turned.
+pub spec fn is_hidden(site: Site, face: Face, others: [Bounds]) -> Bool {
+  any other in others {
+    is_against(site.bounds, outer_face(site.facing, face), other)
+  }
+}
+
+pub spec fn leave_faces_open(rules: [Rule], pieces: [Site], others: [Bounds]) -> Bool {
+  every i, piece in pieces {
+    has_needs_met(rules, piece, others + solids_beside(pieces, i))
+  }
+}
+
+pub spec fn has_needs_met(rules: [Rule], site: Site, others: [Bounds]) -> Bool {
+  rule = rules.get(site.rule) else return false
+  every face in rule.open_faces { not is_hidden(site, face, others) }
+}
+
+// The pieces tile the site, with the labels and turns that the split names, and its layout's
+// lengths.
+pub spec fn gives(
+  split: Split,
+  site: Site,
+  reaches: [Length],
+  seen: [Line],
+  level: Detail,
+  pieces: [Site],
+) -> Bool {
+  opaque
+  toward = outer_face(site.facing, split.toward)
+  track = Track { origin: origin_of(site.bounds, toward), toward, detail: level }
+  length = site.bounds.length(toward.axis)
+  lengths = lengths_of(pieces, toward)
+  tile(site.bounds, toward, bounds_of(pieces))
+    and is_row_of(split, lengths, length)
+    and is_layout(split, length, track, reaches, seen, lengths)
+    and every i, placed in pieces {
+      piece_at(split, pieces.size, i) is some(piece)
+        and placed.rule == piece.rule
+        and placed.facing == outer_facing(site.facing, piece.facing)
+    }
+}
+
+// The lines that a tree marks, in order.
+pub spec fn marks_of(rules: [Rule], part: Part, level_above: Detail) -> [Line] {
+  rule = rules.get(part.rule) else return []
+  level = max(level_above, rule.detail)
+  own_marks(rules, part, level) + part.children.flat_map(child => marks_of(rules, child, level))
+}
+
+pub spec fn marks_of_all(rules: [Rule], parts: [Part], level_above: Detail) -> [Line] {
+  parts.flat_map(part => marks_of(rules, part, level_above))
+}
+
+pub spec fn own_marks(rules: [Rule], part: Part, level: Detail) -> [Line] {
+  :split(choice) = part.outcome else return []
+  chosen = rules.get(part.rule)?.alternatives.get(choice.alternative) else return []
+  marks_by(chosen.split, part.children.size, choice.toward, sites_of(part.children), level)
+}
+
+// The lines at the far ends of these pieces, which are the first of a row of `size`.
+pub spec fn marks_by(
+  split: Split,
+  size: Int,
+  toward: Face,
+  pieces: [Site],
+  level: Detail,
+) -> [Line] {
+  decreases pieces.size
+  claim every line in result { line.detail == level }
+
+  last = pieces.last() else return []
+  earlier = marks_by(split, size, toward, pieces[..pieces.size - 1], level)
+  guide = piece_at(split, size, pieces.size - 1)?.mark else return earlier
+  span = last.bounds.span(toward.axis)
+  earlier + [
+    Line {
+      guide,
+      axis: toward.axis,
+      at: if toward.is_high { span.high } else { span.low },
+      detail: level,
+    },
+  ]
+}
+
+// The other pieces of a split, apart from those that are `empty`.
+pub spec fn solids_beside(pieces: [Site], at: Int) -> [Bounds] {
+  opaque
+
+  claim every j, piece in pieces {
+    j == at or piece.rule == empty_rule or result.has(piece.bounds)
+  }
+
+  claim every bounds in result {
+    any j, piece in pieces {
+      j != at and piece.rule != empty_rule and piece.bounds == bounds
+    }
+  }
+
+  last = pieces.last() else return []
+  earlier = solids_beside(pieces[..pieces.size - 1], at)
+  if pieces.size - 1 == at or last.rule == empty_rule { earlier } else { earlier + [last.bounds] }
+}
+
+pub spec fn site_of(part: Part) -> Site {
+  Site { rule: part.rule, bounds: part.bounds, facing: part.facing }
+}
+
+pub spec fn sites_of(parts: [Part]) -> [Site] { parts.map(part => site_of(part)) }
+
+pub spec fn bounds_of(sites: [Site]) -> [Bounds] { sites.map(site => site.bounds) }
+
+pub spec fn lengths_of(sites: [Site], toward: Face) -> [Length] {
+  sites.map(site => site.bounds.length(toward.axis))
+}
