@@ -203,3 +203,19 @@ fn nearer(a: Place?, b: Place?, target: Place) -> Place? {
   (first, second) = (a else return b, b else return a)
   if ((first - target).abs(), first) <= ((second - target).abs(), second) { a } else { b }
 }
+
+// A search depends on nothing but the lines that its split sees.
+pub proof fn same_lines_give_same_answer(a: Guides, b: Guides, search: Search) {
+  require a.reaches == b.reaches and search.guide < a.reaches.size
+  require seen_at(a.lines, search.track.detail) == seen_at(b.lines, search.track.detail)
+  claim a.nearest(search) == b.nearest(search)
+
+  spec (reach, seen) = (a.reaches[search.guide], seen_at(a.lines, search.track.detail))
+  prove every line in a.lines {
+    if search.accepts(line, reach) { seen.has(line) and b.lines.has(line) }
+  }
+
+  prove every line in b.lines {
+    if search.accepts(line, reach) { seen.has(line) and a.lines.has(line) }
+  }
+}

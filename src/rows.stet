@@ -3,7 +3,7 @@
 part proofs/rows
 
 import ./geometry { Length }
-import ./guides { Guides, Line, Search, Track, seen_at }
+import ./guides { Guides, Line, Search, Track, same_lines_give_same_answer, seen_at }
 import ./rules { Piece, Split, is_row_size, piece_at }
 import ./sizing { Sizing, allows, filled_row_is_fillable, fills, is_fillable, share_out }
 
@@ -118,7 +118,7 @@ fn line_up(split: Split, size: Size, length: Length, guides: Guides, track: Trac
   claim if result is some(row) { is_row_of(split, row.lengths, length) }
   claim never panics
 
-  sizings = List.filled_by(size, at => split.piece(size, at).sizing)
+  sizings = written_out(split, size)
   proof room_is_as_written_out(split, sizings, length)
   unguided = try share_out(sizings, length)
 
@@ -155,6 +155,13 @@ fn line_up(split: Split, size: Size, length: Length, guides: Guides, track: Trac
   if placed == 0 { return Row { ..row, lengths: unguided } }
   row.lengths.append(section(sizings[row.lengths.size..], length - placed))
   row
+}
+
+fn written_out(split: Split, size: Size) -> List<Sizing> {
+  proved require is_row_size(split, size)
+  claim result.size == size and is_written_out(split, result)
+
+  List.filled_by(size, at => split.piece(size, at).sizing)
 }
 
 fn section(sizings: [Sizing], length: Length) -> List<Length> {

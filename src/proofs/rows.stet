@@ -67,3 +67,111 @@ proof fn any_row_has_room(split: Split, lengths: [Length], length: Int) {
 spec fn sizing_at(split: Split, size: Int, at: Int) -> Sizing {
   piece_at(split, size, at)?.sizing else Sizing { minimum: 1, ideal: 1, stretches: false }
 }
+
+// A split's lengths depend on nothing but the lines that it sees.
+pub proof fn layout_is_unique(
+  split: Split,
+  length: Length,
+  track: Track,
+  reaches: [Length],
+  seen: [Line],
+  first: [Length],
+  second: [Length],
+) {
+  require is_layout(split, length, track, reaches, seen, first)
+  require is_layout(split, length, track, reaches, seen, second)
+  claim first == second
+
+  if row_size(split, length) is some(size) {
+    prove every a: Guides {
+      every b: Guides {
+        if a.reaches == reaches and look_alike(a, b, track) {
+          if lay_out(split, size, length, a, track) returns x {
+            if lay_out(split, size, length, b, track) returns y { x == y }
+          }
+        }
+      }
+    } by {
+      if a.reaches == reaches and look_alike(a, b, track) {
+        laid_out_alike(split, size, length, a, b, track)
+      }
+    }
+  }
+}
+
+spec fn look_alike(a: Guides, b: Guides, track: Track) -> Bool {
+  a.reaches == b.reaches and seen_at(a.lines, track.detail) == seen_at(b.lines, track.detail)
+}
+
+proof fn laid_out_alike(
+  split: Split,
+  size: Size,
+  length: Length,
+  a: Guides,
+  b: Guides,
+  track: Track,
+) {
+  require has_room(split, size, length) and split.uses_guides_below(a.reaches.size)
+  require look_alike(a, b, track)
+  claim if lay_out(split, size, length, a, track) returns x {
+    if lay_out(split, size, length, b, track) returns y { x == y }
+  }
+
+  lined_up_alike(split, size, length, a, b, track)
+  if not split.repeated.is_empty() {
+    spec fewer = size - split.repeated.size
+    if fewer > split.before.size + split.after.size {
+      lined_up_alike(split, fewer, length, a, b, track)
+    }
+
+    lined_up_alike(split, size + split.repeated.size, length, a, b, track)
+  }
+
+  prove every i in 0..3 {
+    if lay_out.given(split, size, length, a, track).reaches(i)
+        and lay_out.given(split, size, length, b, track).reaches(i) {
+      lay_out.given(split, size, length, a, track).after(i).best
+        == lay_out.given(split, size, length, b, track).after(i).best
+    }
+  }
+}
+
+proof fn lined_up_alike(
+  split: Split,
+  size: Size,
+  length: Length,
+  a: Guides,
+  b: Guides,
+  track: Track,
+) {
+  require is_row_size(split, size) and split.uses_guides_below(a.reaches.size)
+  require look_alike(a, b, track)
+  claim if line_up(split, size, length, a, track) returns x {
+    if line_up(split, size, length, b, track) returns y { x == y }
+  }
+
+  prove every search: Search {
+    if search.track == track and search.guide < a.reaches.size {
+      a.nearest(search) == b.nearest(search)
+    }
+  } by {
+    same_lines_give_same_answer(a, b, search)
+  }
+
+  // The two runs keep in step.
+  prove every i in 0..size + 1 {
+    if line_up.given(split, size, length, a, track).reaches(i)
+        and line_up.given(split, size, length, b, track).reaches(i) {
+      line_up.given(split, size, length, a, track).after(i).row
+          == line_up.given(split, size, length, b, track).after(i).row
+        and line_up.given(split, size, length, a, track).after(i).placed
+          == line_up.given(split, size, length, b, track).after(i).placed
+        and line_up.given(split, size, length, a, track).after(i).cut
+          == line_up.given(split, size, length, b, track).after(i).cut
+        and line_up.given(split, size, length, a, track).after(i).behind
+          == line_up.given(split, size, length, b, track).after(i).behind
+        and line_up.given(split, size, length, a, track).after(i).ahead
+          == line_up.given(split, size, length, b, track).after(i).ahead
+    }
+  }
+}
