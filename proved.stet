@@ -1,9 +1,12 @@
 // The package's promises, in a user's terms. This file is only here for its proofs.
 
+import ./boxsplit { Grammar, Options, Start, apply }
 import ./src/geometry {
   Bounds, Face, Facing, Span, are_slices, is_against, near_end, outer_axis, outer_face,
   outer_facing, reached,
 }
+import ./src/grow { given_lines }
+import ./src/refinement { finer_trees_refine, refines }
 import ./src/tree { Part }
 
 pub data Unit { x: Int, y: Int, z: Int }
@@ -70,6 +73,36 @@ spec fn position(unit: Unit, toward: Face) -> Int {
   }
 
   if toward.is_high { along } else { -along - 1 }
+}
+
+// Asking for more detail only splits parts further. It never moves or replaces one.
+pub proof fn more_detail_only_splits_further(
+  grammar: Grammar,
+  starts: [Start],
+  less: Options,
+  more: Options,
+) {
+  require less.detail <= more.detail and less.guide_lines == more.guide_lines
+  claim if apply(grammar, starts, less) returns coarse {
+    if apply(grammar, starts, more) returns fine {
+      fine.size == coarse.size and every i, tree in coarse { refines(fine[i], tree) }
+    }
+  }
+
+  if apply(grammar, starts, less) returns coarse {
+    if apply(grammar, starts, more) returns fine {
+      spec boxes = starts.map(start => start.bounds)
+      finer_trees_refine(
+        grammar,
+        less.detail,
+        more.detail,
+        coarse,
+        fine,
+        boxes,
+        given_lines(grammar, less.guide_lines),
+      )
+    }
+  }
 }
 
 // `is_against`, which the code and the claims share, misses no contact: it's true whenever one step

@@ -41,6 +41,7 @@ pub spec fn follows_rules(
   level_above: Detail,
 ) -> Bool {
   rule = grammar.rules.get(part.rule) else return false
+  if part.label != rule.label { return false }
   if rule.alternatives.is_empty() { return part.outcome == :finished }
   if rule.detail > detail { return part.outcome == :coarse }
 
