@@ -53,6 +53,9 @@ pub fn apply(grammar: Grammar, starts: [Start], options: Options = Options {}) -
   // does.
   claim if succeeds { grow.are_grown_by_rules(grammar, starts, options, result) }
 
+  // A start or a line is only refused for a reason that's true.
+  claim if fails problem { grow.is_true_of(problem, grammar, starts, options) }
+
   claim terminates
 
   // The recursion is at most 1,000 levels deep. The exception in std is for a guide with 2^48

@@ -3,7 +3,7 @@
 part proofs/grow
 
 import ./choices {
-  bounds_of, follows_rules, gives, has_needs_met, is_met, is_ruled_out, leave_faces_open,
+  bounds_of, follows_rules, gives, has_needs_met, is_hidden, is_met, is_ruled_out, leave_faces_open,
   lengths_of, marks_by, marks_of, marks_of_all, own_marks, site_of, sites_of, solids_beside, suits,
   takes_first_that_suits, trees_follow_rules,
 }
@@ -71,6 +71,7 @@ pub fn grow_all(grammar: Grammar, starts: [Start], options: Options) -> List<Par
 
   claim if succeeds { needed_faces_are_open(grammar, result) }
   claim if succeeds { are_grown_by_rules(grammar, starts, options, result) }
+  claim if fails problem { is_true_of(problem, grammar, starts, options) }
 
   guides = given_guides(grammar, options.guide_lines)
   var progress = Progress { options, guides, parts_left: options.max_parts }
@@ -93,8 +94,8 @@ pub fn grow_all(grammar: Grammar, starts: [Start], options: Options) -> List<Par
     rule = rule_id(grammar, start.label) else fail :unknown_label(start.label)
     site = Site { rule, bounds: start.bounds, facing: start.facing }
     neighbors = crowd.neighbors_of(Member { index: i, bounds: start.bounds })
-    if unmet_need(grammar.rules, site, neighbors) is some(face) { fail :hidden_start(i, face) }
     proof crowd_finds_the_others(crowd, boxes, i, neighbors)
+    if unmet_need(grammar.rules, site, neighbors) is some(face) { fail :hidden_start(i, face) }
     tree = grow(grammar, site, neighbors, proof_only(boxes.without(i)), Descent {}, edit progress)
     prove every j, other in starts { j == i or is_clear_of(grammar.rules, tree, other.bounds) } by {
       if not touch(start.bounds, other.bounds) {
@@ -137,6 +138,30 @@ pub spec fn are_grown_by_rules(
     boxes,
     given_lines(grammar, options.guide_lines),
   )
+}
+
+// When the two limits are reached is only tested.
+pub spec fn is_true_of(
+  problem: Problem,
+  grammar: Grammar,
+  starts: [Start],
+  options: Options,
+) -> Bool {
+  match problem {
+    :unknown_label(label) => starts.any(start => start.label == label)
+      and not grammar.rules.any(rule => rule.label == label)
+    :unknown_guide(name) =>
+      options.guide_lines.any(line => line.guide == name) and guide_id(grammar, name) is none
+    :hidden_start(index, face) => starts.get(index) is some(start)
+      and rule_id(grammar, start.label) is some(rule)
+      and grammar.rules[rule].open_faces.has(face)
+      and is_hidden(
+        Site { rule, bounds: start.bounds, facing: start.facing },
+        face,
+        starts.map(each => each.bounds).without(index),
+      )
+    :too_deep(_) | :too_many_parts(_) => true
+  }
 }
 
 // The caller's lines are at level 0, so every split sees them.
@@ -196,6 +221,7 @@ fn grow(
   proved require progress.guides.reaches == grammar.guide_reaches
   claim progress.guides.reaches == grammar.guide_reaches
     and progress.options == old progress.options
+  claim if fails problem { problem is :too_deep(_) | :too_many_parts(_) }
   claim if succeeds { site_of(result) == site and sizes_fit(grammar.rules, result) }
   claim if succeeds {
     is_clear_within(grammar.rules, result)
