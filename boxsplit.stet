@@ -53,6 +53,9 @@ pub fn apply(grammar: Grammar, starts: [Start], options: Options = Options {}) -
   // does.
   claim if succeeds { grow.are_grown_by_rules(grammar, starts, options, result) }
 
+  // The trees are within the limits on parts and levels.
+  claim if succeeds { grow.are_within_limits(result, options) }
+
   // A start or a line is only refused for a reason that's true.
   claim if fails problem { grow.is_true_of(problem, grammar, starts, options) }
 

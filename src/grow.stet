@@ -23,7 +23,7 @@ import ./rules {
   is_row_size, piece_at, Alternative, Condition, Detail, GuideId, Rule, RuleId, Split, empty_rule,
 }
 import ./rows { can_be_filled, is_layout, lay_out, row_size }
-import ./tree { Choice, Part, Site, new_part }
+import ./tree { Choice, Part, Site, has_levels_within, new_part, part_count, size_of }
 
 // A rule may use itself, so it may never stop. A tree of this depth still fits on the stack.
 pub const max_levels = 1000
@@ -71,6 +71,7 @@ pub fn grow_all(grammar: Grammar, starts: [Start], options: Options) -> List<Par
 
   claim if succeeds { needed_faces_are_open(grammar, result) }
   claim if succeeds { are_grown_by_rules(grammar, starts, options, result) }
+  claim if succeeds { are_within_limits(result, options) }
   claim if fails problem { is_true_of(problem, grammar, starts, options) }
 
   guides = given_guides(grammar, options.guide_lines)
@@ -90,6 +91,7 @@ pub fn grow_all(grammar: Grammar, starts: [Start], options: Options) -> List<Par
 
     invariant trees_follow_rules(grammar, options.detail, trees, boxes, given)
     invariant progress.guides.lines == given + marks_of_all(grammar.rules, trees, 0)
+    invariant progress.parts_left == options.max_parts - part_count(trees) - (starts.size - i)
 
     rule = rule_id(grammar, start.label) else fail :unknown_label(start.label)
     site = Site { rule, bounds: start.bounds, facing: start.facing }
@@ -138,6 +140,11 @@ pub spec fn are_grown_by_rules(
     boxes,
     given_lines(grammar, options.guide_lines),
   )
+}
+
+pub spec fn are_within_limits(trees: [Part], options: Options) -> Bool {
+  part_count(trees) <= options.max_parts
+    and every tree in trees { has_levels_within(tree, max_levels) }
 }
 
 // When the two limits are reached is only tested.
@@ -222,6 +229,11 @@ fn grow(
   claim progress.guides.reaches == grammar.guide_reaches
     and progress.options == old progress.options
   claim if fails problem { problem is :too_deep(_) | :too_many_parts(_) }
+  claim if succeeds {
+    progress.parts_left == old progress.parts_left - (size_of(result) - 1)
+      and has_levels_within(result, max_levels + 1 - descent.level)
+  }
+
   claim if succeeds { site_of(result) == site and sizes_fit(grammar.rules, result) }
   claim if succeeds {
     is_clear_within(grammar.rules, result)
@@ -260,6 +272,8 @@ fn grow(
       is_clear_among(rules, children[j], plan.pieces, j, neighbors)
     }
 
+    invariant progress.parts_left
+      == old progress.parts_left - part_count(children) - (plan.pieces.size - i)
     invariant progress.guides.reaches == grammar.guide_reaches
       and progress.options == old progress.options
     invariant progress.guides.lines
@@ -310,6 +324,7 @@ fn choose(
 ) -> (Size, Plan)? fails Problem {
   proved require site.rule < grammar.rules.size and are_nearest(neighbors, others, site.bounds)
   proved require progress.guides.reaches == grammar.guide_reaches
+  claim if fails problem { problem is :too_many_parts(_) }
   spec options = grammar.rules[site.rule].alternatives
   spec seen = seen_at(progress.guides.lines, detail)
   claim if succeeds and result is none {
@@ -401,6 +416,7 @@ fn neighbors_of_piece(pieces: [Site], at: Size, outside: [Bounds]) -> List<Bound
 fn plan_for(alternative: Alternative, site: Site, detail: Detail, progress: Progress) -> Plan?
     fails Problem {
   proved require alternative.split.uses_guides_below(progress.guides.reaches.size)
+  claim if fails problem { problem is :too_many_parts(_) }
   claim if succeeds and result is none {
     not can_be_filled(
       alternative.split,

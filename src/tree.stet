@@ -30,20 +30,47 @@ spec fn are_pieces_of(whole: Bounds, outcome: Outcome, children: [Part]) -> Bool
   tile(whole, choice.toward, children.map(child => child.bounds))
 }
 
+// How many parts the trees have, at every depth.
+pub spec fn part_count(trees: [Part]) -> Int { trees.sum(tree => size_of(tree)) }
+
+pub spec fn size_of(tree: Part) -> Int { 1 + tree.children.sum(child => size_of(child)) }
+
+// No part is more than this many levels down, counting the tree's own as the first.
+pub spec fn has_levels_within(tree: Part, levels: Int) -> Bool {
+  levels >= 1 and every child in tree.children { has_levels_within(child, levels - 1) }
+}
+
 // Whether this is open air, which a rule asked for by the label `empty`.
 pub fn Part.is_empty(self) -> Bool { @rule == empty_rule }
 
 // Returns what there is to draw or build: the parts that aren't split or empty, in the rules'
 // order.
 pub fn Part.solids(self) -> List<Part> {
+  claim result == leaves_of(self).filter(part => not part.is_empty())
+  claim never panics except ["deep recursion"]
+  claim terminates
+
   var solids = List<Part>()
   @add_solids(edit solids)
   solids
 }
 
+spec fn leaves_of(part: Part) -> [Part] {
+  if part.outcome is :split(_) { part.children.flat_map(child => leaves_of(child)) } else { [part] }
+}
+
 fn Part.add_solids(self, edit solids: List<Part>) {
+  claim solids == old solids + leaves_of(self).filter(part => not part.is_empty())
+
   if @children.is_empty() and not @is_empty() { solids.push(self) }
-  for child in @children { child.add_solids(edit solids) }
+  spec before = solids
+  for i, child in @children {
+    invariant solids
+      == before
+        + @children[..i].flat_map(each => leaves_of(each)).filter(part => not part.is_empty())
+
+    child.add_solids(edit solids)
+  }
 }
 
 internal fn new_part(

@@ -8,6 +8,7 @@ const rules = """
   part Block -> Window -> Wall
   part Window needs open front
   part Wall
+  part Peel -> split x (1 Wall, ~1 Peel)
   """
 
 fn timed(name: Str, starts: [Start]) -> List<Part> {
@@ -36,4 +37,10 @@ fn main() {
   ])
 
   if rows[1].children.any(block => block.bounds.x.low % 3 != 0) { panic("a cut missed its line") }
+
+  // The proofs leave out the stack, so this goes as deep as a tree can.
+  deep = timed("a tree of 1,000 levels", [
+    Start { label: "Peel", bounds: Bounds([0, 0, 0], [1000, 1, 1]) },
+  ])
+  if deep[0].solids().size != 1000 { panic("a level is missing") }
 }
