@@ -469,14 +469,5 @@ fn plan_for(alternative: Alternative, site: Site, detail: Detail, progress: Prog
     }
   }
 
-  prove lengths_of(pieces, toward) == lengths
-  prove is_layout(
-    split,
-    length,
-    track,
-    progress.guides.reaches,
-    seen_at(progress.guides.lines, detail),
-    lengths,
-  )
   Plan { toward, pieces, marks }
 }

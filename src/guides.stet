@@ -149,7 +149,6 @@ pub fn Guides.nearest(self, search: Search) -> Offset? {
     }
   }
 
-  prove every line in @lines { is_in(@layers, line) }
   (at - track.origin).abs()
 }
 
@@ -211,6 +210,8 @@ pub proof fn same_lines_give_same_answer(a: Guides, b: Guides, search: Search) {
   claim a.nearest(search) == b.nearest(search)
 
   spec (reach, seen) = (a.reaches[search.guide], seen_at(a.lines, search.track.detail))
+
+  // A line that the search accepts is seen, so each of the two has it if the other does.
   prove every line in a.lines {
     if search.accepts(line, reach) { seen.has(line) and b.lines.has(line) }
   }

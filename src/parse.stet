@@ -105,7 +105,6 @@ fn Parser.declare_part(edit self) {
   detail = if @eat("detail") { @detail() } else { 0 }
   var alternatives = List<Alternative>()
   while @input.eat_token("->") {
-    invariant every id in ids { empty_rule < id < @grammar.rules.size }
     invariant every alternative in alternatives { @knows(alternative.split) }
 
     alternatives.push(@alternative())

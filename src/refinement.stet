@@ -53,7 +53,6 @@ pub proof fn finer_trees_refine(
         given + marks_of_all(rules, coarse[..i], 0),
         given + marks_of_all(rules, fine[..i], 0),
       )
-      one_more_in_step(rules, low, 0, coarse, fine, i)
     }
   }
 
@@ -88,9 +87,6 @@ proof fn one_more_in_step(
   require seen_at(marks_of(rules, coarse[at], level), low)
     == seen_at(marks_of(rules, fine[at], level), low)
   claim keep_in_step(rules, low, level, coarse, fine, at + 1)
-
-  prove coarse[..at + 1] == coarse[..at] + [coarse[at]]
-    and fine[..at + 1] == fine[..at] + [fine[at]]
 }
 
 proof fn finer_tree_refines(

@@ -47,8 +47,6 @@ pub spec fn fills(row: [Sizing], lengths: [Length], total: Int) -> Bool {
 pub proof fn filled_row_is_fillable(row: [Sizing], lengths: [Length], total: Int) {
   require fills(row, lengths, total)
   claim is_fillable(row, total)
-
-  prove every n in 0..=row.size { is_fillable(row[..n], lengths[..n].sum()) }
 }
 
 // Returns each piece's length, or none if the row can't fill `length`.

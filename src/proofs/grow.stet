@@ -137,18 +137,7 @@ proof fn nearest_decide_needs(
       == has_needs_met(rules, piece, others + solids_beside(pieces, i))
   } by {
     piece_has_its_nearest(whole, toward, pieces, i, neighbors, others)
-    same_needs_met(
-      rules,
-      piece,
-      around_piece(pieces, i, neighbors),
-      others + solids_beside(pieces, i),
-    )
   }
-}
-
-proof fn same_needs_met(rules: [Rule], site: Site, neighbors: [Bounds], others: [Bounds]) {
-  require are_nearest(neighbors, others, site.bounds)
-  claim has_needs_met(rules, site, neighbors) == has_needs_met(rules, site, others)
 }
 
 // The first pieces of a split have grown into `parts`, each by its own rule.
@@ -193,8 +182,6 @@ proof fn one_more_piece(
     level,
   )
   claim pieces_follow_rules(grammar, detail, parts + [next], pieces, others, lines, level)
-
-  prove every i in 0..=parts.size { (parts + [next])[..i] == parts[..i] }
 }
 
 proof fn one_more_tree(
@@ -215,6 +202,4 @@ proof fn one_more_tree(
     0,
   )
   claim trees_follow_rules(grammar, detail, trees + [next], boxes, given)
-
-  prove every i in 0..=trees.size { (trees + [next])[..i] == trees[..i] }
 }

@@ -38,7 +38,6 @@ proof fn room_is_as_written_out(split: Split, row: [Sizing], length: Int) {
   copies_add_up(split.before, row[..from], 1)
   copies_add_up(split.repeated, row[from..to], repeats_in(split, row.size))
   copies_add_up(split.after, row[to..], 1)
-  prove row == row[..from] + row[from..to] + row[to..]
 }
 
 proof fn copies_add_up(group: [Piece], row: [Sizing], copies: Int) {
@@ -48,10 +47,7 @@ proof fn copies_add_up(group: [Piece], row: [Sizing], copies: Int) {
   claim row.sum(piece => piece.minimum) == copies * least(group)
   claim row.any(piece => piece.stretches) == (copies > 0 and any_stretch(group))
 
-  if copies > 0 {
-    prove row[..group.size] == group.map(piece => piece.sizing)
-    copies_add_up(group, row[group.size..], copies - 1)
-  }
+  if copies > 0 { copies_add_up(group, row[group.size..], copies - 1) }
 }
 
 // So an alternative is only said not to fit if no lengths at all would do.
