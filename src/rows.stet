@@ -126,9 +126,15 @@ fn line_up(split: Split, size: Size, length: Length, guides: Guides, track: Trac
   var behind = Demand {}, ahead = Demand.of(sizings)
   for at, sizing in sizings {
     invariant row.lengths.size <= at and fills(sizings[..row.lengths.size], row.lengths, placed)
-    invariant cut == unguided[..at].sum()
+    invariant cut == unguided[..at].sum() and -at <= row.score <= at
     invariant behind.is_of(sizings[row.lengths.size..at]) and ahead.is_of(sizings[at..])
     invariant is_fillable(sizings[row.lengths.size..], length - placed)
+
+    // Nothing here can overflow, since it's all within the row's length.
+    prove unguided[..at + 1].sum() <= length
+    prove 0 <= behind.minimum and 0 <= ahead.minimum and 0 <= placed
+    prove placed + behind.minimum + ahead.minimum <= length
+    prove sizing.minimum <= ahead.minimum
 
     cut += unguided[at]
     behind.count_in(sizing, 1)
