@@ -7,6 +7,10 @@
 - **Who draws the guide lines?** Both the caller and the rules may.
 - **What if no alternative fits?** The box stays whole, and says so. That isn't a failure, since the
   grammar should adapt to any size.
+- **Should a call's work have a limit?** It has none beyond `max_parts`, which counts only the parts
+  that are kept. A repeat that a hidden face rules out is laid out first, at about 50 ms for a million
+  pieces, so many boxes that each try a huge one can take hours. A limit would refuse valid rules, so
+  I added none.
 
 ## Rules that must always hold
 1. The pieces of a split fill their parent exactly, with no gaps or overlaps.
@@ -20,6 +24,7 @@
 - A piece that isn't `empty` hides its neighbors' faces with its whole box, even if its own rule later
   hollows it out. One unit of air is enough to leave a face open.
 - There's no ground, so a bottom face is open unless a start is under it.
+- A start may have the label `empty`. It has nothing to draw, but hides faces as any start does.
 - Starts may overlap. Both are split in full, and one hides only those faces that it reaches past.
 - Choosing an alternative looks at its own pieces, and no deeper. A piece whose rule then finds no
   fit stays whole, and doesn't undo the choice.
@@ -35,4 +40,4 @@
 - If a repeat leaves a cut off its guide, it comes once more or once less where that suits the lines
   better.
 - A single split of more than `max_parts` pieces fails the call, even if a hidden face would have
-  ruled that alternative out.
+  ruled that alternative out. Its pieces are counted before a repeat is fitted to guide lines.

@@ -105,22 +105,48 @@ A `Part` has a `label`, `bounds`, `facing`, `children`, `is_empty()` and an `out
 are too many parts, or a tree is over 1,000 levels deep, as when a rule uses itself without end.
 
 ## What's proved
-These hold for every tree that `apply` returns, at any depth.
+These hold for every tree that `apply` returns, at any depth. The proofs begin from the rules as they
+were read.
 - **The pieces of a split fill their parent exactly.** Each unit of the parent is in just one piece,
   and no piece reaches outside it.
 - **An alternative is chosen only if its minimum sizes fit.** Its size conditions hold, and the
-  children are its pieces in order, each fixed one at its size and each stretchy one at its minimum
-  or more.
+  children are its pieces in order, each turned as it says, each fixed one at its size and each
+  stretchy one at its minimum or more.
 - **A part that needs an open face is never placed against another box,** whether that's another
   start or a piece of its own tree that isn't `empty`.
+- **Each part takes the first alternative of its own label's rule that suits it.** One is passed
+  over only if a condition is false, no repeat count and sizes would fill the box, or a face that one
+  of its pieces needs would be hidden. That last is judged at the sizes that the package gives the
+  pieces, which are only tested. `open` and `hidden` are about the part's own faces, however it's
+  turned. A part is `:no_fit` only if every alternative is passed over, and `:coarse` only if its
+  rule is for more detail.
+- **More detail only splits parts further.** If two calls with the same rules, starts and lines both
+  succeed, the finer trees differ only from a part that was `:coarse` down.
+- **The trees keep to the limits** of `max_parts` and 1,000 levels.
 
-`apply` and `Grammar.parse` are also proved never to run forever. The claims are in boxsplit.stet,
-proved.stet and src/promises.stet.
+These are proved too.
+- **`apply`, `Grammar.parse` and `solids()` always end, and never panic.** That leaves out running out
+  of memory or stack, and says nothing of how long a call takes.
+- **A search for a guide line finds the nearest** within that guide's reach and the range that it's
+  given, among the caller's lines and those marked earlier at the split's level or a coarser one.
+- `apply` only reports an unknown label, an unknown guide or a hidden start if there is one.
+- `solids()` lists just the parts that aren't split or empty, in order.
+- `Bounds(at, size)` makes the box that's asked for, and fails only outside the limits above.
+
+The claims are in boxsplit.stet and proved.stet, and src/promises.stet and src/choices.stet define
+most of their terms. `stet prove` lists as assumed that `row_size` and `lay_out` return, since a
+claim calls them. Both are proved to end and not to panic.
 
 ## What's only tested
-- That the rules' text is read as described, that a start gets the rule for its label, and which way
-  a turned piece faces. The proofs begin from the rules as they were read.
-- That the *first* alternative that suits is the one chosen, and the conditions `open` and `hidden`.
-- The number of repeats, the stretchy pieces' proportions, and lining up with guides.
-- That more detail only splits parts further, and never moves one.
-- `solids()`, and that no input causes a panic. Indexes and arithmetic are checked at run time.
+tests/model.tests compares whole trees with a plain model's, on random rules and small boxes. That
+covers the first two of these, beside the examples.
+- That the rules' text is read as described. Where its mistakes are reported has only examples.
+- The number of repeats, the stretchy pieces' proportions, which cuts look for a guide line, and
+  that they move to the one that's found.
+- That `apply` fails for too many parts or levels only when there are too many.
+- That 1,000 levels fit on the stack, and that large inputs are quick.
+
+## What's checked at run time
+A value that you build yourself is checked against its type's range, and panics if it's outside: a
+`Span`, a `GuideLine`'s `at`, and the options `detail` and `max_parts`. For numbers from outside your
+program, use `Bounds(at, size)`, `Coordinate.of`, `Detail.of` and `Size.of`.

@@ -33,6 +33,12 @@ test "a start that overlaps another hides the faces that it reaches past" {
   expect front_beside([0, 0, 0], [10, 10, 3]) == "Window Window Window"
 }
 
+test "a start that's called `empty` hides a face as any start does" {
+  starts = [start("Bay", [0, 0, 0], [1, 1, 1]), start("empty", [0, 0, -1], [1, 1, 1])]
+  trees = boxsplit.apply(Grammar.parse(terrace), starts)
+  expect trees.map(tree => along(:z, tree)) == ["Wall 0..1", ""]
+}
+
 test "the other pieces of the same start hide a face too" {
   rules = """
     part Root -> split z (1 Layer, 1 Layer)
