@@ -1,4 +1,5 @@
 // Runs inputs that are large enough for anything quadratic to show, and prints how long each took.
+// Each should take about a second at most.
 
 import boxsplit { Bounds, Grammar, Part, Start }
 
@@ -11,10 +12,14 @@ const rules = """
   part Peel -> split x (1 Wall, ~1 Peel)
   """
 
+const time_limit = 15s
+
 fn timed(name: Str, starts: [Start]) -> List<Part> {
   began = Clock.monotonic()
   trees = boxsplit.apply(Grammar.parse(rules), starts)
-  Console.print("{name}: {Clock.monotonic() - began}")
+  took = Clock.monotonic() - began
+  Console.print("{name}: {took}")
+  if took > time_limit { panic("that's over {time_limit}") }
   trees
 }
 
@@ -37,6 +42,25 @@ fn main() {
   ])
 
   if rows[1].children.any(block => block.bounds.x.low % 3 != 0) { panic("a cut missed its line") }
+
+  // Every other block of the row has a porch in front of it.
+  porches = List.filled_by(200_000, i => {
+    Start { label: "Wall", bounds: Bounds([6 * i, 0, -1], [3, 1, 1]) }
+  })
+
+  terrace = Start { label: "Row", bounds: Bounds([0, 0, 0], [1_200_000, 1, 1]) }
+  if windows_in(timed("a row that 200,000 starts touch", [terrace] + porches)) != 200_000 {
+    panic("only the blocks without a porch should have windows")
+  }
+
+  planks = List.filled_by(100_000, i => {
+    at = [i * 618_033 % 1_000_000, 2 * (i % 300), 2 * (i / 300)]
+    Start { label: "Block", bounds: Bounds(at, [1_000_000, 1, 1]) }
+  })
+
+  if windows_in(timed("100,000 long starts with staggered ends", planks)) != 100_000 {
+    panic("no plank touches another")
+  }
 
   // The proofs leave out the stack, so this goes as deep as a tree can.
   deep = timed("a tree of 1,000 levels", [
