@@ -12,11 +12,10 @@ import ./geometry {
   is_against, only_adjacent_tiles_touch, tile_is_inside, touch, tile, are_slices, reached, near_end,
 }
 import ./guides { Guides, Line, Track, seen_at }
-import ./neighbors { Crowd, Member, has_member, is_another, is_neighbor, is_open, members_of }
+import ./neighbors { Crowd, Member, Neighbors, is_open, members_of }
 import ./parse { Grammar, guide_id, rule_id }
 import ./promises {
-  distant_box_hides_nothing, is_clear_of, is_clear_within, minimum_sizes_fit, needed_faces_are_open,
-  sizes_fit,
+  is_clear_of, is_clear_within, minimum_sizes_fit, needed_faces_are_open, sizes_fit,
 }
 import ./sizing { allows }
 import ./rules {
@@ -95,22 +94,11 @@ pub fn grow_all(grammar: Grammar, starts: [Start], options: Options) -> List<Par
 
     rule = rule_id(grammar, start.label) else fail :unknown_label(start.label)
     site = Site { rule, bounds: start.bounds, facing: start.facing }
-    neighbors = crowd.neighbors_of(Member { index: i, bounds: start.bounds })
-    proof crowd_finds_the_others(crowd, boxes, i, neighbors)
+    neighbors = Neighbors { starts: crowd, own_start: i }
+    proof start_has_the_others(neighbors, boxes)
     if unmet_need(grammar.rules, site, neighbors) is some(face) { fail :hidden_start(i, face) }
     tree = grow(grammar, site, neighbors, proof_only(boxes.without(i)), Descent {}, edit progress)
-    prove every j, other in starts { j == i or is_clear_of(grammar.rules, tree, other.bounds) } by {
-      if not touch(start.bounds, other.bounds) {
-        distant_box_hides_nothing(grammar.rules, tree, other.bounds)
-      } else if j != i {
-        prove is_neighbor(
-          crowd,
-          Member { index: i, bounds: start.bounds },
-          Member { index: j, bounds: other.bounds },
-        )
-      }
-    }
-
+    prove every j, other in starts { j == i or is_clear_of(grammar.rules, tree, other.bounds) }
     proof one_more_tree(grammar, options.detail, trees, tree, boxes, given)
     trees.push(tree)
   }
@@ -217,14 +205,14 @@ fn Progress.count_parts(edit self, count: Size) fails Problem {
 fn grow(
   grammar: Grammar,
   site: Site,
-  neighbors: [Bounds],
+  neighbors: Neighbors,
   others: ProofOnly<List<Bounds>>,
   descent: Descent,
   edit progress: Progress,
 ) -> Part fails Problem {
   decreases max(max_levels + 1 - descent.level, 0)
-  proved require has_needs_met(grammar.rules, site, neighbors)
-  proved require are_nearest(neighbors, others, site.bounds)
+  proved require has_needs_met(grammar.rules, site, others)
+  proved require are_nearest(neighbors.boxes(), others, site.bounds)
   proved require progress.guides.reaches == grammar.guide_reaches
   claim progress.guides.reaches == grammar.guide_reaches
     and progress.options == old progress.options
@@ -237,7 +225,7 @@ fn grow(
   claim if succeeds { site_of(result) == site and sizes_fit(grammar.rules, result) }
   claim if succeeds {
     is_clear_within(grammar.rules, result)
-      and every other in neighbors { is_clear_of(grammar.rules, result, other) }
+      and every other in others { is_clear_of(grammar.rules, result, other) }
   }
 
   spec lines = old progress.guides.lines
@@ -268,9 +256,7 @@ fn grow(
       site_of(children[j]) == plan.pieces[j] and sizes_fit(rules, children[j])
     }
 
-    invariant every j in 0..i {
-      is_clear_among(rules, children[j], plan.pieces, j, neighbors)
-    }
+    invariant every j in 0..i { is_clear_among(rules, children[j], plan.pieces, j, others) }
 
     invariant progress.parts_left
       == old progress.parts_left - part_count(children) - (plan.pieces.size - i)
@@ -294,7 +280,7 @@ fn grow(
 
     // allow(deep-input): max_levels limits the depth.
     child = grow(grammar, piece, around, proof_only(beside), inner, edit progress)
-    proof clear_of_what_touches(rules, child, site.bounds, plan, i, neighbors, around)
+    prove is_clear_among(rules, child, plan.pieces, i, others)
     proof one_more_piece(
       grammar,
       progress.options.detail,
@@ -317,12 +303,13 @@ fn grow(
 fn choose(
   grammar: Grammar,
   site: Site,
-  neighbors: [Bounds],
+  neighbors: Neighbors,
   others: ProofOnly<List<Bounds>>,
   detail: Detail,
   progress: Progress,
 ) -> (Size, Plan)? fails Problem {
-  proved require site.rule < grammar.rules.size and are_nearest(neighbors, others, site.bounds)
+  proved require site.rule < grammar.rules.size
+    and are_nearest(neighbors.boxes(), others, site.bounds)
   proved require progress.guides.reaches == grammar.guide_reaches
   claim if fails problem { problem is :too_many_parts(_) }
   spec options = grammar.rules[site.rule].alternatives
@@ -336,9 +323,7 @@ fn choose(
       and plan.is_for(options[index].split, site, detail)
       and suits(grammar, options[index], site, others, seen, detail, plan.pieces)
       and (every condition in options[index].conditions { is_met(condition, site, others) })
-      and (every i, piece in plan.pieces {
-        has_needs_met(grammar.rules, piece, around_piece(plan.pieces, i, neighbors))
-      })
+      and leave_faces_open(grammar.rules, plan.pieces, others)
       and every k in 0..index {
         is_ruled_out(grammar, options[k], site, others, seen, detail)
       }
@@ -350,7 +335,7 @@ fn choose(
     }
 
     prove every condition in alternative.conditions {
-      is_met(condition, site, neighbors) == is_met(condition, site, others)
+      is_met(condition, site, neighbors.boxes()) == is_met(condition, site, others)
     }
 
     if not alternative.conditions.all(condition => holds(condition, site, neighbors)) { continue }
@@ -364,8 +349,8 @@ fn choose(
   none
 }
 
-fn holds(condition: Condition, site: Site, neighbors: [Bounds]) -> Bool {
-  claim result == is_met(condition, site, neighbors)
+fn holds(condition: Condition, site: Site, neighbors: Neighbors) -> Bool {
+  claim result == is_met(condition, site, neighbors.boxes())
 
   match condition {
     :at_least(axis, length) => site.bounds.length(outer_axis(site.facing, axis)) >= length
@@ -375,7 +360,7 @@ fn holds(condition: Condition, site: Site, neighbors: [Bounds]) -> Bool {
 }
 
 // Returns a face that the site's label needs open, and that isn't.
-fn unmet_need(rules: [Rule], site: Site, neighbors: [Bounds]) -> Face? {
+fn unmet_need(rules: [Rule], site: Site, neighbors: Neighbors) -> Face? {
   proved require site.rule < rules.size
 
   try rules[site.rule].open_faces.first_where(
@@ -383,7 +368,7 @@ fn unmet_need(rules: [Rule], site: Site, neighbors: [Bounds]) -> Face? {
   )
 }
 
-fn meets_needs(rules: [Rule], pieces: [Site], outside: [Bounds]) -> Bool {
+fn meets_needs(rules: [Rule], pieces: [Site], outside: Neighbors) -> Bool {
   proved require every piece in pieces { piece.rule < rules.size }
   claim result == every i, piece in pieces {
     has_needs_met(rules, piece, around_piece(pieces, i, outside))
@@ -399,17 +384,17 @@ fn meets_needs(rules: [Rule], pieces: [Site], outside: [Bounds]) -> Bool {
 
 // The pieces on either side count as solid even if their own rules hollow them out later, so that a
 // choice never depends on one that's still to be made.
-fn neighbors_of_piece(pieces: [Site], at: Size, outside: [Bounds]) -> List<Bounds> {
+fn neighbors_of_piece(pieces: [Site], at: Size, outside: Neighbors) -> Neighbors {
   require at < pieces.size
-  claim result == around_piece(pieces, at, outside)
+  claim result.boxes() == around_piece(pieces, at, outside)
 
-  var neighbors = outside.filter(other => touch(pieces[at].bounds, other))
-  if at > 0 and pieces[at - 1].rule != empty_rule { neighbors.push(pieces[at - 1].bounds) }
+  var touching = outside.pieces.filter(other => touch(pieces[at].bounds, other))
+  if at > 0 and pieces[at - 1].rule != empty_rule { touching.push(pieces[at - 1].bounds) }
   if at + 1 < pieces.size and pieces[at + 1].rule != empty_rule {
-    neighbors.push(pieces[at + 1].bounds)
+    touching.push(pieces[at + 1].bounds)
   }
 
-  neighbors
+  Neighbors { starts: outside.starts, own_start: outside.own_start, pieces: touching }
 }
 
 // Returns none if the alternative's pieces can't fill the site.

@@ -1,57 +1,81 @@
 // Finds which boxes are against each other.
 
-import ./geometry { Axis, Bounds, Face, around_both, is_against, is_inside, touch }
+import ./geometry { Axis, Bounds, Face, around_both, is_against, is_inside }
 
-pub fn is_open(bounds: Bounds, face: Face, neighbors: [Bounds]) -> Bool {
-  not neighbors.any(other => is_against(bounds, face, other))
+// The solid boxes that may hide a part's faces. Any number of starts can touch one part, so they're
+// searched when a face is asked about, and never listed.
+pub data Neighbors {
+  starts: read Crowd,
+  own_start: Size,
+  pieces: List<Bounds> = [],  // Those of its own tree that touch it, which is at most one a face.
+}
+
+pub spec fn Neighbors.boxes(self) -> [Bounds] { @starts.boxes_except(@own_start) + @pieces }
+
+pub fn is_open(bounds: Bounds, face: Face, neighbors: Neighbors) -> Bool {
+  claim result == every other in neighbors.boxes() { not is_against(bounds, face, other) }
+
+  not neighbors.pieces.any(other => is_against(bounds, face, other))
+    and not neighbors.starts.hides(bounds, face, neighbors.own_start)
 }
 
 // Some boxes, in a tree of nested hulls, so that a search visits only those nearby.
-pub type Crowd = nobody | one(Member) | halves(Bounds, Crowd, Crowd)
+pub type Crowd = nobody | one(Member) | halves(Halves)
+
+pub type Halves { hull: Bounds, lower: Crowd, upper: Crowd }
+  claim every member in members_of(@lower) { is_inside(member.bounds, @hull) }
+  claim every member in members_of(@upper) { is_inside(member.bounds, @hull) }
 
 // A box, and its position in the list that it came from.
 pub data Member { index: Size, bounds: Bounds }
-
-// The member is in the crowd, and inside each hull on the way to it.
-pub spec fn has_member(crowd: Crowd, member: Member) -> Bool {
-  match crowd {
-    :nobody => false
-    :one(only) => only == member
-    :halves(hull, lower, upper) =>
-      is_inside(member.bounds, hull) and (has_member(lower, member) or has_member(upper, member))
-  }
-}
 
 pub spec fn members_of(crowd: Crowd) -> [Member] {
   match crowd {
     :nobody => []
     :one(only) => [only]
-    :halves(_, lower, upper) => members_of(lower) + members_of(upper)
+    :halves(halves) => members_of(halves.lower) + members_of(halves.upper)
   }
 }
 
+pub spec fn Crowd.boxes_except(self, skipped: Size) -> [Bounds] {
+  claim every member in members_of(self) { member.index == skipped or result.has(member.bounds) }
+
+  members_of(self).filter(member => member.index != skipped).map(member => member.bounds)
+}
+
+// Its members are just these boxes, each with its own position.
+pub spec fn Crowd.is_of(self, boxes: [Bounds]) -> Bool {
+  (every member in members_of(self) { boxes.get(member.index) == member.bounds })
+    and every index in 0..boxes.size {
+      any member in members_of(self) { member.index == index }
+    }
+}
+
 pub fn Crowd.of(boxes: [Bounds]) -> Crowd {
-  claim every index in 0..boxes.size { has_member(result, Member { index, bounds: boxes[index] }) }
-  claim every member in members_of(result) { boxes.get(member.index) == member.bounds }
+  claim result.is_of(boxes)
 
   gather(List.filled_by(boxes.size, index => Member { index, bounds: boxes[index] }))
 }
 
 fn gather(take members: List<Member>) -> Crowd {
   decreases members.size
-  claim every member in old members { has_member(result, member) }
+  claim every member in old members { members_of(result).has(member) }
   claim every member in members_of(result) { (old members).has(member) }
 
   [first, ..] = members else return :nobody
   if members.size == 1 { return :one(first) }
 
   var hull = first.bounds
-  for member in members { hull = around_both(hull, member.bounds) }
+  for i, member in members {
+    invariant every earlier in members[..i] { is_inside(earlier.bounds, hull) }
+
+    hull = around_both(hull, member.bounds)
+  }
 
   axis = widest_spread(members)
   members.sort_by_int(member => member.bounds.span(axis).low)
   upper = members.split_off(members.size / 2)
-  :halves(hull, gather(members), gather(upper))
+  :halves(Halves { hull, lower: gather(members), upper: gather(upper) })
 }
 
 // The hull's longest axis wouldn't do, since that may only mean that every box is tall.
@@ -62,46 +86,14 @@ fn widest_spread(members: [Member]) -> Axis {
   }) else never
 }
 
-// Returns the other boxes that touch this member.
-pub fn Crowd.neighbors_of(self, member: Member) -> List<Bounds> {
-  claim every other: Member {
-    if is_neighbor(self, member, other) { result.has(other.bounds) }
-  }
-
-  claim every bounds in result { is_another(self, member, bounds) }
-
-  var found = List<Bounds>()
-  @add_neighbors(member, edit found)
-  found
-}
-
-pub spec fn is_neighbor(crowd: Crowd, member: Member, other: Member) -> Bool {
-  has_member(crowd, other) and other.index != member.index and touch(member.bounds, other.bounds)
-}
-
-// These are the bounds of some other member of the crowd.
-pub spec fn is_another(crowd: Crowd, member: Member, bounds: Bounds) -> Bool {
-  any other in members_of(crowd) { other.index != member.index and other.bounds == bounds }
-}
-
-fn Crowd.add_neighbors(self, member: Member, edit found: List<Bounds>) {
-  claim every earlier in old found { found.has(earlier) }
-  claim every bounds in found { (old found).has(bounds) or is_another(self, member, bounds) }
-  claim every other: Member {
-    if is_neighbor(self, member, other) { found.has(other.bounds) }
-  }
+// Whether any member is against this face, apart from the one whose index is `skipped`.
+fn Crowd.hides(self, bounds: Bounds, face: Face, skipped: Size) -> Bool {
+  claim result == any other in @boxes_except(skipped) { is_against(bounds, face, other) }
 
   match self {
-    :nobody => {}
-    :one(other) => {
-      if other.index != member.index and touch(member.bounds, other.bounds) {
-        found.push(other.bounds)
-      }
-    }
-    :halves(hull, lower, upper) => {
-      if not touch(member.bounds, hull) { return }
-      lower.add_neighbors(member, edit found)
-      upper.add_neighbors(member, edit found)
-    }
+    :nobody => false
+    :one(member) => member.index != skipped and is_against(bounds, face, member.bounds)
+    :halves(Halves { hull, lower, upper }) => is_against(bounds, face, hull)
+      and (lower.hides(bounds, face, skipped) or upper.hides(bounds, face, skipped))
   }
 }

@@ -1,6 +1,6 @@
 // What it means for a tree to keep the grammar's rules. Only claims use these.
 
-import ./geometry { Bounds, Face, is_against, outer_axis, outer_face, tile_is_inside, touch }
+import ./geometry { Bounds, Face, is_against, outer_axis, outer_face }
 import ./parse { Grammar }
 import ./rules { Alternative, Condition, Rule, is_row_size, piece_at }
 import ./sizing { allows }
@@ -65,17 +65,4 @@ pub spec fn is_clear_within(rules: [Rule], part: Part) -> Bool {
         j == i or other.is_empty() or is_clear_of(rules, child, other.bounds)
       }
     }
-}
-
-// This is why a search needs only the boxes that touch.
-pub proof fn distant_box_hides_nothing(rules: [Rule], part: Part, other: Bounds) {
-  require sizes_fit(rules, part) and not touch(part.bounds, other)
-  claim is_clear_of(rules, part, other)
-
-  if part.outcome is :split(choice) {
-    prove every i, child in part.children { is_clear_of(rules, child, other) } by {
-      tile_is_inside(part.bounds, choice.toward, part.children.map(each => each.bounds), i)
-      distant_box_hides_nothing(rules, child, other)
-    }
-  }
 }

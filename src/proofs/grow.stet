@@ -30,41 +30,10 @@ spec fn is_clear_among(
     }
 }
 
-// A piece is only told of the boxes that touch it, and that's enough.
-proof fn clear_of_what_touches(
-  rules: [Rule],
-  part: Part,
-  whole: Bounds,
-  plan: Plan,
-  at: Size,
-  outside: [Bounds],
-  around: [Bounds],
-) {
-  require tile(whole, plan.toward, bounds_of(plan.pieces)) and at < plan.pieces.size
-  require site_of(part) == plan.pieces[at]
-    and sizes_fit(rules, part)
-    and is_clear_within(rules, part)
-  require around == around_piece(plan.pieces, at, outside)
-  require every other in around { is_clear_of(rules, part, other) }
-  claim is_clear_among(rules, part, plan.pieces, at, outside)
-
-  prove every other in outside { is_clear_of(rules, part, other) } by {
-    if not touch(part.bounds, other) { distant_box_hides_nothing(rules, part, other) }
-  }
-
-  prove every j, other in plan.pieces {
-    j == at or other.rule == empty_rule or is_clear_of(rules, part, other.bounds)
-  } by {
-    only_adjacent_tiles_touch(whole, plan.toward, bounds_of(plan.pieces), at, j)
-
-    // The adjacent pieces are in `around`, and the rest are too far away to matter.
-    if not touch(part.bounds, other.bounds) { distant_box_hides_nothing(rules, part, other.bounds) }
-  }
-}
-
-spec fn around_piece(pieces: [Site], at: Int, outside: [Bounds]) -> [Bounds] {
+spec fn around_piece(pieces: [Site], at: Int, outside: Neighbors) -> [Bounds] {
   piece = pieces.get(at) else return []
-  outside.filter(other => touch(piece.bounds, other))
+  outside.starts.boxes_except(outside.own_start)
+    + outside.pieces.filter(other => touch(piece.bounds, other))
     + solid_at(pieces, at - 1)
     + solid_at(pieces, at + 1)
 }
@@ -79,20 +48,15 @@ spec fn are_nearest(neighbors: [Bounds], others: [Bounds], bounds: Bounds) -> Bo
     and every other in others { not touch(bounds, other) or neighbors.has(other) }
 }
 
-proof fn crowd_finds_the_others(crowd: Crowd, boxes: [Bounds], at: Size, neighbors: [Bounds]) {
-  require at < boxes.size
-  require every index in 0..boxes.size { has_member(crowd, Member { index, bounds: boxes[index] }) }
-  require every member in members_of(crowd) { boxes.get(member.index) == member.bounds }
+proof fn start_has_the_others(neighbors: Neighbors, boxes: [Bounds]) {
+  spec at = neighbors.own_start
 
-  spec member = Member { index: at, bounds: boxes[at] }
+  require at < boxes.size and neighbors.pieces.is_empty()
+  require neighbors.starts.is_of(boxes)
 
-  require every other: Member {
-    if is_neighbor(crowd, member, other) { neighbors.has(other.bounds) }
-  }
+  claim are_nearest(neighbors.boxes(), boxes.without(at), boxes[at])
 
-  require every bounds in neighbors { is_another(crowd, member, bounds) }
-
-  claim are_nearest(neighbors, boxes.without(at), boxes[at])
+  prove every i, bounds in boxes { i == at or neighbors.boxes().has(bounds) }
 }
 
 proof fn piece_has_its_nearest(
@@ -100,11 +64,11 @@ proof fn piece_has_its_nearest(
   toward: Face,
   pieces: [Site],
   at: Int,
-  neighbors: [Bounds],
+  neighbors: Neighbors,
   others: [Bounds],
 ) {
   require tile(whole, toward, bounds_of(pieces)) and 0 <= at < pieces.size
-  require are_nearest(neighbors, others, whole)
+  require are_nearest(neighbors.boxes(), others, whole)
   claim are_nearest(
     around_piece(pieces, at, neighbors),
     others + solids_beside(pieces, at),
@@ -124,10 +88,10 @@ proof fn nearest_decide_needs(
   whole: Bounds,
   toward: Face,
   pieces: [Site],
-  neighbors: [Bounds],
+  neighbors: Neighbors,
   others: [Bounds],
 ) {
-  require tile(whole, toward, bounds_of(pieces)) and are_nearest(neighbors, others, whole)
+  require tile(whole, toward, bounds_of(pieces)) and are_nearest(neighbors.boxes(), others, whole)
   claim leave_faces_open(rules, pieces, others) == every i, piece in pieces {
     has_needs_met(rules, piece, around_piece(pieces, i, neighbors))
   }
