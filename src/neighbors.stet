@@ -59,6 +59,7 @@ pub fn Crowd.of(boxes: [Bounds]) -> Crowd {
 
 fn gather(take members: List<Member>) -> Crowd {
   decreases members.size
+  claim terminates
   claim every member in old members { members_of(result).has(member) }
   claim every member in members_of(result) { (old members).has(member) }
 
@@ -72,17 +73,44 @@ fn gather(take members: List<Member>) -> Crowd {
     hull = around_both(hull, member.bounds)
   }
 
+  (lower, upper) = divide(members)
+  :halves(Halves { hull, lower: gather(lower), upper: gather(upper) })
+}
+
+// Makes two groups whose hulls are small. Only the search's speed depends on who goes where.
+fn divide(take members: List<Member>) -> (List<Member>, List<Member>) {
+  proved require members.size >= 2
+  claim result.0.size < old members.size and result.1.size < old members.size
+  claim every member: Member {
+    (old members).has(member) == (result.0.has(member) or result.1.has(member))
+  }
+
+  // Posts and the beams that cross them have a large hull however few they are, so they part first.
+  lengthwise = longest_axis(members[0].bounds)
+  if members.any(member => longest_axis(member.bounds) != lengthwise) {
+    along = members.filter(member => longest_axis(member.bounds) == lengthwise)
+    across = members.filter(member => longest_axis(member.bounds) != lengthwise)
+    return (along, across)
+  }
+
   axis = widest_spread(members)
   members.sort_by_int(member => member.bounds.span(axis).low)
   upper = members.split_off(members.size / 2)
-  :halves(Halves { hull, lower: gather(members), upper: gather(upper) })
+  (members, upper)
 }
 
-// The hull's longest axis wouldn't do, since that may only mean that every box is tall.
+fn longest_axis(bounds: Bounds) -> Axis {
+  (x, y, z) = (bounds.length(:x), bounds.length(:y), bounds.length(:z))
+  if x >= max(y, z) { :x } else if y >= z { :y } else { :z }
+}
+
+// Spread is measured against the boxes' lengths, since long boxes overlap even if they begin far
+// apart.
 fn widest_spread(members: [Member]) -> Axis {
   Axis.all.max_by(axis => {
     lows = members.map(member => Int(member.bounds.span(axis).low))
-    (lows.max() else 0) - (lows.min() else 0)
+    spread = (lows.max() else 0) - (lows.min() else 0)
+    F64(spread) / members.sum(member => F64(member.bounds.length(axis)))
   }) else never
 }
 
