@@ -66,3 +66,8 @@ test "no damaged grammar crashes the parser" (changes: List<(u8, u8)>) {
     _ = mistake_in(damaged.join(" "))
   }
 }
+
+test "of two labels that are never declared, the first is reported" {
+  expect mistake_in("part R -> split x (1 A, 1 B, 1 C) part A")
+    == "1:27 B is used, but there's no `part B`"
+}
