@@ -71,3 +71,12 @@ test "of two labels that are never declared, the first is reported" {
   expect mistake_in("part R -> split x (1 A, 1 B, 1 C) part A")
     == "1:27 B is used, but there's no `part B`"
 }
+
+test "the earliest undeclared label is reported, whichever are declared" (declared: List<u8>) {
+  numbers = Set.of(declared.map(n => Int(n) % 8))
+  uses = List.filled_by(8, n => "-> L{n}")
+  text = (uses + numbers.map(n => "part L{n}")).join("\n")
+  missing = List.filled_by(8, n => n).find_where(n => not numbers.has(n))
+  expect mistake_in("part Root\n{text}")
+    == (missing.map(n => "{n + 2}:4 L{n} is used, but there's no `part L{n}`") else "none")
+}
