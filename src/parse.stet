@@ -24,7 +24,8 @@ pub type Grammar {
   claim are_linked(@rules, @rules.size, @guide_reaches.size)
   claim every _, id in @guide_ids { id < @guide_reaches.size }
 
-// Fails with the line and column of the first mistake.
+// Fails with the line and column of the first mistake. A label is only known to be undeclared at
+// the end, so any other mistake comes before that.
 pub fn Grammar.parse(text: Str) -> Grammar fails ParseError {
   claim terminates
   claim never panics
@@ -40,7 +41,8 @@ pub fn Grammar.parse(text: Str) -> Grammar fails ParseError {
   while parser.input.skip_to_token() is not none { parser.declaration() }
 
   // Otherwise a misspelled label would pass for a finished part.
-  for label, at in parser.undeclared {
+  if parser.undeclared.entry_list().min_by(entry => entry.value) is some(first) {
+    (label, at) = (first.key, first.value)
     fail parser.input.error_at(at, "{label} is used, but there's no `part {label}`")
   }
 
