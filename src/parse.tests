@@ -24,6 +24,12 @@ test "several labels can share a rule" {
   expect grammar.rules.map(rule => rule.alternatives.size) == [0, 1, 1]
 }
 
+test "each label that shares a rule gets all of it" {
+  rule = "needs open top and open left detail 2 -> split y (1 A, ~2 B) if width >= 3 -> empty"
+  expect Grammar.parse("part A, B {rule}").rules
+    == Grammar.parse("part A {rule} part B {rule}").rules
+}
+
 test "a mistake is reported where it is" {
   expect mistake_in("part A\n  -> Wal\npart Wall") == "2:6 Wal is used, but there's no `part Wal`"
   expect mistake_in("part A part A") == "1:13 A is declared twice"

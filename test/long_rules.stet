@@ -27,4 +27,8 @@ fn check_sharing(name: Str, rule: Str) {
 
 fn main() {
   check_sharing("pieces", "-> split x ({"1 empty, ".repeat(count)})")
+  check_sharing("repeated pieces", "-> split x (repeat({"1 empty, ".repeat(count)}))")
+  check_sharing("alternatives", "-> empty ".repeat(count))
+  check_sharing("conditions", "-> empty if open top {"and open top ".repeat(count)}")
+  check_sharing("needs", "needs open top {"and open top ".repeat(20 * count)}")
 }
