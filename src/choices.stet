@@ -42,11 +42,18 @@ pub spec fn follows_rules(
 ) -> Bool {
   rule = grammar.rules.get(part.rule) else return false
   if part.label != rule.label { return false }
-  if rule.alternatives.is_empty() { return part.outcome == :finished }
+  if rule.alternatives.value.is_empty() { return part.outcome == :finished }
   if rule.detail > detail { return part.outcome == :coarse }
 
   level = max(level_above, rule.detail)
-  takes_first_that_suits(grammar, rule.alternatives, part, others, seen_at(lines, level), level)
+  takes_first_that_suits(
+    grammar,
+    rule.alternatives.value,
+    part,
+    others,
+    seen_at(lines, level),
+    level,
+  )
     and every i, child in part.children {
       follows_rules(
         grammar,
@@ -183,7 +190,7 @@ pub spec fn marks_of_all(rules: [Rule], parts: [Part], level_above: Detail) -> [
 
 pub spec fn own_marks(rules: [Rule], part: Part, level: Detail) -> [Line] {
   :split(choice) = part.outcome else return []
-  chosen = rules.get(part.rule)?.alternatives.get(choice.alternative) else return []
+  chosen = rules.get(part.rule)?.alternatives.value.get(choice.alternative) else return []
   marks_by(chosen.split, part.children.size, choice.toward, sites_of(part.children), level)
 }
 

@@ -240,7 +240,7 @@ fn grow(
   rules = grammar.rules
   rule = rules[site.rule]
   if descent.level > max_levels { fail :too_deep(rule.label) }
-  if rule.alternatives.is_empty() { return new_part(rule.label, site, :finished) }
+  if rule.alternatives.value.is_empty() { return new_part(rule.label, site, :finished) }
   if rule.detail > progress.options.detail { return new_part(rule.label, site, :coarse) }
 
   inner = Descent { level: descent.level + 1, detail: max(descent.detail, rule.detail) }
@@ -312,7 +312,7 @@ fn choose(
     and are_nearest(neighbors.boxes(), others, site.bounds)
   proved require progress.guides.reaches == grammar.guide_reaches
   claim if fails problem { problem is :too_many_parts(_) }
-  spec options = grammar.rules[site.rule].alternatives
+  spec options = grammar.rules[site.rule].alternatives.value
   spec seen = seen_at(progress.guides.lines, detail)
   claim if succeeds and result is none {
     every skipped in options { is_ruled_out(grammar, skipped, site, others, seen, detail) }
@@ -329,7 +329,7 @@ fn choose(
       }
   }
 
-  for index, alternative in grammar.rules[site.rule].alternatives {
+  for index, alternative in grammar.rules[site.rule].alternatives.value {
     invariant every k in 0..index {
       is_ruled_out(grammar, options[k], site, others, seen, detail)
     }

@@ -101,7 +101,7 @@ fn Parser.declare_part(edit self) {
   var open_faces = List<Face>()
   while @eat(if open_faces.is_empty() { "needs" } else { "and" }) {
     if not @eat("open") { fail @input.error("expected `open` and a face") }
-    open_faces.push(@face())
+    open_faces.push_unique(@face())
   }
 
   detail = if @eat("detail") { @detail() } else { 0 }
@@ -112,12 +112,14 @@ fn Parser.declare_part(edit self) {
     alternatives.push(@alternative())
   }
 
+  in_common = Frozen.of(alternatives)
   for id in ids {
     invariant every each in ids { empty_rule < each < @grammar.rules.size }
-    invariant every alternative in alternatives { @knows(alternative.split) }
+    invariant every alternative in in_common.value { @knows(alternative.split) }
     invariant @grammar.rules.size > 0 and @grammar.rules[empty_rule] == Rule { label: "empty" }
 
-    @grammar.rules[id] = Rule { label: @grammar.rules[id].label, open_faces, detail, alternatives }
+    label = @grammar.rules[id].label
+    @grammar.rules[id] = Rule { label, open_faces, detail, alternatives: in_common }
   }
 }
 

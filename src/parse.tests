@@ -12,7 +12,7 @@ test "a rule has alternatives, whose labels may be declared later" {
     """)
 
   expect grammar.rules.map(rule => rule.label) == ["empty", "Shelf", "Board"]
-  [first, second] = grammar.rules[1].alternatives else panic("there are two")
+  [first, second] = grammar.rules[1].alternatives.value else panic("there are two")
   expect first.split.toward == :top
   expect first.split.before.map(piece => (piece.sizing, piece.rule))
     == [(fixed(2), 2), (stretchy(30, 20), 0)]
@@ -21,7 +21,7 @@ test "a rule has alternatives, whose labels may be declared later" {
 
 test "several labels can share a rule" {
   grammar = Grammar.parse("part A, B -> empty")
-  expect grammar.rules.map(rule => rule.alternatives.size) == [0, 1, 1]
+  expect grammar.rules.map(rule => rule.alternatives.value.size) == [0, 1, 1]
 }
 
 test "each label that shares a rule gets all of it" {

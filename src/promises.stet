@@ -15,7 +15,7 @@ pub spec fn sizes_fit(rules: [Rule], part: Part) -> Bool {
   rule = rules.get(part.rule) else return false
   if part.label != rule.label { return false }
   :split(choice) = part.outcome else return true
-  chosen = rule.alternatives.get(choice.alternative) else return false
+  chosen = rule.alternatives.value.get(choice.alternative) else return false
   is_big_enough(part, chosen.conditions)
     and has_pieces_of(part, chosen, choice.toward)
     and every child in part.children { sizes_fit(rules, child) }

@@ -111,7 +111,7 @@ proof fn finer_tree_refines(
   spec rules = grammar.rules
   spec rule = rules[coarse.rule]
   spec level = max(level_above, rule.detail)
-  if rule.alternatives.is_empty() { return }
+  if rule.alternatives.value.is_empty() { return }
   if rule.detail > low {
     marks_are_unseen(rules, fine, level_above, low)
     return
@@ -121,7 +121,7 @@ proof fn finer_tree_refines(
   coarser_sees_less(fine_lines, level, low)
   choice_is_unique(
     grammar,
-    rule.alternatives,
+    rule.alternatives.value,
     coarse,
     fine,
     others,

@@ -21,7 +21,7 @@ pub data Rule {
   label: Text,
   open_faces: List<Face> = [],
   detail: Detail = 0,  // At any lower level, the box is left whole.
-  alternatives: List<Alternative> = [],
+  alternatives: Frozen<List<Alternative>> = Frozen.of([]),  // Shared by the labels of one `part`.
 }
 
 pub data Alternative { split: Split, conditions: List<Condition> }
@@ -75,7 +75,9 @@ pub spec fn is_row_size(split: Split, size: Int) -> Bool {
 // Every label and guide that these rules use is among the first `rule_count` and `guide_count`.
 pub spec fn are_linked(rules: [Rule], rule_count: Int, guide_count: Int) -> Bool {
   every rule in rules {
-    every alternative in rule.alternatives { alternative.split.is_linked(rule_count, guide_count) }
+    every alternative in rule.alternatives.value {
+      alternative.split.is_linked(rule_count, guide_count)
+    }
   }
 }
 
