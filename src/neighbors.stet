@@ -74,6 +74,8 @@ fn gather(take members: List<Member>) -> Crowd {
   }
 
   (lower, upper) = divide(members)
+
+  // allow(deep-input): after at most two divisions by axis, each one halves the members.
   :halves(Halves { hull, lower: gather(lower), upper: gather(upper) })
 }
 
