@@ -10,7 +10,13 @@
 - **Should a call's work have a limit?** It has none beyond `max_parts`, which counts only the parts
   that are kept. A repeat that a hidden face rules out is laid out first, at about 50 ms for a million
   pieces, so many boxes that each try a huge one can take hours. A limit would refuse valid rules, so
-  I added none.
+  I added none. The alternative is an option that counts the pieces that are tried. Two odd inputs
+  are slow too: lines marked at 20,000 different levels of detail take about 12 s, and 160,000 long
+  rods that cross at random take 3 s.
+- **Should a huge split that would be ruled out fail the call?** It does, as the last rule below
+  says. The alternative is to judge its faces without building it, and go on to the next.
+- **Should a text that begins with a byte order mark be read?** It's refused at line 1, column 1,
+  though some editors add one unseen. The alternative is to skip it.
 
 ## Rules that must always hold
 1. The pieces of a split fill their parent exactly, with no gaps or overlaps.

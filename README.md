@@ -99,7 +99,7 @@ A `Part` has a `label`, `bounds`, `facing`, `children`, `is_empty()` and an `out
 |-|-|-|
 | `detail` | Every level | The level of detail, from 0 up. |
 | `guide_lines` | None | Your own lines, as in `GuideLine { guide: "floors", axis: :y, at: 40 }`. |
-| `max_parts` | 10,000,000 | The most parts in all. That many take about 2 GB, and a second or two. |
+| `max_parts` | 10,000,000 | The most parts in all. That many take about 2 GB and a few seconds, or more with long labels, since each part has a copy of its own. |
 
 `apply` fails if a label or a guide is unknown, a start's own label needs a face that's hidden, there
 are too many parts, or a tree is over 1,000 levels deep, as when a rule uses itself without end.
@@ -143,8 +143,11 @@ covers the first two of these, beside the examples.
 - That the rules' text is read as described. Where its mistakes are reported has only examples.
 - The number of repeats, the stretchy pieces' proportions, which cuts look for a guide line, and
   that they move to the one that's found.
-- That `apply` fails for too many parts or levels only when there are too many.
-- That 1,000 levels fit on the stack, and that large inputs are quick.
+- That `apply` fails for too many parts or levels only when there are too many. No claim says when a
+  call has to succeed. One split of over `max_parts` pieces is too many, even if it wouldn't be kept.
+- That 1,000 levels fit on a native program's stack.
+- That long rows, long rules and many starts are quick, whether those touch, cross or overlap.
+  NOTES.md has the inputs that are known to be slow.
 
 ## What's checked at run time
 A value that you build yourself is checked against its type's range, and panics if it's outside: a
