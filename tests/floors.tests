@@ -1,0 +1,36 @@
+// How many times a repeat comes, when its cuts snap to guide lines.
+
+import boxsplit { Grammar, GuideLine, Options, Part }
+import ./helpers { start }
+
+const rules = """
+  guide floors within 10
+  part Hall -> split y (repeat(40 Floor mark floors))
+  part Tower -> split y (repeat(~30 min 15 Floor snap floors))
+  part Floor
+  """
+
+fn floors_of(tree: Part) -> List<Int> { tree.children.map(floor => floor.bounds.length(:y)) }
+
+fn tower_floors(height: Int, lines: [Int]) -> List<Int> {
+  guide_lines = lines.map(at => GuideLine { guide: "floors", axis: :y, at })
+  starts = [start("Tower", [0, 0, 0], [10, height, 1])]
+  floors_of(boxsplit.apply(Grammar.parse(rules), starts, Options { guide_lines })[0])
+}
+
+test "a tower has the floors of the hall beside it" {
+  starts = [start("Hall", [0, 0, 0], [10, 120, 1]), start("Tower", [10, 0, 0], [10, 120, 1])]
+  expect floors_of(boxsplit.apply(Grammar.parse(rules), starts)[1]) == [40, 40, 40]
+}
+
+test "of two counts that meet the same lines, the one with no stray cut wins" {
+  expect tower_floors(108, [36, 72]) == [36, 36, 36]
+  expect tower_floors(75, [45]) == [45, 30]
+}
+
+test "the usual count wins a tie if every count has a stray cut" {
+  expect tower_floors(108, [36]) == [36, 24, 24, 24]
+  expect tower_floors(108, []) == [27, 27, 27, 27]
+}
+
+test "a count doesn't win just by having no cuts" { expect tower_floors(50, []) == [25, 25] }
