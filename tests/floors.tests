@@ -34,3 +34,13 @@ test "the usual count wins a tie if every count has a stray cut" {
 }
 
 test "a count doesn't win just by having no cuts" { expect tower_floors(50, []) == [25, 25] }
+
+// This says nothing of scores, so it doesn't share the rule's mistakes as the model would.
+test "no cut is off a line if a count within one of the usual matches a neighbor's floors" {
+  (count, spacing) = (each(2..8), each(15..70))
+  usual = tower_floors(count * spacing, []).size
+  if (usual - count).abs() <= 1 {
+    lines = List.filled_by(count, i => i * spacing)
+    expect tower_floors(count * spacing, lines).all(height => height % spacing == 0)
+  }
+}

@@ -3,8 +3,8 @@
 
 import boxsplit { Axis, Bounds, Choice, Face, Facing, Outcome, Part, Span }
 import ./scenes {
-  Alternative, Condition, Piece, Scene, all_parts, cells, direction_of, name_of, random_scene,
-  step_out,
+  Alternative, Condition, Piece, Scene, all_parts, cells, direction_of, name_of, random_row,
+  random_scene, step_out,
 }
 
 data Spot { label: Int, bounds: Bounds, facing: Facing }
@@ -116,15 +116,14 @@ fn Model.layout(self, option: Alternative, run: Run) -> Layout? {
   counts = List.filled_by(run.length(), n => n + 1).filter(n => fits(option.row(n), run.length()))
   nearest =
     try counts.min_by(n => ((option.row(n).sum(each => each.ideal) - run.length()).abs(), -n))
-  var best = @lined_up(option.row(nearest), run)
-  if not best.has_miss { return best }
+  usual = @lined_up(option.row(nearest), run)
+  if not usual.has_miss { return usual }
 
-  for count in counts.filter(n => (n - nearest).abs() == 1) {
-    other = @lined_up(option.row(count), run)
-    if other.score > 0 and other.score > best.score { best = other }
-  }
-
-  best
+  tried = [nearest, nearest - 1, nearest + 1]
+    .filter(n => counts.has(n))
+    .map(n => @lined_up(option.row(n), run))
+  leaders = tried.filter(one => one.score > 0 and tried.all(other => other.score <= one.score))
+  leaders.first_where(one => not one.has_miss) else leaders.first() else usual
 }
 
 fn turned(facing: Facing, piece: Piece) -> Facing {
@@ -195,12 +194,17 @@ fn entry_of(part: Part) -> Entry {
   Entry { label: part.label, bounds: part.bounds, facing: part.facing, outcome: part.outcome }
 }
 
-fn agrees_with_model(seed: Int, detail: Size) {
-  scene = random_scene(seed)
+fn agrees_with_model(scene: Scene, detail: Size) {
   expect scene.trees(detail).flat_map(all_parts).map(entry_of) == expected_parts(scene, detail)
 }
 
-test "every part is as the model has it" (seed: Int) { agrees_with_model(seed, each(0..3)) }
+test "every part is as the model has it" (seed: Int) {
+  agrees_with_model(random_scene(seed), each(0..3))
+}
 
 // A quick run gives the test above only a few seeds, and a rare tie between lines takes many.
-test "the same, in the first thousand scenes" { agrees_with_model(each(0..1000), 2) }
+test "the same, in the first thousand scenes" { agrees_with_model(random_scene(each(0..1000)), 2) }
+
+test "a repeat among guide lines has the model's count" {
+  agrees_with_model(random_row(each(0..5000)), 0)
+}

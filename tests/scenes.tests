@@ -111,6 +111,31 @@ pub fn random_scene(seed: Int) -> Scene {
   Scene { rules, reaches, starts, lines }
 }
 
+// One repeat among many lines, where two counts often have the same score.
+pub fn random_row(seed: Int) -> Scene {
+  var rng = random.new(seed)
+  row = Alternative {
+    axis: :x,
+    before: random_pieces(edit rng, 0, rng.below(3)),
+    repeated: random_pieces(edit rng, 0, rng.between(1, 2)),
+    after: random_pieces(edit rng, 0, rng.below(3)),
+    conditions: [],
+  }
+
+  rules = List.filled_by(label_count, label => {
+    Rule { needs: [], detail: 0, alternatives: if label == 0 { [row] } else { [] } }
+  })
+
+  width = rng.between(6, 24)
+  bounds = Bounds([0, 0, 0], [width, 1, 1]) catch e { panic("{e}") }
+  lines = List.filled_by(rng.below(10), _ => {
+    GuideLine { guide: pick(edit rng, guide_names), axis: :x, at: rng.between(0, width) }
+  })
+
+  reaches = Map.of(guide_names, name => (name, rng.between(1, 3)))
+  Scene { rules, reaches, starts: [Start { label: "L0", bounds }], lines }
+}
+
 fn Piece.text(self) -> Text {
   size = if @stretches { "~{@ideal} min {@minimum}" } else { "{@minimum}" }
   var text = "{size} {name_of(@label)} facing {@facing.name}"
