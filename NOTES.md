@@ -43,7 +43,16 @@
 - A guide's reach is measured from where the cut would be with no guides. Cuts snap in order, and a
   tie between two lines goes to the lower coordinate.
 - A cut only moves if there's a stretchy piece on each side of it, after the last cut that snapped.
-- If a repeat leaves a cut off its guide, it comes once more or once less where that suits the lines
-  better.
+  A snapping cut like that is *free to move*.
+- A repeat's count is worked out like this:
+  1. The *usual* count is the one that brings the split's written sizes nearest to the box's length,
+     or the larger of two that are as near. It's at least 1, and at most what the minimums allow.
+  2. If the usual count puts every free cut on a line, or has no free cut, it's used.
+  3. Otherwise one fewer (if that's at least 1) and one more are tried too, if they can fill the box.
+  4. A count scores 1 for each free cut that lands on a line, and -1 for each that a minimum keeps
+     off a line in reach. A line at an end of the box, or outside it, counts for nothing.
+  5. If no score is above 0, the usual count is used. Otherwise the highest score wins, and among
+     counts that share it, one that puts every free cut on a line wins.
+  6. Any other tie goes to the usual count, then one fewer, then one more.
 - A single split of more than `max_parts` pieces fails the call, even if a hidden face would have
   ruled that alternative out. Its pieces are counted before a repeat is fitted to guide lines.

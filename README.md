@@ -65,7 +65,7 @@ whole. `-> LABEL` gives the whole box to another rule.
 | `10 Door` | Exactly 10 units. Fixed pieces alone fit only if they come out exactly. |
 | `~30 Floor` | About 30, and at least 1. Stretchy pieces share what's left in proportion to their sizes. |
 | `~30 min 24 Floor` | The same, but at least 24. |
-| `repeat(1 Post, ~20 Bay)` | The group, once or more: as often as is nearest to its sizes, if its minimums allow. A split may have one. |
+| `repeat(1 Post, ~20 Bay)` | The group, once or more: as often as is nearest to its sizes, if its minimums allow. Guide lines can change that by one, as NOTES.md says. A split may have one repeat. |
 | `2 empty` | Open air, as in a recess. |
 
 | After a piece's label | Means |

@@ -64,7 +64,7 @@ pub fn lay_out(
   for other_size in [size - split.repeated.size, size + split.repeated.size] {
     if other_size <= split.before.size + split.after.size { continue }
     other = line_up(split, other_size, length, guides, track) else continue
-    if other.score > max(best.score, 0) { best = other }
+    if other.beats(best) { best = other }
   }
 
   best.lengths
@@ -108,6 +108,11 @@ data Row {
   // Such a cut scores 1 if it's on a line, and -1 if a minimum size keeps it off one that's in
   // reach.
   score: Int = 0,
+}
+
+// Whether this row suits the lines better than one that was tried before it.
+fn Row.beats(self, earlier: Row) -> Bool {
+  @score > 0 and (@score, @is_lined_up) > (earlier.score, earlier.is_lined_up)
 }
 
 // Each cut that snaps ends a section of the row, and each section is shared out by itself. So the
