@@ -39,6 +39,9 @@ pub data Options {
   guide_lines: List<GuideLine> = [],
   // The most parts that the trees may have in all, so that a slip in a size can't use up memory.
   max_parts: Size = 10_000_000,
+  // The most pieces that may be laid out and then dropped because one needs a face that's hidden,
+  // so that such a slip can't stall the caller either.
+  max_rejected: Size = 100_000_000,
 }
 
 pub type Problem =
@@ -47,6 +50,7 @@ pub type Problem =
   | hidden_start(Size, Face)
   | too_deep(Text)
   | too_many_parts(Size)
+  | too_many_rejected(Size)
 
 pub Problem is Shown {
   fn text(self) -> Text {
@@ -58,6 +62,8 @@ pub Problem is Shown {
       :too_deep(label) =>
         "{label} is over {max_levels} levels deep: does a rule use itself without end?"
       :too_many_parts(limit) => "the rules need more parts than max_parts, which is {limit}"
+      :too_many_rejected(limit) =>
+        "the rules try and reject more pieces than max_rejected, which is {limit}"
     }
   }
 }
@@ -155,7 +161,7 @@ pub spec fn is_true_of(
         face,
         starts.map(each => each.bounds).without(index),
       )
-    :too_deep(_) | :too_many_parts(_) => true
+    :too_deep(_) | :too_many_parts(_) | :too_many_rejected(_) => true
   }
 }
 

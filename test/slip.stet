@@ -27,4 +27,8 @@ fn time_to_refuse(options: Options, limit: Size) -> Duration {
   panic("the call should have been refused")
 }
 
-fn main() { _ = time_to_refuse(Options {}, 100_000_000) }
+fn main() {
+  by_default = time_to_refuse(Options {}, 100_000_000)
+  sooner = time_to_refuse(Options { max_rejected: 1_000_000 }, 1_000_000)
+  if sooner > by_default / 5 { panic("a hundredth of the limit should take far less time") }
+}

@@ -1,7 +1,7 @@
 // Compares whole trees with those of a slow, plain model of README.md and NOTES.md. The model looks
 // at every unit, every repeat count and every line, and shares no code with the package.
 
-import boxsplit { Axis, Bounds, Choice, Face, Facing, Outcome, Part, Span }
+import boxsplit { Axis, Bounds, Choice, Face, Facing, Options, Outcome, Part, Problem, Span }
 import ./scenes {
   Alternative, Condition, Piece, Scene, all_parts, cells, direction_of, name_of, random_row,
   random_scene, step_out,
@@ -13,8 +13,17 @@ data Line { guide: Text, axis: Axis, at: Int, detail: Int }
 // One part of a tree, without its children.
 data Entry { label: Text, bounds: Bounds, facing: Facing, outcome: Outcome }
 
-// `entries` lists each part before its pieces.
-data Model { scene: Scene, detail: Int, lines: List<Line>, entries: List<Entry> = [] }
+// What one step of a call counts toward its limits. `tried` is a split's size at its usual count.
+data Cost { tried: Int = 0, kept: Int = 0, rejected: Int = 0 }
+
+// `entries` lists each part before its pieces. The model has no limits, and just lists its `costs`.
+data Model {
+  scene: Scene,
+  detail: Int,
+  lines: List<Line>,
+  entries: List<Entry> = [],
+  costs: List<Cost>,
+}
 
 // The box that's being split, the way that its pieces run, and the split's level of detail.
 data Run { bounds: Bounds, toward: Face, detail: Int }
@@ -112,11 +121,12 @@ fn Model.lined_up(self, row: [Piece], run: Run) -> Layout {
   layout
 }
 
-fn Model.layout(self, option: Alternative, run: Run) -> Layout? {
+fn Model.layout(edit self, option: Alternative, run: Run) -> Layout? {
   counts = List.filled_by(run.length(), n => n + 1).filter(n => fits(option.row(n), run.length()))
   nearest =
     try counts.min_by(n => ((option.row(n).sum(each => each.ideal) - run.length()).abs(), -n))
   usual = @lined_up(option.row(nearest), run)
+  @costs.push(Cost { tried: usual.row.size })
   if not usual.has_miss { return usual }
 
   tried = [nearest, nearest - 1, nearest + 1]
@@ -166,6 +176,9 @@ fn Model.grow(edit self, spot: Spot, others: [Bounds], detail_above: Int) {
       }
     }
 
+    @costs.push(
+      if has_needs_met { Cost { kept: spots.size } } else { Cost { rejected: spots.size } }
+    )
     if not has_needs_met { continue }
     @record(spot, :split(Choice { alternative, toward }))
     for i, piece in layout.row {
@@ -181,13 +194,25 @@ fn Model.grow(edit self, spot: Spot, others: [Bounds], detail_above: Int) {
   @record(spot, :no_fit)
 }
 
-fn expected_parts(scene: Scene, detail: Int) -> List<Entry> {
+fn model_of(scene: Scene, detail: Int) -> Model {
   lines =
     scene.lines.map(line => Line { guide: line.guide, axis: line.axis, at: line.at, detail: 0 })
   spots = scene.starts.map(start => Spot { label: 0, bounds: start.bounds, facing: start.facing })
-  var model = Model { scene, detail, lines }
+  var model = Model { scene, detail, lines, costs: [Cost { kept: spots.size }] }
   for i, spot in spots { model.grow(spot, solids_beside(spots, i), 0) }
-  model.entries
+  model
+}
+
+fn Model.first_limit_passed(self, options: Options) -> Problem? {
+  var kept = 0, rejected = 0
+  for cost in @costs {
+    kept += cost.kept
+    rejected += cost.rejected
+    if max(kept, cost.tried) > options.max_parts { return :too_many_parts(options.max_parts) }
+    if rejected > options.max_rejected { return :too_many_rejected(options.max_rejected) }
+  }
+
+  none
 }
 
 fn entry_of(part: Part) -> Entry {
@@ -195,7 +220,7 @@ fn entry_of(part: Part) -> Entry {
 }
 
 fn agrees_with_model(scene: Scene, detail: Size) {
-  expect scene.trees(detail).flat_map(all_parts).map(entry_of) == expected_parts(scene, detail)
+  expect scene.trees(detail).flat_map(all_parts).map(entry_of) == model_of(scene, detail).entries
 }
 
 test "every part is as the model has it" (seed: Int) {
@@ -207,4 +232,24 @@ test "the same, in the first thousand scenes" { agrees_with_model(random_scene(e
 
 test "a repeat among guide lines has the model's count" {
   agrees_with_model(random_row(each(0..5000)), 0)
+}
+
+fn limits_around(total: Size) -> List<Size> { [total / 2, max(total - 1, 0), total, total + 1] }
+
+test "a call fails for the first limit that it passes, and otherwise has the same trees" {
+  seed = each(0..300)
+  scene = each(random_scene(seed), random_row(seed))
+  model = model_of(scene, 2)
+  for max_parts in limits_around(model.entries.size) {
+    for max_rejected in limits_around(model.costs.sum(cost => cost.rejected)) {
+      options = Options { max_parts, max_rejected }
+      trees = scene.trees_with(options) catch problem {
+        expect model.first_limit_passed(options) == problem
+        continue
+      }
+
+      expect model.first_limit_passed(options) is none
+      expect trees.flat_map(all_parts).map(entry_of) == model.entries
+    }
+  }
 }

@@ -177,8 +177,11 @@ fn Scene.text(self) -> Text {
   text
 }
 
-pub fn Scene.trees(self, detail: Size = 2) -> List<Part> {
-  boxsplit.apply(Grammar.parse(@text()), @starts, Options { detail, guide_lines: @lines })
+pub fn Scene.trees(self, detail: Size = 2) -> List<Part> { @trees_with(Options { detail }) }
+
+pub fn Scene.trees_with(self, options: Options) -> List<Part> {
+  grammar = Grammar.parse(@text()) catch e { panic("{e}") }
+  boxsplit.apply(grammar, @starts, Options { ..options, guide_lines: @lines })
 }
 
 pub fn Scene.rule_of(self, part: Part) -> read Rule? {
