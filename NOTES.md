@@ -7,12 +7,6 @@
 - **Who draws the guide lines?** Both the caller and the rules may.
 - **What if no alternative fits?** The box stays whole, and says so. That isn't a failure, since the
   grammar should adapt to any size.
-- **Should a call's work have a limit?** It has none beyond `max_parts`, which counts only the parts
-  that are kept. A repeat that a hidden face rules out is laid out first, at about 50 ms for a million
-  pieces, so many boxes that each try a huge one can take hours. A limit would refuse valid rules, so
-  I added none. The alternative is an option that counts the pieces that are tried. Two odd inputs
-  are slow too: lines marked at 20,000 different levels of detail take about 12 s, and 160,000 long
-  rods that cross at random take 3 s.
 - **Should a huge split that would be ruled out fail the call?** It does, as the last rule below
   says. The alternative is to judge its faces without building it, and go on to the next.
 - **Should a text that begins with a byte order mark be read?** It's refused at line 1, column 1,
@@ -25,6 +19,8 @@
 3. A part that needs an open face is never placed against another box.
 4. Asking for more detail only splits parts further. It never moves or replaces one.
 5. Any rules and any boxes give a tree or a clear failure, and never a crash or an endless run.
+6. A call fails for one of its limits only when that limit is really passed, and a call that succeeds
+   gives the same trees with higher limits.
 
 ## Other rules that a user would notice
 - A piece that isn't `empty` hides its neighbors' faces with its whole box, even if its own rule later
@@ -56,3 +52,9 @@
   6. Any other tie goes to the usual count, then one fewer, then one more.
 - A single split of more than `max_parts` pieces fails the call, even if a hidden face would have
   ruled that alternative out. Its pieces are counted before a repeat is fitted to guide lines.
+- When an alternative is passed over because a piece needs a face that's hidden, all of its pieces
+  count toward `max_rejected`, `empty` ones too. They're counted after its repeat is fitted to guide
+  lines, and `-> LABEL` is one piece. An alternative that's chosen, has a false condition or can't
+  fill the box counts nothing.
+- All the starts of a call share that count. The call fails as soon as it's over the limit, and
+  reaching the limit exactly is fine.

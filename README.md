@@ -99,10 +99,24 @@ A `Part` has a `label`, `bounds`, `facing`, `children`, `is_empty()` and an `out
 |-|-|-|
 | `detail` | Every level | The level of detail, from 0 up. |
 | `guide_lines` | None | Your own lines, as in `GuideLine { guide: "floors", axis: :y, at: 40 }`. |
-| `max_parts` | 10,000,000 | The most parts in all. That many take about 2 GB and a few seconds, or more with long labels, since each part has a copy of its own. |
+| `max_parts` | 10,000,000 | The most parts in all. That many take about 2 GB and a few seconds. |
+| `max_rejected` | 100,000,000 | The most pieces that may be rejected in all. When an alternative is passed over because a piece needs a face that's hidden, all of its pieces count. |
 
 `apply` fails if a label or a guide is unknown, a start's own label needs a face that's hidden, there
-are too many parts, or a tree is over 1,000 levels deep, as when a rule uses itself without end.
+are too many parts (`:too_many_parts`) or rejected pieces (`:too_many_rejected`), or a tree is over
+1,000 levels deep, as when a rule uses itself without end.
+
+Reaching the default `max_rejected` takes about 4 seconds in long rows, or over a minute if every
+piece snaps to a guide. So if your users give the sizes, lower both limits to what you need.
+
+## What the limits don't cover
+They count pieces, and not time or memory.
+- An alternative that has a false condition or can't fill its box counts nothing, so a long rule is
+  slow on many boxes. A million boxes that each pass over 1,000 alternatives take about 5 seconds.
+- A piece counts once, however long it takes to place. Lines marked at 20,000 different levels of
+  detail take about 12 seconds, and 160,000 long rods that cross at random take 3.
+- Each part has its own copy of its label, so long labels take more memory.
+- Nothing limits the length of the rules' text, or the number of your own guide lines.
 
 ## What's proved
 These hold for every tree that `apply` returns, at any depth. The proofs begin from the rules as they
@@ -139,13 +153,14 @@ claim calls them. Both are proved to end and not to panic.
 
 ## What's only tested
 tests/model.tests compares whole trees with a plain model's, on random rules and small boxes. That
-covers the first two of these, beside the examples.
+covers the first three of these, beside the examples.
 - That the rules' text is read as described. Where its mistakes are reported has only examples.
 - The number of repeats, the stretchy pieces' proportions, which cuts look for a guide line, and
   that they move to the one that's found.
-- That `apply` fails for too many parts or levels only when there are too many. No claim says when a
-  call has to succeed. One split of over `max_parts` pieces is too many, even if it wouldn't be kept.
-- That 1,000 levels fit on a native program's stack.
+- How rejected pieces are counted, that `apply` fails as soon as there are too many, and that it
+  fails for `max_rejected` or `max_parts` only when that limit is passed. No claim says when a call
+  has to succeed. One split of over `max_parts` pieces is too many, even if it wouldn't be kept.
+- That 1,000 levels are allowed, and fit on a native program's stack.
 - That long rows, long rules and many starts are quick, whether those touch, cross or overlap.
   NOTES.md has the inputs that are known to be slow.
 

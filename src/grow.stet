@@ -80,7 +80,13 @@ pub fn grow_all(grammar: Grammar, starts: [Start], options: Options) -> List<Par
   claim if fails problem { is_true_of(problem, grammar, starts, options) }
 
   guides = given_guides(grammar, options.guide_lines)
-  var progress = Progress { options, guides, parts_left: options.max_parts }
+  var progress = Progress {
+    options,
+    guides,
+    parts_left: options.max_parts,
+    rejections_left: options.max_rejected,
+  }
+
   progress.count_parts(starts.size)
 
   boxes = starts.map(start => start.bounds)
@@ -141,7 +147,7 @@ pub spec fn are_within_limits(trees: [Part], options: Options) -> Bool {
     and every tree in trees { has_levels_within(tree, max_levels) }
 }
 
-// When the two limits are reached is only tested.
+// When the three limits are reached is only tested.
 pub spec fn is_true_of(
   problem: Problem,
   grammar: Grammar,
@@ -199,11 +205,16 @@ data Plan { toward: Face, pieces: List<Site>, marks: List<Line> }
 data Descent { level: Int = 1, detail: Detail = 0 }
 
 // What one call keeps track of across all of its trees.
-data Progress { options: Options, guides: Guides, parts_left: Size }
+data Progress { options: Options, guides: Guides, parts_left: Size, rejections_left: Size }
 
 fn Progress.count_parts(edit self, count: Size) fails Problem {
   if count > @parts_left { fail :too_many_parts(@options.max_parts) }
   @parts_left -= count
+}
+
+fn Progress.count_rejected(edit self, count: Size) fails Problem {
+  if count > @rejections_left { fail :too_many_rejected(@options.max_rejected) }
+  @rejections_left -= count
 }
 
 // `neighbors` has the solid boxes outside the site that may hide its faces. `others` has the rest
@@ -222,7 +233,10 @@ fn grow(
   proved require progress.guides.reaches == grammar.guide_reaches
   claim progress.guides.reaches == grammar.guide_reaches
     and progress.options == old progress.options
-  claim if fails problem { problem is :too_deep(_) | :too_many_parts(_) }
+  claim if fails problem {
+    problem is :too_deep(_) | :too_many_parts(_) | :too_many_rejected(_)
+  }
+
   claim if succeeds {
     progress.parts_left == old progress.parts_left - (size_of(result) - 1)
       and has_levels_within(result, max_levels + 1 - descent.level)
@@ -250,7 +264,7 @@ fn grow(
   if rule.detail > progress.options.detail { return new_part(rule.label, site, :coarse) }
 
   inner = Descent { level: descent.level + 1, detail: max(descent.detail, rule.detail) }
-  (index, plan) = choose(grammar, site, neighbors, others, inner.detail, progress)
+  (index, plan) = choose(grammar, site, neighbors, others, inner.detail, edit progress)
     else return new_part(rule.label, site, :no_fit)
   progress.count_parts(plan.pieces.size)
   progress.guides.add_all(plan.marks)
@@ -312,14 +326,15 @@ fn choose(
   neighbors: Neighbors,
   others: ProofOnly<List<Bounds>>,
   detail: Detail,
-  progress: Progress,
+  edit progress: Progress,
 ) -> (Size, Plan)? fails Problem {
   proved require site.rule < grammar.rules.size
     and are_nearest(neighbors.boxes(), others, site.bounds)
   proved require progress.guides.reaches == grammar.guide_reaches
-  claim if fails problem { problem is :too_many_parts(_) }
+  claim identical(progress, Progress { ..old progress, rejections_left: progress.rejections_left })
+  claim if fails problem { problem is :too_many_parts(_) | :too_many_rejected(_) }
   spec options = grammar.rules[site.rule].alternatives.value
-  spec seen = seen_at(progress.guides.lines, detail)
+  spec seen = seen_at(old progress.guides.lines, detail)
   claim if succeeds and result is none {
     every skipped in options { is_ruled_out(grammar, skipped, site, others, seen, detail) }
   }
@@ -350,6 +365,7 @@ fn choose(
       grammar.rules, site.bounds, plan.toward, plan.pieces, neighbors, others,
     )
     if meets_needs(grammar.rules, plan.pieces, neighbors) { return (index, plan) }
+    progress.count_rejected(plan.pieces.size)
   }
 
   none
