@@ -86,3 +86,18 @@ test "the earliest undeclared label is reported, whichever are declared" (declar
   expect mistake_in("part Root\n{text}")
     == (missing.map(n => "{n + 2}:4 L{n} is used, but there's no `part L{n}`") else "none")
 }
+
+test "a byte order mark at the very start is skipped" {
+  expect Grammar.parse("\u{FEFF}{each("", "# A comment.\n")}part Wall")
+    == Grammar.parse("part Wall")
+  expect mistake_in("\u{FEFF}part wall")
+    == "1:6 expected a label, which begins with a capital letter"
+}
+
+test "a byte order mark anywhere else is a mistake, except in a comment" {
+  expect mistake_in("\u{FEFF}\u{FEFF}part Wall") == "1:1 expected `part`, `guide` or `->`"
+  expect mistake_in("\n\u{FEFF}part Wall") == "2:1 expected `part`, `guide` or `->`"
+  expect mistake_in("part \u{FEFF}Wall")
+    == "1:6 expected a label, which begins with a capital letter"
+  expect mistake_in("part Wall # \u{FEFF}") == "none"
+}
