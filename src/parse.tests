@@ -101,3 +101,15 @@ test "a byte order mark anywhere else is a mistake, except in a comment" {
     == "1:6 expected a label, which begins with a capital letter"
   expect mistake_in("part Wall # \u{FEFF}") == "none"
 }
+
+type Reading = accepted(Grammar) | refused(ParseError)
+
+fn reading_of(text: Str) -> Reading {
+  :accepted(Grammar.parse(text) catch mistake { return :refused(mistake) })
+}
+
+test "a byte order mark changes neither a text's rules nor its mistake" (ending: Str) {
+  sample = "part A, B -> split x (~2 B, 1 C)  # é\r\nguide g within 2\npart C -> A snap g"
+  text = sample.first_bytes(each(0..sample.size + 1)) + each("", ending.replace("\u{FEFF}", ""))
+  expect reading_of("\u{FEFF}{text}") == reading_of(text)
+}
