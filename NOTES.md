@@ -9,8 +9,6 @@
   grammar should adapt to any size.
 - **Should a huge split that would be ruled out fail the call?** It does, as the last rule below
   says. The alternative is to judge its faces without building it, and go on to the next.
-- **Should a text that begins with a byte order mark be read?** It's refused at line 1, column 1,
-  though some editors add one unseen. The alternative is to skip it.
 
 ## Rules that must always hold
 1. The pieces of a split fill their parent exactly, with no gaps or overlaps.
@@ -21,6 +19,8 @@
 5. Any rules and any boxes give a tree or a clear failure, and never a crash or an endless run.
 6. A call fails for one of its limits only when that limit is really passed, and a call that succeeds
    gives the same trees with higher limits.
+7. Putting a byte order mark before a text that has none changes neither its rules nor its reported
+   mistake.
 
 ## Other rules that a user would notice
 - A piece that isn't `empty` hides its neighbors' faces with its whole box, even if its own rule later
@@ -58,3 +58,5 @@
   fill the box counts nothing.
 - All the starts of a call share that count. The call fails as soon as it's over the limit, and
   reaching the limit exactly is fine.
+- One byte order mark (U+FEFF) at the very start of the rules is skipped, and a mistake's line, column
+  and offset are counted from after it. Any other is a mistake, unless it's in a comment.

@@ -86,7 +86,7 @@ that places it, as Bay does above. A rule with `detail 2` is only applied at lev
 ## Calls
 | Call | What it does |
 |-|-|
-| `Grammar.parse(text)` | Reads rules, or fails with the line and column of a mistake. |
+| `Grammar.parse(text)` | Reads rules, or fails with the line and column of a mistake. A byte order mark at the very start is skipped. |
 | `Bounds(at, size)` | Makes a box. Its sizes must be at least 1, and its coordinates within a billion of 0. |
 | `Start { label, bounds, facing }` | A starting box. `facing` is `:front` by default. |
 | `boxsplit.apply(grammar, starts, options)` | Returns a `Part` for each start, in order. |
@@ -160,6 +160,7 @@ covers the first three of these, beside the examples.
 - How rejected pieces are counted, that `apply` fails as soon as there are too many, and that it
   fails for `max_rejected` or `max_parts` only when that limit is passed. No claim says when a call
   has to succeed. One split of over `max_parts` pieces is too many, even if it wouldn't be kept.
+- That a byte order mark before a text changes neither its rules nor its mistake.
 - That 1,000 levels are allowed, and fit on a native program's stack.
 - That long rows, long rules and many starts are quick, whether those touch, cross or overlap.
   NOTES.md has the inputs that are known to be slow.

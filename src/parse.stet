@@ -9,6 +9,9 @@ import ./sizing { Sizing, fixed, stretchy }
 
 const name_bytes = ascii_set_where(c => c is 'a'..='z' | 'A'..='Z' | '0'..='9' | '_')
 
+// Some editors begin a file with this. It's unseen, so it doesn't count toward a mistake's place.
+const byte_order_mark = "\u{FEFF}"
+
 pub type Grammar {
   internal readonly rules: List<Rule>,
   ids: Map<Text, RuleId>,
@@ -31,7 +34,7 @@ pub fn Grammar.parse(text: Str) -> Grammar fails ParseError {
   claim never panics
 
   var parser = Parser {
-    input: scan.new(text, scan.Comments { line: "#" }),
+    input: scan.new(text.trim_prefix(byte_order_mark), scan.Comments { line: "#" }),
     grammar: Grammar {
       rules: [Rule { label: "empty" }],
       ids: Map.of_pairs([("empty", empty_rule)]),
