@@ -137,6 +137,9 @@ were read.
 - **More detail only splits parts further.** If two calls with the same rules, starts and lines both
   succeed, the finer trees differ only from a part that was `:coarse` down.
 - **The trees keep to the limits** of `max_parts` and 1,000 levels.
+- **The limits never change a tree.** If two calls that differ only in `max_parts` and
+  `max_rejected` both succeed, their parts have the same labels, boxes, turns and outcomes. That a
+  call still succeeds with higher limits is only tested.
 
 These are proved too.
 - **`apply`, `Grammar.parse` and `solids()` always end, and never panic.** That leaves out running out

@@ -105,6 +105,25 @@ pub proof fn more_detail_only_splits_further(
   }
 }
 
+// A limit can stop a call, but never changes its trees. Two trees that refine each other have the
+// same labels, boxes, turns and outcomes throughout.
+pub proof fn limits_never_change_the_trees(
+  grammar: Grammar,
+  starts: [Start],
+  one: Options,
+  other: Options,
+) {
+  require one.detail == other.detail and one.guide_lines == other.guide_lines
+  claim if apply(grammar, starts, one) returns a {
+    if apply(grammar, starts, other) returns b {
+      a.size == b.size and every i in 0..a.size { refines(a[i], b[i]) and refines(b[i], a[i]) }
+    }
+  }
+
+  more_detail_only_splits_further(grammar, starts, one, other)
+  more_detail_only_splits_further(grammar, starts, other, one)
+}
+
 // `is_against`, which the code and the claims share, misses no contact: it's true whenever one step
 // out through a face leads from a unit of a box to a unit of the other.
 pub proof fn any_contact_counts(
