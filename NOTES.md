@@ -1,14 +1,11 @@
 # Notes
 
 ## Open questions about the spec
-- **Which boxes hide a face?** The spec says "another box". I took the safer reading: other starting
-  boxes do, and so do the other pieces of the same starting box, unless their split calls them
-  `empty`. A face that's covered only in part counts as hidden.
-- **Who draws the guide lines?** Both the caller and the rules may.
-- **What if no alternative fits?** The box stays whole, and says so. That isn't a failure, since the
-  grammar should adapt to any size.
-- **Should a huge split that would be ruled out fail the call?** It does, as the last rule below
-  says. The alternative is to judge its faces without building it, and go on to the next.
+- **Is `max_parts` "really passed" by a split that guide lines would shorten?** I took it that it is.
+  A single split is judged at its usual count, since that row has to be built before the lines are
+  tried. So a split of 6 pieces fails with `max_parts: 5`, even if the lines would have left 4. One
+  that's only over the limit after the lines add a repeat can still be rejected. The alternative is
+  to judge the fitted row, and let one that's a repeat over the limit be built.
 
 ## Rules that must always hold
 1. The pieces of a split fill their parent exactly, with no gaps or overlaps.
@@ -23,17 +20,21 @@
    mistake.
 
 ## Other rules that a user would notice
+- Any contact with another start, or with a piece that isn't `empty`, hides a face, even if it covers
+  only part of it.
 - A piece that isn't `empty` hides its neighbors' faces with its whole box, even if its own rule later
   hollows it out. One unit of air is enough to leave a face open.
 - There's no ground, so a bottom face is open unless a start is under it.
 - A start may have the label `empty`. It has nothing to draw, but hides faces as any start does.
 - Starts may overlap. Both are split in full, and one hides only those faces that it reaches past.
+- A box that no alternative fits stays whole, and says so. That isn't a failure.
 - Choosing an alternative looks at its own pieces, and no deeper. A piece whose rule then finds no
   fit stays whole, and doesn't undo the choice.
 - Spare units are spread along a row, so equal pieces may differ by one.
 - Starts are split in order, and each piece is finished before the next. A split sees only the lines
   that were marked before it, so list the box that should lead first.
-- A guide line is an endless plane that all the starts of one call share.
+- Both the caller and the rules draw guide lines. Each is an endless plane that all the starts of one
+  call share.
 - A line that's marked at some level of detail is unseen by splits of a lower level. A split's level
   is the highest `detail` of its rule and the rules above it.
 - A guide's reach is measured from where the cut would be with no guides. Cuts snap in order, and a
@@ -50,8 +51,9 @@
   5. If no score is above 0, the usual count is used. Otherwise the highest score wins, and among
      counts that share it, one that puts every free cut on a line wins.
   6. Any other tie goes to the usual count, then one fewer, then one more.
-- A single split of more than `max_parts` pieces fails the call, even if a hidden face would have
-  ruled that alternative out. Its pieces are counted before a repeat is fitted to guide lines.
+- A single split of more than `max_parts` pieces fails the call with `:too_many_parts`, even if a
+  hidden face would have ruled it out, since that protects memory. Its pieces are counted before a
+  repeat is fitted to guide lines.
 - When an alternative is passed over because a piece needs a face that's hidden, all of its pieces
   count toward `max_rejected`, `empty` ones too. They're counted after its repeat is fitted to guide
   lines, and `-> LABEL` is one piece. An alternative that's chosen, has a false condition or can't

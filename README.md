@@ -166,9 +166,9 @@ covers the first three of these, beside the examples.
 - That a byte order mark before a text changes neither its rules nor its mistake.
 - That 1,000 levels are allowed, and fit on a native program's stack.
 - That long rows, long rules and many starts are quick, whether those touch, cross or overlap.
-  NOTES.md has the inputs that are known to be slow.
+  The inputs that are known to be slow are under "What the limits don't cover".
 
 ## What's checked at run time
 A value that you build yourself is checked against its type's range, and panics if it's outside: a
-`Span`, a `GuideLine`'s `at`, and the options `detail` and `max_parts`. For numbers from outside your
-program, use `Bounds(at, size)`, `Coordinate.of`, `Detail.of` and `Size.of`.
+`Span`, a `GuideLine`'s `at`, and the options `detail`, `max_parts` and `max_rejected`. For numbers
+from outside your program, use `Bounds(at, size)`, `Coordinate.of`, `Detail.of` and `Size.of`.

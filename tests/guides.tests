@@ -97,3 +97,10 @@ test "a front and a back break a tie between lines the same way" {
 test "a line of a guide that the grammar lacks is refused" {
   expect grown("part Root", [1, 1, 1], lines_across_x([0])) fails :unknown_guide("g")
 }
+
+test "a single split is held to max_parts before the lines shorten it" {
+  rules = "guide g within 5  part A  part Root -> split x (repeat(1 A, ~29 A snap g))"
+  options = lines_across_x([50])
+  expect grown(rules, [100, 1, 1], Options { ..options, max_parts: 6 }).children.size == 4
+  expect grown(rules, [100, 1, 1], Options { ..options, max_parts: 5 }) fails :too_many_parts(5)
+}
