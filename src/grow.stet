@@ -351,6 +351,7 @@ fn choose(
   }
 
   for index, alternative in grammar.rules[site.rule].alternatives.value {
+    // So the one that's returned is the first that suits.
     invariant every k in 0..index {
       is_ruled_out(grammar, options[k], site, others, seen, detail)
     }
