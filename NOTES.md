@@ -1,11 +1,11 @@
 # Notes
 
 ## Open questions about the spec
-- **Is `max_parts` "really passed" by a split that guide lines would shorten?** I took it that it is.
-  A single split is judged at its usual count, since that row has to be built before the lines are
-  tried. So a split of 6 pieces fails with `max_parts: 5`, even if the lines would have left 4. One
-  that's only over the limit after the lines add a repeat can still be rejected. The alternative is
-  to judge the fitted row, and let one that's a repeat over the limit be built.
+- **Should a tie between two guide lines go the other way in a mirrored part?** I took it that it
+  shouldn't, since the ticket leaves that rule alone. So if a cut inside a piece is midway between two
+  lines, it and its twin's cut both go to the lower coordinate. That counts as a guide line telling
+  them apart, even if the lines are symmetric. The alternative would keep that pair symmetric, but a
+  mirrored part could then miss the line that a plain part above it takes.
 
 ## Rules that must always hold
 1. The pieces of a split fill their parent exactly, with no gaps or overlaps.
@@ -18,6 +18,12 @@
    gives the same trees with higher limits.
 7. Putting a byte order mark before a text that has none changes neither its rules nor its reported
    mistake.
+8. A piece and its twin have the same label and size, and lie equally far from their parent's two
+   ends. They're mirror images at every depth, unless a hidden face or a guide line tells them apart.
+9. Rules with no `mirror`, on starts that aren't mirrored, give the trees that they did before there
+   were mirrors.
+
+A mirror is a split, so the rules about splits and parts cover mirrors and mirrored parts too.
 
 ## Other rules that a user would notice
 - Any contact with another start, or with a piece that isn't `empty`, hides a face, even if it covers
@@ -37,6 +43,10 @@
   call share.
 - A line that's marked at some level of detail is unseen by splits of a lower level. A split's level
   is the highest `detail` of its rule and the rules above it.
+- A mirror's first half snaps as if it were the whole box. So its last cut never moves, and a line
+  at or past that cut counts for nothing.
+- In a mirrored part, `-> LABEL mark NAME` marks the part's own right end, as `split x` would.
+- `:hidden_start` names the face as the start's rule does, however the start is turned or mirrored.
 - A guide's reach is measured from where the cut would be with no guides. Cuts snap in order, and a
   tie between two lines goes to the lower coordinate.
 - A cut only moves if there's a stretchy piece on each side of it, after the last cut that snapped.
@@ -53,7 +63,10 @@
   6. Any other tie goes to the usual count, then one fewer, then one more.
 - A single split of more than `max_parts` pieces fails the call with `:too_many_parts`, even if a
   hidden face would have ruled it out, since that protects memory. Its pieces are counted before a
-  repeat is fitted to guide lines.
+  repeat is fitted to guide lines, so 6 pieces fail with `max_parts: 5` even if the lines would have
+  left 4.
+- A mirror's two halves and its middle count toward both limits as one split. For `max_parts`, that's
+  at the first half's own usual count. The row that only sizes a stretchy middle counts for nothing.
 - When an alternative is passed over because a piece needs a face that's hidden, all of its pieces
   count toward `max_rejected`, `empty` ones too. They're counted after its repeat is fitted to guide
   lines, and `-> LABEL` is one piece. An alternative that's chosen, has a false condition or can't
