@@ -1,8 +1,6 @@
 // What it means for a tree to make the choices that its rules ask for. Only claims use these.
 
-import ./geometry {
-  Bounds, Face, Length, is_against, origin_of, outer_axis, outer_face, outer_facing, tile,
-}
+import ./geometry { Bounds, Face, Length, is_against, origin_of, outer_axis, tile }
 import ./guides { Line, Track, seen_at }
 import ./parse { Grammar }
 import ./rows { can_be_filled, is_layout, is_row_of }
@@ -82,7 +80,7 @@ pub spec fn takes_first_that_suits(
       is_ruled_out(grammar, skipped, site, others, seen, level)
     }
     :split(choice) => alternatives.get(choice.alternative) is some(chosen)
-      and choice.toward == outer_face(part.facing, chosen.split.toward)
+      and choice.toward == site.face(chosen.split.toward)
       and suits(grammar, chosen, site, others, seen, level, sites_of(part.children))
       and every k in 0..choice.alternative {
         is_ruled_out(grammar, alternatives[k], site, others, seen, level)
@@ -119,7 +117,7 @@ pub spec fn is_ruled_out(
   opaque
   split = alternative.split
   (any condition in alternative.conditions { not is_met(condition, site, others) })
-    or not can_be_filled(split, site.bounds.length(outer_face(site.facing, split.toward).axis))
+    or not can_be_filled(split, site.bounds.length(site.face(split.toward).axis))
     or any pieces: List<Site> {
       gives(split, site, grammar.guide_reaches, seen, level, pieces)
         and not leave_faces_open(grammar.rules, pieces, others)
@@ -134,11 +132,9 @@ pub spec fn is_met(condition: Condition, site: Site, others: [Bounds]) -> Bool {
   }
 }
 
-// One of the boxes is against the site's own face, however the site is turned.
+// One of the boxes is against the site's own face, however the site is turned or mirrored.
 pub spec fn is_hidden(site: Site, face: Face, others: [Bounds]) -> Bool {
-  any other in others {
-    is_against(site.bounds, outer_face(site.facing, face), other)
-  }
+  any other in others { is_against(site.bounds, site.face(face), other) }
 }
 
 pub spec fn leave_faces_open(rules: [Rule], pieces: [Site], others: [Bounds]) -> Bool {
@@ -163,7 +159,7 @@ pub spec fn gives(
   pieces: [Site],
 ) -> Bool {
   opaque
-  toward = outer_face(site.facing, split.toward)
+  toward = site.face(split.toward)
   track = Track { origin: origin_of(site.bounds, toward), toward, detail: level }
   length = site.bounds.length(toward.axis)
   lengths = lengths_of(pieces, toward)
@@ -173,7 +169,8 @@ pub spec fn gives(
     and every i, placed in pieces {
       piece_at(split, pieces.size, i) is some(piece)
         and placed.rule == piece.rule
-        and placed.facing == outer_facing(site.facing, piece.facing)
+        and placed.mirrored == site.mirrored
+        and placed.facing == site.piece_facing(piece.facing, placed.mirrored)
     }
 }
 
@@ -239,7 +236,7 @@ pub spec fn solids_beside(pieces: [Site], at: Int) -> [Bounds] {
 }
 
 pub spec fn site_of(part: Part) -> Site {
-  Site { rule: part.rule, bounds: part.bounds, facing: part.facing }
+  Site { rule: part.rule, bounds: part.bounds, facing: part.facing, mirrored: part.mirrored }
 }
 
 pub spec fn sites_of(parts: [Part]) -> [Site] { parts.map(part => site_of(part)) }

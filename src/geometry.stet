@@ -59,6 +59,19 @@ pub fn outer_facing(facing: Facing, own: Facing) -> Facing {
   Facing.all[(Int(facing) + Int(own)) % 4]
 }
 
+// A mirror swaps left and right, and leaves the other faces alone.
+pub table mirror_face(face: Face) -> Face {
+  :left  => :right
+  :right => :left
+  else   => face
+}
+
+pub table mirror_facing(facing: Facing) -> Facing {
+  :left  => :right
+  :right => :left
+  else   => facing
+}
+
 // The units from `low` up to, but not including, `high`.
 pub data Span { low: Coordinate, high: Coordinate } where low < high
 

@@ -8,8 +8,8 @@ import ./choices {
   takes_first_that_suits, trees_follow_rules,
 }
 import ./geometry {
-  Axis, Bounds, Coordinate, Face, Facing, origin_of, outer_axis, outer_face, outer_facing, slice,
-  is_against, only_adjacent_tiles_touch, tile_is_inside, touch, tile, are_slices, reached, near_end,
+  Axis, Bounds, Coordinate, Face, Facing, origin_of, outer_axis, slice, is_against,
+  only_adjacent_tiles_touch, tile_is_inside, touch, tile, are_slices, reached, near_end,
 }
 import ./guides { Guides, Line, Track, seen_at }
 import ./neighbors { Crowd, Member, Neighbors, is_open, members_of }
@@ -28,7 +28,7 @@ import ./tree { Choice, Part, Site, has_levels_within, new_part, part_count, siz
 pub const max_levels = 1000
 
 // A box to begin from, and the label whose rule applies to it.
-pub data Start { label: Text, bounds: Bounds, facing: Facing = :front }
+pub data Start { label: Text, bounds: Bounds, facing: Facing = :front, mirrored: Bool = false }
 
 // A line of one of the grammar's guides: the plane where `axis` has this coordinate.
 pub data GuideLine { guide: Text, axis: Axis, at: Coordinate }
@@ -105,7 +105,7 @@ pub fn grow_all(grammar: Grammar, starts: [Start], options: Options) -> List<Par
     invariant progress.parts_left == options.max_parts - part_count(trees) - (starts.size - i)
 
     rule = rule_id(grammar, start.label) else fail :unknown_label(start.label)
-    site = Site { rule, bounds: start.bounds, facing: start.facing }
+    site = Site { rule, bounds: start.bounds, facing: start.facing, mirrored: start.mirrored }
     neighbors = Neighbors { starts: crowd, own_start: i }
     proof start_has_the_others(neighbors, boxes)
     if unmet_need(grammar.rules, site, neighbors) is some(face) { fail :hidden_start(i, face) }
@@ -123,6 +123,7 @@ pub spec fn are_trees_of(starts: [Start], trees: [Part]) -> Bool {
     trees[i].label == starts[i].label
       and trees[i].bounds == starts[i].bounds
       and trees[i].facing == starts[i].facing
+      and trees[i].mirrored == starts[i].mirrored
   }
 }
 
@@ -163,7 +164,7 @@ pub spec fn is_true_of(
       and rule_id(grammar, start.label) is some(rule)
       and grammar.rules[rule].open_faces.has(face)
       and is_hidden(
-        Site { rule, bounds: start.bounds, facing: start.facing },
+        Site { rule, bounds: start.bounds, facing: start.facing, mirrored: start.mirrored },
         face,
         starts.map(each => each.bounds).without(index),
       )
@@ -377,8 +378,8 @@ fn holds(condition: Condition, site: Site, neighbors: Neighbors) -> Bool {
 
   match condition {
     :at_least(axis, length) => site.bounds.length(outer_axis(site.facing, axis)) >= length
-    :open(face) => is_open(site.bounds, outer_face(site.facing, face), neighbors)
-    :hidden(face) => not is_open(site.bounds, outer_face(site.facing, face), neighbors)
+    :open(face) => is_open(site.bounds, site.face(face), neighbors)
+    :hidden(face) => not is_open(site.bounds, site.face(face), neighbors)
   }
 }
 
@@ -387,7 +388,7 @@ fn unmet_need(rules: [Rule], site: Site, neighbors: Neighbors) -> Face? {
   proved require site.rule < rules.size
 
   try rules[site.rule].open_faces.first_where(
-    face => not is_open(site.bounds, outer_face(site.facing, face), neighbors)
+    face => not is_open(site.bounds, site.face(face), neighbors)
   )
 }
 
@@ -428,7 +429,7 @@ fn plan_for(alternative: Alternative, site: Site, detail: Detail, progress: Prog
   claim if succeeds and result is none {
     not can_be_filled(
       alternative.split,
-      site.bounds.length(outer_face(site.facing, alternative.split.toward).axis),
+      site.bounds.length(site.face(alternative.split.toward).axis),
     )
   }
 
@@ -445,7 +446,7 @@ fn plan_for(alternative: Alternative, site: Site, detail: Detail, progress: Prog
   }
 
   split = alternative.split
-  toward = outer_face(site.facing, split.toward)
+  toward = site.face(split.toward)
   length = site.bounds.length(toward.axis)
   size = try row_size(split, length)
 
@@ -460,7 +461,8 @@ fn plan_for(alternative: Alternative, site: Site, detail: Detail, progress: Prog
     invariant every j in 0..i {
       piece_at(split, lengths.size, j) is some(earlier)
         and pieces[j].rule == earlier.rule
-        and pieces[j].facing == outer_facing(site.facing, earlier.facing)
+        and pieces[j].mirrored == site.mirrored
+        and pieces[j].facing == site.piece_facing(earlier.facing, pieces[j].mirrored)
         and pieces[j].bounds.length(toward.axis) == lengths[j]
     }
 
@@ -470,7 +472,8 @@ fn plan_for(alternative: Alternative, site: Site, detail: Detail, progress: Prog
 
     piece = split.piece(lengths.size, i)
     bounds = slice(site.bounds, toward, offset, piece_length)
-    pieces.push(Site { rule: piece.rule, bounds, facing: outer_facing(site.facing, piece.facing) })
+    facing = site.piece_facing(piece.facing, site.mirrored)
+    pieces.push(Site { rule: piece.rule, bounds, facing, mirrored: site.mirrored })
     offset += piece_length
     if piece.mark is some(guide) {
       marks.push(Line { guide, axis: toward.axis, at: track.coordinate(offset), detail })

@@ -1,6 +1,7 @@
 // What it means for a tree to keep the grammar's rules. Only claims use these.
 
-import ./geometry { Bounds, Face, is_against, outer_axis, outer_face }
+import ./choices { site_of }
+import ./geometry { Bounds, Face, is_against, outer_axis }
 import ./parse { Grammar }
 import ./rules { Alternative, Condition, Rule, is_row_size, piece_at }
 import ./sizing { allows }
@@ -31,7 +32,7 @@ spec fn is_big_enough(part: Part, conditions: [Condition]) -> Bool {
 
 // The children are the alternative's pieces, in order, and each has a length that its piece allows.
 spec fn has_pieces_of(part: Part, chosen: Alternative, toward: Face) -> Bool {
-  toward == outer_face(part.facing, chosen.split.toward)
+  toward == site_of(part).face(chosen.split.toward)
     and is_row_size(chosen.split, part.children.size)
     and every i, child in part.children {
       piece_at(chosen.split, part.children.size, i) is some(piece)
@@ -52,9 +53,8 @@ pub spec fn needed_faces_are_open(grammar: Grammar, trees: [Part]) -> Bool {
 // No part of the tree, at any depth, has `other` against a face that it needs open.
 pub spec fn is_clear_of(rules: [Rule], part: Part, other: Bounds) -> Bool {
   rule = rules.get(part.rule) else return false
-  (every face in rule.open_faces {
-    not is_against(part.bounds, outer_face(part.facing, face), other)
-  }) and every child in part.children { is_clear_of(rules, child, other) }
+  (every face in rule.open_faces { not is_against(part.bounds, site_of(part).face(face), other) })
+    and every child in part.children { is_clear_of(rules, child, other) }
 }
 
 // In each split of the tree, each piece is clear of all the other solid ones.

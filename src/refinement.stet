@@ -5,7 +5,7 @@ import ./choices {
   bounds_of, follows_rules, gives, is_ruled_out, lengths_of, marks_of, marks_of_all, own_marks,
   site_of, sites_of, solids_beside, suits, takes_first_that_suits, trees_follow_rules,
 }
-import ./geometry { Bounds, Length, origin_of, outer_face, reached }
+import ./geometry { Bounds, Length, origin_of, reached }
 import ./guides { Line, Track, seen_at }
 import ./parse { Grammar }
 import ./rows { layout_is_unique }
@@ -14,10 +14,8 @@ import ./tree { Part, Site }
 
 // The fine tree is the coarse one, except that it may go on from a part that was left coarse.
 pub spec fn refines(fine: Part, coarse: Part) -> Bool {
-  if fine.label != coarse.label or fine.bounds != coarse.bounds or fine.facing != coarse.facing {
-    return false
-  }
-
+  if fine.label != coarse.label or fine.bounds != coarse.bounds { return false }
+  if fine.facing != coarse.facing or fine.mirrored != coarse.mirrored { return false }
   if coarse.outcome == :coarse { return true }
   fine.outcome == coarse.outcome
     and fine.children.size == coarse.children.size
@@ -251,7 +249,7 @@ proof fn pieces_are_unique(
     and gives(split, site, reaches, seen, level, b)
   claim a == b
 
-  spec toward = outer_face(site.facing, split.toward)
+  spec toward = site.face(split.toward)
   spec track = Track { origin: origin_of(site.bounds, toward), toward, detail: level }
   layout_is_unique(
     split,

@@ -1,5 +1,5 @@
 // A grammar's rules, as data. parse.stet reads them from text. Their faces and axes are those of
-// the box that they're applied to, however it's turned.
+// the box that they're applied to, however it's turned or mirrored.
 
 import ./geometry { Axis, Face, Facing, Length }
 import ./sizing { Sizing }

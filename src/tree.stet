@@ -1,6 +1,8 @@
 // The tree of placed parts that a grammar makes.
 
-import ./geometry { Bounds, Face, Facing, tile }
+import ./geometry {
+  Bounds, Face, Facing, mirror_face, mirror_facing, outer_face, outer_facing, tile,
+}
 import ./rules { RuleId, empty_rule }
 
 // What a part's rule did with it. It's `finished` if the rule has no alternatives, `coarse` if the
@@ -11,13 +13,25 @@ pub type Outcome = split(Choice) | finished | coarse | no_fit
 pub data Choice { alternative: Size, toward: Face }
 
 // A box that has its place and its label, and is waiting for its rule.
-pub data Site { rule: RuleId, bounds: Bounds, facing: Facing }
+pub data Site { rule: RuleId, bounds: Bounds, facing: Facing, mirrored: Bool }
 
-// Its bounds and directions are in the starting boxes' coordinates, however it's turned.
+// Returns where the face that the site's rule calls `own` is, as seen from outside it.
+pub fn Site.face(self, own: Face) -> Face {
+  outer_face(@facing, if @mirrored { mirror_face(own) } else { own })
+}
+
+// Returns which way a piece of the site faces, if the rule says `facing own`.
+pub fn Site.piece_facing(self, own: Facing, is_piece_mirrored: Bool) -> Facing {
+  outer_facing(@facing, if is_piece_mirrored { mirror_facing(own) } else { own })
+}
+
+// Its bounds and directions are in the starting boxes' coordinates, however it's turned or
+// mirrored.
 pub type Part {
   pub readonly label: Text,
   pub readonly bounds: Bounds,
   pub readonly facing: Facing,
+  pub readonly mirrored: Bool,  // Whether its own left and right are swapped.
   pub readonly outcome: Outcome,
   pub readonly children: List<Part>,
   internal readonly rule: RuleId,
@@ -81,5 +95,13 @@ internal fn new_part(
 ) -> Part {
   proved require are_pieces_of(site.bounds, outcome, children)
 
-  Part { label, bounds: site.bounds, facing: site.facing, outcome, children, rule: site.rule }
+  Part {
+    label,
+    bounds: site.bounds,
+    facing: site.facing,
+    mirrored: site.mirrored,
+    outcome,
+    children,
+    rule: site.rule,
+  }
 }

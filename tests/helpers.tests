@@ -10,8 +10,14 @@ pub fn grown(rules: Str, size: [Int; 3], options: Options = Options {}) -> Part 
 }
 
 // Describes a tree's solid parts along one axis, as in "Wall 0..2, Door 2..10".
-pub fn along(axis: Axis, tree: Part) -> Text {
-  tree.solids()
-    .map(part => "{part.label} {part.bounds.span(axis).low}..{part.bounds.span(axis).high}")
+pub fn along(axis: Axis, tree: Part) -> Text { described(axis, tree.solids()) }
+
+// A mirrored part has a star, as in "Door* 2..10".
+pub fn described(axis: Axis, parts: [Part]) -> Text {
+  parts
+    .map(part => {
+      span = part.bounds.span(axis)
+      "{part.label}{if part.mirrored { "*" } else { "" }} {span.low}..{span.high}"
+    })
     .join(", ")
 }

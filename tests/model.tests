@@ -7,11 +7,11 @@ import ./scenes {
   random_scene, step_out,
 }
 
-data Spot { label: Int, bounds: Bounds, facing: Facing }
+data Spot { label: Int, bounds: Bounds, facing: Facing, mirrored: Bool }
 data Line { guide: Text, axis: Axis, at: Int, detail: Int }
 
 // One part of a tree, without its children.
-data Entry { label: Text, bounds: Bounds, facing: Facing, outcome: Outcome }
+data Entry { label: Text, bounds: Bounds, facing: Facing, mirrored: Bool, outcome: Outcome }
 
 // What one step of a call counts toward its limits. `tried` is a split's size at its usual count.
 data Cost { tried: Int = 0, kept: Int = 0, rejected: Int = 0 }
@@ -52,7 +52,7 @@ fn has_unit(bounds: Bounds, x: Int, y: Int, z: Int) -> Bool {
 }
 
 fn Spot.is_open(self, face: Face, others: [Bounds]) -> Bool {
-  (dx, dy, dz) = step_out(@facing, face)
+  (dx, dy, dz) = step_out(@facing, @mirrored, face)
   every (x, y, z) in cells(@bounds) {
     has_unit(@bounds, x + dx, y + dy, z + dz)
       or not others.any(other => has_unit(other, x + dx, y + dy, z + dz))
@@ -61,7 +61,7 @@ fn Spot.is_open(self, face: Face, others: [Bounds]) -> Bool {
 
 fn Spot.meets(self, condition: Condition, others: [Bounds]) -> Bool {
   match condition {
-    :at_least(axis, length) => @bounds.length(direction_of(@facing, axis).axis) >= length
+    :at_least(axis, length) => @bounds.length(direction_of(@facing, @mirrored, axis).axis) >= length
     :open(face) => @is_open(face, others)
     :hidden(face) => not @is_open(face, others)
   }
@@ -136,10 +136,11 @@ fn Model.layout(edit self, option: Alternative, run: Run) -> Layout? {
   leaders.first_where(one => not one.has_miss) else leaders.first() else usual
 }
 
-fn turned(facing: Facing, piece: Piece) -> Facing {
+fn turned(facing: Facing, mirrored: Bool, piece: Piece) -> Facing {
   own_front = Face.from_name(piece.facing.name) else panic("a facing is named for a face")
-  Facing.all.first_where(each => step_out(each, :front) == step_out(facing, own_front))
-    else panic("a box only turns about y")
+  Facing.all.first_where(
+    each => step_out(each, false, :front) == step_out(facing, mirrored, own_front)
+  ) else panic("a box only turns about y")
 }
 
 fn solids_beside(spots: [Spot], at: Size) -> List<Bounds> {
@@ -150,7 +151,13 @@ fn solids_beside(spots: [Spot], at: Size) -> List<Bounds> {
 
 fn Model.record(edit self, spot: Spot, outcome: Outcome) {
   label = name_of(spot.label)
-  @entries.push(Entry { label, bounds: spot.bounds, facing: spot.facing, outcome })
+  @entries.push(Entry {
+    label,
+    bounds: spot.bounds,
+    facing: spot.facing,
+    mirrored: spot.mirrored,
+    outcome,
+  })
 }
 
 // `others` has every solid box outside the spot, however far away it is.
@@ -161,13 +168,14 @@ fn Model.grow(edit self, spot: Spot, others: [Bounds], detail_above: Int) {
 
   for alternative, option in copy rule.alternatives {
     if not option.conditions.all(condition => spot.meets(condition, others)) { continue }
-    toward = direction_of(spot.facing, option.axis)
+    toward = direction_of(spot.facing, spot.mirrored, option.axis)
     run = Run { bounds: spot.bounds, toward, detail: max(detail_above, rule.detail) }
     layout = @layout(option, run) else continue
     spots = List.filled_by(layout.row.size, i => Spot {
       label: layout.row[i].label,
       bounds: run.slice(if i == 0 { 0 } else { layout.cuts[i - 1] }, layout.cuts[i]),
-      facing: turned(spot.facing, layout.row[i]),
+      facing: turned(spot.facing, spot.mirrored, layout.row[i]),
+      mirrored: spot.mirrored,
     })
 
     has_needs_met = every i, piece in spots {
@@ -197,7 +205,13 @@ fn Model.grow(edit self, spot: Spot, others: [Bounds], detail_above: Int) {
 fn model_of(scene: Scene, detail: Int) -> Model {
   lines =
     scene.lines.map(line => Line { guide: line.guide, axis: line.axis, at: line.at, detail: 0 })
-  spots = scene.starts.map(start => Spot { label: 0, bounds: start.bounds, facing: start.facing })
+  spots = scene.starts.map(start => Spot {
+    label: 0,
+    bounds: start.bounds,
+    facing: start.facing,
+    mirrored: start.mirrored,
+  })
+
   var model = Model { scene, detail, lines, costs: [Cost { kept: spots.size }] }
   for i, spot in spots { model.grow(spot, solids_beside(spots, i), 0) }
   model
@@ -216,7 +230,13 @@ fn Model.first_limit_passed(self, options: Options) -> Problem? {
 }
 
 fn entry_of(part: Part) -> Entry {
-  Entry { label: part.label, bounds: part.bounds, facing: part.facing, outcome: part.outcome }
+  Entry {
+    label: part.label,
+    bounds: part.bounds,
+    facing: part.facing,
+    mirrored: part.mirrored,
+    outcome: part.outcome,
+  }
 }
 
 fn agrees_with_model(scene: Scene, detail: Size) {

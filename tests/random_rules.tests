@@ -7,7 +7,7 @@ import ./scenes {
 }
 
 fn own_length(part: Part, axis: Axis) -> Int {
-  part.bounds.length(direction_of(part.facing, axis).axis)
+  part.bounds.length(direction_of(part.facing, part.mirrored, axis).axis)
 }
 
 fn is_big_enough(part: Part, alternative: Alternative) -> Bool {
@@ -71,7 +71,7 @@ test "no solid unit is against a face that has to be open" (seed: Int, detail: u
   for part in trees.flat_map(all_parts) {
     rule = scene.rule_of(part) else continue
     for face in rule.needs {
-      (dx, dy, dz) = step_out(part.facing, face)
+      (dx, dy, dz) = step_out(part.facing, part.mirrored, face)
       own = Set.of(cells(part.bounds))
       for (x, y, z) in own {
         beyond = (x + dx, y + dy, z + dz)
@@ -82,10 +82,8 @@ test "no solid unit is against a face that has to be open" (seed: Int, detail: u
 }
 
 fn refines(fine: Part, coarse: Part) -> Bool {
-  if (fine.label, fine.bounds, fine.facing) != (coarse.label, coarse.bounds, coarse.facing) {
-    return false
-  }
-
+  if (fine.label, fine.bounds) != (coarse.label, coarse.bounds) { return false }
+  if (fine.facing, fine.mirrored) != (coarse.facing, coarse.mirrored) { return false }
   if coarse.outcome == :coarse { return true }
   if fine.outcome != coarse.outcome or fine.children.size != coarse.children.size { return false }
   every i, child in fine.children { refines(child, coarse.children[i]) }

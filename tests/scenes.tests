@@ -100,6 +100,7 @@ pub fn random_scene(seed: Int) -> Scene {
       label: "L0",
       bounds: Bounds(at, size) catch e { panic("{e}") },
       facing: pick(edit rng, Facing.all),
+      mirrored: rng.chance(0.3),
     }
   })
 
@@ -208,8 +209,8 @@ pub fn cells(bounds: Bounds) -> List<(Int, Int, Int)> {
   found
 }
 
-// The step that leads out through a turned box's own face.
-pub fn step_out(facing: Facing, face: Face) -> (Int, Int, Int) {
+// The step that leads out through a turned or mirrored box's own face.
+pub fn step_out(facing: Facing, mirrored: Bool, face: Face) -> (Int, Int, Int) {
   var step = match face {
     :left => (-1, 0, 0)
     :right => (1, 0, 0)
@@ -219,17 +220,19 @@ pub fn step_out(facing: Facing, face: Face) -> (Int, Int, Int) {
     :back => (0, 0, 1)
   }
 
+  if mirrored { step = (-step.0, step.1, step.2) }
   for _ in 0..Int(facing) { step = (-step.2, step.1, step.0) }
   step
 }
 
-// Where a turned box's own axis points, as seen from outside it.
-pub fn direction_of(facing: Facing, axis: Axis) -> Face {
-  step = step_out(facing, match axis {
+// Where a turned or mirrored box's own axis points, as seen from outside it.
+pub fn direction_of(facing: Facing, mirrored: Bool, axis: Axis) -> Face {
+  step = step_out(facing, mirrored, match axis {
     :x => :right
     :y => :top
     :z => :back
   })
 
-  Face.all.first_where(face => step_out(:front, face) == step) else panic("it's one of the six")
+  Face.all.first_where(face => step_out(:front, false, face) == step)
+    else panic("it's one of the six")
 }

@@ -4,7 +4,7 @@ part of grow
 
 // The plan's pieces tile the site as the split allows, and it marks the lines that the split names.
 spec fn Plan.is_for(self, split: Split, site: Site, level: Detail) -> Bool {
-  @toward == outer_face(site.facing, split.toward)
+  @toward == site.face(split.toward)
     and tile(site.bounds, @toward, bounds_of(@pieces))
     and @marks == marks_by(split, @pieces.size, @toward, @pieces, level)
     and is_row_size(split, @pieces.size)
