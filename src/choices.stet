@@ -1,10 +1,13 @@
 // What it means for a tree to make the choices that its rules ask for. Only claims use these.
 
-import ./geometry { Bounds, Face, Length, is_against, origin_of, outer_axis, tile }
+import ./geometry {
+  Bounds, Face, Length, is_against, mirror_facing, origin_of, outer_axis, outer_facing, tile,
+}
 import ./guides { Line, Track, seen_at }
+import ./mirrors { are_child_lengths, can_fit, row_length }
 import ./parse { Grammar }
-import ./rows { can_be_filled, is_layout, is_row_of }
-import ./rules { Alternative, Condition, Detail, Rule, Split, empty_rule, piece_at }
+import ./rows { is_layout }
+import ./rules { Alternative, Condition, Detail, Rule, child_at, empty_rule, originals_in, role_at }
 import ./tree { Part, Site }
 
 // Each tree follows the rules, among all the other starts and the lines of the trees before it.
@@ -101,7 +104,7 @@ pub spec fn suits(
 ) -> Bool {
   opaque
   (every condition in alternative.conditions { is_met(condition, site, others) })
-    and gives(alternative.split, site, grammar.guide_reaches, seen, level, pieces)
+    and gives(alternative, site, grammar.guide_reaches, seen, level, pieces)
     and leave_faces_open(grammar.rules, pieces, others)
 }
 
@@ -115,11 +118,10 @@ pub spec fn is_ruled_out(
   level: Detail,
 ) -> Bool {
   opaque
-  split = alternative.split
   (any condition in alternative.conditions { not is_met(condition, site, others) })
-    or not can_be_filled(split, site.bounds.length(site.face(split.toward).axis))
+    or not can_fit(alternative, site.bounds.length(site.face(alternative.split.toward).axis))
     or any pieces: List<Site> {
-      gives(split, site, grammar.guide_reaches, seen, level, pieces)
+      gives(alternative, site, grammar.guide_reaches, seen, level, pieces)
         and not leave_faces_open(grammar.rules, pieces, others)
     }
 }
@@ -148,10 +150,10 @@ pub spec fn has_needs_met(rules: [Rule], site: Site, others: [Bounds]) -> Bool {
   every face in rule.open_faces { not is_hidden(site, face, others) }
 }
 
-// The pieces tile the site, with the labels and turns that the split names, and its layout's
-// lengths.
+// The pieces tile the site, with the labels and turns that the alternative names. Those in its
+// brackets have their layout's lengths.
 pub spec fn gives(
-  split: Split,
+  alternative: Alternative,
   site: Site,
   reaches: [Length],
   seen: [Line],
@@ -159,19 +161,34 @@ pub spec fn gives(
   pieces: [Site],
 ) -> Bool {
   opaque
-  toward = site.face(split.toward)
+  toward = site.face(alternative.split.toward)
   track = Track { origin: origin_of(site.bounds, toward), toward, detail: level }
-  length = site.bounds.length(toward.axis)
+  total = site.bounds.length(toward.axis)
   lengths = lengths_of(pieces, toward)
+  row = lengths[..originals_in(alternative, pieces.size)]
   tile(site.bounds, toward, bounds_of(pieces))
-    and is_row_of(split, lengths, length)
-    and is_layout(split, length, track, reaches, seen, lengths)
-    and every i, placed in pieces {
-      piece_at(split, pieces.size, i) is some(piece)
-        and placed.rule == piece.rule
-        and placed.mirrored == site.mirrored
-        and placed.facing == site.piece_facing(piece.facing, placed.mirrored)
-    }
+    and are_child_lengths(alternative, lengths, total)
+    and row_length(alternative, total) is some(length)
+    and is_layout(alternative.split, length, track, reaches, seen, row)
+    and every i, placed in pieces { is_child(alternative, site, pieces.size, i, placed) }
+}
+
+// It has the label and the turn of child number `at`, and is mirrored as its parent is unless it's
+// a twin.
+pub spec fn is_child(
+  alternative: Alternative,
+  parent: Site,
+  count: Int,
+  at: Int,
+  placed: Site,
+) -> Bool {
+  piece = child_at(alternative, count, at) else return false
+  is_twin = role_at(alternative, count, at) == :twin
+  as_named = if parent.mirrored { mirror_facing(piece.facing) } else { piece.facing }
+  turn = if is_twin { mirror_facing(as_named) } else { as_named }
+  placed.rule == piece.rule
+    and (placed.mirrored != parent.mirrored) == is_twin
+    and placed.facing == outer_facing(parent.facing, turn)
 }
 
 // The lines that a tree marks, in order.
@@ -188,13 +205,13 @@ pub spec fn marks_of_all(rules: [Rule], parts: [Part], level_above: Detail) -> [
 pub spec fn own_marks(rules: [Rule], part: Part, level: Detail) -> [Line] {
   :split(choice) = part.outcome else return []
   chosen = rules.get(part.rule)?.alternatives.value.get(choice.alternative) else return []
-  marks_by(chosen.split, part.children.size, choice.toward, sites_of(part.children), level)
+  marks_by(chosen, part.children.size, choice.toward, sites_of(part.children), level)
 }
 
-// The lines at the far ends of these pieces, which are the first of a row of `size`.
+// The lines that these pieces mark, which are the first of `count` children.
 pub spec fn marks_by(
-  split: Split,
-  size: Int,
+  alternative: Alternative,
+  count: Int,
   toward: Face,
   pieces: [Site],
   level: Detail,
@@ -203,17 +220,16 @@ pub spec fn marks_by(
   claim every line in result { line.detail == level }
 
   last = pieces.last() else return []
-  earlier = marks_by(split, size, toward, pieces[..pieces.size - 1], level)
-  guide = piece_at(split, size, pieces.size - 1)?.mark else return earlier
+  earlier = marks_by(alternative, count, toward, pieces[..pieces.size - 1], level)
+  guide = child_at(alternative, count, pieces.size - 1)?.mark else return earlier
   span = last.bounds.span(toward.axis)
-  earlier + [
-    Line {
-      guide,
-      axis: toward.axis,
-      at: if toward.is_high { span.high } else { span.low },
-      detail: level,
-    },
-  ]
+  low = Line { guide, axis: toward.axis, at: span.low, detail: level }
+  high = Line { ..low, at: span.high }
+  (near, far) = if toward.is_high { (low, high) } else { (high, low) }
+  match role_at(alternative, count, pieces.size - 1) {
+    :original => earlier + [far]
+    :twin => earlier + [near]
+  }
 }
 
 // The other pieces of a split, apart from those that are `empty`.

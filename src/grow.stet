@@ -3,15 +3,16 @@
 part proofs/grow
 
 import ./choices {
-  bounds_of, follows_rules, gives, has_needs_met, is_hidden, is_met, is_ruled_out, leave_faces_open,
-  lengths_of, marks_by, marks_of, marks_of_all, own_marks, site_of, sites_of, solids_beside, suits,
-  takes_first_that_suits, trees_follow_rules,
+  bounds_of, follows_rules, gives, has_needs_met, is_child, is_hidden, is_met, is_ruled_out,
+  leave_faces_open, lengths_of, marks_by, marks_of, marks_of_all, own_marks, site_of, sites_of,
+  solids_beside, suits, takes_first_that_suits, trees_follow_rules,
 }
 import ./geometry {
   Axis, Bounds, Coordinate, Face, Facing, origin_of, outer_axis, slice, is_against,
   only_adjacent_tiles_touch, tile_is_inside, touch, tile, are_slices, reached, near_end,
 }
 import ./guides { Guides, Line, Track, seen_at }
+import ./mirrors { are_child_lengths, can_fit, child_lengths, row_length }
 import ./neighbors { Crowd, Member, Neighbors, is_open, members_of }
 import ./parse { Grammar, guide_id, rule_id }
 import ./promises {
@@ -19,9 +20,10 @@ import ./promises {
 }
 import ./sizing { allows }
 import ./rules {
-  is_row_size, piece_at, Alternative, Condition, Detail, GuideId, Rule, RuleId, Split, empty_rule,
+  is_child_count, child_at, Alternative, Condition, Detail, GuideId, Rule, RuleId, Split,
+  empty_rule,
 }
-import ./rows { can_be_filled, is_layout, lay_out, row_size }
+import ./rows { lay_out, row_size }
 import ./tree { Choice, Part, Site, has_levels_within, new_part, part_count, size_of }
 
 // A rule may use itself, so it may never stop. A tree of this depth still fits on the stack.
@@ -342,7 +344,7 @@ fn choose(
 
   claim if succeeds and result is some((index, plan)) {
     index < options.size
-      and plan.is_for(options[index].split, site, detail)
+      and plan.is_for(options[index], site, detail)
       and suits(grammar, options[index], site, others, seen, detail, plan.pieces)
       and (every condition in options[index].conditions { is_met(condition, site, others) })
       and leave_faces_open(grammar.rules, plan.pieces, others)
@@ -427,16 +429,13 @@ fn plan_for(alternative: Alternative, site: Site, detail: Detail, progress: Prog
   proved require alternative.split.uses_guides_below(progress.guides.reaches.size)
   claim if fails problem { problem is :too_many_parts(_) }
   claim if succeeds and result is none {
-    not can_be_filled(
-      alternative.split,
-      site.bounds.length(site.face(alternative.split.toward).axis),
-    )
+    not can_fit(alternative, site.bounds.length(site.face(alternative.split.toward).axis))
   }
 
-  claim if succeeds and result is some(plan) { plan.is_for(alternative.split, site, detail) }
+  claim if succeeds and result is some(plan) { plan.is_for(alternative, site, detail) }
   claim if succeeds and result is some(plan) {
     gives(
-      alternative.split,
+      alternative,
       site,
       progress.guides.reaches,
       seen_at(progress.guides.lines, detail),
@@ -447,37 +446,40 @@ fn plan_for(alternative: Alternative, site: Site, detail: Detail, progress: Prog
 
   split = alternative.split
   toward = site.face(split.toward)
-  length = site.bounds.length(toward.axis)
+  total = site.bounds.length(toward.axis)
+  length = try row_length(alternative, total)
   size = try row_size(split, length)
 
   // This comes before the row is built, since that alone could use up memory.
-  if size > progress.options.max_parts { fail :too_many_parts(progress.options.max_parts) }
+  if alternative.child_count(size) > progress.options.max_parts {
+    fail :too_many_parts(progress.options.max_parts)
+  }
+
   track = Track { origin: origin_of(site.bounds, toward), toward, detail }
-  lengths = lay_out(split, size, length, progress.guides, track)
+  row = lay_out(split, size, length, progress.guides, track)
+  lengths = child_lengths(alternative, row)
 
   var pieces = List<Site>(), marks = List<Line>(), offset = 0
   for i, piece_length in lengths {
     invariant pieces.size == i and offset == lengths[..i].sum()
     invariant every j in 0..i {
-      piece_at(split, lengths.size, j) is some(earlier)
-        and pieces[j].rule == earlier.rule
-        and pieces[j].mirrored == site.mirrored
-        and pieces[j].facing == site.piece_facing(earlier.facing, pieces[j].mirrored)
+      is_child(alternative, site, lengths.size, j, pieces[j])
         and pieces[j].bounds.length(toward.axis) == lengths[j]
     }
 
-    invariant marks == marks_by(split, lengths.size, toward, pieces, detail)
+    invariant marks == marks_by(alternative, lengths.size, toward, pieces, detail)
     invariant reached(site.bounds, toward, bounds_of(pieces), i)
       == near_end(site.bounds, toward) + offset
 
-    piece = split.piece(lengths.size, i)
-    bounds = slice(site.bounds, toward, offset, piece_length)
-    facing = site.piece_facing(piece.facing, site.mirrored)
-    pieces.push(Site { rule: piece.rule, bounds, facing, mirrored: site.mirrored })
-    offset += piece_length
+    piece = alternative.child(lengths.size, i)
+    role = alternative.role(lengths.size, i)
+    pieces.push(site.child(piece, role, slice(site.bounds, toward, offset, piece_length)))
     if piece.mark is some(guide) {
-      marks.push(Line { guide, axis: toward.axis, at: track.coordinate(offset), detail })
+      if role.marks_near_end { marks.push(track.line(guide, offset)) }
+      if role.marks_far_end { marks.push(track.line(guide, offset + piece_length)) }
     }
+
+    offset += piece_length
   }
 
   Plan { toward, pieces, marks }

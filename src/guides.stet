@@ -53,6 +53,10 @@ pub fn Track.coordinate(self, offset: Offset) -> Place {
   if @toward.is_high { @origin + offset } else { @origin - offset }
 }
 
+pub fn Track.line(self, guide: GuideId, offset: Offset) -> Line {
+  Line { guide, axis: @toward.axis, at: @coordinate(offset), detail: @detail }
+}
+
 spec fn Track.place_of(self, offset: Int) -> Int {
   if @toward.is_high { @origin + offset } else { @origin - offset }
 }

@@ -129,16 +129,31 @@ fn Parser.declare_part(edit self) {
 fn Parser.alternative(edit self) -> Alternative {
   claim if succeeds { @knows(result.split) }
 
-  // Giving a box another label is a split into one piece.
-  split = if @eat("split") {
-    @split()
+  var alternative = if @eat("split") {
+    Alternative { split: @split(@direction()) }
+  } else if @eat("mirror") {
+    @mirror()
   } else {
-    Split { toward: :right, before: [@piece_of(stretchy(1))] }
+    // Giving a box another label is a split into one piece.
+    Alternative { split: Split { toward: :right, before: [@piece_of(stretchy(1))] } }
   }
 
-  var conditions = List<Condition>()
-  while @eat(if conditions.is_empty() { "if" } else { "and" }) { conditions.push(@condition()) }
-  Alternative { split, conditions }
+  while @eat(if alternative.conditions.is_empty() { "if" } else { "and" }) {
+    alternative.conditions.push(@condition())
+  }
+
+  alternative
+}
+
+fn Parser.mirror(edit self) -> Alternative {
+  claim if succeeds { @knows(result.split) }
+
+  at = @next_offset()
+  if not @eat("x") {
+    fail @input.error_at(at, "expected x, since a mirror swaps left and right")
+  }
+
+  Alternative { split: @split(:right), symmetry: :mirror }
 }
 
 fn Parser.condition(edit self) -> Condition {
@@ -164,16 +179,18 @@ fn Parser.face(edit self) -> Face {
     else fail @input.error_at(at, "expected left, right, bottom, top, front or back")
 }
 
-fn Parser.split(edit self) -> Split {
-  claim if succeeds { @knows(result) }
-
+fn Parser.direction(edit self) -> Face {
   at = @next_offset()
-  toward: Face = match @input.eat_word(name_bytes) {
+  match @input.eat_word(name_bytes) {
     "x" => :right
     "y" => :top
     "z" => :back
     else => fail @input.error_at(at, "expected x, y or z")
   }
+}
+
+fn Parser.split(edit self, toward: Face) -> Split {
+  claim if succeeds { @knows(result) }
 
   @input.expect_token("(")
   var split = Split { toward }

@@ -50,6 +50,11 @@ test "a mistake is reported where it is" {
     == "1:33 a split has one `repeat`, so give this one a rule of its own"
 }
 
+test "a mirror's axis has to be x" {
+  expect mistake_in("part A -> mirror {each("y", "z", "xx", "(")} (~1 empty)")
+    == "1:18 expected x, since a mirror swaps left and right"
+}
+
 test "a size has to be a whole number in range" {
   piece = each("", "0 A", "-1 A", "2000000001 A", "99999999999999999999 A", "3cm A")
   expect mistake_in("part A -> split x ({piece})") == "1:20 expected a size from 1 to 2,000,000,000"

@@ -3,7 +3,7 @@
 import ./choices { site_of }
 import ./geometry { Bounds, Face, is_against, outer_axis }
 import ./parse { Grammar }
-import ./rules { Alternative, Condition, Rule, is_row_size, piece_at }
+import ./rules { Alternative, Condition, Rule, child_at, is_child_count }
 import ./sizing { allows }
 import ./tree { Part }
 
@@ -33,9 +33,9 @@ spec fn is_big_enough(part: Part, conditions: [Condition]) -> Bool {
 // The children are the alternative's pieces, in order, and each has a length that its piece allows.
 spec fn has_pieces_of(part: Part, chosen: Alternative, toward: Face) -> Bool {
   toward == site_of(part).face(chosen.split.toward)
-    and is_row_size(chosen.split, part.children.size)
+    and is_child_count(chosen, part.children.size)
     and every i, child in part.children {
-      piece_at(chosen.split, part.children.size, i) is some(piece)
+      child_at(chosen, part.children.size, i) is some(piece)
         and child.rule == piece.rule
         and allows(piece.sizing, child.bounds.length(toward.axis))
     }

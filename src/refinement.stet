@@ -7,9 +7,10 @@ import ./choices {
 }
 import ./geometry { Bounds, Length, origin_of, reached }
 import ./guides { Line, Track, seen_at }
+import ./mirrors { row_length }
 import ./parse { Grammar }
 import ./rows { layout_is_unique }
-import ./rules { Alternative, Detail, Rule, Split }
+import ./rules { Alternative, Detail, Rule, originals_in }
 import ./tree { Part, Site }
 
 // The fine tree is the coarse one, except that it may go on from a part that was left coarse.
@@ -205,7 +206,7 @@ proof fn choice_is_unique(
     spec chosen = alternatives[choice.alternative]
     suited_is_not_ruled_out(grammar, chosen, site_of(b), others, seen, level, sites_of(b.children))
     pieces_are_unique(
-      chosen.split,
+      chosen,
       site_of(b),
       grammar.guide_reaches,
       seen,
@@ -228,16 +229,16 @@ proof fn suited_is_not_ruled_out(
   require suits(grammar, alternative, site, others, seen, level, pieces)
   claim not is_ruled_out(grammar, alternative, site, others, seen, level)
 
-  spec (split, reaches) = (alternative.split, grammar.guide_reaches)
+  spec reaches = grammar.guide_reaches
   prove every other: List<Site> {
-    if gives(split, site, reaches, seen, level, other) { other == pieces }
+    if gives(alternative, site, reaches, seen, level, other) { other == pieces }
   } by {
-    pieces_are_unique(split, site, reaches, seen, level, other, pieces)
+    pieces_are_unique(alternative, site, reaches, seen, level, other, pieces)
   }
 }
 
 proof fn pieces_are_unique(
-  split: Split,
+  alternative: Alternative,
   site: Site,
   reaches: [Length],
   seen: [Line],
@@ -245,21 +246,24 @@ proof fn pieces_are_unique(
   a: [Site],
   b: [Site],
 ) {
-  require gives(split, site, reaches, seen, level, a)
-    and gives(split, site, reaches, seen, level, b)
+  require gives(alternative, site, reaches, seen, level, a)
+    and gives(alternative, site, reaches, seen, level, b)
   claim a == b
 
-  spec toward = site.face(split.toward)
+  spec toward = site.face(alternative.split.toward)
   spec track = Track { origin: origin_of(site.bounds, toward), toward, detail: level }
-  layout_is_unique(
-    split,
-    site.bounds.length(toward.axis),
-    track,
-    reaches,
-    seen,
-    lengths_of(a, toward),
-    lengths_of(b, toward),
-  )
+  if row_length(alternative, site.bounds.length(toward.axis)) is some(length) {
+    layout_is_unique(
+      alternative.split,
+      length,
+      track,
+      reaches,
+      seen,
+      lengths_of(a, toward)[..originals_in(alternative, a.size)],
+      lengths_of(b, toward)[..originals_in(alternative, b.size)],
+    )
+  }
+
   prove every n in 0..=a.size {
     reached(site.bounds, toward, bounds_of(a), n) == reached(site.bounds, toward, bounds_of(b), n)
   }

@@ -24,7 +24,16 @@ pub data Rule {
   alternatives: Frozen<List<Alternative>> = Frozen.of([]),  // Shared by the labels of one `part`.
 }
 
-pub data Alternative { split: Split, conditions: List<Condition> }
+// A mirror's `split` is its first half.
+pub data Alternative { split: Split, symmetry: Symmetry = :plain, conditions: List<Condition> = [] }
+
+pub type Symmetry = plain | mirror
+
+// What a child is to its alternative, and which of its ends a `mark` draws a line at.
+pub table Role | marks_near_end: Bool | marks_far_end: Bool {
+  original     | false                | true
+  twin         | true                 | false
+}
 
 pub type Condition = at_least(Axis, Length) | open(Face) | hidden(Face)
 
@@ -69,6 +78,54 @@ pub spec fn is_row_size(split: Split, size: Int) -> Bool {
     repeats == 0
   } else {
     repeats > 0 and repeats % split.repeated.size == 0
+  }
+}
+
+// Returns how many children there are, when the split is written out as a row of `size` pieces.
+pub fn Alternative.child_count(self, size: Size) -> Int {
+  match @symmetry {
+    :plain => size
+    :mirror => 2 * size
+  }
+}
+
+// Returns the role of child number `at`, out of `count`.
+pub fn Alternative.role(self, count: Size, at: Size) -> Role {
+  claim if at < count { result == role_at(self, count, at) }
+
+  if @symmetry is :plain or at < count / 2 { :original } else { :twin }
+}
+
+// Returns the piece that child number `at` is made from, out of `count`.
+pub fn Alternative.child(self, count: Size, at: Size) -> read Piece {
+  proved require is_child_count(self, count) and at < count
+  claim child_at(self, count, at) == some(result)
+
+  if @symmetry is :plain { return @split.piece(count, at) }
+  @split.piece(count / 2, min(at, count - 1 - at))
+}
+
+// How many of the children are the pieces in the brackets.
+pub spec fn originals_in(alternative: Alternative, count: Int) -> Int {
+  if alternative.symmetry is :plain { count } else { count / 2 }
+}
+
+pub spec fn is_child_count(alternative: Alternative, count: Int) -> Bool {
+  is_row_size(alternative.split, originals_in(alternative, count)) and match alternative.symmetry {
+    :plain => true
+    :mirror => count % 2 == 0
+  }
+}
+
+pub spec fn role_at(alternative: Alternative, count: Int, at: Int) -> Role {
+  if at < originals_in(alternative, count) { :original } else { :twin }
+}
+
+pub spec fn child_at(alternative: Alternative, count: Int, at: Int) -> Piece? {
+  size = originals_in(alternative, count)
+  match role_at(alternative, count, at) {
+    :original => piece_at(alternative.split, size, at)
+    :twin => piece_at(alternative.split, size, count - 1 - at)
   }
 }
 

@@ -3,7 +3,7 @@
 import ./geometry {
   Bounds, Face, Facing, mirror_face, mirror_facing, outer_face, outer_facing, tile,
 }
-import ./rules { RuleId, empty_rule }
+import ./rules { Piece, Role, RuleId, empty_rule }
 
 // What a part's rule did with it. It's `finished` if the rule has no alternatives, `coarse` if the
 // rule is for a higher level of detail, and `no_fit` if no alternative suited it.
@@ -20,9 +20,11 @@ pub fn Site.face(self, own: Face) -> Face {
   outer_face(@facing, if @mirrored { mirror_face(own) } else { own })
 }
 
-// Returns which way a piece of the site faces, if the rule says `facing own`.
-pub fn Site.piece_facing(self, own: Facing, is_piece_mirrored: Bool) -> Facing {
-  outer_facing(@facing, if is_piece_mirrored { mirror_facing(own) } else { own })
+// Returns the site of one of this site's pieces. A twin is the mirror image of what it would be.
+pub fn Site.child(self, piece: Piece, role: Role, bounds: Bounds) -> Site {
+  mirrored = @mirrored != (role == :twin)
+  turn = if mirrored { mirror_facing(piece.facing) } else { piece.facing }
+  Site { rule: piece.rule, bounds, facing: outer_facing(@facing, turn), mirrored }
 }
 
 // Its bounds and directions are in the starting boxes' coordinates, however it's turned or

@@ -3,8 +3,8 @@
 
 import boxsplit { Axis, Bounds, Choice, Face, Facing, Options, Outcome, Part, Problem, Span }
 import ./scenes {
-  Alternative, Condition, Piece, Scene, all_parts, cells, direction_of, name_of, random_row,
-  random_scene, step_out,
+  Alternative, Condition, Piece, Scene, all_parts, cells, direction_of, name_of, random_mirror,
+  random_row, random_scene, step_out,
 }
 
 data Spot { label: Int, bounds: Bounds, facing: Facing, mirrored: Bool }
@@ -89,7 +89,14 @@ fn even_cuts(row: [Piece], length: Int) -> List<Int> {
 }
 
 // `score` counts the cuts that are on a line, less those that a minimum size keeps off one.
-data Layout { row: List<Piece>, cuts: List<Int> = [], has_miss: Bool = false, score: Int = 0 }
+// The last `twins` pieces of the row are twins.
+data Layout {
+  row: List<Piece>,
+  cuts: List<Int> = [],
+  has_miss: Bool = false,
+  score: Int = 0,
+  twins: Int = 0,
+}
 
 fn Model.lined_up(self, row: [Piece], run: Run) -> Layout {
   even = even_cuts(row, run.length())
@@ -126,7 +133,7 @@ fn Model.layout(edit self, option: Alternative, run: Run) -> Layout? {
   nearest =
     try counts.min_by(n => ((option.row(n).sum(each => each.ideal) - run.length()).abs(), -n))
   usual = @lined_up(option.row(nearest), run)
-  @costs.push(Cost { tried: usual.row.size })
+  @costs.push(Cost { tried: option.whole_row(nearest).size })
   if not usual.has_miss { return usual }
 
   tried = [nearest, nearest - 1, nearest + 1]
@@ -136,11 +143,32 @@ fn Model.layout(edit self, option: Alternative, run: Run) -> Layout? {
   leaders.first_where(one => not one.has_miss) else leaders.first() else usual
 }
 
-fn turned(facing: Facing, mirrored: Bool, piece: Piece) -> Facing {
+fn Model.mirror_layout(edit self, option: Alternative, run: Run) -> Layout? {
+  remaining = run.length()
+  if remaining % 2 == 1 { return none }
+  half = try @layout(option, Run { ..run, bounds: run.slice(0, remaining / 2) })
+
+  var whole = Layout { row: half.row, cuts: half.cuts, twins: half.row.size }
+  for i, piece in reverse half.row {
+    whole.row.push(piece)
+    whole.cuts.push(run.length() - if i == 0 { 0 } else { half.cuts[i - 1] })
+  }
+
+  whole
+}
+
+// A twin's line is the mirror image of its piece's.
+fn Layout.marked_by(self, i: Int, length: Int) -> List<Int> {
+  if i >= @row.size - @twins { return [length - @cuts[@row.size - 1 - i]] }
+  [@cuts[i]]
+}
+
+fn turned(facing: Facing, mirrored: Bool, piece: Piece, is_twin: Bool) -> Facing {
   own_front = Face.from_name(piece.facing.name) else panic("a facing is named for a face")
-  Facing.all.first_where(
-    each => step_out(each, false, :front) == step_out(facing, mirrored, own_front)
-  ) else panic("a box only turns about y")
+  (x, y, z) = step_out(facing, mirrored, own_front)
+  front = if is_twin and piece.facing is :left | :right { (-x, y, -z) } else { (x, y, z) }
+  Facing.all.first_where(each => step_out(each, false, :front) == front)
+    else panic("a box only turns about y")
 }
 
 fn solids_beside(spots: [Spot], at: Size) -> List<Bounds> {
@@ -170,12 +198,14 @@ fn Model.grow(edit self, spot: Spot, others: [Bounds], detail_above: Int) {
     if not option.conditions.all(condition => spot.meets(condition, others)) { continue }
     toward = direction_of(spot.facing, spot.mirrored, option.axis)
     run = Run { bounds: spot.bounds, toward, detail: max(detail_above, rule.detail) }
-    layout = @layout(option, run) else continue
+    layout = (if option.is_mirror { @mirror_layout(option, run) } else { @layout(option, run) })
+      else continue
+    first_twin = layout.row.size - layout.twins
     spots = List.filled_by(layout.row.size, i => Spot {
       label: layout.row[i].label,
       bounds: run.slice(if i == 0 { 0 } else { layout.cuts[i - 1] }, layout.cuts[i]),
-      facing: turned(spot.facing, spot.mirrored, layout.row[i]),
-      mirrored: spot.mirrored,
+      facing: turned(spot.facing, spot.mirrored, layout.row[i], i >= first_twin),
+      mirrored: if i >= first_twin { not spot.mirrored } else { spot.mirrored },
     })
 
     has_needs_met = every i, piece in spots {
@@ -191,8 +221,9 @@ fn Model.grow(edit self, spot: Spot, others: [Bounds], detail_above: Int) {
     @record(spot, :split(Choice { alternative, toward }))
     for i, piece in layout.row {
       guide = piece.mark else continue
-      at = run.coordinate(layout.cuts[i])
-      @lines.push(Line { guide, axis: toward.axis, at, detail: run.detail })
+      for cut in layout.marked_by(i, run.length()) {
+        @lines.push(Line { guide, axis: toward.axis, at: run.coordinate(cut), detail: run.detail })
+      }
     }
 
     for i, piece in spots { @grow(piece, others + solids_beside(spots, i), run.detail) }
@@ -254,11 +285,13 @@ test "a repeat among guide lines has the model's count" {
   agrees_with_model(random_row(each(0..5000)), 0)
 }
 
+test "a mirror has the model's sizes" { agrees_with_model(random_mirror(each(0..5000)), 0) }
+
 fn limits_around(total: Size) -> List<Size> { [total / 2, max(total - 1, 0), total, total + 1] }
 
 test "a call fails for the first limit that it passes, and otherwise has the same trees" {
   seed = each(0..300)
-  scene = each(random_scene(seed), random_row(seed))
+  scene = each(random_scene(seed), random_row(seed), random_mirror(seed))
   model = model_of(scene, 2)
   for max_parts in limits_around(model.entries.size) {
     for max_rejected in limits_around(model.costs.sum(cost => cost.rejected)) {

@@ -18,7 +18,7 @@ fn is_big_enough(part: Part, alternative: Alternative) -> Bool {
 
 // Every row that the alternative could be written out as, in a box of these tests' sizes.
 fn rows_of(alternative: Alternative) -> List<List<Piece>> {
-  List.filled_by(14, more => alternative.row(more + 1))
+  List.filled_by(14, more => alternative.whole_row(more + 1))
 }
 
 test "each unit of a part is in exactly one of its pieces" (seed: Int) {
@@ -58,7 +58,8 @@ test "an alternative that asks about no face is passed over only if it doesn't f
         if row.any(piece => scene.rules.get(piece.label)?.needs.first() is not none) { continue }
 
         spare = own_length(part, skipped.axis) - row.sum(piece => piece.minimum)
-        expect spare < 0 or (spare > 0 and row.all(piece => not piece.stretches))
+        has_odd_unit = skipped.is_mirror and spare % 2 == 1
+        expect spare < 0 or (spare > 0 and row.all(piece => not piece.stretches)) or has_odd_unit
       }
     }
   }

@@ -1,7 +1,7 @@
 // Random grammars and boxes, kept as data, so that a check needn't trust the package's parser or
 // its geometry.
 
-import boxsplit { Axis, Bounds, Face, Facing, Grammar, GuideLine, Options, Part, Start }
+import boxsplit { Axis, Bounds, Face, Facing, Grammar, GuideLine, Options, Part, Span, Start }
 import random { Rng }
 
 // Label n only uses higher ones, so every grammar ends. The number after the last is `empty`.
@@ -27,6 +27,7 @@ pub data Alternative {
   repeated: List<Piece>,
   after: List<Piece>,
   conditions: List<Condition>,
+  is_mirror: Bool = false,
 }
 
 pub data Rule { needs: List<Face>, detail: Int, alternatives: List<Alternative> }
@@ -67,10 +68,12 @@ fn random_condition(edit rng: Rng) -> Condition {
   }
 }
 
+fn as_mirror(half: Alternative) -> Alternative { Alternative { ..half, axis: :x, is_mirror: true } }
+
 fn random_rule(edit rng: Rng, label: Int) -> Rule {
   alternatives = List.filled_by(if label < label_count - 1 { rng.between(3, 6) } else { 0 }, _ => {
     repeated = random_pieces(edit rng, label, rng.below(3))
-    Alternative {
+    option = Alternative {
       axis: pick(edit rng, Axis.all),
       before: random_pieces(
         edit rng,
@@ -81,6 +84,8 @@ fn random_rule(edit rng: Rng, label: Int) -> Rule {
       after: random_pieces(edit rng, label, rng.below(2)),
       conditions: List.filled_by(pick(edit rng, [0, 0, 1, 1, 2]), _ => random_condition(edit rng)),
     }
+
+    if rng.chance(0.3) { as_mirror(option) } else { option }
   })
 
   need_count = if label > 0 { pick(edit rng, [0, 0, 0, 1, 1, 2]) } else { 0 }
@@ -137,6 +142,14 @@ pub fn random_row(seed: Int) -> Scene {
   Scene { rules, reaches, starts: [Start { label: "L0", bounds }], lines }
 }
 
+// The same, as the first half of a mirror.
+pub fn random_mirror(seed: Int) -> Scene {
+  var scene = random_row(seed), rng = random.new(~seed)
+  scene.rules[0].alternatives = [as_mirror(scene.rules[0].alternatives[0])]
+  scene.starts[0].bounds.x = Span { low: 0, high: rng.between(6, 48) }
+  scene
+}
+
 fn Piece.text(self) -> Text {
   size = if @stretches { "~{@ideal} min {@minimum}" } else { "{@minimum}" }
   var text = "{size} {name_of(@label)} facing {@facing.name}"
@@ -171,7 +184,8 @@ fn Scene.text(self) -> Text {
       if not group.is_empty() { items.push("repeat({group})") }
       items.append(option.after.map(piece => piece.text()))
       conditions = clause("if", option.conditions.map(condition => condition.text()))
-      text.add("  -> split {option.axis.name} ({items.join(", ")}) {conditions}\n")
+      kind = if option.is_mirror { "mirror" } else { "split" }
+      text.add("  -> {kind} {option.axis.name} ({items.join(", ")}) {conditions}\n")
     }
   }
 
@@ -189,9 +203,15 @@ pub fn Scene.rule_of(self, part: Part) -> read Rule? {
   try @rules.get(try part.label[1..].to_int())
 }
 
-// The alternative's pieces, with this many repeats.
+// The pieces in the alternative's brackets, with this many repeats.
 pub fn Alternative.row(self, repeats: Size) -> List<Piece> {
   @before + List.filled(repeats, @repeated).flat_map(group => group) + @after
+}
+
+// The same, and the rest of a mirror's pieces.
+pub fn Alternative.whole_row(self, repeats: Size) -> List<Piece> {
+  half = @row(repeats)
+  if @is_mirror { half + half.reversed() } else { half }
 }
 
 pub fn all_parts(tree: Part) -> List<Part> {

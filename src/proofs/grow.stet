@@ -2,14 +2,14 @@
 
 part of grow
 
-// The plan's pieces tile the site as the split allows, and it marks the lines that the split names.
-spec fn Plan.is_for(self, split: Split, site: Site, level: Detail) -> Bool {
-  @toward == site.face(split.toward)
+// The plan's pieces tile the site as the alternative allows, and it marks the lines that it names.
+spec fn Plan.is_for(self, alternative: Alternative, site: Site, level: Detail) -> Bool {
+  @toward == site.face(alternative.split.toward)
     and tile(site.bounds, @toward, bounds_of(@pieces))
-    and @marks == marks_by(split, @pieces.size, @toward, @pieces, level)
-    and is_row_size(split, @pieces.size)
+    and @marks == marks_by(alternative, @pieces.size, @toward, @pieces, level)
+    and is_child_count(alternative, @pieces.size)
     and every i, placed in @pieces {
-      piece_at(split, @pieces.size, i) is some(piece)
+      child_at(alternative, @pieces.size, i) is some(piece)
         and placed.rule == piece.rule
         and allows(piece.sizing, placed.bounds.length(@toward.axis))
     }
