@@ -228,6 +228,7 @@ pub spec fn marks_by(
   (near, far) = if toward.is_high { (low, high) } else { (high, low) }
   match role_at(alternative, count, pieces.size - 1) {
     :original => earlier + [far]
+    :middle => earlier + [near, far]
     :twin => earlier + [near]
   }
 }

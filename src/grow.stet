@@ -457,7 +457,7 @@ fn plan_for(alternative: Alternative, site: Site, detail: Detail, progress: Prog
 
   track = Track { origin: origin_of(site.bounds, toward), toward, detail }
   row = lay_out(split, size, length, progress.guides, track)
-  lengths = child_lengths(alternative, row)
+  lengths = child_lengths(alternative, row, length, total)
 
   var pieces = List<Site>(), marks = List<Line>(), offset = 0
   for i, piece_length in lengths {

@@ -2,9 +2,9 @@
 // adds the rest. A plain split is its own whole row.
 
 import ./geometry { Length }
-import ./rows { can_be_filled, is_row_of }
-import ./rules { Alternative, child_at, is_child_count }
-import ./sizing { allows }
+import ./rows { can_be_filled, ideal_of, is_row_of, minimum_of }
+import ./rules { Alternative, Split, child_at, is_child_count }
+import ./sizing { Sizing, allows, share_out }
 
 // Returns the length that the pieces in the brackets have to fill, or none if there's no such
 // length.
@@ -14,6 +14,8 @@ pub fn row_length(alternative: Alternative, total: Length) -> Length? {
   match alternative.symmetry {
     :plain => total
     :mirror => half_of(total)
+    :mirror_around(middle) =>
+      half_of(total - try middle_length(alternative.split, middle.sizing, total))
   }
 }
 
@@ -21,12 +23,58 @@ fn half_of(length: Int) -> Length? {
   if length % 2 == 0 { Length.of(length / 2) } else { none }
 }
 
+// A stretchy middle takes its share of the whole row, and the unit that the halves can't share.
+fn middle_length(half: Split, middle: Sizing, total: Length) -> Length? {
+  if not middle.stretches { return middle.minimum }
+
+  side = condensed(half, try usual_count(half, middle, total))
+  shares = try share_out(side + [middle] + side.reversed(), total)
+  share = shares[side.size]
+  share + (total - share) % 2
+}
+
+// Returns how many repeats each half has in the whole row, or none if its minimums don't fit.
+fn usual_count(half: Split, middle: Sizing, total: Length) -> Length? {
+  longest = (total - middle.minimum) / 2
+
+  // Each piece takes at least a unit. Ruling out a longer split keeps its sums inside an Int.
+  if half.before.size + half.repeated.size + half.after.size > longest { return none }
+
+  spare = longest - minimum_of(half.before) - minimum_of(half.after)
+  if spare < minimum_of(half.repeated) { return none }
+  if half.repeated.is_empty() { return 1 }
+
+  room = total - middle.ideal - 2 * (ideal_of(half.before) + ideal_of(half.after))
+  nearest = (room + ideal_of(half.repeated)) / (2 * ideal_of(half.repeated))
+  nearest.clamp(1, spare / minimum_of(half.repeated))
+}
+
+// Returns a half with one long piece in place of each repeated piece's copies, which leaves the
+// middle the same share. Writing them out could use up memory before `max_parts` is tested.
+fn condensed(half: Split, count: Length) -> List<Sizing> {
+  half.before.map(piece => piece.sizing)
+    + half.repeated.map(piece => times(piece.sizing, count))
+    + half.after.map(piece => piece.sizing)
+}
+
+fn times(sizing: Sizing, count: Length) -> Sizing {
+  Sizing { ..sizing, minimum: count * sizing.minimum, ideal: count * sizing.ideal }
+}
+
 // Returns the lengths of all the children, given those of the pieces in the brackets.
-pub fn child_lengths(alternative: Alternative, take row: List<Length>) -> List<Length> {
-  if alternative.symmetry is :plain { return row }
-  twins = row.reversed()
-  row.append(twins)
-  row
+pub fn child_lengths(
+  alternative: Alternative,
+  take row: List<Length>,
+  length: Length,
+  total: Length,
+) -> List<Length> {
+  proved require is_row_of(alternative.split, row, length) and makes_up(alternative, length, total)
+
+  match alternative.symmetry {
+    :plain => row
+    :mirror => row + row.reversed()
+    :mirror_around(_) => row + [total - 2 * length] + row.reversed()
+  }
 }
 
 // A row of this length, with whatever the alternative adds to it, comes to the total.
@@ -34,12 +82,13 @@ spec fn makes_up(alternative: Alternative, length: Int, total: Int) -> Bool {
   match alternative.symmetry {
     :plain => length == total
     :mirror => 2 * length == total
+    :mirror_around(middle) => allows(middle.sizing, total - 2 * length)
   }
 }
 
 // Some number of repeats, and some length for each piece and its twin, would fill the total.
 pub spec fn can_fit(alternative: Alternative, total: Int) -> Bool {
-  any length: Int {
+  any length: Length {
     makes_up(alternative, length, total) and can_be_filled(alternative.split, length)
   }
 }

@@ -73,6 +73,10 @@ spec fn Parser.knows(self, split: Split) -> Bool {
   split.is_linked(@grammar.rules.size, @grammar.guide_reaches.size)
 }
 
+spec fn Parser.knows_alternative(self, alternative: Alternative) -> Bool {
+  alternative.is_linked(@grammar.rules.size, @grammar.guide_reaches.size)
+}
+
 spec fn Parser.knows_piece(self, piece: Piece) -> Bool {
   piece.is_linked(@grammar.rules.size, @grammar.guide_reaches.size)
 }
@@ -110,7 +114,7 @@ fn Parser.declare_part(edit self) {
   detail = if @eat("detail") { @detail() } else { 0 }
   var alternatives = List<Alternative>()
   while @input.eat_token("->") {
-    invariant every alternative in alternatives { @knows(alternative.split) }
+    invariant every alternative in alternatives { @knows_alternative(alternative) }
 
     alternatives.push(@alternative())
   }
@@ -118,7 +122,7 @@ fn Parser.declare_part(edit self) {
   in_common = Frozen.of(alternatives)
   for id in ids {
     invariant every each in ids { empty_rule < each < @grammar.rules.size }
-    invariant every alternative in in_common.value { @knows(alternative.split) }
+    invariant every alternative in in_common.value { @knows_alternative(alternative) }
     invariant @grammar.rules.size > 0 and @grammar.rules[empty_rule] == Rule { label: "empty" }
 
     label = @grammar.rules[id].label
@@ -127,7 +131,7 @@ fn Parser.declare_part(edit self) {
 }
 
 fn Parser.alternative(edit self) -> Alternative {
-  claim if succeeds { @knows(result.split) }
+  claim if succeeds { @knows_alternative(result) }
 
   var alternative = if @eat("split") {
     Alternative { split: @split(@direction()) }
@@ -146,14 +150,26 @@ fn Parser.alternative(edit self) -> Alternative {
 }
 
 fn Parser.mirror(edit self) -> Alternative {
-  claim if succeeds { @knows(result.split) }
+  claim if succeeds { @knows_alternative(result) }
 
   at = @next_offset()
   if not @eat("x") {
     fail @input.error_at(at, "expected x, since a mirror swaps left and right")
   }
 
-  Alternative { split: @split(:right), symmetry: :mirror }
+  split = @split(:right)
+  Alternative { split, symmetry: if @eat("around") { :mirror_around(@middle()) } else { :mirror } }
+}
+
+fn Parser.middle(edit self) -> Piece {
+  claim if succeeds { @knows_piece(result) }
+
+  at = @next_offset()
+  if @eat("repeat") {
+    fail @input.error_at(at, "a middle is one piece, so give this `repeat` a rule of its own")
+  }
+
+  @piece_of(@sizing(), is_middle: true)
 }
 
 fn Parser.condition(edit self) -> Condition {
@@ -234,7 +250,11 @@ fn Parser.is_list_over(edit self) -> Bool {
 fn Parser.piece(edit self) -> Piece {
   claim if succeeds { @knows_piece(result) }
 
-  if not @input.eat_token("~") { return @piece_of(fixed(@length())) }
+  @piece_of(@sizing())
+}
+
+fn Parser.sizing(edit self) -> Sizing {
+  if not @input.eat_token("~") { return fixed(@length()) }
 
   ideal = @length()
   at = @next_offset()
@@ -243,15 +263,23 @@ fn Parser.piece(edit self) -> Piece {
     fail @input.error_at(at, "min {minimum} is more than the size, ~{ideal}")
   }
 
-  @piece_of(stretchy(ideal, minimum))
+  stretchy(ideal, minimum)
 }
 
-fn Parser.piece_of(edit self, sizing: Sizing) -> Piece {
+fn Parser.piece_of(edit self, sizing: Sizing, is_middle: Bool = false) -> Piece {
   claim if succeeds { @knows_piece(result) }
 
   var piece = Piece { sizing, rule: @use_label() }
   if @eat("facing") { piece.facing = @facing() }
-  if @eat("snap") { piece.snap = @use_guide() }
+  at = @next_offset()
+  if @eat("snap") {
+    if is_middle {
+      fail @input.error_at(at, "a middle can't `snap`, since it stays in the center")
+    }
+
+    piece.snap = @use_guide()
+  }
+
   if @eat("mark") { piece.mark = @use_guide() }
   piece
 }

@@ -55,6 +55,20 @@ test "a mirror's axis has to be x" {
     == "1:18 expected x, since a mirror swaps left and right"
 }
 
+test "a middle can't repeat or snap, and only a mirror has one" {
+  expect mistake_in("part A -> mirror x (~1 empty) around repeat(1 empty)")
+    == "1:38 a middle is one piece, so give this `repeat` a rule of its own"
+  expect mistake_in("""
+    guide g within 5
+    part Lower -> mirror x (~1 A snap g mark g, ~1 B) around 10 C snap g
+    part A, B, C
+    """)
+    == "2:63 a middle can't `snap`, since it stays in the center"
+  expect mistake_in("part A -> mirror x (1 A) around 1 A facing left snap unknown")
+    == "1:49 a middle can't `snap`, since it stays in the center"
+  expect mistake_in("part A -> split x (1 A) around 1 A") == "1:25 expected `part`, `guide` or `->`"
+}
+
 test "a size has to be a whole number in range" {
   piece = each("", "0 A", "-1 A", "2000000001 A", "99999999999999999999 A", "3cm A")
   expect mistake_in("part A -> split x ({piece})") == "1:20 expected a size from 1 to 2,000,000,000"
@@ -67,13 +81,14 @@ test "no damaged grammar crashes the parser" (changes: List<(u8, u8)>) {
   words = """
     guide g within 2 part A , B needs open top and open left detail 1 -> split x ( ~ 4 min 2 A
     facing left snap g mark g , repeat ( 1 empty , 2 B ) ) if width >= 3 and hidden back -> B
+    -> mirror x ( 1 B ) around ~ 2 A mark g
     """.words()
     .list()
 
   var damaged = copy words
   expect mistake_in(damaged.join(" ")) == "none"
   for (to, from) in changes {
-    damaged[Int(to) % words.size] = words.get(Int(from) % 64) else ""
+    damaged[Int(to) % words.size] = words.get(Int(from) % 80) else ""
     _ = mistake_in(damaged.join(" "))
   }
 }

@@ -38,9 +38,9 @@ pub fn row_size(split: Split, length: Length) -> Size? {
   unrepeated + nearest.clamp(1, spare / minimum_of(split.repeated)) * split.repeated.size
 }
 
-inline fn minimum_of(pieces: [Piece]) -> Int { pieces.sum(piece => piece.sizing.minimum) }
+pub inline fn minimum_of(pieces: [Piece]) -> Int { pieces.sum(piece => piece.sizing.minimum) }
 
-inline fn ideal_of(pieces: [Piece]) -> Int { pieces.sum(piece => piece.sizing.ideal) }
+pub inline fn ideal_of(pieces: [Piece]) -> Int { pieces.sum(piece => piece.sizing.ideal) }
 
 fn stretches(pieces: [Piece]) -> Bool { pieces.any(piece => piece.sizing.stretches) }
 

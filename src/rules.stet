@@ -27,11 +27,12 @@ pub data Rule {
 // A mirror's `split` is its first half.
 pub data Alternative { split: Split, symmetry: Symmetry = :plain, conditions: List<Condition> = [] }
 
-pub type Symmetry = plain | mirror
+pub type Symmetry = plain | mirror | mirror_around(Piece)
 
 // What a child is to its alternative, and which of its ends a `mark` draws a line at.
 pub table Role | marks_near_end: Bool | marks_far_end: Bool {
   original     | false                | true
+  middle       | true                 | true
   twin         | true                 | false
 }
 
@@ -86,6 +87,7 @@ pub fn Alternative.child_count(self, size: Size) -> Int {
   match @symmetry {
     :plain => size
     :mirror => 2 * size
+    :mirror_around(_) => 2 * size + 1
   }
 }
 
@@ -93,7 +95,8 @@ pub fn Alternative.child_count(self, size: Size) -> Int {
 pub fn Alternative.role(self, count: Size, at: Size) -> Role {
   claim if at < count { result == role_at(self, count, at) }
 
-  if @symmetry is :plain or at < count / 2 { :original } else { :twin }
+  if @symmetry is :plain or at < count / 2 { return :original }
+  if at == count - 1 - at { :middle } else { :twin }
 }
 
 // Returns the piece that child number `at` is made from, out of `count`.
@@ -102,6 +105,7 @@ pub fn Alternative.child(self, count: Size, at: Size) -> read Piece {
   claim child_at(self, count, at) == some(result)
 
   if @symmetry is :plain { return @split.piece(count, at) }
+  if @symmetry is :mirror_around(middle) and at == count / 2 { return middle }
   @split.piece(count / 2, min(at, count - 1 - at))
 }
 
@@ -114,17 +118,20 @@ pub spec fn is_child_count(alternative: Alternative, count: Int) -> Bool {
   is_row_size(alternative.split, originals_in(alternative, count)) and match alternative.symmetry {
     :plain => true
     :mirror => count % 2 == 0
+    :mirror_around(_) => count % 2 == 1
   }
 }
 
 pub spec fn role_at(alternative: Alternative, count: Int, at: Int) -> Role {
-  if at < originals_in(alternative, count) { :original } else { :twin }
+  size = originals_in(alternative, count)
+  if at < size { :original } else if at < count - size { :middle } else { :twin }
 }
 
 pub spec fn child_at(alternative: Alternative, count: Int, at: Int) -> Piece? {
   size = originals_in(alternative, count)
   match role_at(alternative, count, at) {
     :original => piece_at(alternative.split, size, at)
+    :middle => if alternative.symmetry is :mirror_around(middle) { middle } else { none }
     :twin => piece_at(alternative.split, size, count - 1 - at)
   }
 }
@@ -132,10 +139,13 @@ pub spec fn child_at(alternative: Alternative, count: Int, at: Int) -> Piece? {
 // Every label and guide that these rules use is among the first `rule_count` and `guide_count`.
 pub spec fn are_linked(rules: [Rule], rule_count: Int, guide_count: Int) -> Bool {
   every rule in rules {
-    every alternative in rule.alternatives.value {
-      alternative.split.is_linked(rule_count, guide_count)
-    }
+    every alternative in rule.alternatives.value { alternative.is_linked(rule_count, guide_count) }
   }
+}
+
+pub spec fn Alternative.is_linked(self, rule_count: Int, guide_count: Int) -> Bool {
+  @split.is_linked(rule_count, guide_count)
+    and (if @symmetry is :mirror_around(middle) { middle.is_linked(rule_count, guide_count) })
 }
 
 pub spec fn Split.is_linked(self, rule_count: Int, guide_count: Int) -> Bool {

@@ -1,5 +1,5 @@
-import boxsplit { Grammar, Options, Part, Start }
-import ./helpers { along, described, start }
+import boxsplit { Grammar, GuideLine, Options, Part, Start }
+import ./helpers { described, start }
 
 // Applies the rules to a box at the origin that's 30 high and 4 deep, and then to the other starts.
 fn trees_of(
@@ -39,4 +39,123 @@ test "a piece and its twin hide each other's faces where they meet" {
   (face, pieces) = each(("left", "Vent 0..5, Vent* 5..10"), ("right", "Wall 0..10"))
   rules = "part Row -> mirror x (~1 Vent) -> Wall  part Wall  part Vent needs open {face}"
   expect pieces_of(trees_of(rules, "Row", 10)[0]) == pieces
+}
+
+fn front_rules(bay: Str = "Bay", middle: Str = "12 Door") -> Text {
+  """
+    part Front -> mirror x (2 Pier, repeat(~26 min 20 {bay})) around {middle} -> Wall
+    part Bay -> split x (~1 Wall, 10 Window, ~1 Wall) -> Wall
+    part Window needs open front
+    part Pier, Door, Wall
+    """
+}
+
+fn widths_in(part: Part) -> List<Int> { part.children.map(child => Int(child.bounds.length(:x))) }
+
+fn porch() -> Start { start("Wall", [100, 0, -10], [10, 30, 10]) }
+
+test "a front is symmetric about a fixed middle" {
+  front = trees_of(front_rules(), "Front", 122)[0]
+  expect pieces_of(front)
+    == "Pier 0..2, Bay 2..29, Bay 29..55, Door 55..67, Bay* 67..93, Bay* 93..120, Pier* 120..122"
+  expect pieces_of(front.children[1]) == "Wall 2..11, Window 11..21, Wall 21..29"
+  expect pieces_of(front.children[5]) == "Wall* 111..120, Window* 101..111, Wall* 93..101"
+  expect widths_in(trees_of(front_rules(), "Front", 56)[0]) == [2, 20, 12, 20, 2]
+}
+
+test "a fixed middle doesn't fit if it leaves an odd length, or too little" {
+  width = each(123, 54, 12, 11, 10)
+  expect pieces_of(trees_of(front_rules(), "Front", width)[0]) == "Wall 0..{width}"
+}
+
+test "a stretchy middle takes its share, and the odd unit" {
+  rules = front_rules(middle: "~12 min 10 Door")
+  expect widths_in(trees_of(rules, "Front", 123)[0]) == [2, 27, 26, 13, 26, 27, 2]
+  expect widths_in(trees_of(rules, "Front", 141)[0]) == [2, 31, 30, 15, 30, 31, 2]
+  expect widths_in(trees_of(rules, "Front", 55)[0]) == [2, 20, 11, 20, 2]
+  expect pieces_of(trees_of(rules, "Front", 53)[0]) == "Wall 0..53"
+
+  // An ordinary split would give 3, 5 and 2.
+  tied = "part Row -> mirror x (~1 A) around ~2 A  part A"
+  expect widths_in(trees_of(tied, "Row", 10)[0]) == [2, 6, 2]
+}
+
+test "a piece and its twin each choose by their own surroundings" {
+  alone = trees_of(front_rules(), "Front", 122)[0]
+  front = trees_of(front_rules(), "Front", 122, [porch()])[0]
+  expect pieces_of(front) == pieces_of(alone)
+  expect pieces_of(front.children[5]) == "Wall* 93..120"
+  expect front.children[..5] == alone.children[..5]
+}
+
+fn windows_behind_porch(options: Options) -> Text {
+  pieces_of(trees_of(front_rules("Window"), "Front", 122, [porch()], options)[0])
+}
+
+test "a hidden twin rules out the whole mirror, which counts as one split" {
+  expect windows_behind_porch(Options { max_rejected: 7 }) == "Wall 0..122"
+  expect windows_behind_porch(Options { max_parts: 7 }) == "Wall 0..122"
+  expect windows_behind_porch(Options { max_rejected: 6 }) fails :too_many_rejected(6)
+  expect windows_behind_porch(Options { max_parts: 6 }) fails :too_many_parts(6)
+}
+
+test "the row that only sizes a stretchy middle isn't held to max_parts" {
+  // That row has five pieces, and its middle leaves each half the room for one.
+  rules = "part Row -> mirror x (repeat(~3 A)) around ~1 A  part A"
+  expect widths_in(trees_of(rules, "Row", 10, [], Options { max_parts: 4 })[0]) == [4, 2, 4]
+}
+
+test "a mirror that would use up memory is refused before it's built" {
+  rules = "part Row -> mirror x (repeat(1 A)) {each("", "around 2 A", "around ~1 A")}  part A"
+  expect trees_of(rules, "Row", 1_000_000_000) fails :too_many_parts(10_000_000)
+}
+
+const cabinet_rules = """
+  part Cabinet -> mirror x (3 Side facing left) around ~1 Steel
+  part Side -> split x (~1 Steel, 4 Trim)
+  part Row -> mirror x (5 End) around ~1 Steel
+  part End -> Vent -> Steel
+  part Vent needs open left
+  part Steel, Trim
+  """
+
+test "a twin faces as its piece's mirror image does" {
+  starts = [start("Cabinet", [0, 0, 0], [40, 30, 20])]
+  cabinet = boxsplit.apply(Grammar.parse(cabinet_rules), starts)[0]
+  expect pieces_of(cabinet) == "Side 0..3, Steel 3..37, Side* 37..40"
+  expect cabinet.children.map(part => part.facing) == [:left, :front, :right]
+  expect described(:z, cabinet.solids().filter(part => part.label == "Trim"))
+    == "Trim 0..4, Trim* 0..4"
+}
+
+test "a twin's pieces need the other side open" {
+  expect described(:x, trees_of(cabinet_rules, "Row", 40)[0].solids())
+    == "Vent 0..5, Steel 5..35, Vent* 35..40"
+
+  beside = start("Steel", [40, 0, 0], [5, 30, 4])
+  expect described(:x, trees_of(cabinet_rules, "Row", 40, [beside])[0].solids())
+    == "Vent 0..5, Steel 5..35, Steel* 35..40"
+}
+
+// Returns the cuts of a mirror, and those of a row above it.
+fn cuts_among(guide: Str, lines: [Int]) -> List<List<Int>> {
+  rules = """
+    guide {guide} within 5
+    part Lower -> mirror x (~1 A snap {guide} mark {guide}, ~1 B) around 10 C mark {guide}
+    part Upper -> split x (repeat(~20 A snap {guide}))
+    part A, B, C
+    """
+
+  options = Options { guide_lines: lines.map(at => GuideLine { guide, axis: :x, at }) }
+  trees = trees_of(rules, "Lower", 100, [start("Upper", [0, 30, 0], [100, 30, 4])], options)
+  trees.map(tree => tree.children[1..].map(part => Int(part.bounds.x.low)))
+}
+
+test "a twin and a middle mark lines, whatever their guide is called" {
+  expect cuts_among(each("g", "mirror", "around"), []) == [[23, 45, 55, 77], [23, 45, 55, 77]]
+}
+
+test "a twin follows its piece's snap, and never snaps itself" {
+  expect cuts_among("g", [20])[0] == [20, 45, 55, 80]
+  expect cuts_among("g", [80])[0] == [23, 45, 55, 77]
 }

@@ -128,10 +128,17 @@ fn Model.lined_up(self, row: [Piece], run: Run) -> Layout {
   layout
 }
 
+fn counts_that_fit(length: Int, row_of: fn(Int) -> List<Piece>) -> List<Int> {
+  List.filled_by(length, n => n + 1).filter(n => fits(row_of(n), length))
+}
+
+fn usual_count(counts: [Int], length: Int, row_of: fn(Int) -> List<Piece>) -> Int? {
+  try counts.min_by(n => ((row_of(n).sum(each => each.ideal) - length).abs(), -n))
+}
+
 fn Model.layout(edit self, option: Alternative, run: Run) -> Layout? {
-  counts = List.filled_by(run.length(), n => n + 1).filter(n => fits(option.row(n), run.length()))
-  nearest =
-    try counts.min_by(n => ((option.row(n).sum(each => each.ideal) - run.length()).abs(), -n))
+  counts = counts_that_fit(run.length(), n => option.row(n))
+  nearest = try usual_count(counts, run.length(), n => option.row(n))
   usual = @lined_up(option.row(nearest), run)
   @costs.push(Cost { tried: option.whole_row(nearest).size })
   if not usual.has_miss { return usual }
@@ -143,12 +150,28 @@ fn Model.layout(edit self, option: Alternative, run: Run) -> Layout? {
   leaders.first_where(one => not one.has_miss) else leaders.first() else usual
 }
 
+fn middle_size(option: Alternative, length: Int) -> Int? {
+  middle = option.middle else return 0
+  if not middle.stretches { return middle.minimum }
+
+  counts = counts_that_fit(length, n => option.whole_row(n))
+  row = option.whole_row(try usual_count(counts, length, n => option.whole_row(n)))
+  cuts = even_cuts(row, length)
+  size = cuts[row.size / 2] - cuts[row.size / 2 - 1]
+  if (length - size) % 2 == 1 { size + 1 } else { size }
+}
+
 fn Model.mirror_layout(edit self, option: Alternative, run: Run) -> Layout? {
-  remaining = run.length()
-  if remaining % 2 == 1 { return none }
+  remaining = run.length() - try middle_size(option, run.length())
+  if remaining <= 0 or remaining % 2 == 1 { return none }
   half = try @layout(option, Run { ..run, bounds: run.slice(0, remaining / 2) })
 
   var whole = Layout { row: half.row, cuts: half.cuts, twins: half.row.size }
+  if option.middle is some(middle) {
+    whole.row.push(middle)
+    whole.cuts.push(run.length() - remaining / 2)
+  }
+
   for i, piece in reverse half.row {
     whole.row.push(piece)
     whole.cuts.push(run.length() - if i == 0 { 0 } else { half.cuts[i - 1] })
@@ -157,10 +180,10 @@ fn Model.mirror_layout(edit self, option: Alternative, run: Run) -> Layout? {
   whole
 }
 
-// A twin's line is the mirror image of its piece's.
+// A twin's line is the mirror image of its piece's, and a middle marks both of its ends.
 fn Layout.marked_by(self, i: Int, length: Int) -> List<Int> {
   if i >= @row.size - @twins { return [length - @cuts[@row.size - 1 - i]] }
-  [@cuts[i]]
+  if @twins > 0 and i == @twins { [@cuts[i - 1], @cuts[i]] } else { [@cuts[i]] }
 }
 
 fn turned(facing: Facing, mirrored: Bool, piece: Piece, is_twin: Bool) -> Facing {

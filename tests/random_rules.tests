@@ -58,7 +58,7 @@ test "an alternative that asks about no face is passed over only if it doesn't f
         if row.any(piece => scene.rules.get(piece.label)?.needs.first() is not none) { continue }
 
         spare = own_length(part, skipped.axis) - row.sum(piece => piece.minimum)
-        has_odd_unit = skipped.is_mirror and spare % 2 == 1
+        has_odd_unit = skipped.is_mirror and spare % 2 == 1 and skipped.middle?.stretches != true
         expect spare < 0 or (spare > 0 and row.all(piece => not piece.stretches)) or has_odd_unit
       }
     }

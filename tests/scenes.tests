@@ -28,6 +28,7 @@ pub data Alternative {
   after: List<Piece>,
   conditions: List<Condition>,
   is_mirror: Bool = false,
+  middle: Piece? = none,
 }
 
 pub data Rule { needs: List<Face>, detail: Int, alternatives: List<Alternative> }
@@ -68,7 +69,11 @@ fn random_condition(edit rng: Rng) -> Condition {
   }
 }
 
-fn as_mirror(half: Alternative) -> Alternative { Alternative { ..half, axis: :x, is_mirror: true } }
+fn as_mirror(edit rng: Rng, parent: Int, half: Alternative) -> Alternative {
+  piece = Piece { ..random_pieces(edit rng, parent, 1)[0], snap: none }
+  middle = if rng.chance(0.7) { some(piece) } else { none }
+  Alternative { ..half, axis: :x, is_mirror: true, middle }
+}
 
 fn random_rule(edit rng: Rng, label: Int) -> Rule {
   alternatives = List.filled_by(if label < label_count - 1 { rng.between(3, 6) } else { 0 }, _ => {
@@ -85,7 +90,7 @@ fn random_rule(edit rng: Rng, label: Int) -> Rule {
       conditions: List.filled_by(pick(edit rng, [0, 0, 1, 1, 2]), _ => random_condition(edit rng)),
     }
 
-    if rng.chance(0.3) { as_mirror(option) } else { option }
+    if rng.chance(0.3) { as_mirror(edit rng, label, option) } else { option }
   })
 
   need_count = if label > 0 { pick(edit rng, [0, 0, 0, 1, 1, 2]) } else { 0 }
@@ -145,7 +150,7 @@ pub fn random_row(seed: Int) -> Scene {
 // The same, as the first half of a mirror.
 pub fn random_mirror(seed: Int) -> Scene {
   var scene = random_row(seed), rng = random.new(~seed)
-  scene.rules[0].alternatives = [as_mirror(scene.rules[0].alternatives[0])]
+  scene.rules[0].alternatives = [as_mirror(edit rng, 0, scene.rules[0].alternatives[0])]
   scene.starts[0].bounds.x = Span { low: 0, high: rng.between(6, 48) }
   scene
 }
@@ -185,7 +190,8 @@ fn Scene.text(self) -> Text {
       items.append(option.after.map(piece => piece.text()))
       conditions = clause("if", option.conditions.map(condition => condition.text()))
       kind = if option.is_mirror { "mirror" } else { "split" }
-      text.add("  -> {kind} {option.axis.name} ({items.join(", ")}) {conditions}\n")
+      middle = option.middle.map(piece => "around {piece.text()}") else ""
+      text.add("  -> {kind} {option.axis.name} ({items.join(", ")}) {middle} {conditions}\n")
     }
   }
 
@@ -211,6 +217,7 @@ pub fn Alternative.row(self, repeats: Size) -> List<Piece> {
 // The same, and the rest of a mirror's pieces.
 pub fn Alternative.whole_row(self, repeats: Size) -> List<Piece> {
   half = @row(repeats)
+  if @middle is some(middle) { return half + [middle] + half.reversed() }
   if @is_mirror { half + half.reversed() } else { half }
 }
 
