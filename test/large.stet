@@ -6,6 +6,7 @@ import boxsplit { Bounds, Grammar, Part, Start }
 const rules = """
   guide g within 2
   part Row -> split x (repeat(~3 Block snap g mark g))
+  part Wings -> mirror x (repeat(~3 Block snap g mark g)) around ~3 Wall mark g
   part Block -> Window -> Wall
   part Window needs open front
   part Wall
@@ -42,6 +43,12 @@ fn main() {
   ])
 
   if rows[1].children.any(block => block.bounds.x.low % 3 != 0) { panic("a cut missed its line") }
+
+  wings = timed("a mirror of 600,001 pieces", [
+    Start { label: "Wings", bounds: Bounds([0, 0, 0], [1_800_004, 1, 1]) },
+  ])
+
+  if wings[0].children.count(block => block.mirrored) != 300_000 { panic("a twin is missing") }
 
   // Every other block of the row has a porch in front of it.
   porches = List.filled_by(200_000, i => {

@@ -36,3 +36,30 @@ test "the largest sizes and coordinates give a full split or a clear failure" (s
     }
   }
 }
+
+test "a mirror with a stretchy middle fills any length that its minimums fit, however large" {
+  var rng = random.new(each(0..3000))
+  n = List.filled_by(7, _ => lengths[rng.below(lengths.size)])
+  grammar = Grammar.parse("""
+    guide g within {n[0]}
+    part A
+    part Root -> mirror x (
+      ~{n[1]} A snap g mark g, repeat(~{max(n[2], n[3])} min {min(n[2], n[3])} A snap g, ~{n[4]} A)
+    ) around ~{n[5]} A mark g
+    """)
+
+  bounds = Bounds([-billion, billion - 1, billion - n[6]], [n[6], 1, n[6]])
+  starts = Facing.all.map(facing => Start { label: "Root", bounds, facing, mirrored: true })
+  trees = boxsplit.apply(grammar, starts, Options { max_parts: 200 }) catch problem {
+    expect problem == :too_many_parts(200)
+    return
+  }
+
+  for tree in trees {
+    match tree.outcome {
+      :split(choice) =>
+        expect tree.children.sum(part => part.bounds.length(choice.toward.axis)) == n[6]
+      else => expect 2 * (2 + min(n[2], n[3])) + 1 > n[6]
+    }
+  }
+}
