@@ -8,7 +8,7 @@ import ./choices {
   solids_beside, suits, takes_first_that_suits, trees_follow_rules,
 }
 import ./geometry {
-  Axis, Bounds, Coordinate, Face, Facing, origin_of, outer_axis, slice, is_against,
+  Axis, Bounds, Coordinate, Face, Facing, Length, origin_of, outer_axis, slice, is_against,
   only_adjacent_tiles_touch, tile_is_inside, touch, tile, are_slices, reached, near_end,
 }
 import ./guides { Guides, Line, Track, seen_at }
@@ -20,8 +20,8 @@ import ./promises {
 }
 import ./sizing { allows }
 import ./rules {
-  is_child_count, child_at, Alternative, Condition, Detail, GuideId, Rule, RuleId, Split,
-  empty_rule,
+  is_child_count, child_at, children_are_linked, Alternative, Condition, Detail, GuideId, Rule,
+  RuleId, Split, empty_rule,
 }
 import ./rows { lay_out, row_size }
 import ./tree { Choice, Part, Site, has_levels_within, new_part, part_count, size_of }
@@ -365,6 +365,9 @@ fn choose(
 
     if not alternative.conditions.all(condition => holds(condition, site, neighbors)) { continue }
     plan = plan_for(alternative, site, detail, progress) else continue
+    proof children_are_linked(
+      alternative, plan.pieces.size, grammar.rules.size, grammar.guide_reaches.size,
+    )
     proof nearest_decide_needs(
       grammar.rules, site.bounds, plan.toward, plan.pieces, neighbors, others,
     )
@@ -457,8 +460,19 @@ fn plan_for(alternative: Alternative, site: Site, detail: Detail, progress: Prog
 
   track = Track { origin: origin_of(site.bounds, toward), toward, detail }
   row = lay_out(split, size, length, progress.guides, track)
-  lengths = child_lengths(alternative, row, length, total)
+  place(alternative, site, track, child_lengths(alternative, row, length, total))
+}
 
+// Cuts the site into children of these lengths.
+fn place(alternative: Alternative, site: Site, track: Track, lengths: [Length]) -> Plan {
+  proved require track.toward == site.face(alternative.split.toward)
+    and track.origin == origin_of(site.bounds, track.toward)
+  proved require are_child_lengths(alternative, lengths, site.bounds.length(track.toward.axis))
+  claim result.is_for(alternative, site, track.detail)
+  claim lengths_of(result.pieces, track.toward) == lengths
+  claim every i, placed in result.pieces { is_child(alternative, site, lengths.size, i, placed) }
+
+  toward = track.toward
   var pieces = List<Site>(), marks = List<Line>(), offset = 0
   for i, piece_length in lengths {
     invariant pieces.size == i and offset == lengths[..i].sum()
@@ -467,7 +481,8 @@ fn plan_for(alternative: Alternative, site: Site, detail: Detail, progress: Prog
         and pieces[j].bounds.length(toward.axis) == lengths[j]
     }
 
-    invariant marks == marks_by(alternative, lengths.size, toward, pieces, detail)
+    invariant marks == marks_by(alternative, lengths.size, toward, pieces, track.detail)
+    invariant are_slices(site.bounds, toward, bounds_of(pieces))
     invariant reached(site.bounds, toward, bounds_of(pieces), i)
       == near_end(site.bounds, toward) + offset
 

@@ -1,15 +1,32 @@
 // Sizes a mirror. Its first half is an ordinary row, so this finds how long that row is, and then
 // adds the rest. A plain split is its own whole row.
 
+part proofs/mirrors
+
 import ./geometry { Length }
-import ./rows { can_be_filled, ideal_of, is_row_of, minimum_of }
-import ./rules { Alternative, Split, child_at, is_child_count }
-import ./sizing { Sizing, allows, share_out }
+import ./rows {
+  any_stretch, can_be_filled, has_room, ideal_of, is_row_of, least, minimum_of, row_size,
+}
+import ./rules { Alternative, Split, child_at, is_child_count, originals_in }
+import ./sizing { Sizing, allows, filled_row_is_fillable, fills, is_fillable, share_out }
 
 // Returns the length that the pieces in the brackets have to fill, or none if there's no such
 // length.
 pub fn row_length(alternative: Alternative, total: Length) -> Length? {
+  claim never panics
+  claim terminates
   claim if result is some(length) { makes_up(alternative, length, total) }
+
+  // If any length would do, this one does.
+  claim every other: Length {
+    if makes_up(alternative, other, total) and can_be_filled(alternative.split, other) {
+      result is some(length) and row_size(alternative.split, length) is not none
+    }
+  } by {
+    prove row_size(alternative.split, other) is some(size)
+      and has_room(alternative.split, size, other)
+    prove other >= shortest(alternative.split, 1) >= 1
+  }
 
   match alternative.symmetry {
     :plain => total
@@ -25,16 +42,29 @@ fn half_of(length: Int) -> Length? {
 
 // A stretchy middle takes its share of the whole row, and the unit that the halves can't share.
 fn middle_length(half: Split, middle: Sizing, total: Length) -> Length? {
+  claim if result is none { middle.minimum + 2 * shortest(half, 1) > total }
+  claim if result is some(length) { allows(middle, length) }
+  claim if middle.stretches and result is some(length) {
+    (total - length) % 2 == 0 and any size: Int { has_room(half, size, (total - length) / 2) }
+  }
+
   if not middle.stretches { return middle.minimum }
 
-  side = condensed(half, try usual_count(half, middle, total))
+  count = try usual_count(half, middle, total)
+  side = condensed(half, count)
   shares = try share_out(side + [middle] + side.reversed(), total)
   share = shares[side.size]
+  proof sides_can_be_evened(side, middle, shares, total)
+  proof half_has_room(side, half, count, (total - share) / 2)
   share + (total - share) % 2
 }
 
 // Returns how many repeats each half has in the whole row, or none if its minimums don't fit.
 fn usual_count(half: Split, middle: Sizing, total: Length) -> Length? {
+  claim if result is none { middle.minimum + 2 * shortest(half, 1) > total }
+  claim if result is some(count) { shortest(half, count) <= (total - middle.minimum) / 2 }
+  claim if result is some(count) { count == 1 or count * ideal_of(half.repeated) <= total }
+
   longest = (total - middle.minimum) / 2
 
   // Each piece takes at least a unit. Ruling out a longer split keeps its sums inside an Int.
@@ -52,6 +82,8 @@ fn usual_count(half: Split, middle: Sizing, total: Length) -> Length? {
 // Returns a half with one long piece in place of each repeated piece's copies, which leaves the
 // middle the same share. Writing them out could use up memory before `max_parts` is tested.
 fn condensed(half: Split, count: Length) -> List<Sizing> {
+  claim stands_for(result, half, count)
+
   half.before.map(piece => piece.sizing)
     + half.repeated.map(piece => times(piece.sizing, count))
     + half.after.map(piece => piece.sizing)
@@ -69,6 +101,8 @@ pub fn child_lengths(
   total: Length,
 ) -> List<Length> {
   proved require is_row_of(alternative.split, row, length) and makes_up(alternative, length, total)
+  claim are_child_lengths(alternative, result, total)
+  claim result[..originals_in(alternative, result.size)] == old row
 
   match alternative.symmetry {
     :plain => row

@@ -7,7 +7,7 @@ import ./choices {
 }
 import ./geometry { Bounds, Length, origin_of, reached }
 import ./guides { Line, Track, seen_at }
-import ./mirrors { row_length }
+import ./mirrors { originals_decide_the_rest, row_length }
 import ./parse { Grammar }
 import ./rows { layout_is_unique }
 import ./rules { Alternative, Detail, Rule, originals_in }
@@ -264,6 +264,12 @@ proof fn pieces_are_unique(
     )
   }
 
+  originals_decide_the_rest(
+    alternative,
+    lengths_of(a, toward),
+    lengths_of(b, toward),
+    site.bounds.length(toward.axis),
+  )
   prove every n in 0..=a.size {
     reached(site.bounds, toward, bounds_of(a), n) == reached(site.bounds, toward, bounds_of(b), n)
   }

@@ -13,6 +13,10 @@ pub fn row_size(split: Split, length: Length) -> Size? {
   claim never panics
   claim terminates
   claim if result is some(size) { has_room(split, size, length) }
+  claim if result is none {
+    every size: Int { not has_room(split, size, length) }
+  }
+
   claim if result is none { not can_be_filled(split, length) } by {
     prove every lengths: List<Length> { not is_row_of(split, lengths, length) } by {
       if is_row_of(split, lengths, length) { any_row_has_room(split, lengths, length) }

@@ -165,3 +165,15 @@ pub spec fn Piece.is_linked(self, rule_count: Int, guide_count: Int) -> Bool {
     and (if @snap is some(guide) { guide < guide_count })
     and (if @mark is some(guide) { guide < guide_count })
 }
+
+pub proof fn children_are_linked(
+  alternative: Alternative,
+  count: Int,
+  rule_count: Int,
+  guide_count: Int,
+) {
+  require alternative.is_linked(rule_count, guide_count)
+  claim every at in 0..count {
+    if child_at(alternative, count, at) is some(piece) { piece.rule < rule_count }
+  }
+}

@@ -10,13 +10,13 @@ pub spec fn has_room(split: Split, size: Int, length: Int) -> Bool {
   is_row_size(split, size) and (needed == length or (needed < length and can_stretch))
 }
 
-spec fn least(pieces: [Piece]) -> Int {
+pub spec fn least(pieces: [Piece]) -> Int {
   claim result >= pieces.size
 
   pieces.sum(piece => piece.sizing.minimum)
 }
 
-spec fn any_stretch(pieces: [Piece]) -> Bool { pieces.any(piece => piece.sizing.stretches) }
+pub spec fn any_stretch(pieces: [Piece]) -> Bool { pieces.any(piece => piece.sizing.stretches) }
 
 spec fn repeats_in(split: Split, size: Int) -> Int {
   if split.repeated.is_empty() { return 0 }
