@@ -7,7 +7,8 @@ import ./src/geometry {
 }
 import ./src/grow { given_lines }
 import ./src/refinement { finer_trees_refine, refines }
-import ./src/tree { Part }
+import ./src/symmetry { all_twins_match, twins_match }
+import ./src/tree { Part, Site }
 
 pub data Unit { x: Int, y: Int, z: Int }
 
@@ -124,6 +125,25 @@ pub proof fn limits_never_change_the_trees(
   more_detail_only_splits_further(grammar, starts, other, one)
 }
 
+// A piece and its twin have the same label and size, lie equally far from their parent's two ends,
+// and face as mirror images do.
+pub proof fn twins_are_mirror_images(grammar: Grammar, starts: [Start], options: Options) {
+  claim if apply(grammar, starts, options) returns trees {
+    every tree in trees { twins_match(grammar, tree) }
+  }
+
+  if apply(grammar, starts, options) returns trees {
+    spec boxes = starts.map(start => start.bounds)
+    all_twins_match(
+      grammar,
+      options.detail,
+      trees,
+      boxes,
+      given_lines(grammar, options.guide_lines),
+    )
+  }
+}
+
 // `is_against`, which the code and the claims share, misses no contact: it's true whenever one step
 // out through a face leads from a unit of a box to a unit of the other.
 pub proof fn any_contact_counts(
@@ -191,4 +211,11 @@ pub proof fn turns_are_about_y(facing: Facing, then: Facing, face: Face) {
   claim step_out(outer_face(facing, face)) == turned(step_out(face), facing)
   claim outer_axis(facing, face.axis) == outer_face(facing, face).axis
   claim outer_face(outer_facing(facing, then), face) == outer_face(facing, outer_face(then, face))
+}
+
+// And a mirrored box is one whose own x is reversed before it's turned.
+pub proof fn mirroring_reverses_x(site: Site, face: Face) {
+  spec step = step_out(face)
+  claim step_out(site.face(face))
+    == turned(if site.mirrored { Step { ..step, x: -step.x } } else { step }, site.facing)
 }

@@ -26,6 +26,7 @@ pub data Rule {
 
 // A mirror's `split` is its first half.
 pub data Alternative { split: Split, symmetry: Symmetry = :plain, conditions: List<Condition> = [] }
+  where symmetry is :plain or split.toward == :right
 
 pub type Symmetry = plain | mirror | mirror_around(Piece)
 
