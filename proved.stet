@@ -126,7 +126,8 @@ pub proof fn limits_never_change_the_trees(
 }
 
 // A piece and its twin have the same label and size, lie equally far from their parent's two ends,
-// and face as mirror images do.
+// and face as mirror images do. So do their pieces at every depth, down to any rule that snaps or
+// asks about a face.
 pub proof fn twins_are_mirror_images(grammar: Grammar, starts: [Start], options: Options) {
   claim if apply(grammar, starts, options) returns trees {
     every tree in trees { twins_match(grammar, tree) }

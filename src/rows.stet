@@ -59,6 +59,7 @@ pub fn lay_out(
 ) -> List<Length> {
   proved require has_room(split, size, length) and split.uses_guides_below(guides.reaches.size)
   claim is_row_of(split, result, length)
+  claim if split.never_snaps() { share_out(written_out(split, size), length) == some(result) }
   claim never panics
   claim terminates
 
@@ -125,6 +126,10 @@ fn line_up(split: Split, size: Size, length: Length, guides: Guides, track: Trac
   proved require is_row_size(split, size) and split.uses_guides_below(guides.reaches.size)
   claim (result is not none) == has_room(split, size, length)
   claim if result is some(row) { is_row_of(split, row.lengths, length) }
+  claim if split.never_snaps() and result is some(row) {
+    row.is_lined_up and share_out(written_out(split, size), length) == some(row.lengths)
+  }
+
   claim never panics
 
   sizings = written_out(split, size)
@@ -138,6 +143,7 @@ fn line_up(split: Split, size: Size, length: Length, guides: Guides, track: Trac
     invariant cut == unguided[..at].sum() and -at <= row.score <= at
     invariant behind.is_of(sizings[row.lengths.size..at]) and ahead.is_of(sizings[at..])
     invariant is_fillable(sizings[row.lengths.size..], length - placed)
+    invariant if split.never_snaps() { placed == 0 and row.is_lined_up }
 
     // Nothing here can overflow, since it's all within the row's length.
     prove unguided[..at + 1].sum() <= length

@@ -161,6 +161,8 @@ pub spec fn Split.uses_guides_below(self, guide_count: Int) -> Bool {
   }
 }
 
+pub spec fn Split.never_snaps(self) -> Bool { @uses_guides_below(0) }
+
 pub spec fn Piece.is_linked(self, rule_count: Int, guide_count: Int) -> Bool {
   @rule < rule_count
     and (if @snap is some(guide) { guide < guide_count })

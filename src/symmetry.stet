@@ -1,14 +1,19 @@
 // Why a twin is its piece's mirror image. Only claims use this file.
 
 import ./choices {
-  bounds_of, follows_rules, gives, is_child, lengths_of, marks_of_all, own_marks, site_of, sites_of,
-  solids_beside, trees_follow_rules,
+  bounds_of, follows_rules, gives, is_child, is_met, is_ruled_out, leave_faces_open, lengths_of,
+  marks_of_all, own_marks, site_of, sites_of, solids_beside, suits, takes_first_that_suits,
+  trees_follow_rules,
 }
-import ./geometry { Axis, Bounds, Face, Length, far_end, near_end, reached, same_across, tile }
-import ./guides { Line, seen_at }
+import ./geometry {
+  Axis, Bounds, Face, Length, far_end, near_end, origin_of, reached, same_across, tile,
+}
+import ./guides { Line, Track, seen_at }
+import ./mirrors { can_fit, originals_decide_the_rest, row_length }
 import ./parse { Grammar }
-import ./rules { Alternative, Detail }
-import ./tree { Part, Site }
+import ./rows { unguided_layout_is_unique }
+import ./rules { Alternative, Detail, Piece, child_at, originals_in }
+import ./tree { Outcome, Part, Site }
 
 // The plane across an axis that takes the coordinate `n` to `sum - n`.
 spec data Plane { axis: Axis, sum: Int }
@@ -31,7 +36,8 @@ spec fn Plane.swaps_faces(self, a: Face, b: Face) -> Bool {
 
 // The two have the same rule, and their boxes, their fronts and their right sides are reflections.
 spec fn Plane.swaps(self, a: Site, b: Site) -> Bool {
-  a.rule == b.rule
+  @axis != :y
+    and a.rule == b.rule
     and a.mirrored != b.mirrored
     and @swaps_boxes(a.bounds, b.bounds)
     and @swaps_faces(a.face(:front), b.face(:front))
@@ -49,6 +55,7 @@ spec fn twin_count(grammar: Grammar, part: Part) -> Int {
 pub spec fn twins_match(grammar: Grammar, part: Part) -> Bool {
   (every i in 0..twin_count(grammar, part) {
     are_mirror_images(
+      grammar,
       center_of(site_of(part)),
       part.children[i],
       part.children[part.children.size - 1 - i],
@@ -56,8 +63,35 @@ pub spec fn twins_match(grammar: Grammar, part: Part) -> Bool {
   }) and every child in part.children { twins_match(grammar, child) }
 }
 
-spec fn are_mirror_images(plane: Plane, a: Part, b: Part) -> Bool {
-  a.label == b.label and plane.swaps(site_of(a), site_of(b))
+// The parts are reflections, and so is all that they become, down to any rule that looks around.
+spec fn are_mirror_images(grammar: Grammar, plane: Plane, a: Part, b: Part) -> Bool {
+  if a.label != b.label or not plane.swaps(site_of(a), site_of(b)) { return false }
+  rule = grammar.rules.get(a.rule) else return false
+  if not every option in rule.alternatives.value { goes_by_size(grammar, option) } { return true }
+
+  end_alike(a.outcome, b.outcome)
+    and a.children.size == b.children.size
+    and every i, child in a.children { are_mirror_images(grammar, plane, child, b.children[i]) }
+}
+
+// It has no `snap`, `open` or `hidden`, and none of its pieces needs an open face.
+spec fn goes_by_size(grammar: Grammar, option: Alternative) -> Bool {
+  split = option.split
+  split.never_snaps()
+    and (every condition in option.conditions { condition is :at_least(_, _) })
+    and (every piece in split.before + split.repeated + split.after {
+      has_no_needs(grammar, piece)
+    })
+    and (if option.symmetry is :mirror_around(middle) { has_no_needs(grammar, middle) })
+}
+
+spec fn has_no_needs(grammar: Grammar, piece: Piece) -> Bool {
+  grammar.rules.get(piece.rule) is some(rule) and rule.open_faces.is_empty()
+}
+
+spec fn end_alike(a: Outcome, b: Outcome) -> Bool {
+  :split(choice) = a else return a == b
+  b is :split(other) and other.alternative == choice.alternative
 }
 
 // All that a part's choices depend on, apart from its own site.
@@ -120,7 +154,7 @@ proof fn grown_twins_match(grammar: Grammar, setting: Setting, part: Part) {
   spec chosen = grammar.rules[part.rule].alternatives.value[choice.alternative]
   spec (level, last) = (setting.level_of(grammar, part), part.children.size - 1)
   prove every i in 0..twin_count(grammar, part) {
-    are_mirror_images(center_of(site_of(part)), part.children[i], part.children[last - i])
+    are_mirror_images(grammar, center_of(site_of(part)), part.children[i], part.children[last - i])
   } by {
     twin_is_reflected(
       chosen,
@@ -133,6 +167,14 @@ proof fn grown_twins_match(grammar: Grammar, setting: Setting, part: Part) {
     )
     child_is_grown(grammar, setting, part, i)
     child_is_grown(grammar, setting, part, last - i)
+    grow_alike(
+      grammar,
+      center_of(site_of(part)),
+      setting.of_child(grammar, part, i),
+      part.children[i],
+      setting.of_child(grammar, part, last - i),
+      part.children[last - i],
+    )
   }
 }
 
@@ -172,4 +214,201 @@ proof fn cuts_are_symmetric(whole: Bounds, toward: Face, pieces: [Bounds], count
     == far_end(whole, toward) - reached(whole, toward, pieces, pieces.size - count)
 
   if count > 0 { cuts_are_symmetric(whole, toward, pieces, count - 1) }
+}
+
+// Parts that begin as reflections stay so, whatever is around each, while their rules go by size.
+proof fn grow_alike(
+  grammar: Grammar,
+  plane: Plane,
+  here: Setting,
+  a: Part,
+  there: Setting,
+  b: Part,
+) {
+  require here.grows(grammar, a) and there.grows(grammar, b)
+  require here.detail == there.detail and here.level_above == there.level_above
+  require plane.swaps(site_of(a), site_of(b))
+  claim are_mirror_images(grammar, plane, a, b)
+
+  spec rule = grammar.rules[a.rule]
+  spec (options, level) = (rule.alternatives.value, here.level_of(grammar, a))
+  if options.is_empty() or rule.detail > here.detail { return }
+  if not every option in options { goes_by_size(grammar, option) } { return }
+
+  spec one = View { site: site_of(a), others: here.others, seen: seen_at(here.lines, level) }
+  spec other = View { site: site_of(b), others: there.others, seen: seen_at(there.lines, level) }
+  choose_alike(grammar, plane, options, level, one, a, other, b)
+  prove every i, child in a.children {
+    are_mirror_images(grammar, plane, child, b.children[i])
+  } by {
+    child_is_grown(grammar, here, a, i)
+    child_is_grown(grammar, there, b, i)
+    grow_alike(
+      grammar,
+      plane,
+      here.of_child(grammar, a, i),
+      child,
+      there.of_child(grammar, b, i),
+      b.children[i],
+    )
+  }
+}
+
+// What one split has to go by.
+spec data View { site: Site, others: List<Bounds>, seen: List<Line> }
+
+proof fn choose_alike(
+  grammar: Grammar,
+  plane: Plane,
+  options: [Alternative],
+  level: Detail,
+  one: View,
+  a: Part,
+  other: View,
+  b: Part,
+) {
+  require every option in options { goes_by_size(grammar, option) }
+  require one.site == site_of(a) and other.site == site_of(b) and plane.swaps(one.site, other.site)
+  require takes_first_that_suits(grammar, options, a, one.others, one.seen, level)
+  require takes_first_that_suits(grammar, options, b, other.others, other.seen, level)
+  claim end_alike(a.outcome, b.outcome) and a.children.size == b.children.size
+  claim every i, child in a.children { plane.swaps(site_of(child), site_of(b.children[i])) }
+
+  if b.outcome is :split(choice) {
+    suits_both(grammar, plane, options[choice.alternative], level, other, sites_of(b.children), one)
+  }
+
+  if a.outcome is :split(choice) {
+    spec chosen = options[choice.alternative]
+    suits_both(grammar, plane, chosen, level, one, sites_of(a.children), other)
+    prove end_alike(a.outcome, b.outcome)
+    pieces_are_reflected(
+      plane,
+      chosen,
+      grammar.guide_reaches,
+      level,
+      one,
+      sites_of(a.children),
+      other,
+      sites_of(b.children),
+    )
+  }
+}
+
+proof fn suits_both(
+  grammar: Grammar,
+  plane: Plane,
+  option: Alternative,
+  level: Detail,
+  one: View,
+  pieces: [Site],
+  other: View,
+) {
+  require goes_by_size(grammar, option) and plane.swaps(one.site, other.site)
+  require suits(grammar, option, one.site, one.others, one.seen, level, pieces)
+  claim not is_ruled_out(grammar, option, other.site, other.others, other.seen, level)
+
+  faces_are_reflected(plane, one.site, other.site, option.split.toward)
+  prove every condition in option.conditions { is_met(condition, other.site, other.others) }
+  prove can_fit(option, one.site.bounds.length(one.site.face(option.split.toward).axis))
+  prove every row: List<Site> {
+    if gives(option, other.site, grammar.guide_reaches, other.seen, level, row) {
+      leave_faces_open(grammar.rules, row, other.others)
+    }
+  } by {
+    prove every i in 0..row.size {
+      child_at(option, row.size, i) is some(piece) and has_no_needs(grammar, piece)
+    }
+  }
+}
+
+proof fn faces_are_reflected(plane: Plane, a: Site, b: Site, face: Face) {
+  require plane.swaps(a, b)
+  claim plane.swaps_faces(a.face(face), b.face(face))
+  claim a.bounds.length(a.face(face).axis) == b.bounds.length(b.face(face).axis)
+}
+
+proof fn pieces_are_reflected(
+  plane: Plane,
+  option: Alternative,
+  reaches: [Length],
+  level: Detail,
+  one: View,
+  a: [Site],
+  other: View,
+  b: [Site],
+) {
+  require option.split.never_snaps() and plane.swaps(one.site, other.site)
+  require gives(option, one.site, reaches, one.seen, level, a)
+  require gives(option, other.site, reaches, other.seen, level, b)
+  claim a.size == b.size and every i in 0..a.size { plane.swaps(a[i], b[i]) }
+
+  spec (toward_a, toward_b) =
+    (one.site.face(option.split.toward), other.site.face(option.split.toward))
+  spec total = one.site.bounds.length(toward_a.axis)
+  faces_are_reflected(plane, one.site, other.site, option.split.toward)
+  if row_length(option, total) is some(length) {
+    unguided_layout_is_unique(
+      option.split,
+      length,
+      reaches,
+      Track { origin: origin_of(one.site.bounds, toward_a), toward: toward_a, detail: level },
+      one.seen,
+      lengths_of(a, toward_a)[..originals_in(option, a.size)],
+      Track { origin: origin_of(other.site.bounds, toward_b), toward: toward_b, detail: level },
+      other.seen,
+      lengths_of(b, toward_b)[..originals_in(option, b.size)],
+    )
+  }
+
+  originals_decide_the_rest(option, lengths_of(a, toward_a), lengths_of(b, toward_b), total)
+  prove a.size == b.size
+  prove every i in 0..a.size { lengths_of(a, toward_a)[i] == lengths_of(b, toward_b)[i] }
+  tiles_are_reflected(
+    plane,
+    one.site.bounds,
+    toward_a,
+    bounds_of(a),
+    other.site.bounds,
+    toward_b,
+    bounds_of(b),
+  )
+  prove every i in 0..a.size { plane.swaps(a[i], b[i]) } by {
+    child_is_reflected(plane, option, a.size, i, one.site, a[i], other.site, b[i])
+  }
+}
+
+proof fn tiles_are_reflected(
+  plane: Plane,
+  whole_a: Bounds,
+  toward_a: Face,
+  a: [Bounds],
+  whole_b: Bounds,
+  toward_b: Face,
+  b: [Bounds],
+) {
+  require plane.swaps_boxes(whole_a, whole_b) and plane.swaps_faces(toward_a, toward_b)
+  require tile(whole_a, toward_a, a) and tile(whole_b, toward_b, b) and a.size == b.size
+  require every i in 0..a.size { a[i].length(toward_a.axis) == b[i].length(toward_b.axis) }
+  claim every i in 0..a.size { plane.swaps_boxes(a[i], b[i]) }
+
+  prove every n in 0..=a.size {
+    reached(whole_a, toward_a, a, n) - near_end(whole_a, toward_a)
+      == reached(whole_b, toward_b, b, n) - near_end(whole_b, toward_b)
+  }
+}
+
+proof fn child_is_reflected(
+  plane: Plane,
+  option: Alternative,
+  count: Int,
+  at: Int,
+  parent_a: Site,
+  a: Site,
+  parent_b: Site,
+  b: Site,
+) {
+  require plane.swaps(parent_a, parent_b) and plane.swaps_boxes(a.bounds, b.bounds)
+  require is_child(option, parent_a, count, at, a) and is_child(option, parent_b, count, at, b)
+  claim plane.swaps(a, b)
 }
