@@ -10,7 +10,7 @@ table color_of(label: Str) -> (Int, Int, Int) {
   "Glass" or "Window"             => (72, 128, 168)
   "Frame" or "Key"                => (248, 246, 238)
   "Awning" or "Paint" or "Drawer" => (62, 132, 116)
-  "Wood"                          => (214, 170, 116)
+  "Wood" or "Doors"               => (214, 170, 116)
   "Backing"                       => (140, 102, 66)
   "Alarm"                         => (214, 64, 52)
   else                            => (174, 182, 190)
