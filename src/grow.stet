@@ -21,7 +21,7 @@ import ./promises {
 import ./sizing { allows }
 import ./rules {
   is_child_count, child_at, children_are_linked, Alternative, Condition, Detail, GuideId, Rule,
-  RuleId, Split, empty_rule,
+  RuleId, empty_rule,
 }
 import ./rows { lay_out, row_size }
 import ./tree { Choice, Part, Site, has_levels_within, new_part, part_count, size_of }

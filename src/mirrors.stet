@@ -25,7 +25,6 @@ pub fn row_length(alternative: Alternative, total: Length) -> Length? {
   } by {
     prove row_size(alternative.split, other) is some(size)
       and has_room(alternative.split, size, other)
-    prove other >= shortest(alternative.split, 1) >= 1
   }
 
   match alternative.symmetry {

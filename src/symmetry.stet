@@ -1,18 +1,15 @@
 // Why a twin is its piece's mirror image. Only claims use this file.
 
 import ./choices {
-  bounds_of, follows_rules, gives, is_child, is_met, is_ruled_out, leave_faces_open, lengths_of,
+  bounds_of, follows_rules, gives, is_child, is_ruled_out, leave_faces_open, lengths_of,
   marks_of_all, own_marks, site_of, sites_of, solids_beside, suits, takes_first_that_suits,
   trees_follow_rules,
 }
-import ./geometry {
-  Axis, Bounds, Face, Length, far_end, near_end, origin_of, reached, same_across, tile,
-}
-import ./guides { Line, Track, seen_at }
-import ./mirrors { can_fit, originals_decide_the_rest, row_length }
+import ./geometry { Axis, Bounds, Face, Length, far_end, near_end, reached, same_across, tile }
+import ./guides { Line, seen_at }
+import ./mirrors { originals_decide_the_rest }
 import ./parse { Grammar }
-import ./rows { unguided_layout_is_unique }
-import ./rules { Alternative, Detail, Piece, child_at, originals_in }
+import ./rules { Alternative, Detail, Piece, child_at }
 import ./tree { Outcome, Part, Site }
 
 // The plane across an axis that takes the coordinate `n` to `sum - n`.
@@ -118,11 +115,6 @@ spec fn Setting.of_child(self, grammar: Grammar, part: Part, at: Int) -> Setting
   }
 }
 
-proof fn child_is_grown(grammar: Grammar, setting: Setting, part: Part, at: Int) {
-  require setting.grows(grammar, part) and 0 <= at < part.children.size
-  claim setting.of_child(grammar, part, at).grows(grammar, part.children[at])
-}
-
 pub proof fn all_twins_match(
   grammar: Grammar,
   detail: Detail,
@@ -146,7 +138,6 @@ proof fn grown_twins_match(grammar: Grammar, setting: Setting, part: Part) {
   claim twins_match(grammar, part)
 
   prove every i, child in part.children { twins_match(grammar, child) } by {
-    child_is_grown(grammar, setting, part, i)
     grown_twins_match(grammar, setting.of_child(grammar, part, i), child)
   }
 
@@ -165,8 +156,6 @@ proof fn grown_twins_match(grammar: Grammar, setting: Setting, part: Part) {
       sites_of(part.children),
       i,
     )
-    child_is_grown(grammar, setting, part, i)
-    child_is_grown(grammar, setting, part, last - i)
     grow_alike(
       grammar,
       center_of(site_of(part)),
@@ -192,12 +181,8 @@ proof fn twin_is_reflected(
   claim center_of(site).swaps(pieces[at], pieces[pieces.size - 1 - at])
 
   spec (toward, twin) = (site.face(:right), pieces.size - 1 - at)
-  prove every i in 0..pieces.size {
-    lengths_of(pieces, toward)[i] == lengths_of(pieces, toward)[pieces.size - 1 - i]
-  }
 
   cuts_are_symmetric(site.bounds, toward, bounds_of(pieces), at)
-  cuts_are_symmetric(site.bounds, toward, bounds_of(pieces), at + 1)
   prove center_of(site).swaps_boxes(bounds_of(pieces)[at], bounds_of(pieces)[twin])
   prove is_child(alternative, site, pieces.size, at, pieces[at])
   prove is_child(alternative, site, pieces.size, twin, pieces[twin])
@@ -241,8 +226,6 @@ proof fn grow_alike(
   prove every i, child in a.children {
     are_mirror_images(grammar, plane, child, b.children[i])
   } by {
-    child_is_grown(grammar, here, a, i)
-    child_is_grown(grammar, there, b, i)
     grow_alike(
       grammar,
       plane,
@@ -281,7 +264,6 @@ proof fn choose_alike(
   if a.outcome is :split(choice) {
     spec chosen = options[choice.alternative]
     suits_both(grammar, plane, chosen, level, one, sites_of(a.children), other)
-    prove end_alike(a.outcome, b.outcome)
     pieces_are_reflected(
       plane,
       chosen,
@@ -308,9 +290,6 @@ proof fn suits_both(
   require suits(grammar, option, one.site, one.others, one.seen, level, pieces)
   claim not is_ruled_out(grammar, option, other.site, other.others, other.seen, level)
 
-  faces_are_reflected(plane, one.site, other.site, option.split.toward)
-  prove every condition in option.conditions { is_met(condition, other.site, other.others) }
-  prove can_fit(option, one.site.bounds.length(one.site.face(option.split.toward).axis))
   prove every row: List<Site> {
     if gives(option, other.site, grammar.guide_reaches, other.seen, level, row) {
       leave_faces_open(grammar.rules, row, other.others)
@@ -347,23 +326,9 @@ proof fn pieces_are_reflected(
     (one.site.face(option.split.toward), other.site.face(option.split.toward))
   spec total = one.site.bounds.length(toward_a.axis)
   faces_are_reflected(plane, one.site, other.site, option.split.toward)
-  if row_length(option, total) is some(length) {
-    unguided_layout_is_unique(
-      option.split,
-      length,
-      reaches,
-      Track { origin: origin_of(one.site.bounds, toward_a), toward: toward_a, detail: level },
-      one.seen,
-      lengths_of(a, toward_a)[..originals_in(option, a.size)],
-      Track { origin: origin_of(other.site.bounds, toward_b), toward: toward_b, detail: level },
-      other.seen,
-      lengths_of(b, toward_b)[..originals_in(option, b.size)],
-    )
-  }
 
+  // With nothing to snap, `lay_out` gives the same lengths wherever the split is.
   originals_decide_the_rest(option, lengths_of(a, toward_a), lengths_of(b, toward_b), total)
-  prove a.size == b.size
-  prove every i in 0..a.size { lengths_of(a, toward_a)[i] == lengths_of(b, toward_b)[i] }
   tiles_are_reflected(
     plane,
     one.site.bounds,

@@ -44,19 +44,4 @@ pub proof fn originals_decide_the_rest(
   require are_child_lengths(alternative, a, total) and are_child_lengths(alternative, b, total)
   require a[..originals_in(alternative, a.size)] == b[..originals_in(alternative, b.size)]
   claim a == b
-
-  if alternative.symmetry is :plain { return }
-  spec size = a.size / 2
-  prove a.size == b.size
-  prove every i in 0..size { a[i] == b[i] }
-  prove every i in a.size - size..a.size { a[i] == b[i] } by {
-    prove a[a.size - 1 - i] == b[a.size - 1 - i]
-  }
-
-  prove a[a.size - size..] == b[a.size - size..]
-  if a.size % 2 == 1 {
-    prove a.sum() == a[..size].sum() + a[size] + a[size + 1..].sum()
-    prove b.sum() == b[..size].sum() + b[size] + b[size + 1..].sum()
-    prove a[size] == b[size]
-  }
 }

@@ -95,24 +95,6 @@ pub proof fn layout_is_unique(
   }
 }
 
-// If nothing snaps, they don't even depend on where the split is, or which way it runs.
-pub proof fn unguided_layout_is_unique(
-  split: Split,
-  length: Length,
-  reaches: [Length],
-  first_track: Track,
-  first_seen: [Line],
-  first: [Length],
-  second_track: Track,
-  second_seen: [Line],
-  second: [Length],
-) {
-  require split.never_snaps()
-  require is_layout(split, length, first_track, reaches, first_seen, first)
-  require is_layout(split, length, second_track, reaches, second_seen, second)
-  claim first == second
-}
-
 spec fn look_alike(a: Guides, b: Guides, track: Track) -> Bool {
   a.reaches == b.reaches and seen_at(a.lines, track.detail) == seen_at(b.lines, track.detail)
 }
