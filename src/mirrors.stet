@@ -11,8 +11,8 @@ import ./rules { Alternative, Split, child_at, is_child_count, originals_in }
 import ./sizing { Sizing, allows, filled_row_is_fillable, fills, is_fillable, share_out }
 
 // Returns the length that the pieces in the brackets have to fill, or none if there's no such
-// length.
-pub fn row_length(alternative: Alternative, total: Length) -> Length? {
+// length. Every alternative that's tried comes through here, so it's inline for speed.
+pub inline fn row_length(alternative: Alternative, total: Length) -> Length? {
   claim never panics
   claim terminates
   claim if result is some(length) { makes_up(alternative, length, total) }
