@@ -54,6 +54,7 @@ that you need in that order.
     guide NAME within DISTANCE
     part LABEL, LABEL  needs open FACE and open FACE  detail LEVEL
       -> split AXIS (PIECE, repeat(PIECE, PIECE), PIECE)  if CONDITION and CONDITION
+      -> mirror x (PIECE, repeat(PIECE), PIECE) around PIECE  if CONDITION
       -> LABEL  if CONDITION
 
 A part with no `->` is finished. Otherwise it takes the first alternative whose conditions hold, whose
@@ -83,17 +84,64 @@ whole. `-> LABEL` gives the whole box to another rule.
 A part that `needs open front` is only placed where `open front` holds. Put the fallback in the rule
 that places it, as Bay does above. A rule with `detail 2` is only applied at level 2 or higher.
 
+## Mirrors
+A mirror is a symmetric split. You write its first half, and an optional middle after `around`.
+
+    part Front -> mirror x (2 Pier, repeat(~26 min 20 Bay)) around ~12 min 10 Door -> Wall
+    part Door -> mirror x (~9 Leaf) around ~1 empty
+    part Leaf -> split x (1 Hinge, ~1 Panel, 2 Grip)
+    part Pier, Bay, Wall, Hinge, Panel, Grip
+
+The children are the first half, the middle, and then a *twin* of each piece of the first half, in
+reverse order. A Front 123 wide has pieces of 2, 27, 26, 13, 26, 27 and 2. The axis is always the
+part's own x, and the middle can't have `repeat` or `snap`.
+
+1. A stretchy middle gets the size that it would have in an ordinary split of the whole row, with no
+   guides and as many repeats in each half. It gets one more unit if the rest would be odd.
+2. The halves share the rest equally.
+3. The first half is laid out as an ordinary split of that length, with its own repeat count and
+   snapping.
+4. Twins copy those sizes, and never snap.
+
+A twin's `mark` draws the mirror image of its piece's line, and the middle's draws a line at each of
+its ends. The whole mirror is passed over if any of its children needs a face that's hidden, and they
+all count toward the limits as one split.
+
+### Odd widths
+Two equal halves can't share an odd length. So a mirror with no middle fits only even widths, and one
+with a fixed middle fits only every other width: `around 12 Door` fits 122, but not 123. If your
+widths can be anything, do one of these.
+- Make the middle stretchy, as above. Then it takes the odd unit.
+- Follow it with an alternative whose middle is one unit larger. For a pair of doors, that's
+  `-> mirror x (~1 Leaf) -> mirror x (~1 Leaf) around 1 empty`.
+
+Do the same for a mirror inside a stretchy piece, since half of an even width may be odd.
+
+### Mirrored parts
+A piece is `mirrored` if its parent is, except that a twin is the opposite. So mirroring twice gives
+a plain part. A start can be mirrored too.
+
+A mirrored part's own left and right are swapped, so one rule serves both hands: above, the two Grips
+are beside the gap. Its `split x` and `mirror x` run from the other end, and `left` and `right` name
+the other side in its conditions, its `needs` and its pieces' `facing`. If a piece faces its parent's
+left, its twin faces the right. If you draw a model in a mirrored part's box, flip it from left to
+right before you turn it.
+
+A piece and its twin each choose their own alternative, so a hidden face or a guide line can make
+them differ inside. Otherwise they're mirror images at every depth.
+
 ## Calls
 | Call | What it does |
 |-|-|
 | `Grammar.parse(text)` | Reads rules, or fails with the line and column of a mistake. A byte order mark at the very start is skipped. |
 | `Bounds(at, size)` | Makes a box. Its sizes must be at least 1, and its coordinates within a billion of 0. |
-| `Start { label, bounds, facing }` | A starting box. `facing` is `:front` by default. |
+| `Start { label, bounds, facing, mirrored }` | A starting box. By default, `facing` is `:front` and `mirrored` is false. |
 | `boxsplit.apply(grammar, starts, options)` | Returns a `Part` for each start, in order. |
 | `part.solids()` | Lists what there is to draw: the parts that aren't split or empty. |
 
-A `Part` has a `label`, `bounds`, `facing`, `children`, `is_empty()` and an `outcome`. That's
-`:split(choice)`, `:finished`, `:coarse` if it's waiting for more detail, or `:no_fit`.
+A `Part` has a `label`, `bounds`, `facing`, `mirrored`, `children`, `is_empty()` and an `outcome`.
+That's `:split(choice)`, `:finished`, `:coarse` if it's waiting for more detail, or `:no_fit`. Its
+`bounds` and `facing` are in the starts' coordinates, however it's turned or mirrored.
 
 | Option | Default | What it's for |
 |-|-|-|
@@ -112,7 +160,7 @@ piece snaps to a guide. So if your users give the sizes, lower both limits to wh
 ## What the limits don't cover
 They count pieces, and not time or memory.
 - An alternative that has a false condition or can't fill its box counts nothing, so a long rule is
-  slow on many boxes. A million boxes that each pass over 1,000 alternatives take about 5 seconds.
+  slow on many boxes. A million boxes that each pass over 1,000 alternatives take 5 to 10 seconds.
 - A piece counts once, however long it takes to place. Lines marked at 20,000 different levels of
   detail take about 12 seconds, and 160,000 long rods that cross at random take 3.
 - Each part has its own copy of its label, so long labels take more memory.
@@ -120,7 +168,7 @@ They count pieces, and not time or memory.
 
 ## What's proved
 These hold for every tree that `apply` returns, at any depth. The proofs begin from the rules as they
-were read.
+were read. A mirror counts as a split, and its middle and twins as pieces.
 - **The pieces of a split fill their parent exactly.** Each unit of the parent is in just one piece,
   and no piece reaches outside it.
 - **An alternative is chosen only if its minimum sizes fit.** Its size conditions hold, and the
@@ -129,17 +177,21 @@ were read.
 - **A part that needs an open face is never placed against another box,** whether that's another
   start or a piece of its own tree that isn't `empty`.
 - **Each part takes the first alternative of its own label's rule that suits it.** One is passed
-  over only if a condition is false, no repeat count and sizes would fill the box, or a face that one
-  of its pieces needs would be hidden. That last is judged at the sizes that the package gives the
-  pieces, which are only tested. `open` and `hidden` are about the part's own faces, however it's
-  turned. A part is `:no_fit` only if every alternative is passed over, and `:coarse` only if its
-  rule is for more detail.
+  over only if a condition is false, no repeat count and sizes would fill the box (with equal halves,
+  in a mirror), or a face that one of its pieces needs would be hidden. That last is judged at the
+  sizes that the package gives the pieces, which are only tested. `open` and `hidden` are about the
+  part's own faces, however it's turned or mirrored. A part is `:no_fit` only if every alternative is
+  passed over, and `:coarse` only if its rule is for more detail.
+- **A piece and its twin are mirror images.** They have the same label and size, lie equally far from
+  their parent's two ends and face as reflections do, and just one is mirrored. Their own pieces are
+  reflections too, at every depth, down to any rule that has a `snap`, an `open` or `hidden`
+  condition, or a piece that needs an open face. What such a rule makes of the two is only tested.
 - **More detail only splits parts further.** If two calls with the same rules, starts and lines both
   succeed, the finer trees differ only from a part that was `:coarse` down.
 - **The trees keep to the limits** of `max_parts` and 1,000 levels.
 - **The limits never change a tree.** If two calls that differ only in `max_parts` and
-  `max_rejected` both succeed, their parts have the same labels, boxes, turns and outcomes. That a
-  call still succeeds with higher limits is only tested.
+  `max_rejected` both succeed, their parts have the same labels, boxes, turns, mirroring and
+  outcomes. That a call still succeeds with higher limits is only tested.
 
 These are proved too.
 - **`apply`, `Grammar.parse` and `solids()` always end, and never panic.** That leaves out running out
@@ -150,19 +202,23 @@ These are proved too.
 - `solids()` lists just the parts that aren't split or empty, in order.
 - `Bounds(at, size)` makes the box that's asked for, and fails only outside the limits above.
 
-The claims are in boxsplit.stet and proved.stet, and src/promises.stet and src/choices.stet define
-most of their terms. `stet prove` lists as assumed that `row_size` and `lay_out` return, since a
-claim calls them. Both are proved to end and not to panic.
+The claims are in boxsplit.stet and proved.stet, and src/promises.stet, src/choices.stet and
+src/symmetry.stet define most of their terms. `stet prove` lists as assumed that `row_size`,
+`lay_out` and four other functions return, since a claim calls them. Each is proved to end and not to
+panic wherever `apply` calls it.
 
 ## What's only tested
 tests/model.tests compares whole trees with a plain model's, on random rules and small boxes. That
 covers the first three of these, beside the examples.
 - That the rules' text is read as described. Where its mistakes are reported has only examples.
-- The number of repeats, the stretchy pieces' proportions, which cuts look for a guide line, and
-  that they move to the one that's found.
+- The number of repeats, the stretchy pieces' proportions, a stretchy middle's size, which cuts look
+  for a guide line, and that they move to the one that's found.
 - How rejected pieces are counted, that `apply` fails as soon as there are too many, and that it
   fails for `max_rejected` or `max_parts` only when that limit is passed. No claim says when a call
   has to succeed. One split of over `max_parts` pieces is too many, even if it wouldn't be kept.
+- That with no guide lines, mirroring all the starts mirrors their trees, even if their rules ask
+  about faces.
+- That rules with no mirror, on starts that aren't mirrored, give the trees that they always did.
 - That a byte order mark before a text changes neither its rules nor its mistake.
 - That 1,000 levels are allowed, and fit on a native program's stack.
 - That long rows, long rules and many starts are quick, whether those touch, cross or overlap.

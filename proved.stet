@@ -107,7 +107,7 @@ pub proof fn more_detail_only_splits_further(
 }
 
 // A limit can stop a call, but never changes its trees. Two trees that refine each other have the
-// same labels, boxes, turns and outcomes throughout.
+// same labels, boxes, turns, mirroring and outcomes throughout.
 pub proof fn limits_never_change_the_trees(
   grammar: Grammar,
   starts: [Start],

@@ -159,3 +159,34 @@ test "a twin follows its piece's snap, and never snaps itself" {
   expect cuts_among("g", [20])[0] == [20, 45, 55, 80]
   expect cuts_among("g", [80])[0] == [23, 45, 55, 77]
 }
+
+test "README.md's example has its grips beside the gap" {
+  rules = """
+    part Front -> mirror x (2 Pier, repeat(~26 min 20 Bay)) around ~12 min 10 Door -> Wall
+    part Door -> mirror x (~9 Leaf) around ~1 empty
+    part Leaf -> split x (1 Hinge, ~1 Panel, 2 Grip)
+    part Pier, Bay, Wall, Hinge, Panel, Grip
+    """
+
+  grips = trees_of(rules, "Front", 123)[0].solids().filter(part => part.label == "Grip")
+  expect described(:x, grips) == "Grip 59..61, Grip* 62..64"
+}
+
+test "a second alternative can take the odd widths" {
+  rules = "part Pair -> mirror x (~1 Leaf) -> mirror x (~1 Leaf) around 1 empty  part Leaf"
+  expect widths_in(trees_of(rules, "Pair", 40)[0]) == [20, 20]
+  expect widths_in(trees_of(rules, "Pair", 41)[0]) == [20, 1, 20]
+}
+
+test "a tie between lines goes to the lower coordinate inside a twin too" {
+  rules = """
+    guide g within 5
+    part Pair -> mirror x (~1 Leaf)
+    part Leaf -> split x (~1 A snap g, ~1 B)
+    part A, B
+    """
+
+  guide_lines = [8, 12, 28, 32].map(at => GuideLine { guide: "g", axis: :x, at })
+  expect described(:x, trees_of(rules, "Pair", 40, [], Options { guide_lines })[0].solids())
+    == "A 0..8, B 8..20, A* 28..40, B* 20..28"
+}
