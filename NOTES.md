@@ -1,11 +1,15 @@
 # Notes
 
 ## Open questions about the spec
-- **Should a tie between two guide lines go the other way in a mirrored part?** I took it that it
-  shouldn't, since the ticket leaves that rule alone. So if a cut inside a piece is midway between two
-  lines, it and its twin's cut both go to the lower coordinate. That counts as a guide line telling
-  them apart, even if the lines are symmetric. The alternative would keep that pair symmetric, but a
-  mirrored part could then miss the line that a plain part above it takes.
+- **What should a piece get if rounding down to its step would take it below its minimum, or to 0?**
+  The ticket doesn't say, and rule 2 forbids both. In the ticket's own row, a Run 46 wide would have
+  two bays of 16, with `min 20`. I took it that such a minimum is rounded up to a whole number of
+  steps, here 24, before the count and the shares are worked out. So that Run has one bay of 32, and
+  one 50 wide has two of 24. It changes no row that rounding down leaves at its minimums or more. The
+  alternative is to pass the split over, which leaves gaps among the widths that a rule fits.
+- **Should a stretchy middle give way if it leaves the halves too little for their steps?** I took it
+  that it shouldn't, since the ticket sizes it as if there were none. So the mirror is passed over,
+  even if a smaller middle would have left room. The alternative is to shrink the middle just then.
 
 ## Rules that must always hold
 1. The pieces of a split fill their parent exactly, with no gaps or overlaps.
@@ -22,6 +26,9 @@
    ends. They're mirror images at every depth, unless a hidden face or a guide line tells them apart.
 9. Rules with no `mirror`, on starts that aren't mirrored, give the trees that they did before there
    were mirrors.
+10. A piece with a step always measures a whole number of steps.
+11. In one split, all the repeats of a piece with a step are the same size.
+12. Rules with no `step` give the trees that they did before there were steps.
 
 A mirror is a split, so the rules about splits and parts cover mirrors and mirrored parts too.
 
@@ -36,7 +43,13 @@ A mirror is a split, so the rules about splits and parts cover mirrors and mirro
 - A box that no alternative fits stays whole, and says so. That isn't a failure.
 - Choosing an alternative looks at its own pieces, and no deeper. A piece whose rule then finds no
   fit stays whole, and doesn't undo the choice.
-- Spare units are spread along a row, so equal pieces may differ by one.
+- Spare units are spread along a row, so equal pieces with no step may differ by one.
+- A piece with a step gets its exact share, rounded down to a multiple of the step, and then counts as
+  a fixed piece. Each repeat count that's tried has its own shares.
+- Such a piece's minimum is rounded up to a whole number of steps, so it's at least one step. Only
+  the row that sizes a stretchy middle uses the minimum as it's written.
+- Brackets that have a `step` need a stretchy piece with none, and a mirror's middle doesn't count.
+  That's only known at their end, so any other mistake inside them is reported first.
 - Starts are split in order, and each piece is finished before the next. A split sees only the lines
   that were marked before it, so list the box that should lead first.
 - Both the caller and the rules draw guide lines. Each is an endless plane that all the starts of one
@@ -48,7 +61,8 @@ A mirror is a split, so the rules about splits and parts cover mirrors and mirro
 - In a mirrored part, `-> LABEL mark NAME` marks the part's own right end, as `split x` would.
 - `:hidden_start` names the face as the start's rule does, however the start is turned or mirrored.
 - A guide's reach is measured from where the cut would be with no guides. Cuts snap in order, and a
-  tie between two lines goes to the lower coordinate.
+  tie between two lines goes to the lower coordinate, in a mirrored part too. So even symmetric lines
+  can tell a piece and its twin apart.
 - A cut only moves if there's a stretchy piece on each side of it, after the last cut that snapped.
   A snapping cut like that is *free to move*.
 - A repeat's count is worked out like this:
