@@ -3,7 +3,8 @@
 import scan { ParseError, Scanner }
 import ./geometry { Face, Facing, Length, max_coordinate }
 import ./rules {
-  Alternative, Condition, Detail, GuideId, Piece, Rule, RuleId, Split, are_linked, empty_rule,
+  Alternative, Condition, Detail, GuideId, Piece, Rule, RuleId, Split, any_gives_way, are_linked,
+  empty_rule,
 }
 import ./sizing { Sizing, fixed, stretchy }
 
@@ -28,7 +29,8 @@ pub type Grammar {
   claim every _, id in @guide_ids { id < @guide_reaches.size }
 
 // Fails with the line and column of the first mistake. A label is only known to be undeclared at
-// the end, so any other mistake comes before that.
+// the end, so any other mistake comes before that. Likewise, brackets are only known to lack a
+// stretchy piece with no step where they close.
 pub fn Grammar.parse(text: Str) -> Grammar fails ParseError {
   claim terminates
   claim never panics
@@ -68,6 +70,24 @@ type Parser {
     @grammar.rules.size >= (old self).grammar.rules.size
       and @grammar.guide_reaches.size >= (old self).grammar.guide_reaches.size
   }
+
+// The part of a split that's been read so far. `first_step` is the offset of its first `step`.
+data Brackets {
+  before: List<Piece> = [],
+  repeated: List<Piece> = [],
+  after: List<Piece> = [],
+  first_step: Size? = none,
+}
+
+spec fn Parser.has_read(self, brackets: Brackets) -> Bool {
+  (every piece in brackets.before { @has_read_piece(piece, brackets.first_step) })
+    and (every piece in brackets.repeated { @has_read_piece(piece, brackets.first_step) })
+    and (every piece in brackets.after { @has_read_piece(piece, brackets.first_step) })
+}
+
+spec fn Parser.has_read_piece(self, piece: Piece, first_step: Size?) -> Bool {
+  @knows_piece(piece) and (piece.step is none or first_step is not none)
+}
 
 spec fn Parser.knows(self, split: Split) -> Bool {
   split.is_linked(@grammar.rules.size, @grammar.guide_reaches.size)
@@ -162,14 +182,23 @@ fn Parser.mirror(edit self) -> Alternative {
 }
 
 fn Parser.middle(edit self) -> Piece {
-  claim if succeeds { @knows_piece(result) }
+  claim if succeeds { @knows_piece(result) and result.step is none }
 
   at = @next_offset()
   if @eat("repeat") {
     fail @input.error_at(at, "a middle is one piece, so give this `repeat` a rule of its own")
   }
 
-  @piece_of(@sizing(), is_middle: true)
+  sizing = @sizing()
+  step_at = @next_offset()
+  if @eat("step") {
+    fail @input.error_at(
+      step_at,
+      "a middle can't have a `step`, since it takes what the halves leave",
+    )
+  }
+
+  @piece_of(sizing, is_middle: true)
 }
 
 fn Parser.condition(edit self) -> Condition {
@@ -209,32 +238,47 @@ fn Parser.split(edit self, toward: Face) -> Split {
   claim if succeeds { @knows(result) }
 
   @input.expect_token("(")
-  var split = Split { toward }
+  var brackets = Brackets {}
   loop {
-    @add_item(edit split)
-    if @is_list_over() { return split }
+    @add_item(edit brackets)
+    if @is_list_over() { break }
   }
+
+  Brackets { before, repeated, after, first_step } = take brackets
+  if first_step is some(at) and not any_gives_way(before, repeated, after) {
+    fail @input.error_at(
+      at,
+      "these brackets need a stretchy piece with no `step`, to take the rest",
+    )
+  }
+
+  Split { toward, before, repeated, after }
 }
 
-fn Parser.add_item(edit self, edit split: Split) {
-  proved require @knows(split)
-  claim @knows(split)
+fn Parser.add_item(edit self, edit brackets: Brackets) {
+  proved require @has_read(brackets)
+  claim if succeeds { @has_read(brackets) }
 
   at = @next_offset()
   if not @eat("repeat") {
-    piece = @piece()
-    if split.repeated.is_empty() { split.before.push(piece) } else { split.after.push(piece) }
+    piece = @piece(edit brackets.first_step)
+    if brackets.repeated.is_empty() {
+      brackets.before.push(piece)
+    } else {
+      brackets.after.push(piece)
+    }
+
     return
   }
 
   // With two, nothing would say how much of the length each one gets.
-  if not split.repeated.is_empty() {
+  if not brackets.repeated.is_empty() {
     fail @input.error_at(at, "a split has one `repeat`, so give this one a rule of its own")
   }
 
   @input.expect_token("(")
   loop {
-    split.repeated.push(@piece())
+    brackets.repeated.push(@piece(edit brackets.first_step))
     if @is_list_over() { return }
   }
 }
@@ -247,10 +291,20 @@ fn Parser.is_list_over(edit self) -> Bool {
   false
 }
 
-fn Parser.piece(edit self) -> Piece {
-  claim if succeeds { @knows_piece(result) }
+fn Parser.piece(edit self, edit first_step: Size?) -> Piece {
+  claim if succeeds { @has_read_piece(result, first_step) }
+  claim old first_step is none or first_step == old first_step
 
-  @piece_of(@sizing())
+  sizing = @sizing()
+  at = @next_offset()
+  if not @eat("step") { return @piece_of(sizing) }
+  if not sizing.stretches {
+    fail @input.error_at(at, "only a stretchy piece can have a `step`")
+  }
+
+  if first_step is none { first_step = at }
+  step = @length()
+  Piece { ..@piece_of(sizing), step }
 }
 
 fn Parser.sizing(edit self) -> Sizing {
@@ -267,7 +321,9 @@ fn Parser.sizing(edit self) -> Sizing {
 }
 
 fn Parser.piece_of(edit self, sizing: Sizing, is_middle: Bool = false) -> Piece {
-  claim if succeeds { @knows_piece(result) }
+  claim if succeeds {
+    @knows_piece(result) and result.sizing == sizing and result.step is none
+  }
 
   var piece = Piece { sizing, rule: @use_label() }
   if @eat("facing") { piece.facing = @facing() }

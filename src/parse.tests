@@ -69,6 +69,58 @@ test "a middle can't repeat or snap, and only a mirror has one" {
   expect mistake_in("part A -> split x (1 A) around 1 A") == "1:25 expected `part`, `guide` or `->`"
 }
 
+test "a step comes after a stretchy size and any min" {
+  grammar = Grammar.parse("part A -> split x (~26 min 20 step 8 A, ~3 step 2000000000 A, ~2 A)")
+  expect grammar.rules[1].alternatives.value[0].split.before.map(
+    piece => (piece.sizing, piece.step)
+  ) == [(stretchy(26, 20), some(8)), (stretchy(3), some(2_000_000_000)), (stretchy(2), none)]
+  expect mistake_in("part A -> split x (~8 step 4 min 2 A, ~1 A)")
+    == "1:30 expected a label, which begins with a capital letter"
+}
+
+test "a fixed piece or a middle can't have a step" {
+  expect mistake_in("part A -> split x (8 step 4 empty, ~1 empty)")
+    == "1:22 only a stretchy piece can have a `step`"
+  expect mistake_in("part A -> mirror x (~1 empty) around {each("~8", "18")} step 4 empty")
+    == "1:41 a middle can't have a `step`, since it takes what the halves leave"
+}
+
+test "brackets with a step need a stretchy piece with none, or their first step is the mistake" {
+  (alternative, column) = each(
+    ("split x (2 empty, ~8 step 4 empty)", 32),
+    ("split x (~8 step 4 A, repeat(~8 step 4 A), ~8 step 4 A)", 23),
+    ("split x (1 A, repeat(1 A, ~8 step 4 A), ~8 step 4 A)", 40),
+    ("split x (repeat(1 A), ~8 step 4 A)", 36),
+    ("mirror x (~8 step 4 A) around ~1 A", 24),
+    ("split x (~8 step 4 A, ~1 A) -> split x (~8 step 4 A)", 54),
+  )
+
+  expect mistake_in("part A -> {alternative}")
+    == "1:{column} these brackets need a stretchy piece with no `step`, to take the rest"
+}
+
+test "that piece may be inside or outside the repeat" {
+  pieces = each(
+    "~1 A, repeat(~8 step 4 A)",
+    "repeat(~8 step 4 A), ~1 A",
+    "repeat(~8 step 4 A, ~1 A)",
+    "~8 step 4 A, repeat(~1 A)",
+  )
+
+  expect mistake_in("part A -> {each("split", "mirror")} x ({pieces})") == "none"
+}
+
+test "a step has the same range as a size" {
+  step = each("0", "A", "-1", "2000000001")
+  expect mistake_in("part A -> split x (~8 step {step} empty, ~1 empty)")
+    == "1:28 expected a size from 1 to 2,000,000,000"
+}
+
+test "a guide can be called step" {
+  expect mistake_in("guide step within 2 part A -> split x (~8 step 4 A snap step mark step, ~1 A)")
+    == "none"
+}
+
 test "a size has to be a whole number in range" {
   piece = each("", "0 A", "-1 A", "2000000001 A", "99999999999999999999 A", "3cm A")
   expect mistake_in("part A -> split x ({piece})") == "1:20 expected a size from 1 to 2,000,000,000"
@@ -80,7 +132,7 @@ test "no text crashes the parser" (text: Str) { _ = mistake_in(text) }
 test "no damaged grammar crashes the parser" (changes: List<(u8, u8)>) {
   words = """
     guide g within 2 part A , B needs open top and open left detail 1 -> split x ( ~ 4 min 2 A
-    facing left snap g mark g , repeat ( 1 empty , 2 B ) ) if width >= 3 and hidden back -> B
+    facing left snap g mark g , repeat ( 1 empty , 2 B , ~ 3 step 2 B ) ) if width >= 3 and hidden back -> B
     -> mirror x ( 1 B ) around ~ 2 A mark g
     """.words()
     .list()
@@ -88,7 +140,7 @@ test "no damaged grammar crashes the parser" (changes: List<(u8, u8)>) {
   var damaged = copy words
   expect mistake_in(damaged.join(" ")) == "none"
   for (to, from) in changes {
-    damaged[Int(to) % words.size] = words.get(Int(from) % 80) else ""
+    damaged[Int(to) % words.size] = words.get(Int(from) % 90) else ""
     _ = mistake_in(damaged.join(" "))
   }
 }

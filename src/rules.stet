@@ -26,7 +26,8 @@ pub data Rule {
 
 // A mirror's `split` is its first half.
 pub data Alternative { split: Split, symmetry: Symmetry = :plain, conditions: List<Condition> = [] }
-  where symmetry is :plain or split.toward == :right
+  where symmetry is :plain or split.toward == :right,
+    symmetry is not :mirror_around(Piece { step: some(_), .. })
 
 pub type Symmetry = plain | mirror | mirror_around(Piece)
 
@@ -47,13 +48,31 @@ pub data Split {
   repeated: List<Piece> = [],
   after: List<Piece> = [],
 }
+  // Some piece has to take what the steps leave over.
+  where any_gives_way(before, repeated, after) or not any_has_step(before, repeated, after)
 
 pub data Piece {
-  sizing: Sizing,
+  sizing: Sizing,        // As it's written, whatever the step.
+  step: Length? = none,  // The piece's length is a multiple of this.
   rule: RuleId,
   facing: Facing = :front,
   snap: GuideId? = none,  // The guide that the piece's far end lines up with.
   mark: GuideId? = none,  // The guide that gets a new line at the piece's far end.
+} where sizing.stretches or step is none
+
+// Whether the piece can take any length from its minimum up.
+pub fn Piece.gives_way(self) -> Bool { @sizing.stretches and @step is none }
+
+pub fn any_gives_way(before: [Piece], repeated: [Piece], after: [Piece]) -> Bool {
+  before.any(piece => piece.gives_way())
+    or repeated.any(piece => piece.gives_way())
+    or after.any(piece => piece.gives_way())
+}
+
+pub fn any_has_step(before: [Piece], repeated: [Piece], after: [Piece]) -> Bool {
+  before.any(piece => piece.step is not none)
+    or repeated.any(piece => piece.step is not none)
+    or after.any(piece => piece.step is not none)
 }
 
 // Returns piece number `at`, when the split is written out as a row of `size` pieces.
