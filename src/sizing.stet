@@ -57,10 +57,23 @@ pub fn share_out(row: [Sizing], length: Length) -> List<Length>? {
 
   if not can_fill(row, length) { return none }
 
-  // A piece whose share is too small is pinned at its minimum. That leaves less for the others, so
-  // it may take several passes.
   var pinned = copy row
-  var room = length - row.sum(fixed_length), weight = row.sum(weight_of)
+  rate = pin_cramped(edit pinned, length)
+  share_by_weight(pinned, rate.room, rate.weight)
+}
+
+// A stretchy piece that isn't pinned gets exactly `room / weight` times its ideal length.
+pub data Rate { room: Int, weight: Int }
+
+// A piece whose share is too small is pinned at its minimum. That leaves less for the others, so it
+// may take several passes.
+fn pin_cramped(edit pinned: List<Sizing>, length: Length) -> Rate {
+  spec row = old pinned
+  proved require is_fillable(pinned, length) and pinned.size <= length
+  claim is_pinning_of(row, pinned) and is_left_over(pinned, length, result.room, result.weight)
+  claim every piece in pinned { not is_cramped(piece, result.room, result.weight) }
+
+  var room = length - pinned.sum(fixed_length), weight = pinned.sum(weight_of)
   while pinned.any(piece => is_cramped(piece, room, weight)) {
     invariant is_pinning_of(row, pinned) and is_left_over(pinned, length, room, weight)
     decreases weight
@@ -82,7 +95,7 @@ pub fn share_out(row: [Sizing], length: Length) -> List<Length>? {
     }
   }
 
-  share_by_weight(pinned, room, weight)
+  Rate { room, weight }
 }
 
 spec fn is_pinning_of(row: [Sizing], pinned: [Sizing]) -> Bool {
