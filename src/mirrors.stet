@@ -4,10 +4,8 @@
 part proofs/mirrors
 
 import ./geometry { Length }
-import ./rows {
-  any_stretch, can_be_filled, has_room, ideal_of, is_row_of, least, minimum_of, row_size,
-}
-import ./rules { Alternative, Split, child_at, is_child_count, originals_in }
+import ./rows { any_stretch, can_be_filled, has_room, ideal_of, is_row_of, least, row_size }
+import ./rules { Alternative, Piece, Split, child_at, is_child_count, originals_in }
 import ./sizing { Sizing, allows, filled_row_is_fillable, fills, is_fillable, share_out }
 
 // Returns the length that the pieces in the brackets have to fill, or none if there's no such
@@ -40,6 +38,7 @@ fn half_of(length: Int) -> Length? {
 }
 
 // A stretchy middle takes its share of the whole row, and the unit that the halves can't share.
+// That row is sized as if it had no steps.
 fn middle_length(half: Split, middle: Sizing, total: Length) -> Length? {
   claim if result is none { middle.minimum + 2 * shortest(half, 1) > total }
   claim if result is some(length) { allows(middle, length) }
@@ -69,14 +68,16 @@ fn usual_count(half: Split, middle: Sizing, total: Length) -> Length? {
   // Each piece takes at least a unit. Ruling out a longer split keeps its sums inside an Int.
   if half.before.size + half.repeated.size + half.after.size > longest { return none }
 
-  spare = longest - minimum_of(half.before) - minimum_of(half.after)
-  if spare < minimum_of(half.repeated) { return none }
+  spare = longest - written_minimum(half.before) - written_minimum(half.after)
+  if spare < written_minimum(half.repeated) { return none }
   if half.repeated.is_empty() { return 1 }
 
   room = total - middle.ideal - 2 * (ideal_of(half.before) + ideal_of(half.after))
   nearest = (room + ideal_of(half.repeated)) / (2 * ideal_of(half.repeated))
-  nearest.clamp(1, spare / minimum_of(half.repeated))
+  nearest.clamp(1, spare / written_minimum(half.repeated))
 }
+
+inline fn written_minimum(pieces: [Piece]) -> Int { pieces.sum(piece => piece.sizing.minimum) }
 
 // Returns a half with one long piece in place of each repeated piece's copies, which leaves the
 // middle the same share. Writing them out could use up memory before `max_parts` is tested.

@@ -5,7 +5,9 @@ part proofs/rows
 import ./geometry { Length }
 import ./guides { Guides, Line, Search, Track, same_lines_give_same_answer, seen_at }
 import ./rules { Piece, Split, is_row_size, piece_at }
-import ./sizing { Sizing, allows, filled_row_is_fillable, fills, is_fillable, share_out }
+import ./sizing {
+  Rate, Sizing, allows, filled_row_is_fillable, fills, fixed, is_fillable, rate_of, share_out,
+}
 
 // Returns how many pieces the split has at this length, or none if it can't fill that length. The
 // repeated pieces come as many times as is nearest to their ideal sizes, if their minimums allow.
@@ -42,7 +44,7 @@ pub fn row_size(split: Split, length: Length) -> Size? {
   unrepeated + nearest.clamp(1, spare / minimum_of(split.repeated)) * split.repeated.size
 }
 
-pub inline fn minimum_of(pieces: [Piece]) -> Int { pieces.sum(piece => piece.sizing.minimum) }
+inline fn minimum_of(pieces: [Piece]) -> Int { pieces.sum(piece => piece.stepped_sizing().minimum) }
 
 pub inline fn ideal_of(pieces: [Piece]) -> Int { pieces.sum(piece => piece.sizing.ideal) }
 
@@ -132,8 +134,7 @@ fn line_up(split: Split, size: Size, length: Length, guides: Guides, track: Trac
 
   claim never panics
 
-  sizings = written_out(split, size)
-  proof room_is_as_written_out(split, sizings, length)
+  sizings = try with_steps_fixed(split, size, length)
   unguided = try share_out(sizings, length)
 
   var row = Row {}, placed = 0, cut = 0
@@ -178,11 +179,29 @@ fn line_up(split: Split, size: Size, length: Length, guides: Guides, track: Trac
   row
 }
 
+// Returns the row with each piece that has a step as a fixed one, or none if there's no room for
+// it.
+fn with_steps_fixed(split: Split, size: Size, length: Length) -> List<Sizing>? {
+  proved require is_row_size(split, size)
+
+  row = written_out(split, size)
+  proof room_is_as_written_out(split, row, length)
+  if not split.has_steps() { return row }
+
+  rate = try rate_of(row, length)
+  List.filled_by(size, at => sizing_at_rate(split.piece(size, at), rate))
+}
+
+fn sizing_at_rate(piece: Piece, rate: Rate) -> Sizing {
+  step = piece.step else return piece.sizing
+  fixed(rate.share_of(piece.stepped_sizing()) / step * step)
+}
+
 fn written_out(split: Split, size: Size) -> List<Sizing> {
   proved require is_row_size(split, size)
   claim result.size == size and is_written_out(split, result)
 
-  List.filled_by(size, at => split.piece(size, at).sizing)
+  List.filled_by(size, at => split.piece(size, at).stepped_sizing())
 }
 
 fn section(sizings: [Sizing], length: Length) -> List<Length> {

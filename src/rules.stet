@@ -58,7 +58,14 @@ pub data Piece {
   facing: Facing = :front,
   snap: GuideId? = none,  // The guide that the piece's far end lines up with.
   mark: GuideId? = none,  // The guide that gets a new line at the piece's far end.
-} where sizing.stretches or step is none
+} where sizing.minimum <= sizing.ideal, sizing.stretches or step is none
+
+// Returns the piece's sizing, with a minimum that's a whole number of its steps. Otherwise rounding
+// its share down could take it below its minimum, or to nothing.
+pub fn Piece.stepped_sizing(self) -> Sizing {
+  step = @step else return @sizing
+  Sizing { ..@sizing, minimum: @sizing.minimum.round_up(step) }
+}
 
 // Whether the piece can take any length from its minimum up.
 pub fn Piece.gives_way(self) -> Bool { @sizing.stretches and @step is none }
@@ -74,6 +81,8 @@ pub fn any_has_step(before: [Piece], repeated: [Piece], after: [Piece]) -> Bool 
     or repeated.any(piece => piece.step is not none)
     or after.any(piece => piece.step is not none)
 }
+
+pub fn Split.has_steps(self) -> Bool { any_has_step(@before, @repeated, @after) }
 
 // Returns piece number `at`, when the split is written out as a row of `size` pieces.
 pub fn Split.piece(self, size: Size, at: Size) -> read Piece {

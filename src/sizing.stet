@@ -3,8 +3,11 @@
 import ./geometry { Length, max_coordinate }
 
 // How long a piece may be. A stretchy one takes a share in proportion to its ideal length.
-pub data Sizing { minimum: Length, ideal: Length, stretches: Bool }
-  where minimum <= ideal and (stretches or minimum == ideal)
+pub data Sizing { minimum: Minimum, ideal: Length, stretches: Bool }
+  where stretches or minimum == ideal
+
+// One that's rounded up to a step can be more than the ideal length, and more than any box.
+pub type Minimum = Int where 1 <= it <= 4 * max_coordinate
 
 pub fn fixed(length: Length) -> Sizing {
   Sizing { minimum: length, ideal: length, stretches: false }
@@ -58,20 +61,38 @@ pub fn share_out(row: [Sizing], length: Length) -> List<Length>? {
   if not can_fill(row, length) { return none }
 
   var pinned = copy row
-  rate = pin_cramped(edit pinned, length)
-  share_by_weight(pinned, rate.room, rate.weight)
+  (room, weight) = pin_cramped(edit pinned, length)
+  share_by_weight(pinned, room, weight)
 }
 
 // A stretchy piece that isn't pinned gets exactly `room / weight` times its ideal length.
-pub data Rate { room: Int, weight: Int }
+pub data Rate { room: Length, weight: Int } where weight > 0
+
+// Returns the piece's exact share, without its fraction.
+pub fn Rate.share_of(self, piece: Sizing) -> Int {
+  if piece.stretches { max(piece.minimum, @room * piece.ideal / @weight) } else { piece.minimum }
+}
+
+// Returns the rate at which a row's stretchy pieces share, or none if it can't fill `length`.
+pub fn rate_of(row: [Sizing], length: Length) -> Rate? {
+  proved require row.any(piece => piece.stretches)
+  claim (result is not none) == is_fillable(row, length)
+  claim if result is some(rate) { row.sum(piece => rate.share_of(piece)) <= length }
+
+  if not can_fill(row, length) { return none }
+
+  var pinned = copy row
+  (room, weight) = pin_cramped(edit pinned, length)
+  Rate { room, weight }
+}
 
 // A piece whose share is too small is pinned at its minimum. That leaves less for the others, so it
-// may take several passes.
-fn pin_cramped(edit pinned: List<Sizing>, length: Length) -> Rate {
+// may take several passes. Returns the room that's left, and the weight of those that share it.
+fn pin_cramped(edit pinned: List<Sizing>, length: Length) -> (Int, Int) {
   spec row = old pinned
   proved require is_fillable(pinned, length) and pinned.size <= length
-  claim is_pinning_of(row, pinned) and is_left_over(pinned, length, result.room, result.weight)
-  claim every piece in pinned { not is_cramped(piece, result.room, result.weight) }
+  claim is_pinning_of(row, pinned) and is_left_over(pinned, length, result.0, result.1)
+  claim every piece in pinned { not is_cramped(piece, result.0, result.1) }
 
   var room = length - pinned.sum(fixed_length), weight = pinned.sum(weight_of)
   while pinned.any(piece => is_cramped(piece, room, weight)) {
@@ -95,7 +116,7 @@ fn pin_cramped(edit pinned: List<Sizing>, length: Length) -> Rate {
     }
   }
 
-  Rate { room, weight }
+  (room, weight)
 }
 
 spec fn is_pinning_of(row: [Sizing], pinned: [Sizing]) -> Bool {

@@ -1,0 +1,107 @@
+import boxsplit { Grammar, GuideLine, Options, Part, Start }
+import ./helpers { described, start }
+
+// Splits a Run at the origin, with the caller's lines of guide g at these places in x.
+fn run_of(alternatives: Str, width: Int, lines: [Int] = [], mirrored: Bool = false) -> Part {
+  grammar = Grammar.parse("""
+    guide g within 5
+    part Run -> {alternatives}
+    part Filler, Bay, Door, A, B, C
+    """)
+
+  run = Start { ..start("Run", [0, 0, 0], [width, 30, 4]), mirrored }
+  guide_lines = lines.map(at => GuideLine { guide: "g", axis: :x, at })
+  boxsplit.apply(grammar, [run], Options { guide_lines })[0]
+}
+
+fn widths(alternatives: Str, width: Int, lines: [Int] = []) -> List<Int> {
+  run_of(alternatives, width, lines).children.map(child => Int(child.bounds.length(:x)))
+}
+
+fn bays(step: Str = "step 8") -> Text {
+  "split x (~2 Filler, repeat(~26 min 20 {step} Bay), ~2 Filler)"
+}
+
+test "bays come in whole steps, and the fillers take the rest" {
+  expect widths(bays(), 108) == [6, 24, 24, 24, 24, 6]
+  expect widths(bays(), 111) == [8, 24, 24, 24, 24, 7]
+  expect widths(bays(), 39) == [4, 32, 3]
+}
+
+test "a mirrored part takes its steps from the other end" {
+  pieces = run_of(bays(), 111, mirrored: true).children
+  expect described(:x, [pieces[0], pieces[5]]) == "Filler* 103..111, Filler* 0..7"
+}
+
+test "a step of 1 just makes the repeats alike" {
+  expect widths(bays("step 1"), 111) == [4, 26, 26, 26, 26, 3]
+  expect widths(bays(""), 111) == [2, 27, 27, 26, 27, 2]
+}
+
+test "it's the exact share that's rounded down, and not the nearest unit" {
+  split = "split x (~3 step 8 A, ~1 B)"
+  expect [32, 42, 43].map(width => widths(split, width)) == [[24, 8], [24, 18], [32, 11]]
+}
+
+test "each piece has its own step, and those with none share what's left" {
+  expect widths("split x (3 C, ~20 step 6 A, ~10 B, ~20 step 5 A, ~20 B)", 83)
+    == [3, 18, 14, 20, 28]
+}
+
+test "a piece with a step counts as fixed when its cut snaps" {
+  between = "split x (~10 A, ~20 step 8 B snap g, ~10 C)"
+  expect widths(between, 52) == [14, 24, 14]
+  expect widths(between, 52, [40]) == [16, 24, 12]
+
+  first = "split x (~20 step 8 B snap g, ~10 C)"
+  expect widths(first, 40) == [24, 16] and widths(first, 40, [27]) == [24, 16]
+}
+
+test "each count that's tried for guide lines has its own stepped sizes" {
+  pairs = "split x (repeat(~24 step 4 A, ~6 B snap g))"
+  expect widths(pairs, 120) == [24, 6, 24, 6, 24, 6, 24, 6]
+  expect widths(pairs, 120, [40, 80]) == [32, 8, 32, 8, 32, 8]
+}
+
+test "a share is what's left after another piece is held at its minimum" {
+  expect widths("split x (~30 step 4 A, ~30 min 30 B)", 45) == [12, 33]
+}
+
+test "a step never takes a piece below its minimum" {
+  // Rounding down would make these bays 16.
+  expect widths(bays(), 50) == [1, 24, 24, 1]
+  expect widths(bays(), 49) == [5, 40, 4]
+  expect widths(bays(), 46) == [7, 32, 7]
+}
+
+test "a piece is at least one step, however small its share" {
+  expect widths("split x (~1 step 8 A, ~30 B)", 31) == [8, 23]
+}
+
+test "a split is passed over if its steps don't fit" {
+  expect widths("{bays()} -> Filler", 26) == [1, 24, 1]
+  expect widths("{bays()} -> Filler", 25) == [25]
+  expect run_of("split x (~3 step 8 A, ~1 B)", 8).outcome == :no_fit
+}
+
+fn front(step: Str = "step 8") -> Text {
+  "mirror x (~2 Filler, repeat(~26 min 20 {step} Bay)) around ~12 min 10 Door"
+}
+
+test "a mirror's first half takes steps" {
+  expect widths(front(), 123) == [7, 24, 24, 13, 24, 24, 7]
+}
+
+test "a stretchy middle is sized as if there were no steps" {
+  width = each(62..400)
+  (stepped, plain) = (widths(front(), width), widths(front(""), width))
+  expect stepped[stepped.size / 2] == plain[plain.size / 2]
+}
+
+test "a mirror is passed over if that middle leaves too little for the steps" {
+  // A Door of 12 would leave room for a Bay and a Filler on each side.
+  expect widths("mirror x (~1 Filler, ~10 Bay) around ~20 Door", 30) == [1, 7, 14, 7, 1]
+  stepped = "mirror x (~1 Filler, ~10 step 8 Bay) around ~20 Door"
+  expect run_of(stepped, 30).outcome == :no_fit
+  expect widths(stepped, 42) == [3, 8, 20, 8, 3]
+}
