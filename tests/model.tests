@@ -4,7 +4,7 @@
 import boxsplit { Axis, Bounds, Choice, Face, Facing, Options, Outcome, Part, Problem, Span }
 import ./scenes {
   Alternative, Condition, Piece, Scene, all_parts, cells, direction_of, name_of, random_mirror,
-  random_row, random_scene, step_out,
+  random_row, random_scene, step_out, with_steps,
 }
 
 data Spot { label: Int, bounds: Bounds, facing: Facing, mirrored: Bool }
@@ -72,20 +72,45 @@ fn fits(row: [Piece], length: Int) -> Bool {
   spare == 0 or (spare > 0 and row.any(piece => piece.stretches))
 }
 
-// Returns where each piece ends, with no guides, in a row that fits.
-fn even_cuts(row: [Piece], length: Int) -> List<Int> {
-  fixed = row.map(piece => if piece.stretches { 0 } else { piece.minimum })
-  weights = row.map(piece => if piece.stretches { piece.ideal } else { 0 })
-  (room, weight) = (length - fixed.sum(), max(weights.sum(), 1))
+// Returns each piece's exact share, as fractions with one denominator, in a row that fits.
+fn exact_shares(row: [Piece], length: Int) -> (List<Int>, Int) {
+  room = length - row.sum(piece => if piece.stretches { 0 } else { piece.minimum })
+  weight = max(row.sum(piece => if piece.stretches { piece.ideal } else { 0 }), 1)
   for i, piece in row {
     if piece.stretches and room * piece.ideal < weight * piece.minimum {
-      return even_cuts(row[..i] + [Piece { ..piece, stretches: false }] + row[i + 1..], length)
+      return exact_shares(row[..i] + [Piece { ..piece, stretches: false }] + row[i + 1..], length)
     }
   }
 
+  (
+    row.map(piece => if piece.stretches { room * piece.ideal } else { weight * piece.minimum }),
+    weight,
+  )
+}
+
+// Returns where each piece ends, with no guides, in a row that fits.
+fn even_cuts(row: [Piece], length: Int) -> List<Int> {
+  (shares, denominator) = exact_shares(row, length)
+  List.filled_by(row.size, i => (2 * shares[..i + 1].sum() + denominator) / (2 * denominator))
+}
+
+// Each piece with a step becomes a fixed one, of as many steps as its exact share holds.
+fn rounded_down(row: [Piece], length: Int) -> List<Piece> {
+  (shares, denominator) = exact_shares(row, length)
   List.filled_by(row.size, i => {
-    fixed[..i + 1].sum() + (2 * room * weights[..i + 1].sum() + weight) / (2 * weight)
+    step = row[i].step else return row[i]
+    var size = 0
+    while (size + step) * denominator <= shares[i] { size += step }
+    Piece { ..row[i], minimum: size, stretches: false }
   })
+}
+
+fn with_minimums_in_steps(take row: List<Piece>) -> List<Piece> {
+  for edit piece in row {
+    while piece.minimum % (piece.step else 1) != 0 { piece.minimum += 1 }
+  }
+
+  row
 }
 
 // `score` counts the cuts that are on a line, less those that a minimum size keeps off one.
@@ -98,7 +123,8 @@ data Layout {
   twins: Int = 0,
 }
 
-fn Model.lined_up(self, row: [Piece], run: Run) -> Layout {
+fn Model.lined_up(self, pieces: [Piece], run: Run) -> Layout {
+  row = rounded_down(pieces, run.length())
   even = even_cuts(row, run.length())
   var layout = Layout { row }
   for i, piece in row {
@@ -137,15 +163,15 @@ fn usual_count(counts: [Int], length: Int, row_of: fn(Int) -> List<Piece>) -> In
 }
 
 fn Model.layout(edit self, option: Alternative, run: Run) -> Layout? {
-  counts = counts_that_fit(run.length(), n => option.row(n))
+  counts = counts_that_fit(run.length(), n => with_minimums_in_steps(option.row(n)))
   nearest = try usual_count(counts, run.length(), n => option.row(n))
-  usual = @lined_up(option.row(nearest), run)
+  usual = @lined_up(with_minimums_in_steps(option.row(nearest)), run)
   @costs.push(Cost { tried: option.whole_row(nearest).size })
   if not usual.has_miss { return usual }
 
   tried = [nearest, nearest - 1, nearest + 1]
     .filter(n => counts.has(n))
-    .map(n => @lined_up(option.row(n), run))
+    .map(n => @lined_up(with_minimums_in_steps(option.row(n)), run))
   leaders = tried.filter(one => one.score > 0 and tried.all(other => other.score <= one.score))
   leaders.first_where(one => not one.has_miss) else leaders.first() else usual
 }
@@ -310,11 +336,43 @@ test "a repeat among guide lines has the model's count" {
 
 test "a mirror has the model's sizes" { agrees_with_model(random_mirror(each(0..5000)), 0) }
 
+test "pieces with steps have the model's sizes" {
+  seed = each(0..3000)
+  agrees_with_model(with_steps(each(random_row(seed), random_mirror(seed)), seed), 0)
+}
+
+test "so do those in whole scenes" {
+  seed = each(0..1000)
+  agrees_with_model(with_steps(random_scene(seed), seed), 2)
+}
+
+// This takes the minimums as they're written.
+test "rounding minimums up changes no row that rounding down leaves at its minimums or more" {
+  var kept = 0, clashes = 0
+  for seed in 0..5000 {
+    scene = Scene { ..with_steps(random_row(seed), seed), lines: [] }
+    (option, length) = (scene.rules[0].alternatives[0], scene.starts[0].bounds.length(:x))
+    counts = counts_that_fit(length, n => option.row(n))
+    written = option.row(usual_count(counts, length, n => option.row(n)) else continue)
+    row = rounded_down(written, length)
+    if any i, piece in row { piece.minimum < written[i].minimum } {
+      clashes += 1
+    } else {
+      expect scene.trees()[0].children.map(child => Int(child.bounds.x.high))
+        == even_cuts(row, length)
+      if row.any(piece => piece.step is not none) { kept += 1 }
+    }
+  }
+
+  expect kept > 1000 and clashes > 500
+}
+
 fn limits_around(total: Size) -> List<Size> { [total / 2, max(total - 1, 0), total, total + 1] }
 
 test "a call fails for the first limit that it passes, and otherwise has the same trees" {
   seed = each(0..300)
-  scene = each(random_scene(seed), random_row(seed), random_mirror(seed))
+  plain = each(random_scene(seed), random_row(seed), random_mirror(seed))
+  scene = each(plain, with_steps(plain, seed))
   model = model_of(scene, 2)
   for max_parts in limits_around(model.entries.size) {
     for max_rejected in limits_around(model.costs.sum(cost => cost.rejected)) {

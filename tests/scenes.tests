@@ -14,6 +14,7 @@ pub data Piece {
   minimum: Int,
   ideal: Int,
   stretches: Bool,
+  step: Int? = none,
   facing: Facing,
   snap: Text?,
   mark: Text?,
@@ -155,8 +156,35 @@ pub fn random_mirror(seed: Int) -> Scene {
   scene
 }
 
+// Gives steps to some of the stretchy pieces, and leaves one in each pair of brackets with none.
+// This comes afterward, so a seed's scene without steps is what it always was.
+pub fn with_steps(take scene: Scene, seed: Int) -> Scene {
+  var rng = random.new(seed +% 1_000_003)
+  for edit rule in scene.rules {
+    for edit option in rule.alternatives {
+      var left = option.row(1).count(piece => piece.stretches)
+      add_steps(edit rng, edit option.repeated, edit left)
+      add_steps(edit rng, edit option.after, edit left)
+      add_steps(edit rng, edit option.before, edit left)
+    }
+  }
+
+  scene
+}
+
+// `left` counts the split's stretchy pieces that have no step.
+fn add_steps(edit rng: Rng, edit pieces: List<Piece>, edit left: Int) {
+  for edit piece in pieces {
+    if piece.stretches and left > 1 and rng.chance(0.6) {
+      piece.step = pick(edit rng, [1, 2, 2, 3, 4])
+      left -= 1
+    }
+  }
+}
+
 fn Piece.text(self) -> Text {
-  size = if @stretches { "~{@ideal} min {@minimum}" } else { "{@minimum}" }
+  var size = if @stretches { "~{@ideal} min {@minimum}" } else { "{@minimum}" }
+  if @step is some(step) { size.add(" step {step}") }
   var text = "{size} {name_of(@label)} facing {@facing.name}"
   if @snap is some(guide) { text.add(" snap {guide}") }
   if @mark is some(guide) { text.add(" mark {guide}") }
