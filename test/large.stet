@@ -7,6 +7,7 @@ const rules = """
   guide g within 2
   part Row -> split x (repeat(~3 Block snap g mark g))
   part Wings -> mirror x (repeat(~3 Block snap g mark g)) around ~3 Wall mark g
+  part Bricks -> split x (repeat(~5 step 2 Wall, ~2 Wall snap g mark g))
   part Block -> Window -> Wall
   part Window needs open front
   part Wall
@@ -49,6 +50,15 @@ fn main() {
   ])
 
   if wings[0].children.count(block => block.mirrored) != 300_000 { panic("a twin is missing") }
+
+  bricks = timed("two rows of 300,000 pieces, half of them in steps", [
+    Start { label: "Bricks", bounds: Bounds([0, 0, 0], [1_050_000, 1, 1]) },
+    Start { label: "Bricks", bounds: Bounds([0, 1, 0], [1_050_001, 1, 1]) },
+  ])
+
+  if bricks[1].children.chunks(2).any(pair => pair[0].bounds.length(:x) != 4) {
+    panic("each brick should be two steps")
+  }
 
   // Every other block of the row has a porch in front of it.
   porches = List.filled_by(200_000, i => {

@@ -63,3 +63,25 @@ test "a mirror with a stretchy middle fills any length that its minimums fit, ho
     }
   }
 }
+
+test "a split with a step fills any length that its minimums fit in whole steps, however large" {
+  var rng = random.new(each(0..5000))
+  n = List.filled_by(6, _ => lengths[rng.below(lengths.size)])
+  (minimum, step, length) = (min(n[0], n[1]), n[2], n[3])
+  grammar = Grammar.parse("""
+    guide g within {n[4]}
+    part A, B
+    part Root -> split x (~{n[5]} A, repeat(~{max(n[0], n[1])} min {minimum} step {step} B snap g), ~1 A)
+    """)
+
+  starts = [Start { label: "Root", bounds: Bounds([-billion, 0, 0], [length, 1, 1]) }]
+  guide_lines = [GuideLine { guide: "g", axis: :x, at: 0 }]
+  trees = boxsplit.apply(grammar, starts, Options { guide_lines, max_parts: 200 }) catch problem {
+    expect problem == :too_many_parts(200)
+    return
+  }
+
+  expect (trees[0].outcome == :no_fit) == (minimum.ceil_div(step) * step + 2 > length)
+  sizes = trees[0].children.filter(part => part.label == "B").map(part => part.bounds.length(:x))
+  expect sizes.all(size => size == sizes[0] and size >= minimum and size % step == 0)
+}

@@ -3,7 +3,8 @@
 
 import boxsplit { Axis, Part }
 import ./scenes {
-  Alternative, Piece, all_parts, cells, direction_of, name_of, random_scene, step_out,
+  Alternative, Piece, all_parts, cells, direction_of, name_of, random_row, random_scene, step_out,
+  with_steps,
 }
 
 fn own_length(part: Part, axis: Axis) -> Int {
@@ -17,8 +18,8 @@ fn is_big_enough(part: Part, alternative: Alternative) -> Bool {
 }
 
 // Every row that the alternative could be written out as, in a box of these tests' sizes.
-fn rows_of(alternative: Alternative) -> List<List<Piece>> {
-  List.filled_by(14, more => alternative.whole_row(more + 1))
+fn rows_of(alternative: Alternative, max_repeats: Size = 14) -> List<List<Piece>> {
+  List.filled_by(max_repeats, more => alternative.whole_row(more + 1))
 }
 
 test "each unit of a part is in exactly one of its pieces" (seed: Int) {
@@ -44,6 +45,29 @@ test "each piece has the label and a size that its alternative allows" (seed: In
       expect length == row[i].minimum or (row[i].stretches and length > row[i].minimum)
     }
   }
+}
+
+test "a piece with a step is whole steps, at least its minimum, and the size of its repeats" {
+  var count = 0
+  for seed in 0..1000 {
+    for scene in [with_steps(random_scene(seed), seed), with_steps(random_row(seed), seed)] {
+      for part in scene.trees().flat_map(all_parts) {
+        :split(choice) = part.outcome else continue
+        chosen = (scene.rule_of(part) else panic("it was split")).alternatives[choice.alternative]
+        row = rows_of(chosen, 24).first_where(row => row.size == part.children.size)
+          else panic("no such row")
+        lengths = part.children.map(child => child.bounds.length(choice.toward.axis))
+        for i, piece in row {
+          step = piece.step else continue
+          expect lengths[i] % step == 0 and lengths[i] >= piece.minimum
+          expect every j, other in row { other != piece or lengths[j] == lengths[i] }
+          count += 1
+        }
+      }
+    }
+  }
+
+  expect count > 2000
 }
 
 test "an alternative that asks about no face is passed over only if it doesn't fit" (seed: Int) {

@@ -2,7 +2,7 @@
 // just reflect one tree onto another, and know nothing of how either was sized.
 
 import boxsplit { Axis, Bounds, Face, Part, Span, Start }
-import ./scenes { Scene, all_parts, random_scene, step_out }
+import ./scenes { Scene, all_parts, random_scene, step_out, with_steps }
 
 // The plane across an axis that takes the coordinate `n` to `sum - n`.
 data Plane { axis: Axis, sum: Int }
@@ -82,7 +82,9 @@ test "a twin is where its piece's mirror image is, whatever the faces and lines"
 }
 
 test "with no face or line to tell them apart, twins are mirror images at every depth" {
-  scene = without_faces(without_lines(random_scene(each(0..300))))
+  seed = each(0..300)
+  plain = without_faces(without_lines(random_scene(seed)))
+  scene = each(plain, with_steps(plain, seed))
   for (plane, piece, twin) in twins_in(scene, each(1, 2)) {
     expect plane.pairs_throughout(piece, twin)
   }
