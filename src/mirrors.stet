@@ -77,16 +77,18 @@ fn usual_count(half: Split, middle: Sizing, total: Length) -> Length? {
   nearest.clamp(1, spare / written_minimum(half.repeated))
 }
 
-inline fn written_minimum(pieces: [Piece]) -> Int { pieces.sum(piece => piece.sizing.minimum) }
+inline fn written_minimum(pieces: [Piece]) -> Int {
+  pieces.sum(piece => piece.sizing_without_step().minimum)
+}
 
 // Returns a half with one long piece in place of each repeated piece's copies, which leaves the
 // middle the same share. Writing them out could use up memory before `max_parts` is tested.
 fn condensed(half: Split, count: Length) -> List<Sizing> {
   claim stands_for(result, half, count)
 
-  half.before.map(piece => piece.sizing)
-    + half.repeated.map(piece => times(piece.sizing, count))
-    + half.after.map(piece => piece.sizing)
+  half.before.map(piece => piece.sizing_without_step())
+    + half.repeated.map(piece => times(piece.sizing_without_step(), count))
+    + half.after.map(piece => piece.sizing_without_step())
 }
 
 fn times(sizing: Sizing, count: Length) -> Sizing {

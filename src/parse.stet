@@ -304,7 +304,7 @@ fn Parser.piece(edit self, edit first_step: Size?) -> Piece {
 
   if first_step is none { first_step = at }
   step = @length()
-  Piece { ..@piece_of(sizing), step }
+  @piece_of(sizing).with_step(step)
 }
 
 fn Parser.sizing(edit self) -> Sizing {

@@ -44,7 +44,7 @@ pub fn row_size(split: Split, length: Length) -> Size? {
   unrepeated + nearest.clamp(1, spare / minimum_of(split.repeated)) * split.repeated.size
 }
 
-inline fn minimum_of(pieces: [Piece]) -> Int { pieces.sum(piece => piece.stepped_sizing().minimum) }
+inline fn minimum_of(pieces: [Piece]) -> Int { pieces.sum(piece => piece.sizing.minimum) }
 
 pub inline fn ideal_of(pieces: [Piece]) -> Int { pieces.sum(piece => piece.sizing.ideal) }
 
@@ -193,15 +193,15 @@ fn with_steps_fixed(split: Split, size: Size, length: Length) -> List<Sizing>? {
 }
 
 fn sizing_at_rate(piece: Piece, rate: Rate) -> Sizing {
-  step = piece.step else return piece.sizing
-  fixed(rate.share_of(piece.stepped_sizing()) / step * step)
+  step = piece.step?.length else return piece.sizing
+  fixed(rate.share_of(piece.sizing) / step * step)
 }
 
 fn written_out(split: Split, size: Size) -> List<Sizing> {
   proved require is_row_size(split, size)
   claim result.size == size and is_written_out(split, result)
 
-  List.filled_by(size, at => split.piece(size, at).stepped_sizing())
+  List.filled_by(size, at => split.piece(size, at).sizing)
 }
 
 fn section(sizings: [Sizing], length: Length) -> List<Length> {

@@ -52,19 +52,33 @@ pub data Split {
   where any_gives_way(before, repeated, after) or not any_has_step(before, repeated, after)
 
 pub data Piece {
-  sizing: Sizing,        // As it's written, whatever the step.
-  step: Length? = none,  // The piece's length is a multiple of this.
+  sizing: Sizing,
+  step: Step? = none,
   rule: RuleId,
   facing: Facing = :front,
   snap: GuideId? = none,  // The guide that the piece's far end lines up with.
   mark: GuideId? = none,  // The guide that gets a new line at the piece's far end.
-} where sizing.minimum <= sizing.ideal, sizing.stretches or step is none
+}
+  where if step is some(grid) {
+    sizing.stretches and sizing.minimum == grid.written_minimum.round_up(grid.length)
+  }
 
-// Returns the piece's sizing, with a minimum that's a whole number of its steps. Otherwise rounding
-// its share down could take it below its minimum, or to nothing.
-pub fn Piece.stepped_sizing(self) -> Sizing {
-  step = @step else return @sizing
-  Sizing { ..@sizing, minimum: @sizing.minimum.round_up(step) }
+// A piece with a step is a multiple of `length`. Its sizing has its minimum rounded up to one, or
+// rounding its share down could take it below that minimum, or to nothing.
+pub data Step { length: Length, written_minimum: Length }
+
+pub fn Piece.with_step(self, length: Length) -> Piece {
+  proved require @sizing.stretches and @sizing.minimum <= @sizing.ideal
+
+  Piece {
+    ..self,
+    sizing: Sizing { ..@sizing, minimum: @sizing.minimum.round_up(length) },
+    step: Step { length, written_minimum: @sizing.minimum },
+  }
+}
+
+pub fn Piece.sizing_without_step(self) -> Sizing {
+  Sizing { ..@sizing, minimum: @step?.written_minimum else @sizing.minimum }
 }
 
 // Whether the piece can take any length from its minimum up.
