@@ -4,7 +4,10 @@
 part proofs/mirrors
 
 import ./geometry { Length }
-import ./rows { any_stretch, can_be_filled, has_room, ideal_of, is_row_of, least, row_size }
+import ./rows {
+  any_stretch, can_be_filled, filled_split_has_one_repeat, has_room, ideal_of, is_row_of, least,
+  row_size,
+}
 import ./rules { Alternative, Piece, Split, child_at, is_child_count, originals_in }
 import ./sizing { Sizing, allows, filled_row_is_fillable, fills, is_fillable, share_out }
 
@@ -15,12 +18,14 @@ pub inline fn row_length(alternative: Alternative, total: Length) -> Length? {
   claim terminates
   claim if result is some(length) { makes_up(alternative, length, total) }
 
-  // If any length would do, this one does.
+  // If any length would do, this one does, unless a middle was sized as if there were no steps.
   claim every other: Length {
     if makes_up(alternative, other, total) and can_be_filled(alternative.split, other) {
-      result is some(length) and row_size(alternative.split, length) is not none
+      result is some(length)
+        and (row_size(alternative.split, length) is not none or has_middle_among_steps(alternative))
     }
   } by {
+    filled_half_is_long_enough(alternative.split, other)
     prove row_size(alternative.split, other) is some(size)
       and has_room(alternative.split, size, other)
   }
@@ -43,7 +48,12 @@ fn middle_length(half: Split, middle: Sizing, total: Length) -> Length? {
   claim if result is none { middle.minimum + 2 * shortest(half, 1) > total }
   claim if result is some(length) { allows(middle, length) }
   claim if middle.stretches and result is some(length) {
-    (total - length) % 2 == 0 and any size: Int { has_room(half, size, (total - length) / 2) }
+    (total - length) % 2 == 0
+      and if half.has_steps() {
+        length < total
+      } else {
+        any size: Int { has_room(half, size, (total - length) / 2) }
+      }
   }
 
   if not middle.stretches { return middle.minimum }
@@ -127,6 +137,19 @@ pub spec fn can_fit(alternative: Alternative, total: Int) -> Bool {
   any length: Length {
     makes_up(alternative, length, total) and can_be_filled(alternative.split, length)
   }
+}
+
+// The mirror's stretchy middle, which ignores steps, leaves a half that its pieces can't fill.
+pub spec fn middle_crowds_out_steps(alternative: Alternative, total: Length) -> Bool {
+  has_middle_among_steps(alternative)
+    and row_length(alternative, total) is some(length)
+    and not can_be_filled(alternative.split, length)
+}
+
+spec fn has_middle_among_steps(alternative: Alternative) -> Bool {
+  alternative.symmetry is :mirror_around(middle)
+    and middle.sizing.stretches
+    and alternative.split.has_steps()
 }
 
 // The lengths add up to the total, each is one that its piece allows, and a twin has its piece's.

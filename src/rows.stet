@@ -2,7 +2,7 @@
 
 part proofs/rows
 
-import ./geometry { Length }
+import ./geometry { Length, max_coordinate }
 import ./guides { Guides, Line, Search, Track, same_lines_give_same_answer, seen_at }
 import ./rules { Piece, Split, is_row_size, piece_at }
 import ./sizing {
@@ -60,8 +60,8 @@ pub fn lay_out(
   track: Track,
 ) -> List<Length> {
   proved require has_room(split, size, length) and split.uses_guides_below(guides.reaches.size)
-  claim is_row_of(split, result, length)
-  claim if split.never_snaps() { share_out(written_out(split, size), length) == some(result) }
+  claim is_row_of(split, result, length) and keeps_steps(split, result)
+  claim if split.never_snaps() { is_unguided(split, size, length, result) }
   claim never panics
   claim terminates
 
@@ -81,6 +81,18 @@ pub fn lay_out(
 pub spec fn is_row_of(split: Split, lengths: [Length], total: Int) -> Bool {
   is_row_size(split, lengths.size) and lengths.sum() == total and every i in 0..lengths.size {
     piece_at(split, lengths.size, i) is some(piece) and allows(piece.sizing, lengths[i])
+  }
+}
+
+// A piece with a step is a whole number of steps, and as long as any other that's the same piece.
+pub spec fn keeps_steps(split: Split, lengths: [Length]) -> Bool {
+  opaque
+  every i in 0..lengths.size {
+    if piece_at(split, lengths.size, i) is some(piece) and piece.step is some(step) {
+      lengths[i] % step.length == 0 and every j in 0..lengths.size {
+        if piece_at(split, lengths.size, j) == some(piece) { lengths[j] == lengths[i] }
+      }
+    }
   }
 }
 
@@ -127,9 +139,12 @@ fn Row.beats(self, earlier: Row) -> Bool {
 fn line_up(split: Split, size: Size, length: Length, guides: Guides, track: Track) -> Row? {
   proved require is_row_size(split, size) and split.uses_guides_below(guides.reaches.size)
   claim (result is not none) == has_room(split, size, length)
-  claim if result is some(row) { is_row_of(split, row.lengths, length) }
+  claim if result is some(row) {
+    is_row_of(split, row.lengths, length) and keeps_steps(split, row.lengths)
+  }
+
   claim if split.never_snaps() and result is some(row) {
-    row.is_lined_up and share_out(written_out(split, size), length) == some(row.lengths)
+    row.is_lined_up and is_unguided(split, size, length, row.lengths)
   }
 
   claim never panics
@@ -174,8 +189,10 @@ fn line_up(split: Split, size: Size, length: Length, guides: Guides, track: Trac
     (placed, behind) = (line, Demand {})
   }
 
+  proof filling_keeps_steps(split, sizings, unguided, length)
   if placed == 0 { return Row { ..row, lengths: unguided } }
   row.lengths.append(section(sizings[row.lengths.size..], length - placed))
+  proof filling_keeps_steps(split, sizings, row.lengths, length)
   row
 }
 
@@ -183,16 +200,26 @@ fn line_up(split: Split, size: Size, length: Length, guides: Guides, track: Trac
 // it.
 fn with_steps_fixed(split: Split, size: Size, length: Length) -> List<Sizing>? {
   proved require is_row_size(split, size)
+  claim (result is some(sizings) and is_fillable(sizings, length)) == has_room(split, size, length)
+  claim if result is some(sizings) { sizings.size == size and has_steps_fixed(split, sizings) }
+  claim never panics
 
   row = written_out(split, size)
   proof room_is_as_written_out(split, row, length)
+  proof row_has_the_pieces(split, size)
   if not split.has_steps() { return row }
 
   rate = try rate_of(row, length)
-  List.filled_by(size, at => sizing_at_rate(split.piece(size, at), rate))
+  prove every at in 0..size { rate.share_of(row[at]) <= length }
+  stepped = List.filled_by(size, at => sizing_at_rate(split.piece(size, at), rate))
+  proof steps_leave_room(split, row, stepped, rate, length)
+  stepped
 }
 
 fn sizing_at_rate(piece: Piece, rate: Rate) -> Sizing {
+  require rate.share_of(piece.sizing) <= 2 * max_coordinate
+  claim is_fixed_in_steps(piece, result) and result.minimum <= rate.share_of(piece.sizing)
+
   step = piece.step?.length else return piece.sizing
   fixed(rate.share_of(piece.sizing) / step * step)
 }

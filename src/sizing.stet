@@ -1,5 +1,7 @@
 // Shares out a length among a row of fixed and stretchy pieces.
 
+part proofs/sizing
+
 import ./geometry { Length, max_coordinate }
 
 // How long a piece may be. A stretchy one takes a share in proportion to its ideal length.
@@ -83,7 +85,9 @@ pub fn rate_of(row: [Sizing], length: Length) -> Rate? {
 
   var pinned = copy row
   (room, weight) = pin_cramped(edit pinned, length)
-  Rate { room, weight }
+  rate = Rate { room, weight }
+  proof shares_are_within_room(row, pinned, rate)
+  rate
 }
 
 // A piece whose share is too small is pinned at its minimum. That leaves less for the others, so it
@@ -93,25 +97,32 @@ fn pin_cramped(edit pinned: List<Sizing>, length: Length) -> (Int, Int) {
   proved require is_fillable(pinned, length) and pinned.size <= length
   claim is_pinning_of(row, pinned) and is_left_over(pinned, length, result.0, result.1)
   claim every piece in pinned { not is_cramped(piece, result.0, result.1) }
+  claim pins_only_cramped(row, pinned, result.0, result.1)
+  claim if row.any(piece => piece.stretches) { result.1 > 0 }
+  claim result.0 >= 0 and result.1 >= 0
 
   var room = length - pinned.sum(fixed_length), weight = pinned.sum(weight_of)
   while pinned.any(piece => is_cramped(piece, room, weight)) {
     invariant is_pinning_of(row, pinned) and is_left_over(pinned, length, room, weight)
+    invariant pins_only_cramped(row, pinned, room, weight)
+    invariant if row.any(piece => piece.stretches) { weight > 0 }
     decreases weight
 
     spec weight_before = weight
     for i in 0..pinned.size {
       invariant is_pinning_of(row, pinned) and is_left_over(pinned, length, room, weight)
+      invariant pins_only_cramped(row, pinned, room, weight)
+      invariant if row.any(piece => piece.stretches) { weight > 0 }
       invariant weight <= weight_before
       invariant weight < weight_before
         or any j in i..pinned.size { is_cramped(pinned[j], room, weight) }
 
       piece = pinned[i]
       if is_cramped(piece, room, weight) {
+        proof pinning_one_more(row, pinned, i, length, room, weight)
         room -= piece.minimum
         weight -= piece.ideal
         pinned[i] = fixed(piece.minimum)
-        proof sum_le(pinned, each => each.minimum, each => fixed_length(each) + weight_of(each))
       }
     }
   }
@@ -120,8 +131,13 @@ fn pin_cramped(edit pinned: List<Sizing>, length: Length) -> (Int, Int) {
 }
 
 spec fn is_pinning_of(row: [Sizing], pinned: [Sizing]) -> Bool {
-  pinned.size == row.size
-    and every i in 0..row.size { pinned[i] == row[i] or pinned[i] == fixed(row[i].minimum) }
+  pinned.size == row.size and every i in 0..row.size {
+    pinned[i] == row[i] or is_fixed_at(pinned[i], row[i].minimum)
+  }
+}
+
+spec fn is_fixed_at(piece: Sizing, length: Int) -> Bool {
+  not piece.stretches and piece.minimum == length
 }
 
 // `room` is what the fixed pieces leave, and there's a stretchy piece to take it.

@@ -2,9 +2,39 @@
 
 part of mirrors
 
-// The least that a half can be, with this many repeats.
+// The least that a half can be, with this many repeats and no steps.
 spec fn shortest(half: Split, count: Int) -> Int {
-  least(half.before) + count * least(half.repeated) + least(half.after)
+  least_written(half.before) + count * least_written(half.repeated) + least_written(half.after)
+}
+
+spec fn least_written(pieces: [Piece]) -> Int {
+  claim result >= pieces.size
+
+  pieces.sum(piece => piece.sizing_without_step().minimum)
+}
+
+proof fn steps_only_add(half: Split) {
+  claim every pieces in [half.before, half.repeated, half.after] {
+    least_written(pieces) <= least(pieces)
+      and (half.has_steps() or least_written(pieces) == least(pieces))
+  }
+
+  steps_only_add_to(half.before)
+  steps_only_add_to(half.repeated)
+  steps_only_add_to(half.after)
+}
+
+proof fn steps_only_add_to(pieces: [Piece]) {
+  claim least_written(pieces) <= least(pieces)
+  claim pieces.any(piece => piece.step is not none) or least_written(pieces) == least(pieces)
+}
+
+proof fn filled_half_is_long_enough(half: Split, length: Length) {
+  require can_be_filled(half, length)
+  claim length >= shortest(half, 1)
+
+  steps_only_add(half)
+  filled_split_has_one_repeat(half, length)
 }
 
 spec fn size_with(half: Split, count: Int) -> Int {
@@ -20,7 +50,9 @@ spec fn stands_for(row: [Sizing], half: Split, count: Int) -> Bool {
 
 proof fn half_has_room(row: [Sizing], half: Split, count: Int, length: Int) {
   require count >= 1 and stands_for(row, half, count) and is_fillable(row, length)
-  claim has_room(half, size_with(half, count), length)
+  claim half.has_steps() or has_room(half, size_with(half, count), length)
+
+  steps_only_add(half)
 }
 
 // Each side was given a length that it can fill, so it can fill their mean too.

@@ -60,8 +60,89 @@ proof fn any_row_has_room(split: Split, lengths: [Length], length: Int) {
   room_is_as_written_out(split, row, length)
 }
 
+pub proof fn filled_split_has_one_repeat(split: Split, length: Int) {
+  require can_be_filled(split, length)
+  claim length >= least(split.before) + least(split.repeated) + least(split.after)
+
+  prove every lengths: List<Length> {
+    if is_row_of(split, lengths, length) { has_room(split, lengths.size, length) }
+  } by {
+    any_row_has_room(split, lengths, length)
+  }
+}
+
 spec fn sizing_at(split: Split, size: Int, at: Int) -> Sizing {
   piece_at(split, size, at)?.sizing else Sizing { minimum: 1, ideal: 1, stretches: false }
+}
+
+// The row's lengths when no cut snaps.
+pub spec fn is_unguided(split: Split, size: Size, length: Length, lengths: [Length]) -> Bool {
+  is_row_size(split, size)
+    and with_steps_fixed(split, size, length) is some(sizings)
+    and share_out(sizings, length) is some(shares)
+    and shares == lengths
+}
+
+spec fn is_fixed_in_steps(piece: Piece, sizing: Sizing) -> Bool {
+  step = piece.step else return sizing == piece.sizing
+  not sizing.stretches
+    and sizing.minimum >= piece.sizing.minimum
+    and sizing.minimum % step.length == 0
+}
+
+spec fn has_steps_fixed(split: Split, row: [Sizing]) -> Bool {
+  opaque
+  is_row_size(split, row.size) and every i in 0..row.size {
+    piece_at(split, row.size, i) is some(piece)
+      and is_fixed_in_steps(piece, row[i])
+      and every j in 0..row.size {
+        if piece_at(split, row.size, j) == some(piece) { row[j] == row[i] }
+      }
+  }
+}
+
+proof fn row_has_the_pieces(split: Split, size: Int) {
+  require is_row_size(split, size)
+  claim if split.has_steps() {
+    any at in 0..size {
+      piece_at(split, size, at) is some(piece) and piece.gives_way()
+    }
+  } else {
+    every at in 0..size {
+      piece_at(split, size, at) is some(piece) and piece.step is none
+    }
+  }
+
+  prove every i, piece in split.before { piece_at(split, size, i) == some(piece) }
+  prove size >= split.before.size + split.repeated.size + split.after.size
+  prove every i, piece in split.repeated {
+    piece_at(split, size, split.before.size + i) == some(piece)
+  }
+
+  prove every i, piece in split.after {
+    piece_at(split, size, size - split.after.size + i) == some(piece)
+  }
+}
+
+// No piece asks for more than its share, and one that gives way takes the rest.
+proof fn steps_leave_room(split: Split, row: [Sizing], stepped: [Sizing], rate: Rate, length: Int) {
+  require stepped.size == row.size and has_steps_fixed(split, stepped)
+  require any at in 0..row.size {
+    piece_at(split, row.size, at) is some(piece) and piece.gives_way()
+  }
+
+  require every at in 0..row.size { stepped[at].minimum <= rate.share_of(row[at]) }
+  require row.sum(piece => rate.share_of(piece)) <= length
+  claim is_fillable(stepped, length)
+
+  prove every n in 0..=row.size {
+    stepped[..n].sum(piece => piece.minimum) <= row[..n].sum(piece => rate.share_of(piece))
+  }
+}
+
+proof fn filling_keeps_steps(split: Split, row: [Sizing], lengths: [Length], total: Int) {
+  require has_steps_fixed(split, row) and fills(row, lengths, total)
+  claim is_row_of(split, lengths, total) and keeps_steps(split, lengths)
 }
 
 // A split's lengths depend on nothing but the lines that it sees.
