@@ -7,6 +7,7 @@ import ./src/geometry {
 }
 import ./src/grow { given_lines }
 import ./src/refinement { finer_trees_refine, refines }
+import ./src/steps { all_steps_are_kept, steps_are_kept }
 import ./src/symmetry { all_twins_match, twins_match }
 import ./src/tree { Part, Site }
 
@@ -136,6 +137,25 @@ pub proof fn twins_are_mirror_images(grammar: Grammar, starts: [Start], options:
   if apply(grammar, starts, options) returns trees {
     spec boxes = starts.map(start => start.bounds)
     all_twins_match(
+      grammar,
+      options.detail,
+      trees,
+      boxes,
+      given_lines(grammar, options.guide_lines),
+    )
+  }
+}
+
+// A piece with a step measures a whole number of steps, and in one split all of its repeats are the
+// same size.
+pub proof fn pieces_come_in_whole_steps(grammar: Grammar, starts: [Start], options: Options) {
+  claim if apply(grammar, starts, options) returns trees {
+    every tree in trees { steps_are_kept(grammar, tree) }
+  }
+
+  if apply(grammar, starts, options) returns trees {
+    spec boxes = starts.map(start => start.bounds)
+    all_steps_are_kept(
       grammar,
       options.detail,
       trees,

@@ -1,0 +1,106 @@
+// Why the pieces of a tree keep to their steps. Only claims use this file.
+
+import ./choices {
+  follows_rules, gives, lengths_of, marks_of_all, own_marks, site_of, sites_of, solids_beside,
+  suits, trees_follow_rules,
+}
+import ./geometry { Bounds, Length }
+import ./guides { Line, seen_at }
+import ./mirrors { are_child_lengths }
+import ./parse { Grammar }
+import ./rows { keeps_steps }
+import ./rules { Alternative, Detail, child_at, originals_in }
+import ./tree { Part, Site }
+
+// In every split of the tree, the children keep to the steps of the alternative that was chosen.
+pub spec fn steps_are_kept(grammar: Grammar, part: Part) -> Bool {
+  :split(choice) = part.outcome else return true
+  chosen =
+    grammar.rules.get(part.rule)?.alternatives.value.get(choice.alternative) else return false
+  are_in_steps(chosen, lengths_of(sites_of(part.children), choice.toward))
+    and every child in part.children { steps_are_kept(grammar, child) }
+}
+
+// A child with a step is a whole number of steps, and as long as its piece's other repeats and
+// twins.
+spec fn are_in_steps(chosen: Alternative, lengths: [Length]) -> Bool {
+  opaque
+  every i in 0..lengths.size {
+    if child_at(chosen, lengths.size, i) is some(piece) and piece.step is some(step) {
+      lengths[i] % step.length == 0 and every j in 0..lengths.size {
+        if child_at(chosen, lengths.size, j) == some(piece) { lengths[j] == lengths[i] }
+      }
+    }
+  }
+}
+
+pub proof fn all_steps_are_kept(
+  grammar: Grammar,
+  detail: Detail,
+  trees: [Part],
+  boxes: [Bounds],
+  given: [Line],
+) {
+  require trees_follow_rules(grammar, detail, trees, boxes, given)
+  claim every i, tree in trees { steps_are_kept(grammar, tree) } by {
+    spec lines = given + marks_of_all(grammar.rules, trees[..i], 0)
+    grown_steps_are_kept(grammar, detail, tree, boxes.without(i), lines, 0)
+  }
+}
+
+proof fn grown_steps_are_kept(
+  grammar: Grammar,
+  detail: Detail,
+  part: Part,
+  others: [Bounds],
+  lines: [Line],
+  level_above: Detail,
+) {
+  require follows_rules(grammar, detail, part, others, lines, level_above)
+  claim steps_are_kept(grammar, part)
+
+  :split(choice) = part.outcome else return
+  spec rule = grammar.rules[part.rule]
+  spec (level, pieces) = (max(level_above, rule.detail), sites_of(part.children))
+  pieces_are_in_steps(
+    rule.alternatives.value[choice.alternative],
+    site_of(part),
+    grammar.guide_reaches,
+    seen_at(lines, level),
+    level,
+    pieces,
+  )
+  prove every i, child in part.children { steps_are_kept(grammar, child) } by {
+    spec marked = lines
+      + own_marks(grammar.rules, part, level)
+      + marks_of_all(grammar.rules, part.children[..i], level)
+    grown_steps_are_kept(grammar, detail, child, others + solids_beside(pieces, i), marked, level)
+  }
+}
+
+proof fn pieces_are_in_steps(
+  chosen: Alternative,
+  site: Site,
+  reaches: [Length],
+  seen: [Line],
+  level: Detail,
+  pieces: [Site],
+) {
+  require gives(chosen, site, reaches, seen, level, pieces)
+
+  spec toward = site.face(chosen.split.toward)
+  claim are_in_steps(chosen, lengths_of(pieces, toward))
+
+  twins_keep_steps(chosen, lengths_of(pieces, toward), site.bounds.length(toward.axis))
+}
+
+// A twin has its piece's length, and a middle has no step.
+proof fn twins_keep_steps(chosen: Alternative, lengths: [Length], total: Int) {
+  require are_child_lengths(chosen, lengths, total)
+
+  spec row = lengths[..originals_in(chosen, lengths.size)]
+
+  require keeps_steps(chosen.split, row)
+
+  claim are_in_steps(chosen, lengths)
+}
