@@ -26,8 +26,6 @@ pub inline fn row_length(alternative: Alternative, total: Length) -> Length? {
     }
   } by {
     filled_half_is_long_enough(alternative.split, other)
-    prove row_size(alternative.split, other) is some(size)
-      and has_room(alternative.split, size, other)
   }
 
   match alternative.symmetry {

@@ -18,22 +18,12 @@ proof fn steps_only_add(half: Split) {
     least_written(pieces) <= least(pieces)
       and (half.has_steps() or least_written(pieces) == least(pieces))
   }
-
-  steps_only_add_to(half.before)
-  steps_only_add_to(half.repeated)
-  steps_only_add_to(half.after)
-}
-
-proof fn steps_only_add_to(pieces: [Piece]) {
-  claim least_written(pieces) <= least(pieces)
-  claim pieces.any(piece => piece.step is not none) or least_written(pieces) == least(pieces)
 }
 
 proof fn filled_half_is_long_enough(half: Split, length: Length) {
   require can_be_filled(half, length)
   claim length >= shortest(half, 1)
 
-  steps_only_add(half)
   filled_split_has_one_repeat(half, length)
 }
 

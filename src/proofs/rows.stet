@@ -113,14 +113,8 @@ proof fn row_has_the_pieces(split: Split, size: Int) {
     }
   }
 
-  prove every i, piece in split.before { piece_at(split, size, i) == some(piece) }
-  prove size >= split.before.size + split.repeated.size + split.after.size
   prove every i, piece in split.repeated {
     piece_at(split, size, split.before.size + i) == some(piece)
-  }
-
-  prove every i, piece in split.after {
-    piece_at(split, size, size - split.after.size + i) == some(piece)
   }
 }
 
@@ -134,10 +128,6 @@ proof fn steps_leave_room(split: Split, row: [Sizing], stepped: [Sizing], rate: 
   require every at in 0..row.size { stepped[at].minimum <= rate.share_of(row[at]) }
   require row.sum(piece => rate.share_of(piece)) <= length
   claim is_fillable(stepped, length)
-
-  prove every n in 0..=row.size {
-    stepped[..n].sum(piece => piece.minimum) <= row[..n].sum(piece => rate.share_of(piece))
-  }
 }
 
 proof fn filling_keeps_steps(split: Split, row: [Sizing], lengths: [Length], total: Int) {

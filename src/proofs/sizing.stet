@@ -38,8 +38,6 @@ proof fn pinning_one_more(
     }
   }
 
-  has_its_minimum(pinned, at)
-  prove piece.minimum <= room and piece.ideal < weight
   prove every i in 0..row.size {
     if i == at or (row[i].stretches and not pinned[i].stretches) {
       is_at_most_minimum(row[i], room - piece.minimum, weight - piece.ideal)
@@ -51,25 +49,13 @@ proof fn pinning_one_more(
   }
 }
 
-proof fn has_its_minimum(row: [Sizing], at: Int) {
-  require 0 <= at < row.size and row[at].stretches
-  claim row.sum(fixed_length) + row[at].minimum <= row.sum(piece => piece.minimum)
-
-  sum_without(row, at, fixed_length)
-  sum_without(row, at, piece => piece.minimum)
-  sum_le(row.without(at), fixed_length, piece => piece.minimum)
-}
-
 proof fn stays_cramped(piece: Sizing, next: Sizing, room: Int, weight: Int) {
   require is_at_most_minimum(piece, room, weight) and is_at_most_minimum(next, room, weight)
   require next.ideal < weight
   claim is_at_most_minimum(piece, room - next.minimum, weight - next.ideal)
 
   spec (less_room, less_weight) = (room - next.minimum, weight - next.ideal)
-  prove less_room * weight <= room * less_weight
   prove less_room * weight * piece.ideal <= room * less_weight * piece.ideal
-  prove room * piece.ideal * less_weight <= weight * piece.minimum * less_weight
-  prove weight * (less_room * piece.ideal) <= weight * (less_weight * piece.minimum)
 }
 
 proof fn shares_are_within_room(row: [Sizing], pinned: [Sizing], rate: Rate) {
@@ -78,26 +64,12 @@ proof fn shares_are_within_room(row: [Sizing], pinned: [Sizing], rate: Rate) {
   require rate.weight == pinned.sum(weight_of)
   claim row.sum(piece => rate.share_of(piece)) <= pinned.sum(fixed_length) + rate.room
 
-  prove every i in 0..row.size { is_within_due(rate.share_of(row[i]), pinned[i], rate) } by {
-    share_is_within_due(row[i], pinned[i], rate)
-  }
-
   dues_add_up(row, pinned, rate, row.size)
 }
 
 spec fn is_within_due(share: Int, piece: Sizing, rate: Rate) -> Bool {
   opaque
   (share - fixed_length(piece)) * rate.weight <= rate.room * weight_of(piece)
-}
-
-proof fn share_is_within_due(piece: Sizing, pinned: Sizing, rate: Rate) {
-  require pinned == piece or is_fixed_at(pinned, piece.minimum)
-  require not is_cramped(pinned, rate.room, rate.weight)
-  require if piece.stretches and not pinned.stretches {
-    is_at_most_minimum(piece, rate.room, rate.weight)
-  }
-
-  claim is_within_due(rate.share_of(piece), pinned, rate)
 }
 
 proof fn dues_add_up(row: [Sizing], pinned: [Sizing], rate: Rate, count: Int) {
