@@ -66,6 +66,7 @@ whole. `-> LABEL` gives the whole box to another rule.
 | `10 Door` | Exactly 10 units. Fixed pieces alone fit only if they come out exactly. |
 | `~30 Floor` | About 30, and at least 1. Stretchy pieces share what's left in proportion to their sizes. |
 | `~30 min 24 Floor` | The same, but at least 24. |
+| `~30 min 24 step 8 Floor` | The same, but a multiple of 8. The `min` is optional. See "Steps". |
 | `repeat(1 Post, ~20 Bay)` | The group, once or more: as often as is nearest to its sizes, if its minimums allow. Guide lines can change that by one, as NOTES.md says. A split may have one repeat. |
 | `2 empty` | Open air, as in a recess. |
 
@@ -84,6 +85,32 @@ whole. `-> LABEL` gives the whole box to another rule.
 A part that `needs open front` is only placed where `open front` holds. Put the fallback in the rule
 that places it, as Bay does above. A rule with `detail 2` is only applied at level 2 or higher.
 
+## Steps
+A `step` makes a stretchy piece come in whole steps, as for a drilling grid or a wall of bricks. It
+also makes all of that piece's repeats in one split the same size, and `step 1` does only that.
+
+    part Run -> split x (~2 Filler, repeat(~26 min 20 step 8 Bay), ~2 Filler)
+    part Filler, Bay
+
+A Run 111 wide has pieces of 8, 24, 24, 24, 24 and 7. With `step 1` they're 4, 26, 26, 26, 26 and 3,
+and with no step 2, 27, 27, 26, 27 and 2.
+
+1. The repeat count and the exact shares are worked out as usual.
+2. A piece with a step gets its exact share, rounded down to a multiple of the step.
+3. It then counts as a fixed piece. The other stretchy pieces share what's left, and give way to
+   guide lines. Each repeat count that's tried for those lines has its own stepped sizes.
+
+So the brackets need a stretchy piece with no step, inside or outside the repeat. A step has the same
+range as a size, and a fixed piece or a mirror's middle can't have one.
+
+A step never takes a piece below its minimum, because the minimum is first rounded up to a whole
+number of steps. Above, `min 20 step 8` means at least 24. So a Run 50 wide has two bays of 24, one 49
+wide has a single bay of 40, and one under 26 wide doesn't fit. With no `min`, a piece is at least one
+step.
+
+A mirror's first half takes steps as any split does, but a stretchy middle is sized as if there were
+none. If that leaves the halves too little for their steps, the mirror is passed over.
+
 ## Mirrors
 A mirror is a symmetric split. You write its first half, and an optional middle after `around`.
 
@@ -97,7 +124,7 @@ reverse order. A Front 123 wide has pieces of 2, 27, 26, 13, 26, 27 and 2. The a
 part's own x, and the middle can't have `repeat` or `snap`.
 
 1. A stretchy middle gets the size that it would have in an ordinary split of the whole row, with no
-   guides and as many repeats in each half. It gets one more unit if the rest would be odd.
+   guides, no steps and as many repeats in each half. It gets one more unit if the rest would be odd.
 2. The halves share the rest equally.
 3. The first half is laid out as an ordinary split of that length, with its own repeat count and
    snapping.
@@ -174,14 +201,17 @@ were read. A mirror counts as a split, and its middle and twins as pieces.
 - **An alternative is chosen only if its minimum sizes fit.** Its size conditions hold, and the
   children are its pieces in order, each turned as it says, each fixed one at its size and each
   stretchy one at its minimum or more.
+- **A piece with a step measures a whole number of steps,** and in one split, all of its repeats and
+  twins are the same size. Which multiple it gets is only tested.
 - **A part that needs an open face is never placed against another box,** whether that's another
   start or a piece of its own tree that isn't `empty`.
 - **Each part takes the first alternative of its own label's rule that suits it.** One is passed
   over only if a condition is false, no repeat count and sizes would fill the box (with equal halves,
-  in a mirror), or a face that one of its pieces needs would be hidden. That last is judged at the
-  sizes that the package gives the pieces, which are only tested. `open` and `hidden` are about the
-  part's own faces, however it's turned or mirrored. A part is `:no_fit` only if every alternative is
-  passed over, and `:coarse` only if its rule is for more detail.
+  in a mirror), a stretchy middle leaves too little for a half that has steps, or a face that one of
+  its pieces needs would be hidden. Those last two are judged at the sizes that the package gives the
+  pieces, which are only tested. `open` and `hidden` are about the part's own faces, however it's
+  turned or mirrored. A part is `:no_fit` only if every alternative is passed over, and `:coarse`
+  only if its rule is for more detail.
 - **A piece and its twin are mirror images.** They have the same label and size, lie equally far from
   their parent's two ends and face as reflections do, and just one is mirrored. Their own pieces are
   reflections too, at every depth, down to any rule that has a `snap`, an `open` or `hidden`
@@ -202,23 +232,24 @@ These are proved too.
 - `solids()` lists just the parts that aren't split or empty, in order.
 - `Bounds(at, size)` makes the box that's asked for, and fails only outside the limits above.
 
-The claims are in boxsplit.stet and proved.stet, and src/promises.stet, src/choices.stet and
-src/symmetry.stet define most of their terms. `stet prove` lists as assumed that `row_size`,
-`lay_out` and four other functions return, since a claim calls them. Each is proved to end and not to
-panic wherever `apply` calls it.
+The claims are in boxsplit.stet and proved.stet, and src/promises.stet, src/choices.stet,
+src/steps.stet and src/symmetry.stet define most of their terms. `stet prove` lists as assumed that
+`row_size`, `lay_out` and two other functions return, since a claim calls them. Each is proved to end
+and not to panic wherever `apply` calls it.
 
 ## What's only tested
 tests/model.tests compares whole trees with a plain model's, on random rules and small boxes. That
 covers the first three of these, beside the examples.
 - That the rules' text is read as described. Where its mistakes are reported has only examples.
-- The number of repeats, the stretchy pieces' proportions, a stretchy middle's size, which cuts look
-  for a guide line, and that they move to the one that's found.
+- The number of repeats, the stretchy pieces' proportions, how many steps a piece gets, a stretchy
+  middle's size, which cuts look for a guide line, and that they move to the one that's found.
 - How rejected pieces are counted, that `apply` fails as soon as there are too many, and that it
   fails for `max_rejected` or `max_parts` only when that limit is passed. No claim says when a call
   has to succeed. One split of over `max_parts` pieces is too many, even if it wouldn't be kept.
 - That with no guide lines, mirroring all the starts mirrors their trees, even if their rules ask
   about faces.
 - That rules with no mirror, on starts that aren't mirrored, give the trees that they always did.
+- That rules with no `step` give the trees that they always did.
 - That a byte order mark before a text changes neither its rules nor its mistake.
 - That 1,000 levels are allowed, and fit on a native program's stack.
 - That long rows, long rules and many starts are quick, whether those touch, cross or overlap.
