@@ -257,7 +257,7 @@ fn Parser.split(edit self, toward: Face) -> Split {
 
 fn Parser.add_item(edit self, edit brackets: Brackets) {
   proved require @has_read(brackets)
-  claim if succeeds { @has_read(brackets) }
+  claim @has_read(brackets)
 
   at = @next_offset()
   if not @eat("repeat") {
