@@ -187,47 +187,56 @@ piece snaps to a guide. So if your users give the sizes, lower both limits to wh
 ## What the limits don't cover
 They count pieces, and not time or memory.
 - An alternative that has a false condition or can't fill its box counts nothing, so a long rule is
-  slow on many boxes. A million boxes that each pass over 1,000 alternatives take 5 to 10 seconds.
+  slow on many boxes. A million boxes that each pass over 1,000 alternatives take 5 to 10 seconds,
+  or minutes if those are mirrors with a stretchy middle.
 - A piece counts once, however long it takes to place. Lines marked at 20,000 different levels of
-  detail take about 12 seconds, and 160,000 long rods that cross at random take 3.
+  detail take about 12 seconds, and 160,000 long rods that cross at random take 3. Asking about
+  one face of each of 80,000 plates, in L shapes that nest inside each other, takes 2 minutes.
 - Each part has its own copy of its label, so long labels take more memory.
 - Nothing limits the length of the rules' text, or the number of your own guide lines.
 
 ## What's proved
-These hold for every tree that `apply` returns, at any depth. The proofs begin from the rules as they
-were read. A mirror counts as a split, and its middle and twins as pieces.
+These hold for every tree that `apply` returns, at any depth. A mirror counts as a split, and its
+middle and twins as pieces. Three things behind them are only tested: that your text is read
+correctly, which of the allowed repeat counts and sizes a split gets, and that a call within the
+limits succeeds.
 - **The pieces of a split fill their parent exactly.** Each unit of the parent is in just one piece,
   and no piece reaches outside it.
 - **An alternative is chosen only if its minimum sizes fit.** Its size conditions hold, and the
   children are its pieces in order, each turned as it says, each fixed one at its size and each
   stretchy one at its minimum or more.
 - **A piece with a step measures a whole number of steps,** and in one split, all of its repeats and
-  twins are the same size. Which multiple it gets is only tested.
+  twins are the same size.
 - **A part that needs an open face is never placed against another box,** whether that's another
-  start or a piece of its own tree that isn't `empty`.
-- **Each part takes the first alternative of its own label's rule that suits it.** One is passed
-  over only if a condition is false, no repeat count and sizes would fill the box (with equal halves,
-  in a mirror), a stretchy middle leaves too little for a half that has steps, or a face that one of
-  its pieces needs would be hidden. Those last two are judged at the sizes that the package gives the
-  pieces, which are only tested. `open` and `hidden` are about the part's own faces, however it's
-  turned or mirrored. A part is `:no_fit` only if every alternative is passed over, and `:coarse`
-  only if its rule is for more detail.
+  start or a piece of its own tree that isn't `empty`. One unit of air in front of the face is
+  enough, even in a recess that a neighbor walls in.
+- **Each part takes the first alternative of its rule that suits it.** An alternative is passed over
+  only for one of these reasons.
+  - A condition is false. `open` and `hidden` are about the part's own faces, however it's turned or
+    mirrored.
+  - No repeat count and sizes would fill the box, with equal halves if it's a mirror.
+  - A piece needs a face that would be hidden where the package puts it. Other sizes aren't tried.
+  - A mirror's stretchy middle leaves the halves too little for their steps, even if a smaller middle
+    would have fitted.
+- **A part is `:no_fit` only if every alternative is passed over,** and `:coarse` only if its rule is
+  for more detail.
 - **A piece and its twin are mirror images.** They have the same label and size, lie equally far from
   their parent's two ends and face as reflections do, and just one is mirrored. Their own pieces are
-  reflections too, at every depth, down to any rule that has a `snap`, an `open` or `hidden`
-  condition, or a piece that needs an open face. What such a rule makes of the two is only tested.
-- **More detail only splits parts further.** If two calls with the same rules, starts and lines both
-  succeed, the finer trees differ only from a part that was `:coarse` down.
+  reflections too, at every depth. That proof stops at any rule that has a `snap`, an `open` or
+  `hidden` condition, or a piece that needs an open face, since the two may differ inside it.
+- **More detail only splits parts further.** With the same rules, starts and lines, a higher `detail`
+  changes only what becomes of the parts that were `:coarse`.
 - **The trees keep to the limits** of `max_parts` and 1,000 levels.
 - **The limits never change a tree.** If two calls that differ only in `max_parts` and
   `max_rejected` both succeed, their parts have the same labels, boxes, turns, mirroring and
-  outcomes. That a call still succeeds with higher limits is only tested.
+  outcomes.
 
 These are proved too.
 - **`apply`, `Grammar.parse` and `solids()` always end, and never panic.** That leaves out running out
   of memory or stack, and says nothing of how long a call takes.
-- **A search for a guide line finds the nearest** within that guide's reach and the range that it's
-  given, among the caller's lines and those marked earlier at the split's level or a coarser one.
+- **The search for a guide line finds the nearest one in reach,** among your lines and those marked
+  earlier at the split's level of detail or a coarser one. The rest of snapping is only tested: which
+  cuts search, how far the sizes let them go, and that they move to the line.
 - `apply` only reports an unknown label, an unknown guide or a hidden start if there is one.
 - `solids()` lists just the parts that aren't split or empty, in order.
 - `Bounds(at, size)` makes the box that's asked for, and fails only outside the limits above.
@@ -244,16 +253,17 @@ covers the first three of these, beside the examples.
 - The number of repeats, the stretchy pieces' proportions, how many steps a piece gets, a stretchy
   middle's size, which cuts look for a guide line, and that they move to the one that's found.
 - How rejected pieces are counted, that `apply` fails as soon as there are too many, and that it
-  fails for `max_rejected` or `max_parts` only when that limit is passed. No claim says when a call
-  has to succeed. One split of over `max_parts` pieces is too many, even if it wouldn't be kept.
+  fails for `max_rejected` or `max_parts` only when that limit is passed, so a call that succeeds
+  still does with higher limits. One split of over `max_parts` pieces is too many, even if it
+  wouldn't be kept.
 - That with no guide lines, mirroring all the starts mirrors their trees, even if their rules ask
   about faces.
 - That rules with no mirror, on starts that aren't mirrored, give the trees that they always did.
 - That rules with no `step` give the trees that they always did.
 - That a byte order mark before a text changes neither its rules nor its mistake.
 - That 1,000 levels are allowed, and fit on a native program's stack.
-- That long rows, long rules and many starts are quick, whether those touch, cross or overlap.
-  The inputs that are known to be slow are under "What the limits don't cover".
+- That long rows, long rules and most arrangements of many starts are quick. The inputs that are known
+  to be slow are under "What the limits don't cover".
 
 ## What's checked at run time
 A value that you build yourself is checked against its type's range, and panics if it's outside: a
