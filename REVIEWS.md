@@ -52,3 +52,59 @@ All of it was through a separate program that added the package with `stet add`.
    seconds for a million boxes that each pass over 1,000 alternatives. A tenth as many boxes, 30 wide,
    took 21 s with 1,000 of `mirror x (~1 A, ~10 step 8 B) around ~20 A`, and 1.2 s with plain splits
    that don't fit.
+
+## 2027-01-07, at 165c968 (a second look at the same code)
+**No bug found.** Three more things are listed below for the owner to decide. The first matters most.
+
+### What was tried
+This looked where the review above didn't, again through separate programs that added the package.
+- Rules 9 and 12 of NOTES.md, against builds of the commits before mirrors and before steps. On 30,000
+  random grammars each, every tree and every failure was the same.
+- 200,000 texts, most of them damaged, against a new parser in another language. They had tabs, CR LF,
+  comments between any two words, and no spaces where none are needed. Both accepted the same texts,
+  and put each mistake at the same line, column and offset.
+- 20,000 scenes moved to the edges of the coordinates, with their lines shuffled and given twice.
+  Each tree moved and was otherwise the same.
+- 6,000 scenes in optimized, development, JavaScript and Wasm builds, half of them with sizes in the
+  hundreds of millions, and trees at the depth limit. All four agreed. So did 400 tasks that shared one
+  grammar. `stet release` passes.
+- The demo's rules at 1,500 other sizes each, and with the same box twice, which found 1 below.
+- 300,000 labels, guides or alternatives take under a second, a million guide lines take 2 s, and
+  10,000,000 parts take under 5 s. Ground planes, duplicates and boxes that share a corner are quick.
+  The slowest calls asked about all six faces of 2,000,000 shuffled cubes, or of 600,000 random boxes
+  of very mixed sizes, and took about 25 s.
+
+### For the owner to decide
+1. **Of two identical boxes side by side, the second can lose a floor or a shelf.** With
+   demo/street.rules, take three Buildings in a row, each 100 wide and deep. Their pieces, from the
+   ground up, are:
+
+       100 high:  39, 28, 27, 6
+       160 high:  39, 28, 27, 30, 30, 6
+       160 high:  39, 55, 30, 30, 6
+
+   The third has one floor of 55, for `~32`, where its neighbor has two. The neighbor's own floors would
+   have met every line. It happens within one start too. With demo/shelves.rules, take a Unit of 70 by
+   110 by 32, and then one of 190 by 160 by 32 at `[70, 0, 0]`. The second Unit's first column has
+   cubbies of 24, 24, 23 and 23, and its other two have 24, 49 and 23. A mirror's two wings can differ
+   in the same way.
+
+   Of all pairs of heights from 80 to 300, the two equal Buildings differ at 1,345 of 48,841, always by
+   a missing floor. For Units from 90 to 240 high, the columns differ at 521 of 22,801. It isn't
+   counted as a bug, since it's what NOTES.md says: the usual count is used if each of its free cuts is
+   on a line, even if it skips a line. But it's much like the stray floor that an earlier ticket had
+   mended. In both examples, listing the taller boxes first avoids it.
+2. **In a file whose lines end in a lone CR, the first comment silently takes the rest of the file.**
+   Outside a comment, a CR is accepted as a line break. With `\r` for CR, this is read without a
+   mistake, and a Front is then `:finished` and not split:
+
+       part Wall\rpart Front # a comment\r-> split x (~1 Wall, ~1 Wall)
+
+   Such files are rare today, and LF and CR LF both work.
+3. **Some rules that README.md seems to allow are refused,** each at the right line. Neither README.md
+   nor NOTES.md gives these limits.
+   - A `min` can't be more than its size, so `~1 min 10 Wall` is refused, though `~1` is the usual way
+     to write "the rest".
+   - A guide has to be declared above its uses, and can't be `within 0`.
+   - Names are ASCII. `Étage` gets "expected a label, which begins with a capital letter", and `Tür`
+     gets "expected `part`, `guide` or `->`".
