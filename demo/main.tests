@@ -35,3 +35,29 @@ test "a cupboard's two handles are on either side of the gap between its doors" 
     expect (left.bounds.x.high, right.bounds.x.low) == (gap.low - 3, gap.high + 3)
   }
 }
+
+// Puts boxes of these widths and heights side by side, from left to right.
+fn side_by_side(scene: Scene, sizes: [(Int, Int)], depth: Int, detail: Detail) -> List<Part> {
+  starts = List.filled_by(sizes.size, i => Start {
+    label: scene.label,
+    bounds: Bounds([sizes[..i].sum(size => size.0), 0, 0], [sizes[i].0, sizes[i].1, depth]),
+  })
+
+  boxsplit.apply(Grammar.parse(scene.rules), starts, Options { detail })
+}
+
+fn heights_of(parts: [Part]) -> List<Int> { parts.map(part => part.bounds.length(:y)) }
+
+test "two equal buildings beside a lower one have the same floors" {
+  buildings = side_by_side(:street, [(100, 100), (100, 160), (100, 160)], 100, 0)
+  expect buildings.map(building => heights_of(building.children))
+    == [[39, 28, 27, 6], [39, 28, 27, 30, 30, 6], [39, 28, 27, 30, 30, 6]]
+}
+
+test "every column of a unit beside a lower one has the same shelves" {
+  columns = parts_called("Column", side_by_side(:shelves, [(70, 110), (190, 160)], 32, 1)[1])
+  expect columns.size == 3
+  for column in columns {
+    expect heights_of(column.children.filter(part => part.label == "Cubby")) == [24, 24, 23, 23]
+  }
+}

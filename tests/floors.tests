@@ -35,6 +35,19 @@ test "the usual count wins a tie if every count has a stray cut" {
 
 test "a count doesn't win just by having no cuts" { expect tower_floors(50, []) == [25, 25] }
 
+test "one more repeat is used if it meets a line that the usual count skips" {
+  expect tower_floors(100, [25, 50, 75]) == [25, 25, 25, 25]
+  expect tower_floors(70, [28, 49]) == [28, 21, 21]
+}
+
+test "but not if it would lose a line, or leave a cut off one" {
+  expect tower_floors(120, List.filled_by(25, i => 5 * i)) == [30, 30, 30, 30]
+  expect tower_floors(120, [30, 45, 60, 90]) == [30, 30, 30, 30]
+  expect tower_floors(74, [30]) == [30, 44]
+}
+
+test "nor if the usual count has no free cut" { expect tower_floors(44, [22]) == [44] }
+
 // This says nothing of scores, so it doesn't share the rule's mistakes as the model would.
 test "no cut is off a line if a count within one of the usual matches a neighbor's floors" {
   (count, spacing) = (each(2..8), each(15..70))
