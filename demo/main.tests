@@ -54,6 +54,14 @@ test "two equal buildings beside a lower one have the same floors" {
     == [[39, 28, 27, 6], [39, 28, 27, 30, 30, 6], [39, 28, 27, 30, 30, 6]]
 }
 
+test "so they do whatever the two heights are" {
+  first = each(80..301)
+  for height in 80..=300 {
+    buildings = side_by_side(:street, [(100, first), (100, height), (100, height)], 100, 0)
+    expect heights_of(buildings[1].children) == heights_of(buildings[2].children)
+  }
+}
+
 test "every column of a unit beside a lower one has the same shelves" {
   columns = parts_called("Column", side_by_side(:shelves, [(70, 110), (190, 160)], 32, 1)[1])
   expect columns.size == 3

@@ -1,7 +1,8 @@
 // How many times a repeat comes, when its cuts snap to guide lines.
 
 import boxsplit { Grammar, GuideLine, Options, Part }
-import ./helpers { start }
+import random
+import ./helpers { grown, start }
 
 const rules = """
   guide floors within 10
@@ -56,4 +57,54 @@ test "no cut is off a line if a count within one of the usual matches a neighbor
     lines = List.filled_by(count, i => i * spacing)
     expect tower_floors(count * spacing, lines).all(height => height % spacing == 0)
   }
+}
+
+test "nor is one of the neighbor's lines skipped, unless the usual count has no cut" {
+  (count, spacing) = (each(2..8), each(15..70))
+  usual = tower_floors(count * spacing, []).size
+  if usual > 1 and (usual - count).abs() <= 1 {
+    lines = List.filled_by(count, i => i * spacing)
+    expect tower_floors(count * spacing, lines) == List.filled(count, spacing)
+  }
+}
+
+fn cuts_of(pieces: Str, height: Int, lines: [Int]) -> List<Int> {
+  guide_lines = lines.map(at => GuideLine { guide: "floors", axis: :y, at })
+  tree = grown("{rules} part Root -> split y ({pieces})", [10, height, 1], Options { guide_lines })
+  tree.children[1..].map(floor => floor.bounds.y.low)
+}
+
+// The usual count is written out with no `repeat`, to see where its cuts would be.
+test "a repeat that's added loses no line that was met, and leaves no cut off a line" {
+  floor = "~30 min 15 Floor snap floors"
+  var added = 0
+  for seed in 0..5000 {
+    var rng = random.new(seed)
+    height = rng.between(45, 150)
+    lines = List.filled_by(rng.between(1, 8), _ => rng.between(1, height - 1))
+    usual = cuts_of("{floor}, ".repeat(tower_floors(height, []).size), height, lines)
+    if not usual.all(cut => lines.has(cut)) { continue }
+
+    cuts = cuts_of("repeat({floor})", height, lines)
+    expect usual.all(cut => cuts.has(cut)) and cuts.all(cut => lines.has(cut))
+    if cuts != usual { added += 1 }
+  }
+
+  expect added > 100
+}
+
+test "a cut doesn't keep another guide's line by being in the same place" {
+  pair = """
+    guide g within 10  guide h within 10  part A
+    part Root -> split y (repeat(~30 A snap g), ~30 A snap h, ~30 A)
+    """
+
+  // Three pieces meet h at 60, and four would only meet g there.
+  guide_lines = [("g", 25), ("g", 60), ("h", 60), ("h", 75)].map(((guide, at)) => GuideLine {
+    guide,
+    axis: :y,
+    at,
+  })
+
+  expect floors_of(grown(pair, [10, 100, 1], Options { guide_lines })) == [25, 35, 40]
 }

@@ -114,12 +114,13 @@ fn with_minimums_in_steps(take row: List<Piece>) -> List<Piece> {
 }
 
 // `score` counts the cuts that are on a line, less those that a minimum size keeps off one.
-// The last `twins` pieces of the row are twins.
+// `met` has those lines, by guide and offset. The last `twins` pieces of the row are twins.
 data Layout {
   row: List<Piece>,
   cuts: List<Int> = [],
   has_miss: Bool = false,
   score: Int = 0,
+  met: Set<(Text, Int)> = Set(),
   twins: Int = 0,
 }
 
@@ -143,6 +144,7 @@ fn Model.lined_up(self, pieces: [Piece], run: Run) -> Layout {
     if allowed.min_by(cut => ((cut - even[i]).abs(), run.coordinate(cut))) is some(to) {
       layout.cuts.append(even_cuts(behind, to - from).map(cut => from + cut))
       layout.score += 1
+      layout.met.add((guide, to))
     } else {
       layout.has_miss = true
       if not in_reach.is_empty() { layout.score -= 1 }
@@ -167,7 +169,12 @@ fn Model.layout(edit self, option: Alternative, run: Run) -> Layout? {
   nearest = try usual_count(counts, run.length(), n => option.row(n))
   usual = @lined_up(with_minimums_in_steps(option.row(nearest)), run)
   @costs.push(Cost { tried: option.whole_row(nearest).size })
-  if not usual.has_miss { return usual }
+  if not usual.has_miss {
+    if usual.met.is_empty() or not counts.has(nearest + 1) { return usual }
+    more = @lined_up(with_minimums_in_steps(option.row(nearest + 1)), run)
+    meets_more = more.met.has_all(usual.met) and not usual.met.has_all(more.met)
+    return if meets_more and not more.has_miss { more } else { usual }
+  }
 
   tried = [nearest, nearest - 1, nearest + 1]
     .filter(n => counts.has(n))
