@@ -10,6 +10,10 @@
 - **Should a stretchy middle give way if it leaves the halves too little for their steps?** I took it
   that it shouldn't, since the ticket sizes it as if there were none. So the mirror is passed over,
   even if a smaller middle would have left room. The alternative is to shrink the middle just then.
+- **If two guides have a line in the same place, does a cut on one meet the other too?** It only
+  matters when one more repeat has to meet every line that the usual count met. I took it that a cut
+  meets just the line of the guide that it snaps to, so the usual count stays. The alternative is to
+  compare places alone, which would add the repeat.
 
 ## Rules that must always hold
 1. The pieces of a split fill their parent exactly, with no gaps or overlaps.
@@ -25,10 +29,13 @@
 8. A piece and its twin have the same label and size, and lie equally far from their parent's two
    ends. They're mirror images at every depth, unless a hidden face or a guide line tells them apart.
 9. Rules with no `mirror`, on starts that aren't mirrored, give the trees that they did before there
-   were mirrors.
+   were mirrors, except where a repeat is added under rule 13.
 10. A piece with a step always measures a whole number of steps.
 11. In one split, all the repeats of a piece with a step are the same size.
-12. Rules with no `step` give the trees that they did before there were steps.
+12. Rules with no `step` give the trees that they did before there were steps, with the same
+    exceptions as rule 9.
+13. A repeat that's added when the usual count's free cuts were all on lines loses no line that a
+    free cut met, and leaves no free cut off a line.
 
 A mirror is a split, so the rules about splits and parts cover mirrors and mirrored parts too.
 
@@ -68,13 +75,16 @@ A mirror is a split, so the rules about splits and parts cover mirrors and mirro
 - A repeat's count is worked out like this:
   1. The *usual* count is the one that brings the split's written sizes nearest to the box's length,
      or the larger of two that are as near. It's at least 1, and at most what the minimums allow.
-  2. If the usual count puts every free cut on a line, or has no free cut, it's used.
-  3. Otherwise one fewer (if that's at least 1) and one more are tried too, if they can fill the box.
-  4. A count scores 1 for each free cut that lands on a line, and -1 for each that a minimum keeps
+  2. If the usual count has no free cut, it's used.
+  3. If it puts every free cut on a line, one more is tried too, if that can fill the box. That's
+     used if all of its free cuts land on lines, and they meet every line that the usual count's met,
+     and at least one more. If not, the usual count is used.
+  4. Otherwise one fewer (if that's at least 1) and one more are tried too, if they can fill the box.
+  5. A count scores 1 for each free cut that lands on a line, and -1 for each that a minimum keeps
      off a line in reach. A line at an end of the box, or outside it, counts for nothing.
-  5. If no score is above 0, the usual count is used. Otherwise the highest score wins, and among
+  6. If no score is above 0, the usual count is used. Otherwise the highest score wins, and among
      counts that share it, one that puts every free cut on a line wins.
-  6. Any other tie goes to the usual count, then one fewer, then one more.
+  7. Any other tie goes to the usual count, then one fewer, then one more.
 - A single split of more than `max_parts` pieces fails the call with `:too_many_parts`, even if a
   hidden face would have ruled it out, since that protects memory. Its pieces are counted before a
   repeat is fitted to guide lines, so 6 pieces fail with `max_parts: 5` even if the lines would have

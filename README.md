@@ -85,6 +85,17 @@ whole. `-> LABEL` gives the whole box to another rule.
 A part that `needs open front` is only placed where `open front` holds. Put the fallback in the rule
 that places it, as Bay does above. A rule with `detail 2` is only applied at level 2 or higher.
 
+## Guide lines
+A split sees your own lines, and those that earlier splits marked. A repeat comes once more or once
+fewer if that suits them better. Even if its cuts are all on lines already, it comes once more if
+they then meet the same lines and another, with no cut left off a line. So with `guide g within 10`
+and lines at 25, 50 and 75, `repeat(~30 min 15 A snap g)` cuts a box 100 wide into four pieces of 25.
+
+Equal boxes may still differ where earlier boxes left conflicting lines. In the demo's street, a
+Building 100 high ends a floor at 67, and one 80 high ends a floor at 74. If two that are 180 high
+come next, the first follows one line and the second follows the other. List the box that should
+lead first.
+
 ## Steps
 A `step` makes a stretchy piece come in whole steps, as for a drilling grid or a wall of bricks. It
 also makes all of that piece's repeats in one split the same size, and `step 1` does only that.
@@ -258,8 +269,8 @@ covers the first three of these, beside the examples.
   wouldn't be kept.
 - That with no guide lines, mirroring all the starts mirrors their trees, even if their rules ask
   about faces.
-- That rules with no mirror, on starts that aren't mirrored, give the trees that they always did.
-- That rules with no `step` give the trees that they always did.
+- That a repeat which is added to meet one more line loses none, and leaves no free cut off a line.
+- That mirrors and steps change no tree whose rules and starts don't use them.
 - That a byte order mark before a text changes neither its rules nor its mistake.
 - That 1,000 levels are allowed, and fit on a native program's stack.
 - That long rows, long rules and most arrangements of many starts are quick. The inputs that are known

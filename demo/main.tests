@@ -62,6 +62,11 @@ test "so they do whatever the two heights are" {
   }
 }
 
+test "but they may differ if earlier buildings left conflicting lines" {
+  buildings = side_by_side(:street, [(100, 100), (100, 80), (100, 180), (100, 180)], 100, 0)
+  expect buildings.map(building => Int(building.children[1].bounds.y.high)) == [67, 74, 67, 74]
+}
+
 test "every column of a unit beside a lower one has the same shelves" {
   columns = parts_called("Column", side_by_side(:shelves, [(70, 110), (190, 160)], 32, 1)[1])
   expect columns.size == 3

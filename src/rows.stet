@@ -3,8 +3,8 @@
 part proofs/rows
 
 import ./geometry { Length, max_coordinate }
-import ./guides { Guides, Line, Search, Track, same_lines_give_same_answer, seen_at }
-import ./rules { Piece, Split, is_row_size, piece_at }
+import ./guides { Guides, Line, Offset, Search, Track, same_lines_give_same_answer, seen_at }
+import ./rules { GuideId, Piece, Split, is_row_size, piece_at }
 import ./sizing {
   Rate, Sizing, allows, filled_row_is_fillable, fills, fixed, is_fillable, rate_of, share_out,
 }
@@ -66,7 +66,15 @@ pub fn lay_out(
   claim terminates
 
   var best = line_up(split, size, length, guides, track) else never
-  if best.is_lined_up or split.repeated.is_empty() { return best.lengths }
+  if split.repeated.is_empty() { return best.lengths }
+
+  // Its cuts are all on lines, but it may have skipped a line between them.
+  if best.is_lined_up {
+    if best.met.is_empty() { return best.lengths }
+    more =
+      line_up(split, size + split.repeated.size, length, guides, track) else return best.lengths
+    return if more.fills_in(best) { more.lengths } else { best.lengths }
+  }
 
   for other_size in [size - split.repeated.size, size + split.repeated.size] {
     if other_size <= split.before.size + split.after.size { continue }
@@ -127,11 +135,31 @@ data Row {
   // Such a cut scores 1 if it's on a line, and -1 if a minimum size keeps it off one that's in
   // reach.
   score: Int = 0,
+  // The lines that such cuts are on, in order.
+  met: List<(GuideId, Offset)> = [],
 }
 
 // Whether this row suits the lines better than one that was tried before it.
 fn Row.beats(self, earlier: Row) -> Bool {
   @score > 0 and (@score, @is_lined_up) > (earlier.score, earlier.is_lined_up)
+}
+
+// Whether this row has no stray cut, and meets all of the usual row's lines and more.
+fn Row.fills_in(self, usual: Row) -> Bool {
+  claim if result {
+    @is_lined_up and every line in usual.met { @met.has(line) }
+  }
+
+  if not @is_lined_up or @met.size <= usual.met.size { return false }
+
+  var found = 0
+  for line in @met {
+    invariant 0 <= found <= usual.met.size and every i in 0..found { @met.has(usual.met[i]) }
+
+    if found < usual.met.size and usual.met[found] == line { found += 1 }
+  }
+
+  found == usual.met.size
 }
 
 // Each cut that snaps ends a section of the row, and each section is shared out by itself. So the
@@ -144,7 +172,7 @@ fn line_up(split: Split, size: Size, length: Length, guides: Guides, track: Trac
   }
 
   claim if split.never_snaps() and result is some(row) {
-    row.is_lined_up and is_unguided(split, size, length, row.lengths)
+    row.is_lined_up and row.met.is_empty() and is_unguided(split, size, length, row.lengths)
   }
 
   claim never panics
@@ -159,7 +187,7 @@ fn line_up(split: Split, size: Size, length: Length, guides: Guides, track: Trac
     invariant cut == unguided[..at].sum() and -at <= row.score <= at
     invariant behind.is_of(sizings[row.lengths.size..at]) and ahead.is_of(sizings[at..])
     invariant is_fillable(sizings[row.lengths.size..], length - placed)
-    invariant if split.never_snaps() { placed == 0 and row.is_lined_up }
+    invariant if split.never_snaps() { placed == 0 and row.is_lined_up and row.met.is_empty() }
 
     // Nothing here can overflow, since it's all within the row's length.
     prove unguided[..at + 1].sum() <= length
@@ -186,6 +214,7 @@ fn line_up(split: Split, size: Size, length: Length, guides: Guides, track: Trac
 
     row.lengths.append(section(sizings[row.lengths.size..at + 1], line - placed))
     row.score += 1
+    row.met.push((guide, line))
     (placed, behind) = (line, Demand {})
   }
 
