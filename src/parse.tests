@@ -185,3 +185,9 @@ test "a byte order mark changes neither a text's rules nor its mistake" (ending:
   text = sample.first_bytes(each(0..sample.size + 1)) + each("", ending.replace("\u{FEFF}", ""))
   expect reading_of("\u{FEFF}{text}") == reading_of(text)
 }
+
+test "LF, CR LF and a lone CR each end one line" {
+  lines: List<Text> = ["part Wall", each("# a comment", ""), "part wall"]
+  expect mistake_in(lines.join(each("\n", "\r\n", "\r")))
+    == "3:6 expected a label, which begins with a capital letter"
+}

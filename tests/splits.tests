@@ -73,3 +73,9 @@ test "each start gets a tree, and needs a label that the grammar has" {
   expect boxsplit.apply(grammar, []).is_empty()
   expect boxsplit.apply(grammar, [start("Roof", [0, 0, 0], [1, 1, 1])]) fails :unknown_label("Roof")
 }
+
+test "rules whose lines end in a lone CR are applied past their first comment" {
+  grammar = Grammar.parse("part Wall\rpart Front # a comment\r-> split x (~1 Wall, ~1 Wall)")
+  front = boxsplit.apply(grammar, [start("Front", [0, 0, 0], [10, 30, 4])])[0]
+  expect along(:x, front) == "Wall 0..5, Wall 5..10"
+}
