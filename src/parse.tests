@@ -1,3 +1,5 @@
+import random
+
 fn mistake_in(text: Str) -> Text {
   _ = Grammar.parse(text) catch e { return "{e.line}:{e.column} {e.message}" }
   "none"
@@ -128,15 +130,15 @@ test "a size has to be a whole number in range" {
 
 test "no text crashes the parser" (text: Str) { _ = mistake_in(text) }
 
+const every_feature = """
+  guide g within 2 part A , B needs open top and open left detail 1 -> split x ( ~ 4 min 2 A
+  facing left snap g mark g , repeat ( 1 empty , 2 B , ~ 3 step 2 B ) ) if width >= 3 and hidden back -> B
+  -> mirror x ( 1 B ) around ~ 2 A mark g
+  """
+
 // Random text rarely gets past the first word, so this damages a grammar that uses every feature.
 test "no damaged grammar crashes the parser" (changes: List<(u8, u8)>) {
-  words = """
-    guide g within 2 part A , B needs open top and open left detail 1 -> split x ( ~ 4 min 2 A
-    facing left snap g mark g , repeat ( 1 empty , 2 B , ~ 3 step 2 B ) ) if width >= 3 and hidden back -> B
-    -> mirror x ( 1 B ) around ~ 2 A mark g
-    """.words()
-    .list()
-
+  words = every_feature.words().list()
   var damaged = copy words
   expect mistake_in(damaged.join(" ")) == "none"
   for (to, from) in changes {
@@ -190,4 +192,31 @@ test "LF, CR LF and a lone CR each end one line" {
   lines: List<Text> = ["part Wall", each("# a comment", ""), "part wall"]
   expect mistake_in(lines.join(each("\n", "\r\n", "\r")))
     == "3:6 expected a label, which begins with a capital letter"
+}
+
+// The grammar has comments and line ends anywhere, and may be damaged or cut short.
+fn random_text(seed: Int) -> Text {
+  var rng = random.new(seed), words = every_feature.words().list(), text = ""
+  if rng.chance(0.5) { words[rng.below(words.size)] = words[rng.below(words.size)] }
+  if rng.chance(0.3) { words.truncate(rng.below(words.size)) }
+  gaps: List<Text> = [" ", " ", " ", "\n", "\n\n", " \n  ", "#\n", " # é -> B\n"]
+  for word in words { text.add("{word}{gaps[rng.below(gaps.size)]}") }
+  text
+}
+
+test "how a text's lines end changes neither its rules nor its mistake's line and column" {
+  (text, line_end) = (random_text(each(0..2000)), each("\r\n", "\r"))
+  var expected = reading_of(text)
+
+  // An offset counts the bytes of the text as it's written.
+  if edit expected is :refused(mistake) {
+    mistake.offset = text[..mistake.offset].replace("\n", line_end).size
+  }
+
+  expect reading_of(text.replace("\n", line_end)) == expected
+}
+
+test "a text may mix its line ends" {
+  expect mistake_in("part A # 1\r\r\n# 3\n\rpart B # 5\r\n part wall")
+    == "6:7 expected a label, which begins with a capital letter"
 }
