@@ -29,13 +29,15 @@
 8. A piece and its twin have the same label and size, and lie equally far from their parent's two
    ends. They're mirror images at every depth, unless a hidden face or a guide line tells them apart.
 9. Rules with no `mirror`, on starts that aren't mirrored, give the trees that they did before there
-   were mirrors, except where a repeat is added under rule 13.
+   were mirrors, except where a repeat is added under rule 13, or a comment ends at a lone CR.
 10. A piece with a step always measures a whole number of steps.
 11. In one split, all the repeats of a piece with a step are the same size.
 12. Rules with no `step` give the trees that they did before there were steps, with the same
     exceptions as rule 9.
 13. A repeat that's added when the usual count's free cuts were all on lines loses no line that a
     free cut met, and leaves no free cut off a line.
+14. Writing a text's line ends as LF, CR LF or CR changes neither its rules nor its mistake's line
+    and column.
 
 A mirror is a split, so the rules about splits and parts cover mirrors and mirrored parts too.
 
@@ -99,3 +101,4 @@ A mirror is a split, so the rules about splits and parts cover mirrors and mirro
   reaching the limit exactly is fine.
 - One byte order mark (U+FEFF) at the very start of the rules is skipped, and a mistake's line, column
   and offset are counted from after it. Any other is a mistake, unless it's in a comment.
+- A mistake's offset counts the bytes of the text as it's written, so a CR LF is two.

@@ -48,8 +48,9 @@ demo/ draws a street, shelves and machine cabinets, each from a short .rules fil
 ## Rules
 Sizes are whole units. x runs from left to right, y from bottom to top and z from front to back. A
 label begins with a capital letter, and each one needs a `part` line, above or below its uses. Line
-breaks don't matter, and `#` begins a comment. Where a line below has several options, write those
-that you need in that order.
+breaks don't matter, except that `#` begins a comment that runs to the end of its line. LF, CR LF and
+a lone CR each end one line. Where a line below has several options, write those that you need in
+that order.
 
     guide NAME within DISTANCE
     part LABEL, LABEL  needs open FACE and open FACE  detail LEVEL
@@ -272,6 +273,7 @@ covers the first three of these, beside the examples.
 - That a repeat which is added to meet one more line loses none, and leaves no free cut off a line.
 - That mirrors and steps change no tree whose rules and starts don't use them.
 - That a byte order mark before a text changes neither its rules nor its mistake.
+- That a text has the same rules, or a mistake at the same line and column, however its lines end.
 - That 1,000 levels are allowed, and fit on a native program's stack.
 - That long rows, long rules and most arrangements of many starts are quick. The inputs that are known
   to be slow are under "What the limits don't cover".

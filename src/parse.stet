@@ -35,8 +35,9 @@ pub fn Grammar.parse(text: Str) -> Grammar fails ParseError {
   claim terminates
   claim never panics
 
+  source = with_lf_line_ends(text.trim_prefix(byte_order_mark))
   var parser = Parser {
-    input: scan.new(text.trim_prefix(byte_order_mark), scan.Comments { line: "#" }),
+    input: scan.new(source, scan.Comments { line: "#" }),
     grammar: Grammar {
       rules: [Rule { label: "empty" }],
       ids: Map.of_pairs([("empty", empty_rule)]),
@@ -53,6 +54,9 @@ pub fn Grammar.parse(text: Str) -> Grammar fails ParseError {
 
   parser.grammar
 }
+
+// A Scanner only ends a line at LF. The CR of a CR LF becomes a space, so that no offset moves.
+fn with_lf_line_ends(text: Str) -> Text { text.replace("\r\n", " \n").replace("\r", "\n") }
 
 pub fn rule_id(grammar: Grammar, label: Str) -> RuleId? { try grammar.ids.get(label) }
 
