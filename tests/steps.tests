@@ -105,3 +105,19 @@ test "a mirror is passed over if that middle leaves too little for the steps" {
   expect run_of(stepped, 30).outcome == :no_fit
   expect widths(stepped, 42) == [3, 8, 20, 8, 3]
 }
+
+test "a cabinet fits as soon as its pieces do, and its door takes the rest" {
+  cabinet = "mirror x (~20 Filler, ~600 min 400 step 32 Bay) around ~900 min 300 Door"
+  expect run_of(cabinet, 1133).outcome == :no_fit
+
+  (width, door) = each((1134, 300), (1135, 301), (1200, 366), (1437, 603), (1438, 604))
+  expect widths(cabinet, width) == [1, 416, door, 416, 1]
+}
+
+test "a middle gives way to a repeat's steps too, but only when it has to" {
+  run = "mirror x (~2 Filler, repeat(~26 min 20 step 8 Bay)) around ~40 min 10 Door -> A"
+  expect widths(run, 59) == [59]
+  expect widths(run, 60) == [1, 24, 10, 24, 1]
+  expect widths(run, 84) == [1, 24, 34, 24, 1]
+  expect widths(run, 123) == [5, 40, 33, 40, 5]
+}
