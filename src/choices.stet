@@ -4,7 +4,7 @@ import ./geometry {
   Bounds, Face, Length, is_against, mirror_facing, origin_of, outer_axis, outer_facing, tile,
 }
 import ./guides { Line, Track, seen_at }
-import ./mirrors { are_child_lengths, can_fit, middle_crowds_out_steps, row_length }
+import ./mirrors { are_child_lengths, can_fit, row_length }
 import ./parse { Grammar }
 import ./rows { is_layout }
 import ./rules { Alternative, Condition, Detail, Rule, child_at, empty_rule, originals_in, role_at }
@@ -109,7 +109,6 @@ pub spec fn suits(
 }
 
 // A condition is false, or no lengths would fill the box, or a face that a piece needs is hidden.
-// Or a mirror's stretchy middle leaves too little for its steps.
 pub spec fn is_ruled_out(
   grammar: Grammar,
   alternative: Alternative,
@@ -121,10 +120,6 @@ pub spec fn is_ruled_out(
   opaque
   (any condition in alternative.conditions { not is_met(condition, site, others) })
     or not can_fit(alternative, site.bounds.length(site.face(alternative.split.toward).axis))
-    or middle_crowds_out_steps(
-      alternative,
-      site.bounds.length(site.face(alternative.split.toward).axis),
-    )
     or any pieces: List<Site> {
       gives(alternative, site, grammar.guide_reaches, seen, level, pieces)
         and not leave_faces_open(grammar.rules, pieces, others)

@@ -12,7 +12,7 @@ import ./geometry {
   only_adjacent_tiles_touch, tile_is_inside, touch, tile, are_slices, reached, near_end,
 }
 import ./guides { Guides, Line, Track, seen_at }
-import ./mirrors { are_child_lengths, can_fit, child_lengths, middle_crowds_out_steps, row_length }
+import ./mirrors { are_child_lengths, can_fit, child_lengths, row_length }
 import ./neighbors { Crowd, Member, Neighbors, is_open, members_of }
 import ./parse { Grammar, guide_id, rule_id }
 import ./promises {
@@ -433,10 +433,6 @@ fn plan_for(alternative: Alternative, site: Site, detail: Detail, progress: Prog
   claim if fails problem { problem is :too_many_parts(_) }
   claim if succeeds and result is none {
     not can_fit(alternative, site.bounds.length(site.face(alternative.split.toward).axis))
-      or middle_crowds_out_steps(
-        alternative,
-        site.bounds.length(site.face(alternative.split.toward).axis),
-      )
   }
 
   claim if succeeds and result is some(plan) { plan.is_for(alternative, site, detail) }

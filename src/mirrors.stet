@@ -18,11 +18,10 @@ pub inline fn row_length(alternative: Alternative, total: Length) -> Length? {
   claim terminates
   claim if result is some(length) { makes_up(alternative, length, total) }
 
-  // If any length would do, this one does, unless a middle was sized as if there were no steps.
+  // If any length would do, this one does.
   claim every other: Length {
     if makes_up(alternative, other, total) and can_be_filled(alternative.split, other) {
-      result is some(length)
-        and (row_size(alternative.split, length) is not none or has_middle_among_steps(alternative))
+      result is some(length) and row_size(alternative.split, length) is not none
     }
   } by {
     filled_half_is_long_enough(alternative.split, other)
@@ -46,12 +45,7 @@ fn middle_length(half: Split, middle: Sizing, total: Length) -> Length? {
   claim if result is none { middle.minimum + 2 * shortest(half, 1) > total }
   claim if result is some(length) { allows(middle, length) }
   claim if middle.stretches and result is some(length) {
-    (total - length) % 2 == 0
-      and if half.has_steps() {
-        length < total
-      } else {
-        any size: Int { has_room(half, size, (total - length) / 2) }
-      }
+    (total - length) % 2 == 0 and any size: Int { has_room(half, size, (total - length) / 2) }
   }
 
   if not middle.stretches { return middle.minimum }
@@ -135,19 +129,6 @@ pub spec fn can_fit(alternative: Alternative, total: Int) -> Bool {
   any length: Length {
     makes_up(alternative, length, total) and can_be_filled(alternative.split, length)
   }
-}
-
-// The mirror's stretchy middle, which ignores steps, leaves a half that its pieces can't fill.
-pub spec fn middle_crowds_out_steps(alternative: Alternative, total: Length) -> Bool {
-  has_middle_among_steps(alternative)
-    and row_length(alternative, total) is some(length)
-    and not can_be_filled(alternative.split, length)
-}
-
-spec fn has_middle_among_steps(alternative: Alternative) -> Bool {
-  alternative.symmetry is :mirror_around(middle)
-    and middle.sizing.stretches
-    and alternative.split.has_steps()
 }
 
 // The lengths add up to the total, each is one that its piece allows, and a twin has its piece's.

@@ -85,3 +85,23 @@ test "a split with a step fills any length that its minimums fit in whole steps,
   sizes = trees[0].children.filter(part => part.label == "B").map(part => part.bounds.length(:x))
   expect sizes.all(size => size == sizes[0] and size >= minimum and size % step == 0)
 }
+
+test "so does a mirror with a step and a stretchy middle" {
+  var rng = random.new(each(0..5000))
+  n = List.filled_by(7, _ => lengths[rng.below(lengths.size)])
+  (minimum, step, least_middle, length) = (min(n[0], n[1]), n[2], min(n[3], n[4]), n[5])
+  grammar = Grammar.parse("""
+    part A
+    part Root -> mirror x (~{n[6]} A, repeat(~{max(n[0], n[1])} min {minimum} step {step} A))
+      around ~{max(n[3], n[4])} min {least_middle} A
+    """)
+
+  fits = 2 * (1 + minimum.ceil_div(step) * step) + least_middle <= length
+  starts = [Start { label: "Root", bounds: Bounds([-billion, 0, 0], [length, 1, 1]) }]
+  trees = boxsplit.apply(grammar, starts, Options { max_parts: 200 }) catch problem {
+    expect fits and problem == :too_many_parts(200)
+    return
+  }
+
+  expect (trees[0].outcome != :no_fit) == fits
+}

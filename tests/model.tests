@@ -191,7 +191,16 @@ fn middle_size(option: Alternative, length: Int) -> Int? {
   row = option.whole_row(try usual_count(counts, length, n => option.whole_row(n)))
   cuts = even_cuts(row, length)
   size = cuts[row.size / 2] - cuts[row.size / 2 - 1]
-  if (length - size) % 2 == 1 { size + 1 } else { size }
+  var given = if (length - size) % 2 == 1 { size + 1 } else { size }
+
+  // It gives way, two units at a time, until the halves have enough for their steps.
+  while counts_that_fit((length - given) / 2, n => with_minimums_in_steps(option.row(n)))
+      .is_empty() {
+    given -= 2
+    if given < middle.minimum { return none }
+  }
+
+  given
 }
 
 fn Model.mirror_layout(edit self, option: Alternative, run: Run) -> Layout? {

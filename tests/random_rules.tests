@@ -3,8 +3,8 @@
 
 import boxsplit { Axis, Part }
 import ./scenes {
-  Alternative, Piece, all_parts, cells, direction_of, name_of, random_row, random_scene, step_out,
-  with_steps,
+  Alternative, Piece, all_parts, cells, direction_of, name_of, random_mirror, random_row,
+  random_scene, step_out, with_steps,
 }
 
 fn own_length(part: Part, axis: Axis) -> Int {
@@ -86,6 +86,16 @@ test "an alternative that asks about no face is passed over only if it doesn't f
         expect spare < 0 or (spare > 0 and row.all(piece => not piece.stretches)) or has_odd_unit
       }
     }
+  }
+}
+
+test "a mirror with a stretchy middle fits every box that its minimums fit in whole steps" {
+  seed = each(0..5000)
+  scene = with_steps(random_mirror(seed), seed)
+  mirror = scene.rules[0].alternatives[0]
+  if mirror.middle?.stretches == true {
+    needed = mirror.whole_row(1).sum(piece => piece.minimum.round_up(piece.step else 1))
+    expect (scene.trees()[0].outcome == :no_fit) == (scene.starts[0].bounds.length(:x) < needed)
   }
 }
 
