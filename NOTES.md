@@ -1,15 +1,6 @@
 # Notes
 
 ## Open questions about the spec
-- **What should a piece get if rounding down to its step would take it below its minimum, or to 0?**
-  The ticket doesn't say, and rule 2 forbids both. In the ticket's own row, a Run 46 wide would have
-  two bays of 16, with `min 20`. I took it that such a minimum is rounded up to a whole number of
-  steps, here 24, before the count and the shares are worked out. So that Run has one bay of 32, and
-  one 50 wide has two of 24. It changes no row that rounding down leaves at its minimums or more. The
-  alternative is to pass the split over, which leaves gaps among the widths that a rule fits.
-- **Should a stretchy middle give way if it leaves the halves too little for their steps?** I took it
-  that it shouldn't, since the ticket sizes it as if there were none. So the mirror is passed over,
-  even if a smaller middle would have left room. The alternative is to shrink the middle just then.
 - **If two guides have a line in the same place, does a cut on one meet the other too?** It only
   matters when one more repeat has to meet every line that the usual count met. I took it that a cut
   meets just the line of the guide that it snaps to, so the usual count stays. The alternative is to
@@ -38,6 +29,7 @@
     free cut met, and leaves no free cut off a line.
 14. Writing a text's line ends as LF, CR LF or CR changes neither its rules nor its mistake's line
     and column.
+15. A mirror with a stretchy middle fits every box that its minimums fit.
 
 A mirror is a split, so the rules about splits and parts cover mirrors and mirrored parts too.
 
@@ -56,7 +48,7 @@ A mirror is a split, so the rules about splits and parts cover mirrors and mirro
 - A piece with a step gets its exact share, rounded down to a multiple of the step, and then counts as
   a fixed piece. Each repeat count that's tried has its own shares.
 - Such a piece's minimum is rounded up to a whole number of steps, so it's at least one step. Only
-  the row that sizes a stretchy middle uses the minimum as it's written.
+  the row that first sizes a stretchy middle uses the minimum as it's written.
 - Brackets that have a `step` need a stretchy piece with none, and a mirror's middle doesn't count.
   That's only known at their end, so any other mistake inside them is reported first.
 - Starts are split in order, and each piece is finished before the next. A split sees only the lines

@@ -120,8 +120,9 @@ number of steps. Above, `min 20 step 8` means at least 24. So a Run 50 wide has 
 wide has a single bay of 40, and one under 26 wide doesn't fit. With no `min`, a piece is at least one
 step.
 
-A mirror's first half takes steps as any split does, but a stretchy middle is sized as if there were
-none. If that leaves the halves too little for their steps, the mirror is passed over.
+A mirror's first half takes steps as any split does, but a stretchy middle is first sized as if there
+were none. If that leaves the halves too little for their steps, it takes the largest size that leaves
+them enough. The mirror is passed over only if that's below the middle's minimum.
 
 ## Mirrors
 A mirror is a symmetric split. You write its first half, and an optional middle after `around`.
@@ -137,6 +138,7 @@ part's own x, and the middle can't have `repeat` or `snap`.
 
 1. A stretchy middle gets the size that it would have in an ordinary split of the whole row, with no
    guides, no steps and as many repeats in each half. It gets one more unit if the rest would be odd.
+   It then gives way if the halves need more for their steps.
 2. The halves share the rest equally.
 3. The first half is laid out as an ordinary split of that length, with its own repeat count and
    snapping.
@@ -200,7 +202,7 @@ piece snaps to a guide. So if your users give the sizes, lower both limits to wh
 They count pieces, and not time or memory.
 - An alternative that has a false condition or can't fill its box counts nothing, so a long rule is
   slow on many boxes. A million boxes that each pass over 1,000 alternatives take 5 to 10 seconds,
-  or minutes if those are mirrors with a stretchy middle.
+  and so they do if those are mirrors, with or without steps or a stretchy middle.
 - A piece counts once, however long it takes to place. Lines marked at 20,000 different levels of
   detail take about 12 seconds, and 160,000 long rods that cross at random take 3. Asking about
   one face of each of 80,000 plates, in L shapes that nest inside each other, takes 2 minutes.
@@ -226,10 +228,9 @@ limits succeeds.
   only for one of these reasons.
   - A condition is false. `open` and `hidden` are about the part's own faces, however it's turned or
     mirrored.
-  - No repeat count and sizes would fill the box, with equal halves if it's a mirror.
+  - No repeat count and sizes would fill the box, with equal halves if it's a mirror. So a mirror
+    with a stretchy middle fits every box that its minimums fit, in whole steps.
   - A piece needs a face that would be hidden where the package puts it. Other sizes aren't tried.
-  - A mirror's stretchy middle leaves the halves too little for their steps, even if a smaller middle
-    would have fitted.
 - **A part is `:no_fit` only if every alternative is passed over,** and `:coarse` only if its rule is
   for more detail.
 - **A piece and its twin are mirror images.** They have the same label and size, lie equally far from

@@ -6,7 +6,7 @@ part proofs/mirrors
 import ./geometry { Length }
 import ./rows {
   any_stretch, can_be_filled, filled_split_has_one_repeat, has_room, ideal_of, is_row_of, least,
-  row_size,
+  minimum_of, row_size,
 }
 import ./rules { Alternative, Piece, Split, child_at, is_child_count, originals_in }
 import ./sizing { Sizing, allows, filled_row_is_fillable, fills, is_fillable, share_out }
@@ -40,9 +40,9 @@ fn half_of(length: Int) -> Length? {
 }
 
 // A stretchy middle takes its share of the whole row, and the unit that the halves can't share.
-// That row is sized as if it had no steps.
+// That row is sized as if it had no steps, so the middle gives way if they need more.
 fn middle_length(half: Split, middle: Sizing, total: Length) -> Length? {
-  claim if result is none { middle.minimum + 2 * shortest(half, 1) > total }
+  claim if result is none { middle.minimum + 2 * shortest_in_steps(half) > total }
   claim if result is some(length) { allows(middle, length) }
   claim if middle.stretches and result is some(length) {
     (total - length) % 2 == 0 and any size: Int { has_room(half, size, (total - length) / 2) }
@@ -50,30 +50,45 @@ fn middle_length(half: Split, middle: Sizing, total: Length) -> Length? {
 
   if not middle.stretches { return middle.minimum }
 
-  count = try usual_count(half, middle, total)
+  largest = try largest_middle(half, middle, total)
+  proof steps_only_add(half)
+  count = usual_count(half, middle, total)
   side = condensed(half, count)
   shares = try share_out(side + [middle] + side.reversed(), total)
   share = shares[side.size]
   proof sides_can_be_evened(side, middle, shares, total)
-  proof half_has_room(side, half, count, (total - share) / 2)
-  share + (total - share) % 2
+  length = min(share + (total - share) % 2, largest)
+  proof half_has_room(side, half, count, (total - share) / 2, (total - length) / 2)
+  length
 }
 
-// Returns how many repeats each half has in the whole row, or none if its minimums don't fit.
-fn usual_count(half: Split, middle: Sizing, total: Length) -> Length? {
-  claim if result is none { middle.minimum + 2 * shortest(half, 1) > total }
-  claim if result is some(count) { shortest(half, count) <= (total - middle.minimum) / 2 }
-  claim if result is some(count) { count == 1 or count * ideal_of(half.repeated) <= total }
-
-  longest = (total - middle.minimum) / 2
+// Returns what's left when both halves are as short as their steps allow, or none if that's below
+// the middle's minimum.
+fn largest_middle(half: Split, middle: Sizing, total: Length) -> Length? {
+  spec left = total - 2 * shortest_in_steps(half)
+  claim if result is some(length) {
+    length == left and left >= middle.minimum
+  } else {
+    left < middle.minimum
+  }
 
   // Each piece takes at least a unit. Ruling out a longer split keeps its sums inside an Int.
-  if half.before.size + half.repeated.size + half.after.size > longest { return none }
+  if half.before.size + half.repeated.size + half.after.size > total / 2 { return none }
 
-  spare = longest - written_minimum(half.before) - written_minimum(half.after)
-  if spare < written_minimum(half.repeated) { return none }
+  needed = minimum_of(half.before) + minimum_of(half.repeated) + minimum_of(half.after)
+  if total - 2 * needed < middle.minimum { none } else { total - 2 * needed }
+}
+
+// Returns how many repeats each half has in the whole row.
+fn usual_count(half: Split, middle: Sizing, total: Length) -> Length {
+  proved require middle.minimum + 2 * shortest(half, 1) <= total
+  claim shortest(half, result) <= (total - middle.minimum) / 2
+  claim result == 1 or result * ideal_of(half.repeated) <= total
+
   if half.repeated.is_empty() { return 1 }
 
+  longest = (total - middle.minimum) / 2
+  spare = longest - written_minimum(half.before) - written_minimum(half.after)
   room = total - middle.ideal - 2 * (ideal_of(half.before) + ideal_of(half.after))
   nearest = (room + ideal_of(half.repeated)) / (2 * ideal_of(half.repeated))
   nearest.clamp(1, spare / written_minimum(half.repeated))

@@ -44,7 +44,7 @@ pub fn row_size(split: Split, length: Length) -> Size? {
   unrepeated + nearest.clamp(1, spare / minimum_of(split.repeated)) * split.repeated.size
 }
 
-inline fn minimum_of(pieces: [Piece]) -> Int { pieces.sum(piece => piece.sizing.minimum) }
+pub inline fn minimum_of(pieces: [Piece]) -> Int { pieces.sum(piece => piece.sizing.minimum) }
 
 pub inline fn ideal_of(pieces: [Piece]) -> Int { pieces.sum(piece => piece.sizing.ideal) }
 

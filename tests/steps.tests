@@ -98,11 +98,10 @@ test "a stretchy middle is sized as if there were no steps" {
   expect stepped[stepped.size / 2] == plain[plain.size / 2]
 }
 
-test "a mirror is passed over if that middle leaves too little for the steps" {
-  // A Door of 12 would leave room for a Bay and a Filler on each side.
+test "that middle gives way if it leaves too little for the steps" {
   expect widths("mirror x (~1 Filler, ~10 Bay) around ~20 Door", 30) == [1, 7, 14, 7, 1]
   stepped = "mirror x (~1 Filler, ~10 step 8 Bay) around ~20 Door"
-  expect run_of(stepped, 30).outcome == :no_fit
+  expect widths(stepped, 30) == [1, 8, 12, 8, 1]
   expect widths(stepped, 42) == [3, 8, 20, 8, 3]
 }
 

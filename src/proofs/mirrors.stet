@@ -7,6 +7,11 @@ spec fn shortest(half: Split, count: Int) -> Int {
   least_written(half.before) + count * least_written(half.repeated) + least_written(half.after)
 }
 
+// The least that it can be with its steps.
+spec fn shortest_in_steps(half: Split) -> Int {
+  least(half.before) + least(half.repeated) + least(half.after)
+}
+
 spec fn least_written(pieces: [Piece]) -> Int {
   claim result >= pieces.size
 
@@ -22,7 +27,7 @@ proof fn steps_only_add(half: Split) {
 
 proof fn filled_half_is_long_enough(half: Split, length: Length) {
   require can_be_filled(half, length)
-  claim length >= shortest(half, 1)
+  claim length >= shortest_in_steps(half)
 
   filled_split_has_one_repeat(half, length)
 }
@@ -38,9 +43,11 @@ spec fn stands_for(row: [Sizing], half: Split, count: Int) -> Bool {
       == (any_stretch(half.before) or any_stretch(half.repeated) or any_stretch(half.after))
 }
 
-proof fn half_has_room(row: [Sizing], half: Split, count: Int, length: Int) {
-  require count >= 1 and stands_for(row, half, count) and is_fillable(row, length)
-  claim half.has_steps() or has_room(half, size_with(half, count), length)
+// With steps, a half has a stretchy piece, so one repeat fills any length from its least up.
+proof fn half_has_room(row: [Sizing], half: Split, count: Int, first: Int, length: Int) {
+  require count >= 1 and stands_for(row, half, count) and is_fillable(row, first)
+  require length == max(first, shortest_in_steps(half))
+  claim has_room(half, size_with(half, if half.has_steps() { 1 } else { count }), length)
 
   steps_only_add(half)
 }
