@@ -80,6 +80,14 @@ test "a step comes after a stretchy size and any min" {
     == "1:30 expected a label, which begins with a capital letter"
 }
 
+test "a min can't be over its size, though its step may round it up past that" {
+  expect mistake_in("part A -> split x (~9 min 10 {each("", "step 8")} A, ~1 A)")
+    == "1:23 min 10 is more than the size, ~9"
+  expect mistake_in("part A -> mirror x (1 A) around ~1 min 10 A")
+    == "1:36 min 10 is more than the size, ~1"
+  expect mistake_in("part A -> split x (~9 min 9 step 8 A, ~1 A)") == "none"
+}
+
 test "a fixed piece or a middle can't have a step" {
   expect mistake_in("part A -> split x (8 step 4 empty, ~1 empty)")
     == "1:22 only a stretchy piece can have a `step`"

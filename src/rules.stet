@@ -59,16 +59,18 @@ pub data Piece {
   snap: GuideId? = none,  // The guide that the piece's far end lines up with.
   mark: GuideId? = none,  // The guide that gets a new line at the piece's far end.
 }
-  where if step is some(grid) {
-    sizing.stretches and sizing.minimum == grid.written_minimum.round_up(grid.length)
-  }
+  // The minimum that's written is at most the size, though rounding it up may take it over.
+  where (step?.written_minimum else sizing.minimum) <= sizing.ideal,
+    if step is some(grid) {
+      sizing.stretches and sizing.minimum == grid.written_minimum.round_up(grid.length)
+    }
 
 // A piece with a step is a multiple of `length`. Its sizing has its minimum rounded up to one, or
 // rounding its share down could take it below that minimum, or to nothing.
 pub data Step { length: Length, written_minimum: Length }
 
 pub fn Piece.with_step(self, length: Length) -> Piece {
-  proved require @sizing.stretches and @sizing.minimum <= @sizing.ideal
+  proved require @sizing.stretches and @step is none
 
   Piece {
     ..self,
