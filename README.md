@@ -86,6 +86,13 @@ whole. `-> LABEL` gives the whole box to another rule.
 A part that `needs open front` is only placed where `open front` holds. Put the fallback in the rule
 that places it, as Bay does above. A rule with `detail 2` is only applied at level 2 or higher.
 
+These are refused as mistakes.
+- A `min` above its size, such as `~1 min 10 Wall`. Write `~10 min 10 Wall`.
+- A guide that's declared below a `snap` or `mark` that uses it. Unlike a `part`, it has to come first.
+- A guide that's `within 0`. Its distance has the same range as a size, from 1 to 2,000,000,000.
+- A name that isn't ASCII, such as `Étage` or `Tür`. Labels and guides' names have only ASCII letters,
+  digits and `_`. A comment can have any text.
+
 ## Guide lines
 A split sees your own lines, and those that earlier splits marked. A repeat comes once more or once
 fewer if that suits them better. Even if its cuts are all on lines already, it comes once more if
@@ -99,7 +106,8 @@ lead first.
 
 ## Steps
 A `step` makes a stretchy piece come in whole steps, as for a drilling grid or a wall of bricks. It
-also makes all of that piece's repeats in one split the same size, and `step 1` does only that.
+also makes all of that piece's repeats in one split the same size, and stops the piece from giving
+way to guide lines. Even `step 1` does both.
 
     part Run -> split x (~2 Filler, repeat(~26 min 20 step 8 Bay), ~2 Filler)
     part Filler, Bay
@@ -114,6 +122,11 @@ and with no step 2, 27, 27, 26, 27 and 2.
 
 So the brackets need a stretchy piece with no step, inside or outside the repeat. A step has the same
 range as a size, and a fixed piece or a mirror's middle can't have one.
+
+A cut only snaps if there's a stretchy piece with no step on each side of it, after the last cut that
+snapped. So `split x (repeat(~30 step 1 A snap g), ~2 B)` never snaps, and isn't reported as a
+mistake. To have such pieces follow lines, put one with no step in the repeat, as in
+`repeat(~30 step 1 A, ~2 B snap g)`.
 
 A step never takes a piece below its minimum, because the minimum is first rounded up to a whole
 number of steps. Above, `min 20 step 8` means at least 24. So a Run 50 wide has two bays of 24, one 49

@@ -52,6 +52,19 @@ test "a mistake is reported where it is" {
     == "1:33 a split has one `repeat`, so give this one a rule of its own"
 }
 
+test "a guide has to be declared above its uses, and reach at least 1" {
+  expect mistake_in("part A -> A {each("snap", "mark")} g  guide g within 1")
+    == "1:18 there's no `guide g` above this"
+  expect mistake_in("guide g within 0") == "1:16 expected a size from 1 to 2,000,000,000"
+}
+
+test "a name has to be ASCII" {
+  expect mistake_in("part Étage") == "1:6 expected a label, which begins with a capital letter"
+  expect mistake_in("part Tür") == "1:7 expected `part`, `guide` or `->`"
+  expect mistake_in("guide étage within 1") == "1:7 expected a guide's name"
+  expect mistake_in("guide Top_2 within 1  part Door_2  # Tür") == "none"
+}
+
 test "a mirror's axis has to be x" {
   expect mistake_in("part A -> mirror {each("y", "z", "xx", "(")} (~1 empty)")
     == "1:18 expected x, since a mirror swaps left and right"

@@ -33,9 +33,17 @@ test "a mirrored part takes its steps from the other end" {
   expect described(:x, [pieces[0], pieces[5]]) == "Filler* 103..111, Filler* 0..7"
 }
 
-test "a step of 1 just makes the repeats alike" {
+test "a step of 1 makes the repeats alike" {
   expect widths(bays("step 1"), 111) == [4, 26, 26, 26, 26, 3]
   expect widths(bays(""), 111) == [2, 27, 27, 26, 27, 2]
+}
+
+test "it also stops them from snapping, unless a piece with no step comes with them" {
+  lines = [32, 62, 92]
+  expect widths("split x (repeat(~30 A snap g), ~2 B)", 122, lines) == [32, 30, 30, 28, 2]
+  expect widths("split x (repeat(~30 step 1 A snap g), ~2 B)", 122, lines) == [30, 30, 30, 30, 2]
+  expect widths("split x (repeat(~30 step 1 A, ~2 B snap g))", 96, [33, 65])
+    == [30, 3, 30, 2, 30, 1]
 }
 
 test "it's the exact share that's rounded down, and not the nearest unit" {
