@@ -55,6 +55,7 @@ test "two equal buildings beside a lower one have the same floors" {
 }
 
 test "so they do whatever the two heights are" {
+  run_as_written()  // The test above has these rules damaged.
   first = each(80..301)
   for height in 80..=300 {
     buildings = side_by_side(:street, [(100, first), (100, height), (100, height)], 100, 0)

@@ -8,6 +8,7 @@ const rules = """
   part Row -> split x (repeat(~3 Block snap g mark g))
   part Wings -> mirror x (repeat(~3 Block snap g mark g)) around ~3 Wall mark g
   part Bricks -> split x (repeat(~5 step 2 Wall, ~2 Wall snap g mark g))
+  part Infill -> split x (repeat(~3 Wall snap g), ~5 Wall)
   part Block -> Window -> Wall
   part Window needs open front
   part Wall
@@ -44,6 +45,13 @@ fn main() {
   ])
 
   if rows[1].children.any(block => block.bounds.x.low % 3 != 0) { panic("a cut missed its line") }
+
+  infill = timed("a row of 300,000 pieces, whose usual count skips a line", [
+    Start { label: "Row", bounds: Bounds([0, 0, 0], [900_000, 1, 1]) },
+    Start { label: "Infill", bounds: Bounds([0, 1, 0], [900_000, 1, 1]) },
+  ])
+
+  if infill[1].children.size != 300_000 { panic("a line was skipped") }
 
   wings = timed("a mirror of 600,001 pieces", [
     Start { label: "Wings", bounds: Bounds([0, 0, 0], [1_800_004, 1, 1]) },
