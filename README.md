@@ -214,8 +214,8 @@ piece snaps to a guide. So if your users give the sizes, lower both limits to wh
 ## What the limits don't cover
 They count pieces, and not time or memory.
 - An alternative that has a false condition or can't fill its box counts nothing, so a long rule is
-  slow on many boxes. A million boxes that each pass over 1,000 alternatives take 5 to 10 seconds,
-  and so they do if those are mirrors, with or without steps or a stretchy middle.
+  slow on many boxes. A million boxes that each pass over 1,000 alternatives take 5 to 10 seconds.
+  That goes for mirrors too, with or without steps or a stretchy middle.
 - A piece counts once, however long it takes to place. Lines marked at 20,000 different levels of
   detail take about 12 seconds, and 160,000 long rods that cross at random take 3. Asking about
   one face of each of 80,000 plates, in L shapes that nest inside each other, takes 2 minutes.
@@ -242,7 +242,7 @@ limits succeeds.
   - A condition is false. `open` and `hidden` are about the part's own faces, however it's turned or
     mirrored.
   - No repeat count and sizes would fill the box, with equal halves if it's a mirror. So a mirror
-    with a stretchy middle fits every box that its minimums fit, in whole steps.
+    with a stretchy middle is never passed over for its sizes if its minimums, in whole steps, fit.
   - A piece needs a face that would be hidden where the package puts it. Other sizes aren't tried.
 - **A part is `:no_fit` only if every alternative is passed over,** and `:coarse` only if its rule is
   for more detail.
