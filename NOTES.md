@@ -1,11 +1,5 @@
 # Notes
 
-## Open questions about the spec
-- **If two guides have a line in the same place, does a cut on one meet the other too?** It only
-  matters when one more repeat has to meet every line that the usual count met. I took it that a cut
-  meets just the line of the guide that it snaps to, so the usual count stays. The alternative is to
-  compare places alone, which would add the repeat.
-
 ## Rules that must always hold
 1. The pieces of a split fill their parent exactly, with no gaps or overlaps.
 2. An alternative is chosen only if its minimum sizes fit. No piece is smaller than its minimum, and
@@ -72,7 +66,8 @@ A mirror is a split, so the rules about splits and parts cover mirrors and mirro
   2. If the usual count has no free cut, it's used.
   3. If it puts every free cut on a line, one more is tried too, if that can fill the box. That's
      used if all of its free cuts land on lines, and they meet every line that the usual count's met,
-     and at least one more. If not, the usual count is used.
+     and at least one more. If not, the usual count is used. A cut meets only the line of the guide
+     that it snaps to, even if another guide has a line in the same place.
   4. Otherwise one fewer (if that's at least 1) and one more are tried too, if they can fill the box.
   5. A count scores 1 for each free cut that lands on a line, and -1 for each that a minimum keeps
      off a line in reach. A line at an end of the box, or outside it, counts for nothing.
