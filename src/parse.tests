@@ -122,6 +122,15 @@ test "brackets with a step need a stretchy piece with none, or their first step 
     == "1:{column} these brackets need a stretchy piece with no `step`, to take the rest"
 }
 
+test "of two mistakes, the one that's known first is reported" {
+  expect mistake_in("part A -> split x (~8 step 4 A snap g)")
+    == "1:37 there's no `guide g` above this"
+  expect mistake_in("part A -> split x (~8 step 4 B)")
+    == "1:23 these brackets need a stretchy piece with no `step`, to take the rest"
+  expect mistake_in("part A -> B part c")
+    == "1:18 expected a label, which begins with a capital letter"
+}
+
 test "that piece may be inside or outside the repeat" {
   pieces = each(
     "~1 A, repeat(~8 step 4 A)",
