@@ -18,7 +18,6 @@ import ./parse { Grammar, guide_id, rule_id }
 import ./promises {
   is_clear_of, is_clear_within, minimum_sizes_fit, needed_faces_are_open, sizes_fit,
 }
-import ./sizing { allows }
 import ./rules {
   is_child_count, child_at, children_are_linked, Alternative, Condition, Detail, GuideId, Rule,
   RuleId, empty_rule,

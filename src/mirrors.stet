@@ -5,10 +5,10 @@ part proofs/mirrors
 
 import ./geometry { Length }
 import ./rows {
-  any_stretch, can_be_filled, filled_split_has_one_repeat, has_room, ideal_of, is_row_of, least,
-  minimum_of, row_size,
+  any_stretch, can_be_filled, filled_split_has_one_repeat, has_room, ideal_of, is_row_of,
+  nearest_count, row_size,
 }
-import ./rules { Alternative, Piece, Split, child_at, is_child_count, originals_in }
+import ./rules { Alternative, Piece, Split, child_at, is_child_count, least_in_steps, originals_in }
 import ./sizing { Sizing, allows, filled_row_is_fillable, fills, is_fillable, share_out }
 
 // Returns the length that the pieces in the brackets have to fill, or none if there's no such
@@ -24,7 +24,7 @@ pub inline fn row_length(alternative: Alternative, total: Length) -> Length? {
       result is some(length) and row_size(alternative.split, length) is not none
     }
   } by {
-    filled_half_is_long_enough(alternative.split, other)
+    filled_split_has_one_repeat(alternative.split, other)
   }
 
   match alternative.symmetry {
@@ -42,7 +42,7 @@ fn half_of(length: Int) -> Length? {
 // A stretchy middle takes its share of the whole row, and the unit that the halves can't share.
 // That row is sized as if it had no steps, so the middle gives way if they need more.
 fn middle_length(half: Split, middle: Sizing, total: Length) -> Length? {
-  claim if result is none { middle.minimum + 2 * shortest_in_steps(half) > total }
+  claim if result is none { middle.minimum + 2 * half.shortest_in_steps > total }
   claim if result is some(length) { allows(middle, length) }
   claim if middle.stretches and result is some(length) {
     (total - length) % 2 == 0 and any size: Int { has_room(half, size, (total - length) / 2) }
@@ -50,9 +50,11 @@ fn middle_length(half: Split, middle: Sizing, total: Length) -> Length? {
 
   if not middle.stretches { return middle.minimum }
 
-  largest = try largest_middle(half, middle, total)
+  if half.shortest_in_steps > (total - middle.minimum).floor_div(2) { return none }
+
+  largest = total - 2 * Int(half.shortest_in_steps)
   proof steps_only_add(half)
-  count = usual_count(half, middle, total)
+  count = count_for_sizing_middle(half, middle, total)
   side = condensed(half, count)
   shares = try share_out(side + [middle] + side.reversed(), total)
   share = shares[side.size]
@@ -62,50 +64,31 @@ fn middle_length(half: Split, middle: Sizing, total: Length) -> Length? {
   length
 }
 
-// Returns what's left when both halves are as short as their steps allow, or none if that's below
-// the middle's minimum.
-fn largest_middle(half: Split, middle: Sizing, total: Length) -> Length? {
-  spec left = total - 2 * shortest_in_steps(half)
-  claim if result is some(length) {
-    length == left and left >= middle.minimum
-  } else {
-    left < middle.minimum
-  }
-
-  // Each piece takes at least a unit. Ruling out a longer split keeps its sums inside an Int.
-  if half.before.size + half.repeated.size + half.after.size > total / 2 { return none }
-
-  needed = minimum_of(half.before) + minimum_of(half.repeated) + minimum_of(half.after)
-  if total - 2 * needed < middle.minimum { none } else { total - 2 * needed }
-}
-
-// Returns how many repeats each half has in the whole row.
-fn usual_count(half: Split, middle: Sizing, total: Length) -> Length {
-  proved require middle.minimum + 2 * shortest(half, 1) <= total
-  claim shortest(half, result) <= (total - middle.minimum) / 2
+// Returns how many repeats each half has in the row that sizes the middle. That row is then
+// dropped, and the first half gets a count of its own.
+fn count_for_sizing_middle(half: Split, middle: Sizing, total: Length) -> Length {
+  proved require middle.minimum + 2 * shortest_as_written(half, 1) <= total
+  claim shortest_as_written(half, result) <= (total - middle.minimum) / 2
   claim result == 1 or result * ideal_of(half.repeated) <= total
 
   if half.repeated.is_empty() { return 1 }
 
   longest = (total - middle.minimum) / 2
-  spare = longest - written_minimum(half.before) - written_minimum(half.after)
+  spare = longest - minimum_as_written(half.before) - minimum_as_written(half.after)
   room = total - middle.ideal - 2 * (ideal_of(half.before) + ideal_of(half.after))
-  nearest = (room + ideal_of(half.repeated)) / (2 * ideal_of(half.repeated))
-  nearest.clamp(1, spare / written_minimum(half.repeated))
+  nearest_count(room, 2 * ideal_of(half.repeated), most: spare / minimum_as_written(half.repeated))
 }
 
-inline fn written_minimum(pieces: [Piece]) -> Int {
-  pieces.sum(piece => piece.sizing_without_step().minimum)
-}
+inline fn minimum_as_written(pieces: [Piece]) -> Int { pieces.sum(piece => piece.sizing.minimum) }
 
 // Returns a half with one long piece in place of each repeated piece's copies, which leaves the
 // middle the same share. Writing them out could use up memory before `max_parts` is tested.
 fn condensed(half: Split, count: Length) -> List<Sizing> {
   claim stands_for(result, half, count)
 
-  half.before.map(piece => piece.sizing_without_step())
-    + half.repeated.map(piece => times(piece.sizing_without_step(), count))
-    + half.after.map(piece => piece.sizing_without_step())
+  half.before.map(piece => piece.sizing)
+    + half.repeated.map(piece => times(piece.sizing, count))
+    + half.after.map(piece => piece.sizing)
 }
 
 fn times(sizing: Sizing, count: Length) -> Sizing {
@@ -152,7 +135,7 @@ pub spec fn are_child_lengths(alternative: Alternative, lengths: [Length], total
     and lengths.sum() == total
     and every i in 0..lengths.size {
       child_at(alternative, lengths.size, i) is some(piece)
-        and allows(piece.sizing, lengths[i])
+        and piece.allows(lengths[i])
         and (alternative.symmetry is :plain or lengths[i] == lengths[lengths.size - 1 - i])
     }
 }

@@ -163,7 +163,7 @@ fn Parser.alternative(edit self) -> Alternative {
     @mirror()
   } else {
     // Giving a box another label is a split into one piece.
-    Alternative { split: Split { toward: :right, before: [@piece_of(stretchy(1))] } }
+    Alternative { split: Split(:right, [@piece_of(stretchy(1))]) }
   }
 
   while @eat(if alternative.conditions.is_empty() { "if" } else { "and" }) {
@@ -256,7 +256,7 @@ fn Parser.split(edit self, toward: Face) -> Split {
     )
   }
 
-  Split { toward, before, repeated, after }
+  Split(toward, before, repeated, after)
 }
 
 fn Parser.add_item(edit self, edit brackets: Brackets) {
@@ -308,7 +308,7 @@ fn Parser.piece(edit self, edit first_step: Size?) -> Piece {
 
   if first_step is none { first_step = at }
   step = @length()
-  @piece_of(sizing).with_step(step)
+  Piece { ..@piece_of(sizing), step }
 }
 
 fn Parser.sizing(edit self) -> Sizing {

@@ -87,7 +87,7 @@ test "a middle can't repeat or snap, and only a mirror has one" {
 test "a step comes after a stretchy size and any min" {
   grammar = Grammar.parse("part A -> split x (~26 min 20 step 8 A, ~3 step 2000000000 A, ~2 A)")
   pieces = grammar.rules[1].alternatives.value[0].split.before
-  expect pieces.map(piece => (piece.sizing_without_step(), piece.step?.length))
+  expect pieces.map(piece => (piece.sizing, piece.step))
     == [(stretchy(26, 20), some(8)), (stretchy(3), some(2_000_000_000)), (stretchy(2), none)]
   expect mistake_in("part A -> split x (~8 step 4 min 2 A, ~1 A)")
     == "1:30 expected a label, which begins with a capital letter"

@@ -4,7 +4,6 @@ import ./choices { site_of }
 import ./geometry { Bounds, Face, is_against, outer_axis }
 import ./parse { Grammar }
 import ./rules { Alternative, Condition, Rule, child_at, is_child_count }
-import ./sizing { allows }
 import ./tree { Part }
 
 pub spec fn minimum_sizes_fit(grammar: Grammar, trees: [Part]) -> Bool {
@@ -37,7 +36,7 @@ spec fn has_pieces_of(part: Part, chosen: Alternative, toward: Face) -> Bool {
     and every i, child in part.children {
       child_at(chosen, part.children.size, i) is some(piece)
         and child.rule == piece.rule
-        and allows(piece.sizing, child.bounds.length(toward.axis))
+        and piece.allows(child.bounds.length(toward.axis))
     }
 }
 

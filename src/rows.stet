@@ -4,7 +4,7 @@ part proofs/rows
 
 import ./geometry { Length, max_coordinate }
 import ./guides { Guides, Line, Offset, Search, Track, same_lines_give_same_answer, seen_at }
-import ./rules { GuideId, Piece, Split, is_row_size, piece_at }
+import ./rules { GuideId, Piece, Split, is_row_size, least_in_steps, minimum_in_steps, piece_at }
 import ./sizing {
   Rate, Sizing, allows, filled_row_is_fillable, fills, fixed, is_fillable, rate_of, share_out,
 }
@@ -25,26 +25,29 @@ pub fn row_size(split: Split, length: Length) -> Size? {
     }
   }
 
-  // Each piece takes at least a unit. Ruling out a longer split keeps its sums inside an Int.
+  if split.shortest_in_steps > length { return none }
+
+  spare = length - Int(split.shortest_in_steps)
   unrepeated = split.before.size + split.after.size
-  if unrepeated + split.repeated.size > length { return none }
-
-  spare = length - minimum_of(split.before) - minimum_of(split.after)
-  if spare < minimum_of(split.repeated) { return none }
-
   can_stretch = stretches(split.before) or stretches(split.repeated) or stretches(split.after)
   if split.repeated.is_empty() {
     return if can_stretch or spare == 0 { unrepeated } else { none }
   }
 
-  if not can_stretch and spare % minimum_of(split.repeated) != 0 { return none }
+  // Fixed pieces have just their ideal lengths, so their repeats have to come out exactly.
+  if not can_stretch and spare % ideal_of(split.repeated) != 0 { return none }
 
   room = length - ideal_of(split.before) - ideal_of(split.after)
-  nearest = (room + ideal_of(split.repeated) / 2) / ideal_of(split.repeated)
-  unrepeated + nearest.clamp(1, spare / minimum_of(split.repeated)) * split.repeated.size
+  most = 1 + spare / Int(minimum_in_steps(split.repeated))
+  count = nearest_count(room, ideal_of(split.repeated), most)
+  unrepeated + count * split.repeated.size
 }
 
-pub inline fn minimum_of(pieces: [Piece]) -> Int { pieces.sum(piece => piece.sizing.minimum) }
+// Returns how many groups of this ideal length come nearest to filling the room, from 1 to `most`.
+// Of two counts that are as near, it's the larger.
+pub inline fn nearest_count(room: Int, ideal: Int, most: Int) -> Int {
+  ((room + ideal / 2) / ideal).clamp(1, most)
+}
 
 pub inline fn ideal_of(pieces: [Piece]) -> Int { pieces.sum(piece => piece.sizing.ideal) }
 
@@ -88,7 +91,7 @@ pub fn lay_out(
 // The lengths add up to the total, and each is one that its piece of the split allows.
 pub spec fn is_row_of(split: Split, lengths: [Length], total: Int) -> Bool {
   is_row_size(split, lengths.size) and lengths.sum() == total and every i in 0..lengths.size {
-    piece_at(split, lengths.size, i) is some(piece) and allows(piece.sizing, lengths[i])
+    piece_at(split, lengths.size, i) is some(piece) and piece.allows(lengths[i])
   }
 }
 
@@ -97,7 +100,7 @@ pub spec fn keeps_steps(split: Split, lengths: [Length]) -> Bool {
   opaque
   every i in 0..lengths.size {
     if piece_at(split, lengths.size, i) is some(piece) and piece.step is some(step) {
-      lengths[i] % step.length == 0 and every j in 0..lengths.size {
+      lengths[i] % step == 0 and every j in 0..lengths.size {
         if piece_at(split, lengths.size, j) == some(piece) { lengths[j] == lengths[i] }
       }
     }
@@ -240,24 +243,23 @@ fn with_steps_fixed(split: Split, size: Size, length: Length) -> List<Sizing>? {
 
   rate = try rate_of(row, length)
   prove every at in 0..size { rate.share_of(row[at]) <= length }
-  stepped = List.filled_by(size, at => sizing_at_rate(split.piece(size, at), rate))
+  stepped = List.filled_by(size, at => sizing_at_rate(row[at], split.piece(size, at).step, rate))
   proof steps_leave_room(split, row, stepped, rate, length)
   stepped
 }
 
-fn sizing_at_rate(piece: Piece, rate: Rate) -> Sizing {
-  require rate.share_of(piece.sizing) <= 2 * max_coordinate
-  claim is_fixed_in_steps(piece, result) and result.minimum <= rate.share_of(piece.sizing)
+fn sizing_at_rate(sizing: Sizing, step: Length?, rate: Rate) -> Sizing {
+  require rate.share_of(sizing) <= 2 * max_coordinate
 
-  step = piece.step?.length else return piece.sizing
-  fixed(rate.share_of(piece.sizing) / step * step)
+  length = step else return sizing
+  fixed(rate.share_of(sizing) / length * length)
 }
 
 fn written_out(split: Split, size: Size) -> List<Sizing> {
   proved require is_row_size(split, size)
   claim result.size == size and is_written_out(split, result)
 
-  List.filled_by(size, at => split.piece(size, at).sizing)
+  List.filled_by(size, at => split.piece(size, at).sizing_in_steps())
 }
 
 fn section(sizings: [Sizing], length: Length) -> List<Length> {

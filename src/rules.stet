@@ -2,7 +2,7 @@
 // the box that they're applied to, however it's turned or mirrored.
 
 import ./geometry { Axis, Face, Facing, Length }
-import ./sizing { Sizing }
+import ./sizing { Sizing, allows }
 
 // A position in a grammar's list of rules.
 pub type RuleId = Size
@@ -42,45 +42,75 @@ pub type Condition = at_least(Axis, Length) | open(Face) | hidden(Face)
 
 // The pieces are laid out in order, toward a face of the box. Those in `repeated` come at least
 // once.
-pub data Split {
-  toward: Face,
-  before: List<Piece> = [],
-  repeated: List<Piece> = [],
-  after: List<Piece> = [],
+pub type Split {
+  pub readonly toward: Face,
+  pub readonly before: List<Piece>,
+  pub readonly repeated: List<Piece>,
+  pub readonly after: List<Piece>,
+  // Its length with one repeat, and each piece at its minimum in whole steps. Every box that tries
+  // the split asks for this, so it's added up just once.
+  pub readonly shortest_in_steps: i128,
 }
   // Some piece has to take what the steps leave over.
   where any_gives_way(before, repeated, after) or not any_has_step(before, repeated, after)
+  claim @shortest_in_steps
+    == least_in_steps(@before) + least_in_steps(@repeated) + least_in_steps(@after)
+
+pub fn Split.new(
+  toward: Face,
+  take before: List<Piece>,
+  take repeated: List<Piece> = [],
+  take after: List<Piece> = [],
+) -> Split {
+  proved require any_gives_way(before, repeated, after) or not any_has_step(before, repeated, after)
+
+  shortest_in_steps =
+    minimum_in_steps(before) + minimum_in_steps(repeated) + minimum_in_steps(after)
+  Split { toward, before, repeated, after, shortest_in_steps }
+}
+
+// A text may have any number of pieces, so their sum can be too much for an Int.
+pub fn minimum_in_steps(pieces: [Piece]) -> i128 {
+  claim result == least_in_steps(pieces)
+
+  pieces.sum(piece => i128(piece.sizing_in_steps().minimum))
+}
+
+pub spec fn least_in_steps(pieces: [Piece]) -> Int {
+  claim result >= pieces.size
+
+  pieces.sum(piece => piece.least_in_steps())
+}
 
 pub data Piece {
-  sizing: Sizing,
-  step: Step? = none,
+  sizing: Sizing,        // As it's written, without regard to any step.
+  step: Length? = none,  // What the piece's length has to be a multiple of.
   rule: RuleId,
   facing: Facing = :front,
   snap: GuideId? = none,  // The guide that the piece's far end lines up with.
   mark: GuideId? = none,  // The guide that gets a new line at the piece's far end.
-}
-  // The minimum that's written is at most the size, though rounding it up may take it over.
-  where (step?.written_minimum else sizing.minimum) <= sizing.ideal,
-    if step is some(grid) {
-      sizing.stretches and sizing.minimum == grid.written_minimum.round_up(grid.length)
-    }
+} where sizing.minimum <= sizing.ideal, sizing.stretches or step is none
 
-// A piece with a step is a multiple of `length`. Its sizing has its minimum rounded up to one, or
+// Returns the piece's sizing, with its minimum rounded up to a whole number of steps. Otherwise
 // rounding its share down could take it below that minimum, or to nothing.
-pub data Step { length: Length, written_minimum: Length }
+pub fn Piece.sizing_in_steps(self) -> Sizing {
+  claim result.minimum == @least_in_steps()
 
-pub fn Piece.with_step(self, length: Length) -> Piece {
-  proved require @sizing.stretches and @step is none
-
-  Piece {
-    ..self,
-    sizing: Sizing { ..@sizing, minimum: @sizing.minimum.round_up(length) },
-    step: Step { length, written_minimum: @sizing.minimum },
-  }
+  step = @step else return @sizing
+  Sizing { ..@sizing, minimum: @sizing.minimum.round_up(step) }
 }
 
-pub fn Piece.sizing_without_step(self) -> Sizing {
-  Sizing { ..@sizing, minimum: @step?.written_minimum else @sizing.minimum }
+// The first whole number of steps that's at least the minimum as it's written.
+pub spec fn Piece.least_in_steps(self) -> Int {
+  claim @sizing.minimum <= result < @sizing.minimum + (@step else 1)
+
+  step = @step else return @sizing.minimum
+  @sizing.minimum.ceil_div(step) * step
+}
+
+// A fixed piece has just its size, and a stretchy one at least its minimum in whole steps.
+pub spec fn Piece.allows(self, length: Int) -> Bool {
+  allows(@sizing, length) and length >= @least_in_steps()
 }
 
 // Whether the piece can take any length from its minimum up.

@@ -27,7 +27,7 @@ spec fn are_in_steps(chosen: Alternative, lengths: [Length]) -> Bool {
   opaque
   every i in 0..lengths.size {
     if child_at(chosen, lengths.size, i) is some(piece) and piece.step is some(step) {
-      lengths[i] % step.length == 0 and every j in 0..lengths.size {
+      lengths[i] % step == 0 and every j in 0..lengths.size {
         if child_at(chosen, lengths.size, j) == some(piece) { lengths[j] == lengths[i] }
       }
     }

@@ -11,7 +11,7 @@ spec fn Plan.is_for(self, alternative: Alternative, site: Site, level: Detail) -
     and every i, placed in @pieces {
       child_at(alternative, @pieces.size, i) is some(piece)
         and placed.rule == piece.rule
-        and allows(piece.sizing, placed.bounds.length(@toward.axis))
+        and piece.allows(placed.bounds.length(@toward.axis))
     }
 }
 

@@ -3,33 +3,23 @@
 part of mirrors
 
 // The least that a half can be, with this many repeats and no steps.
-spec fn shortest(half: Split, count: Int) -> Int {
-  least_written(half.before) + count * least_written(half.repeated) + least_written(half.after)
+spec fn shortest_as_written(half: Split, count: Int) -> Int {
+  least_as_written(half.before)
+    + count * least_as_written(half.repeated)
+    + least_as_written(half.after)
 }
 
-// The least that it can be with its steps.
-spec fn shortest_in_steps(half: Split) -> Int {
-  least(half.before) + least(half.repeated) + least(half.after)
-}
-
-spec fn least_written(pieces: [Piece]) -> Int {
+spec fn least_as_written(pieces: [Piece]) -> Int {
   claim result >= pieces.size
 
-  pieces.sum(piece => piece.sizing_without_step().minimum)
+  pieces.sum(piece => piece.sizing.minimum)
 }
 
 proof fn steps_only_add(half: Split) {
   claim every pieces in [half.before, half.repeated, half.after] {
-    least_written(pieces) <= least(pieces)
-      and (half.has_steps() or least_written(pieces) == least(pieces))
+    least_as_written(pieces) <= least_in_steps(pieces)
+      and (half.has_steps() or least_as_written(pieces) == least_in_steps(pieces))
   }
-}
-
-proof fn filled_half_is_long_enough(half: Split, length: Length) {
-  require can_be_filled(half, length)
-  claim length >= shortest_in_steps(half)
-
-  filled_split_has_one_repeat(half, length)
 }
 
 spec fn size_with(half: Split, count: Int) -> Int {
@@ -38,7 +28,7 @@ spec fn size_with(half: Split, count: Int) -> Int {
 
 // The row needs as much as the half does with this many repeats, and stretches if the half does.
 spec fn stands_for(row: [Sizing], half: Split, count: Int) -> Bool {
-  row.sum(piece => piece.minimum) == shortest(half, count)
+  row.sum(piece => piece.minimum) == shortest_as_written(half, count)
     and row.any(piece => piece.stretches)
       == (any_stretch(half.before) or any_stretch(half.repeated) or any_stretch(half.after))
 }
@@ -46,7 +36,7 @@ spec fn stands_for(row: [Sizing], half: Split, count: Int) -> Bool {
 // With steps, a half has a stretchy piece, so one repeat fills any length from its least up.
 proof fn half_has_room(row: [Sizing], half: Split, count: Int, first: Int, length: Int) {
   require count >= 1 and stands_for(row, half, count) and is_fillable(row, first)
-  require length == max(first, shortest_in_steps(half))
+  require length == max(first, half.shortest_in_steps)
   claim has_room(half, size_with(half, if half.has_steps() { 1 } else { count }), length)
 
   steps_only_add(half)

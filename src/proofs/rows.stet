@@ -4,16 +4,11 @@ part of rows
 
 // The split can fill the length, as a row of `size` pieces.
 pub spec fn has_room(split: Split, size: Int, length: Int) -> Bool {
-  needed =
-    least(split.before) + least(split.after) + repeats_in(split, size) * least(split.repeated)
+  needed = least_in_steps(split.before)
+    + least_in_steps(split.after)
+    + repeats_in(split, size) * least_in_steps(split.repeated)
   can_stretch = any_stretch(split.before) or any_stretch(split.repeated) or any_stretch(split.after)
   is_row_size(split, size) and (needed == length or (needed < length and can_stretch))
-}
-
-pub spec fn least(pieces: [Piece]) -> Int {
-  claim result >= pieces.size
-
-  pieces.sum(piece => piece.sizing.minimum)
 }
 
 pub spec fn any_stretch(pieces: [Piece]) -> Bool { pieces.any(piece => piece.sizing.stretches) }
@@ -25,7 +20,7 @@ spec fn repeats_in(split: Split, size: Int) -> Int {
 
 spec fn is_written_out(split: Split, row: [Sizing]) -> Bool {
   is_row_size(split, row.size) and every i in 0..row.size {
-    piece_at(split, row.size, i) is some(piece) and row[i] == piece.sizing
+    piece_at(split, row.size, i) is some(piece) and row[i] == piece.sizing_in_steps()
   }
 }
 
@@ -42,9 +37,12 @@ proof fn room_is_as_written_out(split: Split, row: [Sizing], length: Int) {
 
 proof fn copies_add_up(group: [Piece], row: [Sizing], copies: Int) {
   require copies >= 0 and row.size == copies * group.size
-  require every i in 0..row.size { group.size > 0 and row[i] == group[i % group.size].sizing }
+  require every i in 0..row.size {
+    group.size > 0 and row[i] == group[i % group.size].sizing_in_steps()
+  }
+
   decreases copies
-  claim row.sum(piece => piece.minimum) == copies * least(group)
+  claim row.sum(piece => piece.minimum) == copies * least_in_steps(group)
   claim row.any(piece => piece.stretches) == (copies > 0 and any_stretch(group))
 
   if copies > 0 { copies_add_up(group, row[group.size..], copies - 1) }
@@ -62,7 +60,7 @@ proof fn any_row_has_room(split: Split, lengths: [Length], length: Int) {
 
 pub proof fn filled_split_has_one_repeat(split: Split, length: Int) {
   require can_be_filled(split, length)
-  claim length >= least(split.before) + least(split.repeated) + least(split.after)
+  claim length >= split.shortest_in_steps
 
   prove every lengths: List<Length> {
     if is_row_of(split, lengths, length) { has_room(split, lengths.size, length) }
@@ -72,7 +70,8 @@ pub proof fn filled_split_has_one_repeat(split: Split, length: Int) {
 }
 
 spec fn sizing_at(split: Split, size: Int, at: Int) -> Sizing {
-  piece_at(split, size, at)?.sizing else Sizing { minimum: 1, ideal: 1, stretches: false }
+  piece_at(split, size, at)?.sizing_in_steps()
+    else Sizing { minimum: 1, ideal: 1, stretches: false }
 }
 
 // The row's lengths when no cut snaps.
@@ -85,9 +84,7 @@ pub spec fn is_unguided(split: Split, size: Size, length: Length, lengths: [Leng
 
 spec fn is_fixed_in_steps(piece: Piece, sizing: Sizing) -> Bool {
   step = piece.step else return sizing == piece.sizing
-  not sizing.stretches
-    and sizing.minimum >= piece.sizing.minimum
-    and sizing.minimum % step.length == 0
+  not sizing.stretches and sizing.minimum >= piece.least_in_steps() and sizing.minimum % step == 0
 }
 
 spec fn has_steps_fixed(split: Split, row: [Sizing]) -> Bool {
