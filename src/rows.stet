@@ -3,11 +3,12 @@
 part proofs/rows
 
 import ./geometry { Length, max_coordinate }
-import ./guides { Guides, Line, Offset, Search, Track, same_lines_give_same_answer, seen_at }
-import ./rules { GuideId, Piece, Split, is_row_size, least_in_steps, minimum_in_steps, piece_at }
+import ./guides { Guides, Line, Track, seen_at }
+import ./rules { Piece, Split, is_row_size, least_in_steps, minimum_in_steps, piece_at }
 import ./sizing {
   Rate, Sizing, allows, filled_row_is_fillable, fills, fixed, is_fillable, rate_of, share_out,
 }
+import ./snapping { FreeCuts, look_alike, share_between, snap_cuts, snapped_alike }
 
 // Returns how many pieces the split has at this length, or none if it can't fill that length. The
 // repeated pieces come as many times as is nearest to their ideal sizes, if their minimums allow.
@@ -72,17 +73,17 @@ pub fn lay_out(
   if split.repeated.is_empty() { return best.lengths }
 
   // Its cuts are all on lines, but it may have skipped a line between them.
-  if best.is_lined_up {
-    if best.met.is_empty() { return best.lengths }
+  if best.cuts.are_all_on_lines() {
+    if best.cuts.is_empty() { return best.lengths }
     more =
       line_up(split, size + split.repeated.size, length, guides, track) else return best.lengths
-    return if more.fills_in(best) { more.lengths } else { best.lengths }
+    return if more.cuts.fill_in(best.cuts) { more.lengths } else { best.lengths }
   }
 
   for other_size in [size - split.repeated.size, size + split.repeated.size] {
     if other_size <= split.before.size + split.after.size { continue }
     other = line_up(split, other_size, length, guides, track) else continue
-    if other.beats(best) { best = other }
+    if other.cuts.beat(best.cuts) { best = other }
   }
 
   best.lengths
@@ -131,42 +132,10 @@ pub spec fn is_layout(
     }
 }
 
-data Row {
-  lengths: List<Length> = [],
-  // Whether each cut that should snap, and is free to move, is on a line.
-  is_lined_up: Bool = true,
-  // Such a cut scores 1 if it's on a line, and -1 if a minimum size keeps it off one that's in
-  // reach.
-  score: Int = 0,
-  // The lines that such cuts are on, in order.
-  met: List<(GuideId, Offset)> = [],
-}
+// One count's lengths, and how its cuts met the guide lines.
+data Row { lengths: List<Length>, cuts: FreeCuts }
 
-// Whether this row suits the lines better than one that was tried before it.
-fn Row.beats(self, earlier: Row) -> Bool {
-  @score > 0 and (@score, @is_lined_up) > (earlier.score, earlier.is_lined_up)
-}
-
-// Whether this row has no stray cut, and meets all of the usual row's lines and more.
-fn Row.fills_in(self, usual: Row) -> Bool {
-  claim if result {
-    @is_lined_up and every line in usual.met { @met.has(line) }
-  }
-
-  if not @is_lined_up or @met.size <= usual.met.size { return false }
-
-  var found = 0
-  for line in @met {
-    invariant 0 <= found <= usual.met.size and every i in 0..found { @met.has(usual.met[i]) }
-
-    if found < usual.met.size and usual.met[found] == line { found += 1 }
-  }
-
-  found == usual.met.size
-}
-
-// Each cut that snaps ends a section of the row, and each section is shared out by itself. So the
-// pieces on both sides of a cut give way together.
+// Lays out a row of just `size` pieces, or returns none if they can't fill the length.
 fn line_up(split: Split, size: Size, length: Length, guides: Guides, track: Track) -> Row? {
   proved require is_row_size(split, size) and split.uses_guides_below(guides.reaches.size)
   claim (result is not none) == has_room(split, size, length)
@@ -175,57 +144,22 @@ fn line_up(split: Split, size: Size, length: Length, guides: Guides, track: Trac
   }
 
   claim if split.never_snaps() and result is some(row) {
-    row.is_lined_up and row.met.is_empty() and is_unguided(split, size, length, row.lengths)
+    row.cuts.is_empty() and is_unguided(split, size, length, row.lengths)
   }
 
   claim never panics
 
   sizings = try with_steps_fixed(split, size, length)
   unguided = try share_out(sizings, length)
-
-  var row = Row {}, placed = 0, cut = 0
-  var behind = Demand {}, ahead = Demand.of(sizings)
-  for at, sizing in sizings {
-    invariant row.lengths.size <= at and fills(sizings[..row.lengths.size], row.lengths, placed)
-    invariant cut == unguided[..at].sum() and -at <= row.score <= at
-    invariant behind.is_of(sizings[row.lengths.size..at]) and ahead.is_of(sizings[at..])
-    invariant is_fillable(sizings[row.lengths.size..], length - placed)
-    invariant if split.never_snaps() { placed == 0 and row.is_lined_up and row.met.is_empty() }
-
-    // Nothing here can overflow, since it's all within the row's length.
-    prove unguided[..at + 1].sum() <= length
-    prove 0 <= behind.minimum and 0 <= ahead.minimum and 0 <= placed
-    prove placed + behind.minimum + ahead.minimum <= length
-    prove sizing.minimum <= ahead.minimum
-
-    cut += unguided[at]
-    behind.count_in(sizing, 1)
-    ahead.count_in(sizing, -1)
-    guide = split.piece(size, at).snap else continue
-    if behind.stretchy_count == 0 or ahead.stretchy_count == 0 { continue }
-
-    prove behind.is_of(sizings[row.lengths.size..at + 1]) and ahead.is_of(sizings[at + 1..])
-    prove sizings[row.lengths.size..at + 1].any(each => each.stretches)
-    prove sizings[at + 1..].any(each => each.stretches)
-    (first, last) = (placed + behind.minimum, length - ahead.minimum)
-    line = guides.nearest(Search { guide, track, cut, first, last }) else {
-      row.is_lined_up = false
-      anywhere = Search { guide, track, cut, first: 1, last: length - 1 }
-      if guides.nearest(anywhere) is not none { row.score -= 1 }
-      continue
-    }
-
-    row.lengths.append(section(sizings[row.lengths.size..at + 1], line - placed))
-    row.score += 1
-    row.met.push((guide, line))
-    (placed, behind) = (line, Demand {})
+  cuts = snap_cuts(split, sizings, unguided, length, guides, track)
+  lengths = if cuts.snapped.is_empty() {
+    unguided
+  } else {
+    share_between(cuts.snapped, sizings, length)
   }
 
-  proof filling_keeps_steps(split, sizings, unguided, length)
-  if placed == 0 { return Row { ..row, lengths: unguided } }
-  row.lengths.append(section(sizings[row.lengths.size..], length - placed))
-  proof filling_keeps_steps(split, sizings, row.lengths, length)
-  row
+  proof filling_keeps_steps(split, sizings, lengths, length)
+  Row { lengths, cuts }
 }
 
 // Returns the row with each piece that has a step as a fixed one, or none if there's no room for
@@ -260,31 +194,4 @@ fn written_out(split: Split, size: Size) -> List<Sizing> {
   claim result.size == size and is_written_out(split, result)
 
   List.filled_by(size, at => split.piece(size, at).sizing_in_steps())
-}
-
-fn section(sizings: [Sizing], length: Length) -> List<Length> {
-  proved require is_fillable(sizings, length)
-  claim fills(sizings, result, length)
-
-  share_out(sizings, length) else never
-}
-
-// What some pieces ask for in all.
-data Demand { minimum: Int = 0, stretchy_count: Int = 0 }
-
-spec fn Demand.is_of(self, sizings: [Sizing]) -> Bool {
-  @minimum == sizings.sum(each => each.minimum)
-    and @stretchy_count == sizings.count(each => each.stretches)
-}
-
-inline fn Demand.of(sizings: [Sizing]) -> Demand {
-  Demand {
-    minimum: sizings.sum(each => each.minimum),
-    stretchy_count: sizings.count(each => each.stretches),
-  }
-}
-
-inline fn Demand.count_in(edit self, sizing: Sizing, times: Int) {
-  @minimum += times * sizing.minimum
-  if sizing.stretches { @stretchy_count += times }
 }

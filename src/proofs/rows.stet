@@ -163,10 +163,6 @@ pub proof fn layout_is_unique(
   }
 }
 
-spec fn look_alike(a: Guides, b: Guides, track: Track) -> Bool {
-  a.reaches == b.reaches and seen_at(a.lines, track.detail) == seen_at(b.lines, track.detail)
-}
-
 proof fn laid_out_alike(
   split: Split,
   size: Size,
@@ -214,28 +210,8 @@ proof fn lined_up_alike(
     if line_up(split, size, length, b, track) returns y { x == y }
   }
 
-  prove every search: Search {
-    if search.track == track and search.guide < a.reaches.size {
-      a.nearest(search) == b.nearest(search)
-    }
-  } by {
-    same_lines_give_same_answer(a, b, search)
-  }
-
-  // The two runs keep in step.
-  prove every i in 0..size + 1 {
-    if line_up.given(split, size, length, a, track).reaches(i)
-        and line_up.given(split, size, length, b, track).reaches(i) {
-      line_up.given(split, size, length, a, track).after(i).row
-          == line_up.given(split, size, length, b, track).after(i).row
-        and line_up.given(split, size, length, a, track).after(i).placed
-          == line_up.given(split, size, length, b, track).after(i).placed
-        and line_up.given(split, size, length, a, track).after(i).cut
-          == line_up.given(split, size, length, b, track).after(i).cut
-        and line_up.given(split, size, length, a, track).after(i).behind
-          == line_up.given(split, size, length, b, track).after(i).behind
-        and line_up.given(split, size, length, a, track).after(i).ahead
-          == line_up.given(split, size, length, b, track).after(i).ahead
-    }
+  if with_steps_fixed(split, size, length) is some(sizings)
+      and share_out(sizings, length) is some(unguided) {
+    snapped_alike(split, sizings, unguided, length, a, b, track)
   }
 }
