@@ -8,7 +8,7 @@ import ./rules { Piece, Split, is_row_size, least_in_steps, minimum_in_steps, pi
 import ./sizing {
   Rate, Sizing, allows, filled_row_is_fillable, fills, fixed, is_fillable, rate_of, share_out,
 }
-import ./snapping { FreeCuts, look_alike, share_between, snap_cuts, snapped_alike }
+import ./snapping { FreeCuts, look_alike, meets_line_of, share_between, snap_cuts, snapped_alike }
 
 // Returns how many pieces the split has at this length, or none if it can't fill that length. The
 // repeated pieces come as many times as is nearest to their ideal sizes, if their minimums allow.
@@ -54,8 +54,9 @@ pub inline fn ideal_of(pieces: [Piece]) -> Int { pieces.sum(piece => piece.sizin
 
 fn stretches(pieces: [Piece]) -> Bool { pieces.any(piece => piece.sizing.stretches) }
 
-// Returns the lengths of a row of about `size` pieces. It has one repeat more or fewer if that
-// suits the guide lines better.
+// Returns the lengths of a row whose usual count of repeats gives `size` pieces. It has one repeat
+// more or fewer if that suits the guide lines better. The numbers in the comments are those of the
+// rule for repeat counts in NOTES.md, whose first part is `row_size`.
 pub fn lay_out(
   split: Split,
   size: Size,
@@ -69,75 +70,57 @@ pub fn lay_out(
   claim never panics
   claim terminates
 
-  var best = line_up(split, size, length, guides, track) else never
-  if split.repeated.is_empty() { return best.lengths }
-
-  // Its cuts are all on lines, but it may have skipped a line between them.
-  if best.cuts.are_all_on_lines() {
-    if best.cuts.is_empty() { return best.lengths }
-    more =
-      line_up(split, size + split.repeated.size, length, guides, track) else return best.lengths
-    return if more.cuts.fill_in(best.cuts) { more.lengths } else { best.lengths }
+  usual = line_up(split, size, length, guides, track) else never
+  (fewer_size, more_size) = (size - split.repeated.size, size + split.repeated.size)
+  chosen = if split.repeated.is_empty() or usual.cuts.is_empty() {
+    // 2. With no free cut, the usual count is used.
+    usual
+  } else if usual.cuts.are_all_on_lines() {
+    // 3. It may have skipped a line, so one more is tried.
+    usual.or_filled_in(line_up(split, more_size, length, guides, track))
+  } else {
+    // 4. Both are tried, in the order that breaks a tie (7).
+    usual
+      .or_better(line_up(split, fewer_size, length, guides, track))
+      .or_better(line_up(split, more_size, length, guides, track))
   }
 
-  for other_size in [size - split.repeated.size, size + split.repeated.size] {
-    if other_size <= split.before.size + split.after.size { continue }
-    other = line_up(split, other_size, length, guides, track) else continue
-    if other.cuts.beat(best.cuts) { best = other }
-  }
-
-  best.lengths
-}
-
-// The lengths add up to the total, and each is one that its piece of the split allows.
-pub spec fn is_row_of(split: Split, lengths: [Length], total: Int) -> Bool {
-  is_row_size(split, lengths.size) and lengths.sum() == total and every i in 0..lengths.size {
-    piece_at(split, lengths.size, i) is some(piece) and piece.allows(lengths[i])
-  }
-}
-
-// A piece with a step is a whole number of steps, and as long as any other that's the same piece.
-pub spec fn keeps_steps(split: Split, lengths: [Length]) -> Bool {
-  opaque
-  every i in 0..lengths.size {
-    if piece_at(split, lengths.size, i) is some(piece) and piece.step is some(step) {
-      lengths[i] % step == 0 and every j in 0..lengths.size {
-        if piece_at(split, lengths.size, j) == some(piece) { lengths[j] == lengths[i] }
-      }
-    }
-  }
-}
-
-// Some number of repeats, and some length for each piece, would fill the total.
-pub spec fn can_be_filled(split: Split, total: Int) -> Bool {
-  any lengths: List<Length> { is_row_of(split, lengths, total) }
-}
-
-// These are the lengths that `row_size` and `lay_out` give, when the split sees just these lines.
-pub spec fn is_layout(
-  split: Split,
-  length: Length,
-  track: Track,
-  reaches: [Length],
-  seen: [Line],
-  lengths: [Length],
-) -> Bool {
-  split.uses_guides_below(reaches.size)
-    and row_size(split, length) is some(size)
-    and any guides: Guides {
-      guides.reaches == reaches
-        and seen_at(guides.lines, track.detail) == seen
-        and lay_out(split, size, length, guides, track) returns _
-        and lay_out(split, size, length, guides, track) == lengths
-    }
+  chosen.lengths
 }
 
 // One count's lengths, and how its cuts met the guide lines.
 data Row { lengths: List<Length>, cuts: FreeCuts }
 
-// Lays out a row of just `size` pieces, or returns none if they can't fill the length.
+// 3. One more repeat is used if its free cuts are all on lines too, and it only adds to those met.
+fn Row.or_filled_in(take self, take more: Row?) -> Row {
+  claim result == old self
+    or (result.cuts.are_all_on_lines()
+      and every snap in (old self).cuts.snapped { meets_line_of(result.cuts.snapped, snap) })
+
+  other = take more else return self
+  if other.cuts.are_all_on_lines() and other.cuts.meet_more_lines_than(@cuts) {
+    other
+  } else {
+    self
+  }
+}
+
+// 6. Another count needs a score above 0. The higher score wins, and then having no cut off a line.
+fn Row.or_better(take self, take next: Row?) -> Row {
+  other = take next else return self
+  if other.score() > 0 and other.rank() > @rank() { other } else { self }
+}
+
+fn Row.rank(self) -> (Int, Bool) { (@score(), @cuts.are_all_on_lines()) }
+
+// 5. A free cut scores 1 if it's on a line, and -1 if a minimum keeps it off one that's in reach.
+fn Row.score(self) -> Int { @cuts.snapped.size - @cuts.kept_off }
+
+// Lays out a row of just `size` pieces, or returns none if that leaves no repeat or can't fill the
+// length.
 fn line_up(split: Split, size: Size, length: Length, guides: Guides, track: Track) -> Row? {
-  proved require is_row_size(split, size) and split.uses_guides_below(guides.reaches.size)
+  proved require is_row_size(split, size) or size == split.before.size + split.after.size
+  proved require split.uses_guides_below(guides.reaches.size)
   claim (result is not none) == has_room(split, size, length)
   claim if result is some(row) {
     is_row_of(split, row.lengths, length) and keeps_steps(split, row.lengths)
@@ -148,6 +131,8 @@ fn line_up(split: Split, size: Size, length: Length, guides: Guides, track: Trac
   }
 
   claim never panics
+
+  if size < split.before.size + split.repeated.size + split.after.size { return none }
 
   sizings = try with_steps_fixed(split, size, length)
   unguided = try share_out(sizings, length)
@@ -194,4 +179,47 @@ fn written_out(split: Split, size: Size) -> List<Sizing> {
   claim result.size == size and is_written_out(split, result)
 
   List.filled_by(size, at => split.piece(size, at).sizing_in_steps())
+}
+
+// The lengths add up to the total, and each is one that its piece of the split allows.
+pub spec fn is_row_of(split: Split, lengths: [Length], total: Int) -> Bool {
+  is_row_size(split, lengths.size) and lengths.sum() == total and every i in 0..lengths.size {
+    piece_at(split, lengths.size, i) is some(piece) and piece.allows(lengths[i])
+  }
+}
+
+// A piece with a step is a whole number of steps, and as long as any other that's the same piece.
+pub spec fn keeps_steps(split: Split, lengths: [Length]) -> Bool {
+  opaque
+  every i in 0..lengths.size {
+    if piece_at(split, lengths.size, i) is some(piece) and piece.step is some(step) {
+      lengths[i] % step == 0 and every j in 0..lengths.size {
+        if piece_at(split, lengths.size, j) == some(piece) { lengths[j] == lengths[i] }
+      }
+    }
+  }
+}
+
+// Some number of repeats, and some length for each piece, would fill the total.
+pub spec fn can_be_filled(split: Split, total: Int) -> Bool {
+  any lengths: List<Length> { is_row_of(split, lengths, total) }
+}
+
+// These are the lengths that `row_size` and `lay_out` give, when the split sees just these lines.
+pub spec fn is_layout(
+  split: Split,
+  length: Length,
+  track: Track,
+  reaches: [Length],
+  seen: [Line],
+  lengths: [Length],
+) -> Bool {
+  split.uses_guides_below(reaches.size)
+    and row_size(split, length) is some(size)
+    and any guides: Guides {
+      guides.reaches == reaches
+        and seen_at(guides.lines, track.detail) == seen
+        and lay_out(split, size, length, guides, track) returns _
+        and lay_out(split, size, length, guides, track) == lengths
+    }
 }

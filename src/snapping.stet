@@ -24,32 +24,25 @@ pub fn FreeCuts.is_empty(self) -> Bool { @snapped.is_empty() and @are_all_on_lin
 
 pub fn FreeCuts.are_all_on_lines(self) -> Bool { @kept_off == 0 and @out_of_reach == 0 }
 
-fn FreeCuts.score(self) -> Int { @snapped.size - @kept_off }
-
-// Whether these cuts suit the lines better than those of a count that was tried before them.
-pub fn FreeCuts.beat(self, earlier: FreeCuts) -> Bool {
-  @score() > 0 and (@score(), @are_all_on_lines()) > (earlier.score(), earlier.are_all_on_lines())
-}
-
-// Whether these cuts are all on lines, and meet every line that the usual count's do and another.
-pub fn FreeCuts.fill_in(self, usual: FreeCuts) -> Bool {
+// Whether these cuts meet every line that the others do, and at least one more.
+pub fn FreeCuts.meet_more_lines_than(self, others: FreeCuts) -> Bool {
   claim if result {
-    @are_all_on_lines() and every snap in usual.snapped { meets_line_of(@snapped, snap) }
+    every snap in others.snapped { meets_line_of(@snapped, snap) }
   }
 
-  if not @are_all_on_lines() or @snapped.size <= usual.snapped.size { return false }
+  if @snapped.size <= others.snapped.size { return false }
 
   // Each cut snaps beyond the one before it, as `snap_cuts` claims. So both lists are in order of
   // offset, and one pass finds every line that they share.
   var found = 0
   for snap in @snapped {
-    invariant 0 <= found <= usual.snapped.size
-      and every i in 0..found { meets_line_of(@snapped, usual.snapped[i]) }
+    invariant 0 <= found <= others.snapped.size
+      and every i in 0..found { meets_line_of(@snapped, others.snapped[i]) }
 
-    if usual.snapped.get(found) is some(next) and snap.is_on_line_of(next) { found += 1 }
+    if others.snapped.get(found) is some(next) and snap.is_on_line_of(next) { found += 1 }
   }
 
-  found == usual.snapped.size
+  found == others.snapped.size
 }
 
 // A cut meets only its own guide's line, even if another guide has one in the same place.

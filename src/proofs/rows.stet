@@ -178,22 +178,8 @@ proof fn laid_out_alike(
   }
 
   lined_up_alike(split, size, length, a, b, track)
-  if not split.repeated.is_empty() {
-    spec fewer = size - split.repeated.size
-    if fewer > split.before.size + split.after.size {
-      lined_up_alike(split, fewer, length, a, b, track)
-    }
-
-    lined_up_alike(split, size + split.repeated.size, length, a, b, track)
-  }
-
-  prove every i in 0..3 {
-    if lay_out.given(split, size, length, a, track).reaches(i)
-        and lay_out.given(split, size, length, b, track).reaches(i) {
-      lay_out.given(split, size, length, a, track).after(i).best
-        == lay_out.given(split, size, length, b, track).after(i).best
-    }
-  }
+  lined_up_alike(split, size - split.repeated.size, length, a, b, track)
+  lined_up_alike(split, size + split.repeated.size, length, a, b, track)
 }
 
 proof fn lined_up_alike(
@@ -204,13 +190,14 @@ proof fn lined_up_alike(
   b: Guides,
   track: Track,
 ) {
-  require is_row_size(split, size) and split.uses_guides_below(a.reaches.size)
-  require look_alike(a, b, track)
+  require is_row_size(split, size) or size == split.before.size + split.after.size
+  require split.uses_guides_below(a.reaches.size) and look_alike(a, b, track)
   claim if line_up(split, size, length, a, track) returns x {
     if line_up(split, size, length, b, track) returns y { x == y }
   }
 
-  if with_steps_fixed(split, size, length) is some(sizings)
+  if is_row_size(split, size)
+      and with_steps_fixed(split, size, length) is some(sizings)
       and share_out(sizings, length) is some(unguided) {
     snapped_alike(split, sizings, unguided, length, a, b, track)
   }

@@ -2,7 +2,7 @@
 
 part of snapping
 
-spec fn meets_line_of(snaps: [Snap], other: Snap) -> Bool {
+pub spec fn meets_line_of(snaps: [Snap], other: Snap) -> Bool {
   any snap in snaps { snap.guide == other.guide and snap.offset == other.offset }
 }
 
