@@ -473,6 +473,7 @@ fn place(alternative: Alternative, site: Site, track: Track, lengths: [Length]) 
 
   toward = track.toward
   var pieces = List<Site>(), marks = List<Line>(), offset = 0
+  pieces.reserve(lengths.size)
   for i, piece_length in lengths {
     invariant pieces.size == i and offset == lengths[..i].sum()
     invariant every j in 0..i {

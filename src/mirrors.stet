@@ -49,7 +49,6 @@ fn middle_length(half: Split, middle: Sizing, total: Length) -> Length? {
   }
 
   if not middle.stretches { return middle.minimum }
-
   if half.shortest_in_steps > (total - middle.minimum).floor_div(2) { return none }
 
   largest = total - 2 * Int(half.shortest_in_steps)

@@ -56,7 +56,7 @@ fn stretches(pieces: [Piece]) -> Bool { pieces.any(piece => piece.sizing.stretch
 
 // Returns the lengths of a row whose usual count of repeats gives `size` pieces. It has one repeat
 // more or fewer if that suits the guide lines better. The numbers in the comments are those of the
-// rule for repeat counts in NOTES.md, whose first part is `row_size`.
+// rule for repeat counts in NOTES.md. Its first, the usual count, comes from `row_size`.
 pub fn lay_out(
   split: Split,
   size: Size,
@@ -91,18 +91,15 @@ pub fn lay_out(
 // One count's lengths, and how its cuts met the guide lines.
 data Row { lengths: List<Length>, cuts: FreeCuts }
 
-// 3. One more repeat is used if its free cuts are all on lines too, and it only adds to those met.
+// 3. One more repeat is used if its free cuts are all on lines too, and meet these and another.
 fn Row.or_filled_in(take self, take more: Row?) -> Row {
   claim result == old self
     or (result.cuts.are_all_on_lines()
       and every snap in (old self).cuts.snapped { meets_line_of(result.cuts.snapped, snap) })
 
   other = take more else return self
-  if other.cuts.are_all_on_lines() and other.cuts.meet_more_lines_than(@cuts) {
-    other
-  } else {
-    self
-  }
+  fills_in = other.cuts.are_all_on_lines() and other.cuts.meet_more_lines_than(@cuts)
+  if fills_in { other } else { self }
 }
 
 // 6. Another count needs a score above 0. The higher score wins, and then having no cut off a line.

@@ -130,6 +130,12 @@ pub fn any_has_step(before: [Piece], repeated: [Piece], after: [Piece]) -> Bool 
 
 pub fn Split.has_steps(self) -> Bool { any_has_step(@before, @repeated, @after) }
 
+pub fn Split.has_snaps(self) -> Bool {
+  @before.any(piece => piece.snap is not none)
+    or @repeated.any(piece => piece.snap is not none)
+    or @after.any(piece => piece.snap is not none)
+}
+
 // Returns piece number `at`, when the split is written out as a row of `size` pieces.
 pub fn Split.piece(self, size: Size, at: Size) -> read Piece {
   proved require is_row_size(self, size) and at < size

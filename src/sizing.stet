@@ -170,6 +170,7 @@ fn share_by_weight(row: [Sizing], room: Int, weight: Int) -> List<Length> {
   claim never panics
 
   var lengths = List<Length>(), carry = weight / 2
+  lengths.reserve(row.size)
   spec var given = 0
   for at, piece in row {
     invariant fills(row[..at], lengths, given + row[..at].sum(fixed_length))

@@ -67,6 +67,8 @@ pub fn snap_cuts(
   claim never panics
 
   proof filled_row_is_fillable(sizings, unguided, length)
+  if not split.has_snaps() { return FreeCuts {} }
+
   var cuts = FreeCuts {}, cut = 0, last_line = 0
   var behind = Demand {}, ahead = Demand.of(sizings)
   for at, sizing in sizings {
@@ -76,7 +78,6 @@ pub fn snap_cuts(
     invariant behind.is_of(sizings[size_of_sections(cuts.snapped, cuts.snapped.size)..at])
     invariant ahead.is_of(sizings[at..]) and cut == unguided[..at].sum()
     invariant cuts.kept_off <= at and cuts.out_of_reach <= at
-    invariant if split.never_snaps() { cuts.is_empty() }
 
     // Nothing here can overflow, since it's all within the row's length.
     prove unguided[..at + 1].sum() <= length
