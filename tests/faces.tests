@@ -1,5 +1,4 @@
-import boxsplit { Grammar }
-import ./helpers { along, grown, start }
+import ./helpers { along, grown, start, trees_of }
 
 const terrace = """
   part Root -> split x (repeat(10 Bay))
@@ -11,7 +10,7 @@ const terrace = """
 // Describes a front of three bays, with another box of this size somewhere near it.
 fn front_beside(at: [Int; 3], size: [Int; 3]) -> Text {
   starts = [start("Root", [0, 0, 0], [30, 10, 5]), start("Wall", at, size)]
-  tree = boxsplit.apply(Grammar.parse(terrace), starts)[0]
+  tree = trees_of(terrace, starts)[0]
   tree.solids().map(part => part.label).join(" ")
 }
 
@@ -35,7 +34,7 @@ test "a start that overlaps another hides the faces that it reaches past" {
 
 test "a start that's called `empty` hides a face as any start does" {
   starts = [start("Bay", [0, 0, 0], [1, 1, 1]), start("empty", [0, 0, -1], [1, 1, 1])]
-  trees = boxsplit.apply(Grammar.parse(terrace), starts)
+  trees = trees_of(terrace, starts)
   expect trees.map(tree => along(:z, tree)) == ["Wall 0..1", ""]
 }
 
@@ -69,7 +68,7 @@ test "a box stays whole if every alternative would hide a face that's needed" {
 
 test "a start can't be given a label whose face is hidden" {
   starts = [start("Wall", [0, 0, 0], [1, 1, 1]), start("Window", [0, 0, 1], [1, 1, 1])]
-  expect boxsplit.apply(Grammar.parse(terrace), starts) fails :hidden_start(1, :front)
+  expect trees_of(terrace, starts) fails :hidden_start(1, :front)
 }
 
 test "an alternative can ask whether a face is open or hidden" {

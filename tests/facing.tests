@@ -1,16 +1,16 @@
-import boxsplit { Bounds, Facing, Grammar, Start }
-import ./helpers { along, grown, start }
+import boxsplit { Bounds, Facing, Start }
+import ./helpers { along, grown, start, trees_of }
 
 // Returns the bounds of what's at the left end of a front, in a box of 10 by 1 by 20.
 fn sign_on(facing: Facing) -> Bounds {
-  grammar = Grammar.parse("""
+  rules = """
     part Root -> split z (1 Front, ~1 empty)
     part Front -> split x (3 Sign, ~1 empty)
     part Sign
-    """)
+    """
 
   start = Start { label: "Root", bounds: Bounds([0, 0, 0], [10, 1, 20]), facing }
-  boxsplit.apply(grammar, [start])[0].solids()[0].bounds
+  trees_of(rules, [start])[0].solids()[0].bounds
 }
 
 test "a rule reads from left to right for someone who stands in front of its box" {
@@ -47,12 +47,12 @@ test "`open` and `hidden` ask about a turned part's own faces" {
   )
 
   (word, face) = (each("open", "hidden"), each("left", "right", "bottom", "top", "front", "back"))
-  grammar = Grammar.parse("part Root -> Yes if {word} {face} -> No  part Yes, No, Wall")
+  rules = "part Root -> Yes if {word} {face} -> No  part Yes, No, Wall"
   starts = [
     Start { label: "Root", bounds: Bounds([0, 0, 0], [1, 1, 1]), facing },
     start("Wall", [0, 0, -1], [1, 1, 1]),
   ]
 
   holds = (word == "hidden") == (face == covered)
-  expect boxsplit.apply(grammar, starts)[0].children[0].label == if holds { "Yes" } else { "No" }
+  expect trees_of(rules, starts)[0].children[0].label == if holds { "Yes" } else { "No" }
 }

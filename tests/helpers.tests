@@ -40,6 +40,11 @@ pub fn lengths(axis: Axis, part: Part) -> List<Int> {
   part.children.map(child => child.bounds.length(axis))
 }
 
+// Returns the coordinates where a part's pieces meet, if they run from low to high.
+pub fn cuts(axis: Axis, part: Part) -> List<Int> {
+  part.children[1..].map(child => child.bounds.span(axis).low)
+}
+
 // Describes a tree's solid parts along one axis, as in "Wall 0..2, Door 2..10".
 pub fn along(axis: Axis, tree: Part) -> Text { described(axis, tree.solids()) }
 

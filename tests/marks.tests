@@ -1,19 +1,19 @@
-import boxsplit { Detail, Grammar, Options }
-import ./helpers { along, grown, start }
+import boxsplit { Detail, Options }
+import ./helpers { along, grown, start, trees_of }
 
 // Describes the floors of a wing 70 high, beside a tower 100 high that comes first.
 fn wing_beside(tower_rule: Str, wing_rule: Str, detail: Detail = 9) -> Text {
-  grammar = Grammar.parse("""
+  rules = """
     guide floors within 8
     part Tower {tower_rule}
     part Wing {wing_rule}
     part F
     part Buried needs open right
     part Storeys -> split y (repeat(~30 F snap floors))
-    """)
+    """
 
   starts = [start("Tower", [0, 0, 0], [9, 100, 9]), start("Wing", [9, 0, 0], [9, 70, 9])]
-  along(:y, boxsplit.apply(grammar, starts, Options { detail })[1])
+  along(:y, trees_of(rules, starts, Options { detail })[1])
 }
 
 const marking = "-> split y (40 F mark floors, repeat(~30 F mark floors))"

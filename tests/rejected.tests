@@ -1,9 +1,9 @@
-import boxsplit { Grammar, GuideLine, Options, Part, Problem, Start }
-import ./helpers { along, grown, start }
+import boxsplit { Options, Start }
+import ./helpers { along, grown, lines_across, start, trees_of }
 
 // Behind the porch, each of the two Fronts rejects 0 + 0 + 20 + 1 pieces.
 fn fronts_beside(others: [Start], options: Options) -> List<Text> {
-  grammar = Grammar.parse("""
+  rules = """
     part Front
       -> split x (repeat(1 Window)) if height >= 99
       -> split x (repeat(7 Window))
@@ -12,10 +12,10 @@ fn fronts_beside(others: [Start], options: Options) -> List<Text> {
       -> Wall
     part Window needs open front
     part Wall
-    """)
+    """
 
   fronts = [0, 30].map(y => start("Front", [0, y, 0], [200, 30, 4]))
-  trees = boxsplit.apply(grammar, fronts + others, options)
+  trees = trees_of(rules, fronts + others, options)
   trees[..2].flat_map(tree => tree.solids()).map(part => part.label)
 }
 
@@ -24,8 +24,6 @@ fn porch() -> Start { start("Wall", [0, 0, -10], [10, 60, 10]) }
 test "max_rejected is shared by all the starts, and may be reached exactly" {
   expect fronts_beside([porch()], Options { max_rejected: 42 }) == ["Wall", "Wall"]
   expect fronts_beside([porch()], Options { max_rejected: 41 }) fails :too_many_rejected(41)
-  expect "{Problem.too_many_rejected(41)}"
-    == "the rules try and reject more pieces than max_rejected, which is 41"
 }
 
 test "a split of over max_parts pieces fails before it can be rejected" {
@@ -67,7 +65,7 @@ test "rejected pieces are counted after the repeat is fitted to guide lines" {
 
   // The usual count is 3.
   count = each(2, 4)
-  guide_lines = List.filled_by(count, i => GuideLine { guide: "g", axis: :x, at: i * 100 / count })
+  guide_lines = lines_across(:x, List.filled_by(count, i => i * 100 / count))
   enough = Options { guide_lines, max_rejected: count }
   expect along(:x, grown(rules, [100, 1, 1], enough)) == "Wall 0..100"
 

@@ -1,5 +1,5 @@
-import boxsplit { Bounds, Choice, Grammar, Options }
-import ./helpers { along, grown, start }
+import boxsplit { Bounds, Choice, Options }
+import ./helpers { along, grown, start, trees_of }
 
 const door = """
   part Root
@@ -53,10 +53,8 @@ test "max_parts counts every part of the tree" {
 
 test "max_parts is shared by all the starts, and counts each of them" {
   starts = List.filled_by(2, i => start("Root", [40 * i, 0, 0], [30, 25, 2]))
-  expect boxsplit.apply(Grammar.parse(door), starts, Options { max_parts: 12 }).size == 2
-  expect boxsplit.apply(Grammar.parse(door), starts, Options {
-    max_parts: 11,
-  }) fails :too_many_parts(11)
+  expect trees_of(door, starts, Options { max_parts: 12 }).size == 2
+  expect trees_of(door, starts, Options { max_parts: 11 }) fails :too_many_parts(11)
 }
 
 test "an alternative that's passed over only counts if it's more than max_parts by itself" {
@@ -66,16 +64,14 @@ test "an alternative that's passed over only counts if it's more than max_parts 
 }
 
 test "each start gets a tree, and needs a label that the grammar has" {
-  grammar = Grammar.parse(door)
   starts = [start("Wall", [-9, 0, 0], [1, 1, 1]), start("Root", [-5, 0, 0], [6, 1, 1])]
-  expect boxsplit.apply(grammar, starts).map(tree => along(:x, tree))
-    == ["Wall -9..-8", "Door -5..1"]
-  expect boxsplit.apply(grammar, []).is_empty()
-  expect boxsplit.apply(grammar, [start("Roof", [0, 0, 0], [1, 1, 1])]) fails :unknown_label("Roof")
+  expect trees_of(door, starts).map(tree => along(:x, tree)) == ["Wall -9..-8", "Door -5..1"]
+  expect trees_of(door, []).is_empty()
+  expect trees_of(door, [start("Roof", [0, 0, 0], [1, 1, 1])]) fails :unknown_label("Roof")
 }
 
 test "rules whose lines end in a lone CR are applied past their first comment" {
-  grammar = Grammar.parse("part Wall\rpart Front # a comment\r-> split x (~1 Wall, ~1 Wall)")
-  front = boxsplit.apply(grammar, [start("Front", [0, 0, 0], [10, 30, 4])])[0]
+  rules = "part Wall\rpart Front # a comment\r-> split x (~1 Wall, ~1 Wall)"
+  front = trees_of(rules, [start("Front", [0, 0, 0], [10, 30, 4])])[0]
   expect along(:x, front) == "Wall 0..5, Wall 5..10"
 }

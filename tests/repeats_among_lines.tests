@@ -1,27 +1,40 @@
 // How many times a repeat comes, when its cuts snap to guide lines.
 
-import boxsplit { Grammar, GuideLine, Options, Part }
+import boxsplit { Options }
 import random
-import ./helpers { grown, start }
+import ./helpers { cuts, grown, lengths, lines_across, root_rules, row, start, trees_of }
 
-const rules = """
+test "a repeat comes once more or less if that suits the lines" {
+  expect cuts(:x, row("split x (repeat(~30 A snap g))", 100, [])) == [33, 67]
+  expect cuts(:x, row("split x (repeat(~30 A snap g))", 100, [25, 50, 75])) == [25, 50, 75]
+  expect cuts(:x, row("split x (repeat(~30 A snap g))", 100, [50])) == [50]
+  expect cuts(:x, row("split x (repeat(~30 min 26 A snap g))", 100, [25, 75])) == [33, 67]
+}
+
+test "the count doesn't change just to get away from a line" {
+  expect cuts(:x, row("split x (repeat(~30 min 28 A snap g))", 60, [26])) == [30]
+}
+
+test "a fine grid of lines doesn't change the count" {
+  expect cuts(:x, row("split x (repeat(~30 A snap g), 2 A)", 96, List.filled_by(20, i => 5 * i)))
+    == [30, 65, 94]
+}
+
+const floor_rules = """
   guide floors within 10
   part Hall -> split y (repeat(40 Floor mark floors))
   part Tower -> split y (repeat(~30 min 15 Floor snap floors))
   part Floor
   """
 
-fn floors_of(tree: Part) -> List<Int> { tree.children.map(floor => floor.bounds.length(:y)) }
-
 fn tower_floors(height: Int, lines: [Int]) -> List<Int> {
-  guide_lines = lines.map(at => GuideLine { guide: "floors", axis: :y, at })
-  starts = [start("Tower", [0, 0, 0], [10, height, 1])]
-  floors_of(boxsplit.apply(Grammar.parse(rules), starts, Options { guide_lines })[0])
+  options = Options { guide_lines: lines_across(:y, lines, "floors") }
+  lengths(:y, trees_of(floor_rules, [start("Tower", [0, 0, 0], [10, height, 1])], options)[0])
 }
 
 test "a tower has the floors of the hall beside it" {
   starts = [start("Hall", [0, 0, 0], [10, 120, 1]), start("Tower", [10, 0, 0], [10, 120, 1])]
-  expect floors_of(boxsplit.apply(Grammar.parse(rules), starts)[1]) == [40, 40, 40]
+  expect lengths(:y, trees_of(floor_rules, starts)[1]) == [40, 40, 40]
 }
 
 test "of two counts that meet the same lines, the one with no stray cut wins" {
@@ -68,26 +81,22 @@ test "nor is one of the neighbor's lines skipped, unless the usual count has no 
   }
 }
 
-fn cuts_of(pieces: Str, height: Int, lines: [Int]) -> List<Int> {
-  guide_lines = lines.map(at => GuideLine { guide: "floors", axis: :y, at })
-  tree = grown("{rules} part Root -> split y ({pieces})", [10, height, 1], Options { guide_lines })
-  tree.children[1..].map(floor => floor.bounds.y.low)
-}
-
 // The usual count is written out with no `repeat`, to see where its cuts would be.
 test "a repeat that's added loses no line that was met, and leaves no cut off a line" {
-  floor = "~30 min 15 Floor snap floors"
+  piece = "~30 min 15 A snap g"
   var added = 0
   for seed in 0..5000 {
     var rng = random.new(seed)
-    height = rng.between(45, 150)
-    lines = List.filled_by(rng.between(1, 8), _ => rng.between(1, height - 1))
-    usual = cuts_of("{floor}, ".repeat(tower_floors(height, []).size), height, lines)
+    width = rng.between(45, 150)
+    lines = List.filled_by(rng.between(1, 8), _ => rng.between(1, width - 1))
+    repeated = "split x (repeat({piece}))"
+    written_out = "split x ({"{piece}, ".repeat(row(repeated, width).children.size)})"
+    usual = cuts(:x, row(written_out, width, lines, reach: 10))
     if not usual.all(cut => lines.has(cut)) { continue }
 
-    cuts = cuts_of("repeat({floor})", height, lines)
-    expect usual.all(cut => cuts.has(cut)) and cuts.all(cut => lines.has(cut))
-    if cuts != usual { added += 1 }
+    chosen = cuts(:x, row(repeated, width, lines, reach: 10))
+    expect usual.all(cut => chosen.has(cut)) and chosen.all(cut => lines.has(cut))
+    if chosen != usual { added += 1 }
   }
 
   expect added > 100
@@ -100,11 +109,13 @@ test "a cut doesn't keep another guide's line by being in the same place" {
     """
 
   // Three pieces meet h at 60, and four would only meet g there.
-  guide_lines = [("g", 25), ("g", 60), ("h", 60), ("h", 75)].map(((guide, at)) => GuideLine {
-    guide,
-    axis: :y,
-    at,
-  })
+  guide_lines = lines_across(:y, [25, 60], "g") + lines_across(:y, [60, 75], "h")
+  expect lengths(:y, grown(pair, [10, 100, 1], Options { guide_lines })) == [25, 35, 40]
+}
 
-  expect floors_of(grown(pair, [10, 100, 1], Options { guide_lines })) == [25, 35, 40]
+test "a single split is held to max_parts before the lines shorten it" {
+  rules = root_rules("split x (repeat(1 A, ~29 A snap g))")
+  options = Options { guide_lines: lines_across(:x, [50]) }
+  expect grown(rules, [100, 1, 1], Options { ..options, max_parts: 6 }).children.size == 4
+  expect grown(rules, [100, 1, 1], Options { ..options, max_parts: 5 }) fails :too_many_parts(5)
 }
