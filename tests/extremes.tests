@@ -1,107 +1,105 @@
-import boxsplit { Bounds, Facing, Grammar, GuideLine, Options, Start }
+// Splits whose sizes, reaches and coordinates are as large or as small as they can be.
+
+import boxsplit { Facing, GuideLine, Options, Part, Problem, Start }
 import random
+import ./helpers { lengths, lines_across, start, trees_of }
 
 const billion = 1_000_000_000
-const lengths = [1, 2, 7, 300_000_000, billion - 1, billion, 2 * billion - 1, 2 * billion]
+const extremes = [1, 2, 7, 300_000_000, billion - 1, billion, 2 * billion - 1, 2 * billion]
+
+fn extreme_lengths(seed: Int, count: Size) -> List<Int> {
+  var rng = random.new(seed)
+  List.filled_by(count, _ => extremes[rng.below(extremes.size)])
+}
+
+// A Root of this width and depth, in a far corner of the coordinates.
+fn far_root(length: Int, facing: Facing = :front, mirrored: Bool = false) -> Start {
+  corner = [-billion, billion - 1, billion - length]
+  Start { ..start("Root", corner, [length, 1, length]), facing, mirrored }
+}
+
+// Returns none if the call fails, which it may only do for having too many parts.
+fn small_trees(rules: Str, starts: [Start], guide_lines: [GuideLine] = []) -> List<Part>? {
+  trees_of(rules, starts, Options { guide_lines, max_parts: 200 }) catch Problem(problem) {
+    expect problem == :too_many_parts(200)
+    return none
+  }
+}
+
+// The pieces add up to the length, or there are none because the minimums need more.
+fn is_filled_or_too_short(tree: Part, length: Int, needed: Int) -> Bool {
+  :split(choice) = tree.outcome else return needed > length
+  lengths(choice.toward.axis, tree).sum() == length
+}
 
 test "the largest sizes and coordinates give a full split or a clear failure" (seed: Int) {
-  var rng = random.new(seed)
-  n = List.filled_by(8, _ => lengths[rng.below(lengths.size)])
-  grammar = Grammar.parse("""
-    guide g within {n[0]}
+  [reach, first, a, b, filler, fixed, last, length] =
+    extreme_lengths(seed, 8) else panic("one for each")
+  (ideal, minimum) = (max(a, b), min(a, b))
+  rules = """
+    guide g within {reach}
     part A
     part Root -> split x (
-      ~{n[1]} A snap g,
-      repeat(~{max(n[2], n[3])} min {min(n[2], n[3])} A snap g mark g, ~{n[4]} A),
-      {n[5]} A snap g, ~{n[6]} A)
-    """)
+      ~{first} A snap g,
+      repeat(~{ideal} min {minimum} A snap g mark g, ~{filler} A),
+      {fixed} A snap g, ~{last} A)
+    """
 
-  bounds = Bounds([-billion, billion - 1, billion - n[7]], [n[7], 1, n[7]])
-  starts = Facing.all.map(facing => Start { label: "Root", bounds, facing })
-  guide_lines = [-billion, 1 - billion, 0, billion].flat_map(at => [
-    GuideLine { guide: "g", axis: :x, at },
-    GuideLine { guide: "g", axis: :z, at },
-  ])
-
-  trees = boxsplit.apply(grammar, starts, Options { guide_lines, max_parts: 200 }) catch problem {
-    expect problem == :too_many_parts(200)
-    return
-  }
-
+  starts = Facing.all.map(facing => far_root(length, facing))
+  places = [-billion, 1 - billion, 0, billion]
+  trees =
+    small_trees(rules, starts, lines_across(:x, places) + lines_across(:z, places)) else return
   for tree in trees {
-    match tree.outcome {
-      :split(choice) =>
-        expect tree.children.sum(part => part.bounds.length(choice.toward.axis)) == n[7]
-      else => expect 3 + min(n[2], n[3]) + n[5] > n[7]
-    }
+    expect is_filled_or_too_short(tree, length, needed: 3 + minimum + fixed)
   }
 }
 
 test "a mirror with a stretchy middle fills any length that its minimums fit, however large" {
-  var rng = random.new(each(0..3000))
-  n = List.filled_by(7, _ => lengths[rng.below(lengths.size)])
-  grammar = Grammar.parse("""
-    guide g within {n[0]}
+  [reach, first, a, b, filler, middle, length] =
+    extreme_lengths(each(0..3000), 7) else panic("one for each")
+  (ideal, minimum) = (max(a, b), min(a, b))
+  rules = """
+    guide g within {reach}
     part A
     part Root -> mirror x (
-      ~{n[1]} A snap g mark g, repeat(~{max(n[2], n[3])} min {min(n[2], n[3])} A snap g, ~{n[4]} A)
-    ) around ~{n[5]} A mark g
-    """)
+      ~{first} A snap g mark g, repeat(~{ideal} min {minimum} A snap g, ~{filler} A)
+    ) around ~{middle} A mark g
+    """
 
-  bounds = Bounds([-billion, billion - 1, billion - n[6]], [n[6], 1, n[6]])
-  starts = Facing.all.map(facing => Start { label: "Root", bounds, facing, mirrored: true })
-  trees = boxsplit.apply(grammar, starts, Options { max_parts: 200 }) catch problem {
-    expect problem == :too_many_parts(200)
-    return
-  }
-
+  starts = Facing.all.map(facing => far_root(length, facing, mirrored: true))
+  trees = small_trees(rules, starts) else return
   for tree in trees {
-    match tree.outcome {
-      :split(choice) =>
-        expect tree.children.sum(part => part.bounds.length(choice.toward.axis)) == n[6]
-      else => expect 2 * (2 + min(n[2], n[3])) + 1 > n[6]
-    }
+    expect is_filled_or_too_short(tree, length, needed: 2 * (2 + minimum) + 1)
   }
 }
 
 test "a split with a step fills any length that its minimums fit in whole steps, however large" {
-  var rng = random.new(each(0..5000))
-  n = List.filled_by(6, _ => lengths[rng.below(lengths.size)])
-  (minimum, step, length) = (min(n[0], n[1]), n[2], n[3])
-  grammar = Grammar.parse("""
-    guide g within {n[4]}
+  [a, b, step, length, reach, first] = extreme_lengths(each(0..5000), 6) else panic("one for each")
+  (ideal, minimum) = (max(a, b), min(a, b))
+  rules = """
+    guide g within {reach}
     part A, B
-    part Root -> split x (~{n[5]} A, repeat(~{max(n[0], n[1])} min {minimum} step {step} B snap g), ~1 A)
-    """)
+    part Root -> split x (~{first} A, repeat(~{ideal} min {minimum} step {step} B snap g), ~1 A)
+    """
 
-  starts = [Start { label: "Root", bounds: Bounds([-billion, 0, 0], [length, 1, 1]) }]
-  guide_lines = [GuideLine { guide: "g", axis: :x, at: 0 }]
-  trees = boxsplit.apply(grammar, starts, Options { guide_lines, max_parts: 200 }) catch problem {
-    expect problem == :too_many_parts(200)
-    return
-  }
-
+  trees = small_trees(rules, [far_root(length)], lines_across(:x, [0])) else return
   expect (trees[0].outcome == :no_fit) == (minimum.ceil_div(step) * step + 2 > length)
   sizes = trees[0].children.filter(part => part.label == "B").map(part => part.bounds.length(:x))
   expect sizes.all(size => size == sizes[0] and size >= minimum and size % step == 0)
 }
 
-test "so does a mirror with a step and a stretchy middle" {
-  var rng = random.new(each(0..5000))
-  n = List.filled_by(7, _ => lengths[rng.below(lengths.size)])
-  (minimum, step, least_middle, length) = (min(n[0], n[1]), n[2], min(n[3], n[4]), n[5])
-  grammar = Grammar.parse("""
+test "a mirror with a step and a stretchy middle fits just when its minimums do, however large" {
+  [a, b, step, c, d, length, first] = extreme_lengths(each(0..5000), 7) else panic("one for each")
+  (ideal, minimum) = (max(a, b), min(a, b))
+  (middle, middle_minimum) = (max(c, d), min(c, d))
+  rules = """
     part A
-    part Root -> mirror x (~{n[6]} A, repeat(~{max(n[0], n[1])} min {minimum} step {step} A))
-      around ~{max(n[3], n[4])} min {least_middle} A
-    """)
+    part Root -> mirror x (~{first} A, repeat(~{ideal} min {minimum} step {step} A))
+      around ~{middle} min {middle_minimum} A
+    """
 
-  fits = 2 * (1 + minimum.ceil_div(step) * step) + least_middle <= length
-  starts = [Start { label: "Root", bounds: Bounds([-billion, 0, 0], [length, 1, 1]) }]
-  trees = boxsplit.apply(grammar, starts, Options { max_parts: 200 }) catch problem {
-    expect fits and problem == :too_many_parts(200)
-    return
-  }
-
-  expect (trees[0].outcome != :no_fit) == fits
+  // Only a mirror that fits can have too many parts.
+  is_passed_over =
+    small_trees(rules, [far_root(length)]) is some(trees) and trees[0].outcome == :no_fit
+  expect is_passed_over == (2 * (1 + minimum.ceil_div(step) * step) + middle_minimum > length)
 }

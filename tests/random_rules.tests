@@ -2,8 +2,9 @@
 // generator wrote, and share no code with the package.
 
 import boxsplit { Axis, Part }
+import ./helpers { lengths }
 import ./scenes {
-  Alternative, Piece, all_parts, cells, direction_of, name_of, random_mirror, random_row,
+  Alternative, Piece, Scene, all_parts, cells, direction_of, name_of, random_mirror, random_row,
   random_scene, step_out, with_steps,
 }
 
@@ -17,9 +18,22 @@ fn is_big_enough(part: Part, alternative: Alternative) -> Bool {
   }
 }
 
-// Every row that the alternative could be written out as, in a box of these tests' sizes.
-fn rows_of(alternative: Alternative, max_repeats: Size = 14) -> List<List<Piece>> {
-  List.filled_by(max_repeats, more => alternative.whole_row(more + 1))
+// Every row that the alternative could be written out as in this part, and some that are too long.
+// A repeat takes at least a unit, so there can't be more repeats than units.
+fn rows_of(alternative: Alternative, part: Part) -> List<List<Piece>> {
+  List.filled_by(own_length(part, alternative.axis), more => alternative.whole_row(more + 1))
+}
+
+// The alternative that split a part, the piece that each child is made from, and their lengths.
+data Chosen { alternative: Alternative, row: List<Piece>, lengths: List<Int> }
+
+// Returns none if the part isn't split.
+fn chosen_for(part: Part, scene: Scene) -> Chosen? {
+  :split(choice) = part.outcome else return none
+  alternative = (scene.rule_of(part) else panic("it was split")).alternatives[choice.alternative]
+  row = rows_of(alternative, part).first_where(row => row.size == part.children.size)
+    else panic("no such row")
+  Chosen { alternative, row, lengths: lengths(choice.toward.axis, part) }
 }
 
 test "each unit of a part is in exactly one of its pieces" (seed: Int) {
@@ -33,16 +47,12 @@ test "each unit of a part is in exactly one of its pieces" (seed: Int) {
 test "each piece has the label and a size that its alternative allows" (seed: Int) {
   scene = random_scene(seed)
   for part in scene.trees().flat_map(all_parts) {
-    :split(choice) = part.outcome else continue
-    chosen = (scene.rule_of(part) else panic("it was split")).alternatives[choice.alternative]
-    expect is_big_enough(part, chosen)
-
-    row = rows_of(chosen).first_where(row => row.size == part.children.size)
-      else panic("no such row")
-    for i, child in part.children {
-      length = child.bounds.length(choice.toward.axis)
-      expect child.label == name_of(row[i].label)
-      expect length == row[i].minimum or (row[i].stretches and length > row[i].minimum)
+    chosen = chosen_for(part, scene) else continue
+    expect is_big_enough(part, chosen.alternative)
+    for i, piece in chosen.row {
+      length = chosen.lengths[i]
+      expect part.children[i].label == name_of(piece.label)
+      expect length == piece.minimum or (piece.stretches and length > piece.minimum)
     }
   }
 }
@@ -52,15 +62,11 @@ test "a piece with a step is whole steps, at least its minimum, and the size of 
   for seed in 0..1000 {
     for scene in [with_steps(random_scene(seed), seed), with_steps(random_row(seed), seed)] {
       for part in scene.trees().flat_map(all_parts) {
-        :split(choice) = part.outcome else continue
-        chosen = (scene.rule_of(part) else panic("it was split")).alternatives[choice.alternative]
-        row = rows_of(chosen, 24).first_where(row => row.size == part.children.size)
-          else panic("no such row")
-        lengths = part.children.map(child => child.bounds.length(choice.toward.axis))
-        for i, piece in row {
-          step = piece.step else continue
-          expect lengths[i] % step == 0 and lengths[i] >= piece.minimum
-          expect every j, other in row { other != piece or lengths[j] == lengths[i] }
+        chosen = chosen_for(part, scene) else continue
+        for i, piece in chosen.row {
+          (step, length) = (piece.step else continue, chosen.lengths[i])
+          expect length % step == 0 and length >= piece.minimum
+          expect every j, other in chosen.row { other != piece or chosen.lengths[j] == length }
           count += 1
         }
       }
@@ -78,7 +84,7 @@ test "an alternative that asks about no face is passed over only if it doesn't f
     for skipped in rule.alternatives[..tried] {
       if not is_big_enough(part, skipped) { continue }
       if skipped.conditions.any(condition => condition is :open(_) | :hidden(_)) { continue }
-      for row in rows_of(skipped) {
+      for row in rows_of(skipped, part) {
         if row.any(piece => scene.rules.get(piece.label)?.needs.first() is not none) { continue }
 
         spare = own_length(part, skipped.axis) - row.sum(piece => piece.minimum)
