@@ -54,7 +54,7 @@ test "two equal buildings beside a lower one have the same floors" {
     == [[39, 28, 27, 6], [39, 28, 27, 30, 30, 6], [39, 28, 27, 30, 30, 6]]
 }
 
-test "so they do whatever the two heights are" {
+test "two equal buildings beside another have the same floors, whatever the two heights are" {
   run_as_written()  // The test above has these rules damaged.
   first = each(80..301)
   for height in 80..=300 {
@@ -63,7 +63,7 @@ test "so they do whatever the two heights are" {
   }
 }
 
-test "but they may differ if earlier buildings left conflicting lines" {
+test "two equal buildings may differ if earlier ones left conflicting lines" {
   buildings = side_by_side(:street, [(100, 100), (100, 80), (100, 180), (100, 180)], 100, 0)
   expect buildings.map(building => Int(building.children[1].bounds.y.high)) == [67, 74, 67, 74]
 }

@@ -131,7 +131,7 @@ test "of two mistakes, the one that's known first is reported" {
     == "1:18 expected a label, which begins with a capital letter"
 }
 
-test "that piece may be inside or outside the repeat" {
+test "the stretchy piece that a step needs may be inside or outside the repeat" {
   pieces = each(
     "~1 A, repeat(~8 step 4 A)",
     "repeat(~8 step 4 A), ~1 A",

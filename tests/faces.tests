@@ -38,7 +38,7 @@ test "a start that's called `empty` hides a face as any start does" {
   expect trees.map(tree => along(:z, tree)) == ["Wall 0..1", ""]
 }
 
-test "the other pieces of the same start hide a face too" {
+test "another piece of the same start can hide a face" {
   rules = """
     part Root -> split z (1 Layer, 1 Layer)
     part Layer -> Window -> Wall

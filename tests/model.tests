@@ -344,7 +344,9 @@ test "every part is as the model has it" (seed: Int) {
 }
 
 // A quick run gives the test above only a few seeds, and a rare tie between lines takes many.
-test "the same, in the first thousand scenes" { agrees_with_model(random_scene(each(0..1000)), 2) }
+test "every part of the first thousand scenes is as the model has it" {
+  agrees_with_model(random_scene(each(0..1000)), 2)
+}
 
 test "a repeat among guide lines has the model's count" {
   agrees_with_model(random_row(each(0..5000)), 0)
@@ -357,7 +359,7 @@ test "pieces with steps have the model's sizes" {
   agrees_with_model(with_steps(each(random_row(seed), random_mirror(seed)), seed), 0)
 }
 
-test "so do those in whole scenes" {
+test "whole scenes with steps are as the model has them" {
   seed = each(0..1000)
   agrees_with_model(with_steps(random_scene(seed), seed), 2)
 }

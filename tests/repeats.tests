@@ -5,7 +5,7 @@ test "a piece repeats as often as is nearest to its ideal size" {
   expect along(:x, row("split x (repeat(~10 A))", 25)) == "A 0..8, A 8..17, A 17..25"
 }
 
-test "a minimum size holds the count down" {
+test "a minimum size holds a repeat count down" {
   expect along(:x, row("split x (repeat(~10 min 9 A))", 26)) == "A 0..13, A 13..26"
   expect along(:x, row("split x (repeat(~10 min 9 A))", 27)) == "A 0..9, A 9..18, A 18..27"
 }

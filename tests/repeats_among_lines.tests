@@ -11,11 +11,11 @@ test "a repeat comes once more or less if that suits the lines" {
   expect cuts(:x, row("split x (repeat(~30 min 26 A snap g))", 100, [25, 75])) == [33, 67]
 }
 
-test "the count doesn't change just to get away from a line" {
+test "a repeat count doesn't change just to get away from a line" {
   expect cuts(:x, row("split x (repeat(~30 min 28 A snap g))", 60, [26])) == [30]
 }
 
-test "a fine grid of lines doesn't change the count" {
+test "a fine grid of lines doesn't change a repeat count" {
   expect cuts(:x, row("split x (repeat(~30 A snap g), 2 A)", 96, List.filled_by(20, i => 5 * i)))
     == [30, 65, 94]
 }
@@ -54,13 +54,15 @@ test "one more repeat is used if it meets a line that the usual count skips" {
   expect tower_floors(70, [28, 49]) == [28, 21, 21]
 }
 
-test "but not if it would lose a line, or leave a cut off one" {
+test "no repeat is added if that would lose a line, or leave a cut off one" {
   expect tower_floors(120, List.filled_by(25, i => 5 * i)) == [30, 30, 30, 30]
   expect tower_floors(120, [30, 45, 60, 90]) == [30, 30, 30, 30]
   expect tower_floors(74, [30]) == [30, 44]
 }
 
-test "nor if the usual count has no free cut" { expect tower_floors(44, [22]) == [44] }
+test "no repeat is added if the usual count has no free cut" {
+  expect tower_floors(44, [22]) == [44]
+}
 
 // This says nothing of scores, so it doesn't share the rule's mistakes as the model would.
 test "no cut is off a line if a count within one of the usual matches a neighbor's floors" {
@@ -72,7 +74,7 @@ test "no cut is off a line if a count within one of the usual matches a neighbor
   }
 }
 
-test "nor is one of the neighbor's lines skipped, unless the usual count has no cut" {
+test "no line of a neighbor within one of the usual count is skipped, if that count has a cut" {
   (count, spacing) = (each(2..8), each(15..70))
   usual = tower_floors(count * spacing, []).size
   if usual > 1 and (usual - count).abs() <= 1 {

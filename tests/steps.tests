@@ -20,7 +20,7 @@ test "a step of 1 makes the repeats alike" {
   expect lengths(:x, row(bays(""), 111)) == [2, 27, 27, 26, 27, 2]
 }
 
-test "it also stops them from snapping, unless a piece with no step comes with them" {
+test "a step of 1 stops repeats from snapping, unless a piece with no step comes with them" {
   lines = [32, 62, 92]
   expect lengths(:x, row("split x (repeat(~30 A snap g), ~2 B)", 122, lines)) == [32, 30, 30, 28, 2]
   expect lengths(:x, row("split x (repeat(~30 step 1 A snap g), ~2 B)", 122, lines))
@@ -29,7 +29,7 @@ test "it also stops them from snapping, unless a piece with no step comes with t
     == [30, 3, 30, 2, 30, 1]
 }
 
-test "it's the exact share that's rounded down, and not the nearest unit" {
+test "a step rounds down a piece's exact share, and not the nearest unit" {
   split = "split x (~3 step 8 A, ~1 B)"
   expect [32, 42, 43].map(width => lengths(:x, row(split, width))) == [[24, 8], [24, 18], [32, 11]]
 }
@@ -89,7 +89,7 @@ test "a stretchy middle is sized as if there were no steps" {
   expect stepped[stepped.size / 2] == plain[plain.size / 2]
 }
 
-test "that middle gives way if it leaves too little for the steps" {
+test "a stretchy middle gives way if it leaves too little for the steps" {
   expect lengths(:x, row("mirror x (~1 Filler, ~10 Bay) around ~20 Door", 30)) == [1, 7, 14, 7, 1]
   stepped = "mirror x (~1 Filler, ~10 step 8 Bay) around ~20 Door"
   expect lengths(:x, row(stepped, 30)) == [1, 8, 12, 8, 1]
@@ -104,7 +104,7 @@ test "a cabinet fits as soon as its pieces do, and its door takes the rest" {
   expect lengths(:x, row(cabinet, width)) == [1, 416, door, 416, 1]
 }
 
-test "a middle gives way to a repeat's steps too, but only when it has to" {
+test "a middle gives way to a repeat's steps, but only when it has to" {
   run = "mirror x (~2 Filler, repeat(~26 min 20 step 8 Bay)) around ~40 min 10 Door -> A"
   expect lengths(:x, row(run, 59)) == [59]
   expect lengths(:x, row(run, 60)) == [1, 24, 10, 24, 1]
