@@ -165,8 +165,8 @@ pub proof fn pieces_come_in_whole_steps(grammar: Grammar, starts: [Start], optio
   }
 }
 
-// `is_against`, which the code and the claims share, misses no contact: it's true whenever one step
-// out through a face leads from a unit of a box to a unit of the other.
+// `is_against`, which the code and the claims share, misses no contact: it's true whenever a unit
+// of a box has a unit of the other next to it, through that face.
 pub proof fn any_contact_counts(
   bounds: Bounds,
   face: Face,
@@ -175,68 +175,80 @@ pub proof fn any_contact_counts(
   outside: Unit,
 ) {
   require holds(bounds, inside) and not holds(bounds, outside) and holds(other, outside)
-  require is_one_step(inside, face, outside)
+  require is_next_to(inside, face, outside)
   claim is_against(bounds, face, other)
 }
 
-// Nor does it see a contact where there's none. The step is from the lowest unit that could make
-// one.
+// Nor does it see a contact where there's none. This looks at the lowest unit that could make one.
 pub proof fn only_contact_counts(bounds: Bounds, face: Face, other: Bounds) {
   require is_against(bounds, face, other)
 
-  spec step = step_out(face)
+  spec direction = outward(face)
   spec inside = Unit {
-    x: edge_or_corner(bounds.x, other.x, step.x),
-    y: edge_or_corner(bounds.y, other.y, step.y),
-    z: edge_or_corner(bounds.z, other.z, step.z),
+    x: edge_or_corner(bounds.x, other.x, direction.x),
+    y: edge_or_corner(bounds.y, other.y, direction.y),
+    z: edge_or_corner(bounds.z, other.z, direction.z),
   }
 
-  spec outside = Unit { x: inside.x + step.x, y: inside.y + step.y, z: inside.z + step.z }
+  spec outside = Unit {
+    x: inside.x + direction.x,
+    y: inside.y + direction.y,
+    z: inside.z + direction.z,
+  }
+
   claim holds(bounds, inside) and not holds(bounds, outside) and holds(other, outside)
 }
 
-spec fn edge_or_corner(own: Span, other: Span, step: Int) -> Int {
-  if step > 0 { own.high - 1 } else if step < 0 { own.low } else { max(own.low, other.low) }
-}
-
-spec fn is_one_step(from: Unit, face: Face, to: Unit) -> Bool {
-  step = step_out(face)
-  to.x == from.x + step.x and to.y == from.y + step.y and to.z == from.z + step.z
-}
-
-spec data Step { x: Int, y: Int, z: Int }
-
-spec fn step_out(face: Face) -> Step {
-  match face {
-    :left => Step { x: -1, y: 0, z: 0 }
-    :right => Step { x: 1, y: 0, z: 0 }
-    :bottom => Step { x: 0, y: -1, z: 0 }
-    :top => Step { x: 0, y: 1, z: 0 }
-    :front => Step { x: 0, y: 0, z: -1 }
-    :back => Step { x: 0, y: 0, z: 1 }
+spec fn edge_or_corner(own: Span, other: Span, direction: Int) -> Int {
+  if direction > 0 {
+    own.high - 1
+  } else if direction < 0 {
+    own.low
+  } else {
+    max(own.low, other.low)
   }
 }
 
-spec fn turned(step: Step, facing: Facing) -> Step {
+spec fn is_next_to(from: Unit, face: Face, to: Unit) -> Bool {
+  direction = outward(face)
+  to.x == from.x + direction.x and to.y == from.y + direction.y and to.z == from.z + direction.z
+}
+
+spec data Direction { x: Int, y: Int, z: Int }
+
+spec fn outward(face: Face) -> Direction {
+  match face {
+    :left => Direction { x: -1, y: 0, z: 0 }
+    :right => Direction { x: 1, y: 0, z: 0 }
+    :bottom => Direction { x: 0, y: -1, z: 0 }
+    :top => Direction { x: 0, y: 1, z: 0 }
+    :front => Direction { x: 0, y: 0, z: -1 }
+    :back => Direction { x: 0, y: 0, z: 1 }
+  }
+}
+
+spec fn turned(direction: Direction, facing: Facing) -> Direction {
   match facing {
-    :front => step
-    :right => Step { x: -step.z, y: step.y, z: step.x }
-    :back => Step { x: -step.x, y: step.y, z: -step.z }
-    :left => Step { x: step.z, y: step.y, z: -step.x }
+    :front => direction
+    :right => Direction { x: -direction.z, y: direction.y, z: direction.x }
+    :back => Direction { x: -direction.x, y: direction.y, z: -direction.z }
+    :left => Direction { x: direction.z, y: direction.y, z: -direction.x }
   }
 }
 
 // The code and the claims also share the tables for a turned box. They're those of a turn about y,
 // and two turns add up.
 pub proof fn turns_are_about_y(facing: Facing, then: Facing, face: Face) {
-  claim step_out(outer_face(facing, face)) == turned(step_out(face), facing)
+  claim outward(outer_face(facing, face)) == turned(outward(face), facing)
   claim outer_axis(facing, face.axis) == outer_face(facing, face).axis
   claim outer_face(outer_facing(facing, then), face) == outer_face(facing, outer_face(then, face))
 }
 
 // And a mirrored box is one whose own x is reversed before it's turned.
 pub proof fn mirroring_reverses_x(site: Site, face: Face) {
-  spec step = step_out(face)
-  claim step_out(site.face(face))
-    == turned(if site.mirrored { Step { ..step, x: -step.x } } else { step }, site.facing)
+  spec direction = outward(face)
+  claim outward(site.face(face)) == turned(
+    if site.mirrored { Direction { ..direction, x: -direction.x } } else { direction },
+    site.facing,
+  )
 }

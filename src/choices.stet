@@ -13,7 +13,7 @@ import ./tree { Part, Site }
 // Each tree follows the rules, among all the other starts and the lines of the trees before it.
 pub spec fn trees_follow_rules(
   grammar: Grammar,
-  detail: Detail,
+  asked_detail: Detail,
   trees: [Part],
   boxes: [Bounds],
   given: [Line],
@@ -21,7 +21,7 @@ pub spec fn trees_follow_rules(
   trees.size <= boxes.size and every i, tree in trees {
     follows_rules(
       grammar,
-      detail,
+      asked_detail,
       tree,
       boxes.without(i),
       given + marks_of_all(grammar.rules, trees[..i], 0),
@@ -31,40 +31,40 @@ pub spec fn trees_follow_rules(
 }
 
 // At every depth, a part is finished, is left coarse, or takes the first alternative that suits it.
-// `detail` is the level that was asked for, and `level_above` is that of the split that made the
-// part. `others` has every solid box outside the part, and `lines` every guide line so far.
+// `parent_detail` is the level of detail of the split that made the part. `others` has every solid
+// box outside the part, and `lines` every guide line so far.
 pub spec fn follows_rules(
   grammar: Grammar,
-  detail: Detail,
+  asked_detail: Detail,
   part: Part,
   others: [Bounds],
   lines: [Line],
-  level_above: Detail,
+  parent_detail: Detail,
 ) -> Bool {
   rule = grammar.rules.get(part.rule) else return false
   if part.label != rule.label { return false }
   if rule.alternatives.value.is_empty() { return part.outcome == :finished }
-  if rule.detail > detail { return part.outcome == :coarse }
+  if rule.detail > asked_detail { return part.outcome == :coarse }
 
-  level = max(level_above, rule.detail)
+  split_detail = max(parent_detail, rule.detail)
   takes_first_that_suits(
     grammar,
     rule.alternatives.value,
     part,
     others,
-    seen_at(lines, level),
-    level,
+    seen_at(lines, split_detail),
+    split_detail,
   )
     and every i, child in part.children {
       follows_rules(
         grammar,
-        detail,
+        asked_detail,
         child,
         others + solids_beside(sites_of(part.children), i),
         lines
-          + own_marks(grammar.rules, part, level)
-          + marks_of_all(grammar.rules, part.children[..i], level),
-        level,
+          + own_marks(grammar.rules, part, split_detail)
+          + marks_of_all(grammar.rules, part.children[..i], split_detail),
+        split_detail,
       )
     }
 }
@@ -75,18 +75,18 @@ pub spec fn takes_first_that_suits(
   part: Part,
   others: [Bounds],
   seen: [Line],
-  level: Detail,
+  split_detail: Detail,
 ) -> Bool {
   site = site_of(part)
   match part.outcome {
     :no_fit => every skipped in alternatives {
-      is_ruled_out(grammar, skipped, site, others, seen, level)
+      is_ruled_out(grammar, skipped, site, others, seen, split_detail)
     }
     :split(choice) => alternatives.get(choice.alternative) is some(chosen)
       and choice.toward == site.face(chosen.split.toward)
-      and suits(grammar, chosen, site, others, seen, level, sites_of(part.children))
+      and suits(grammar, chosen, site, others, seen, split_detail, sites_of(part.children))
       and every k in 0..choice.alternative {
-        is_ruled_out(grammar, alternatives[k], site, others, seen, level)
+        is_ruled_out(grammar, alternatives[k], site, others, seen, split_detail)
       }
     :finished | :coarse => false
   }
@@ -99,12 +99,12 @@ pub spec fn suits(
   site: Site,
   others: [Bounds],
   seen: [Line],
-  level: Detail,
+  split_detail: Detail,
   pieces: [Site],
 ) -> Bool {
   opaque
   (every condition in alternative.conditions { is_met(condition, site, others) })
-    and gives(alternative, site, grammar.guide_reaches, seen, level, pieces)
+    and gives(alternative, site, grammar.guide_reaches, seen, split_detail, pieces)
     and leave_faces_open(grammar.rules, pieces, others)
 }
 
@@ -115,13 +115,13 @@ pub spec fn is_ruled_out(
   site: Site,
   others: [Bounds],
   seen: [Line],
-  level: Detail,
+  split_detail: Detail,
 ) -> Bool {
   opaque
   (any condition in alternative.conditions { not is_met(condition, site, others) })
     or not can_fit(alternative, site.bounds.length(site.face(alternative.split.toward).axis))
     or any pieces: List<Site> {
-      gives(alternative, site, grammar.guide_reaches, seen, level, pieces)
+      gives(alternative, site, grammar.guide_reaches, seen, split_detail, pieces)
         and not leave_faces_open(grammar.rules, pieces, others)
     }
 }
@@ -157,12 +157,12 @@ pub spec fn gives(
   site: Site,
   reaches: [Length],
   seen: [Line],
-  level: Detail,
+  split_detail: Detail,
   pieces: [Site],
 ) -> Bool {
   opaque
   toward = site.face(alternative.split.toward)
-  track = Track { origin: origin_of(site.bounds, toward), toward, detail: level }
+  track = Track { origin: origin_of(site.bounds, toward), toward, split_detail }
   total = site.bounds.length(toward.axis)
   lengths = lengths_of(pieces, toward)
   row = lengths[..originals_in(alternative, pieces.size)]
@@ -192,20 +192,21 @@ pub spec fn is_child(
 }
 
 // The lines that a tree marks, in order.
-pub spec fn marks_of(rules: [Rule], part: Part, level_above: Detail) -> [Line] {
+pub spec fn marks_of(rules: [Rule], part: Part, parent_detail: Detail) -> [Line] {
   rule = rules.get(part.rule) else return []
-  level = max(level_above, rule.detail)
-  own_marks(rules, part, level) + part.children.flat_map(child => marks_of(rules, child, level))
+  split_detail = max(parent_detail, rule.detail)
+  own_marks(rules, part, split_detail)
+    + part.children.flat_map(child => marks_of(rules, child, split_detail))
 }
 
-pub spec fn marks_of_all(rules: [Rule], parts: [Part], level_above: Detail) -> [Line] {
-  parts.flat_map(part => marks_of(rules, part, level_above))
+pub spec fn marks_of_all(rules: [Rule], parts: [Part], parent_detail: Detail) -> [Line] {
+  parts.flat_map(part => marks_of(rules, part, parent_detail))
 }
 
-pub spec fn own_marks(rules: [Rule], part: Part, level: Detail) -> [Line] {
+pub spec fn own_marks(rules: [Rule], part: Part, split_detail: Detail) -> [Line] {
   :split(choice) = part.outcome else return []
   chosen = rules.get(part.rule)?.alternatives.value.get(choice.alternative) else return []
-  marks_by(chosen, part.children.size, choice.toward, sites_of(part.children), level)
+  marks_by(chosen, part.children.size, choice.toward, sites_of(part.children), split_detail)
 }
 
 // The lines that these pieces mark, which are the first of `count` children.
@@ -214,16 +215,16 @@ pub spec fn marks_by(
   count: Int,
   toward: Face,
   pieces: [Site],
-  level: Detail,
+  split_detail: Detail,
 ) -> [Line] {
   decreases pieces.size
-  claim every line in result { line.detail == level }
+  claim every line in result { line.detail == split_detail }
 
   last = pieces.last() else return []
-  earlier = marks_by(alternative, count, toward, pieces[..pieces.size - 1], level)
+  earlier = marks_by(alternative, count, toward, pieces[..pieces.size - 1], split_detail)
   guide = child_at(alternative, count, pieces.size - 1)?.mark else return earlier
   span = last.bounds.span(toward.axis)
-  low = Line { guide, axis: toward.axis, at: span.low, detail: level }
+  low = Line { guide, axis: toward.axis, at: span.low, detail: split_detail }
   high = Line { ..low, at: span.high }
   (near, far) = if toward.is_high { (low, high) } else { (high, low) }
   match role_at(alternative, count, pieces.size - 1) {

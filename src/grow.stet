@@ -203,8 +203,8 @@ fn given_guides(grammar: Grammar, lines: [GuideLine]) -> Guides fails Problem {
 // How an alternative would split a site.
 data Plan { toward: Face, pieces: List<Site>, marks: List<Line> }
 
-// How far down its tree a site is, and the lowest level of detail at which it exists.
-data Descent { level: Int = 1, detail: Detail = 0 }
+// How far down its tree a site is, and the level of detail of the split that made it.
+data Descent { tree_level: Int = 1, parent_detail: Detail = 0 }
 
 // What one call keeps track of across all of its trees.
 data Progress { options: Options, guides: Guides, parts_left: Size, rejections_left: Size }
@@ -229,7 +229,7 @@ fn grow(
   descent: Descent,
   edit progress: Progress,
 ) -> Part fails Problem {
-  decreases max(max_levels + 1 - descent.level, 0)
+  decreases max(max_levels + 1 - descent.tree_level, 0)
   proved require has_needs_met(grammar.rules, site, others)
   proved require are_nearest(neighbors.boxes(), others, site.bounds)
   proved require progress.guides.reaches == grammar.guide_reaches
@@ -241,7 +241,7 @@ fn grow(
 
   claim if succeeds {
     progress.parts_left == old progress.parts_left - (size_of(result) - 1)
-      and has_levels_within(result, max_levels + 1 - descent.level)
+      and has_levels_within(result, max_levels + 1 - descent.tree_level)
   }
 
   claim if succeeds { site_of(result) == site and sizes_fit(grammar.rules, result) }
@@ -252,21 +252,22 @@ fn grow(
 
   spec lines = old progress.guides.lines
   claim if succeeds {
-    follows_rules(grammar, progress.options.detail, result, others, lines, descent.detail)
+    follows_rules(grammar, progress.options.detail, result, others, lines, descent.parent_detail)
   }
 
   claim if succeeds {
-    progress.guides.lines == lines + marks_of(grammar.rules, result, descent.detail)
+    progress.guides.lines == lines + marks_of(grammar.rules, result, descent.parent_detail)
   }
 
   rules = grammar.rules
   rule = rules[site.rule]
-  if descent.level > max_levels { fail :too_deep(rule.label) }
+  if descent.tree_level > max_levels { fail :too_deep(rule.label) }
   if rule.alternatives.value.is_empty() { return new_part(rule.label, site, :finished) }
   if rule.detail > progress.options.detail { return new_part(rule.label, site, :coarse) }
 
-  inner = Descent { level: descent.level + 1, detail: max(descent.detail, rule.detail) }
-  (index, plan) = choose(grammar, site, neighbors, others, inner.detail, edit progress)
+  split_detail = max(descent.parent_detail, rule.detail)
+  inner = Descent { tree_level: descent.tree_level + 1, parent_detail: split_detail }
+  (index, plan) = choose(grammar, site, neighbors, others, split_detail, edit progress)
     else return new_part(rule.label, site, :no_fit)
   progress.count_parts(plan.pieces.size)
   progress.guides.add_all(plan.marks)
@@ -285,7 +286,7 @@ fn grow(
     invariant progress.guides.reaches == grammar.guide_reaches
       and progress.options == old progress.options
     invariant progress.guides.lines
-      == lines + plan.marks + marks_of_all(rules, children, inner.detail)
+      == lines + plan.marks + marks_of_all(rules, children, split_detail)
     invariant pieces_follow_rules(
       grammar,
       progress.options.detail,
@@ -293,7 +294,7 @@ fn grow(
       plan.pieces,
       others,
       lines + plan.marks,
-      inner.detail,
+      split_detail,
     )
 
     around = neighbors_of_piece(plan.pieces, i, neighbors)
@@ -311,7 +312,7 @@ fn grow(
       plan.pieces,
       others,
       lines + plan.marks,
-      inner.detail,
+      split_detail,
     )
     children.push(child)
   }
@@ -327,7 +328,7 @@ fn choose(
   site: Site,
   neighbors: Neighbors,
   others: ProofOnly<List<Bounds>>,
-  detail: Detail,
+  split_detail: Detail,
   edit progress: Progress,
 ) -> (Size, Plan)? fails Problem {
   proved require site.rule < grammar.rules.size
@@ -335,27 +336,29 @@ fn choose(
   proved require progress.guides.reaches == grammar.guide_reaches
   claim identical(progress, Progress { ..old progress, rejections_left: progress.rejections_left })
   claim if fails problem { problem is :too_many_parts(_) | :too_many_rejected(_) }
-  spec options = grammar.rules[site.rule].alternatives.value
-  spec seen = seen_at(old progress.guides.lines, detail)
+  spec alternatives = grammar.rules[site.rule].alternatives.value
+  spec seen = seen_at(old progress.guides.lines, split_detail)
   claim if succeeds and result is none {
-    every skipped in options { is_ruled_out(grammar, skipped, site, others, seen, detail) }
+    every skipped in alternatives {
+      is_ruled_out(grammar, skipped, site, others, seen, split_detail)
+    }
   }
 
   claim if succeeds and result is some((index, plan)) {
-    index < options.size
-      and plan.is_for(options[index], site, detail)
-      and suits(grammar, options[index], site, others, seen, detail, plan.pieces)
-      and (every condition in options[index].conditions { is_met(condition, site, others) })
+    index < alternatives.size
+      and plan.is_for(alternatives[index], site, split_detail)
+      and suits(grammar, alternatives[index], site, others, seen, split_detail, plan.pieces)
+      and (every condition in alternatives[index].conditions { is_met(condition, site, others) })
       and leave_faces_open(grammar.rules, plan.pieces, others)
       and every k in 0..index {
-        is_ruled_out(grammar, options[k], site, others, seen, detail)
+        is_ruled_out(grammar, alternatives[k], site, others, seen, split_detail)
       }
   }
 
   for index, alternative in grammar.rules[site.rule].alternatives.value {
     // So the one that's returned is the first that suits.
     invariant every k in 0..index {
-      is_ruled_out(grammar, options[k], site, others, seen, detail)
+      is_ruled_out(grammar, alternatives[k], site, others, seen, split_detail)
     }
 
     prove every condition in alternative.conditions {
@@ -363,7 +366,7 @@ fn choose(
     }
 
     if not alternative.conditions.all(condition => holds(condition, site, neighbors)) { continue }
-    plan = plan_for(alternative, site, detail, progress) else continue
+    plan = plan_for(alternative, site, split_detail, progress) else continue
     proof children_are_linked(
       alternative, plan.pieces.size, grammar.rules.size, grammar.guide_reaches.size,
     )
@@ -426,7 +429,7 @@ fn neighbors_of_piece(pieces: [Site], at: Size, outside: Neighbors) -> Neighbors
 }
 
 // Returns none if the alternative's pieces can't fill the site.
-fn plan_for(alternative: Alternative, site: Site, detail: Detail, progress: Progress) -> Plan?
+fn plan_for(alternative: Alternative, site: Site, split_detail: Detail, progress: Progress) -> Plan?
     fails Problem {
   proved require alternative.split.uses_guides_below(progress.guides.reaches.size)
   claim if fails problem { problem is :too_many_parts(_) }
@@ -434,14 +437,14 @@ fn plan_for(alternative: Alternative, site: Site, detail: Detail, progress: Prog
     not can_fit(alternative, site.bounds.length(site.face(alternative.split.toward).axis))
   }
 
-  claim if succeeds and result is some(plan) { plan.is_for(alternative, site, detail) }
+  claim if succeeds and result is some(plan) { plan.is_for(alternative, site, split_detail) }
   claim if succeeds and result is some(plan) {
     gives(
       alternative,
       site,
       progress.guides.reaches,
-      seen_at(progress.guides.lines, detail),
-      detail,
+      seen_at(progress.guides.lines, split_detail),
+      split_detail,
       plan.pieces,
     )
   }
@@ -457,7 +460,7 @@ fn plan_for(alternative: Alternative, site: Site, detail: Detail, progress: Prog
     fail :too_many_parts(progress.options.max_parts)
   }
 
-  track = Track { origin: origin_of(site.bounds, toward), toward, detail }
+  track = Track { origin: origin_of(site.bounds, toward), toward, split_detail }
   row = lay_out(split, size, length, progress.guides, track)
   place(alternative, site, track, child_lengths(alternative, row, length, total))
 }
@@ -467,7 +470,7 @@ fn place(alternative: Alternative, site: Site, track: Track, lengths: [Length]) 
   proved require track.toward == site.face(alternative.split.toward)
     and track.origin == origin_of(site.bounds, track.toward)
   proved require are_child_lengths(alternative, lengths, site.bounds.length(track.toward.axis))
-  claim result.is_for(alternative, site, track.detail)
+  claim result.is_for(alternative, site, track.split_detail)
   claim lengths_of(result.pieces, track.toward) == lengths
   claim every i, placed in result.pieces { is_child(alternative, site, lengths.size, i, placed) }
 
@@ -481,7 +484,7 @@ fn place(alternative: Alternative, site: Site, track: Track, lengths: [Length]) 
         and pieces[j].bounds.length(toward.axis) == lengths[j]
     }
 
-    invariant marks == marks_by(alternative, lengths.size, toward, pieces, track.detail)
+    invariant marks == marks_by(alternative, lengths.size, toward, pieces, track.split_detail)
     invariant are_slices(site.bounds, toward, bounds_of(pieces))
     invariant reached(site.bounds, toward, bounds_of(pieces), i)
       == near_end(site.bounds, toward) + offset

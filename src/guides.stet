@@ -10,9 +10,9 @@ type Place = Int where -3 * max_coordinate <= it <= 3 * max_coordinate
 // A line, and the level of detail that drew it.
 pub data Line { guide: GuideId, axis: Axis, at: Place, detail: Detail }
 
-// The lines that a split at this level sees.
-pub spec fn seen_at(lines: [Line], level: Int) -> [Line] {
-  lines.filter(line => line.detail <= level)
+// The lines that a split at this level of detail sees.
+pub spec fn seen_at(lines: [Line], split_detail: Int) -> [Line] {
+  lines.filter(line => line.detail <= split_detail)
 }
 
 // This is a set, but only the sorted map has claims.
@@ -44,7 +44,7 @@ spec fn has_position(positions: Positions, at: Int) -> Bool {
 }
 
 // Where a split begins, which way it runs, and the lowest level of detail at which it's made.
-pub data Track { origin: Coordinate, toward: Face, detail: Detail }
+pub data Track { origin: Coordinate, toward: Face, split_detail: Detail }
 
 // A distance along a track.
 pub type Offset = Int where 0 <= it <= 2 * max_coordinate
@@ -54,7 +54,7 @@ pub fn Track.coordinate(self, offset: Offset) -> Place {
 }
 
 pub fn Track.line(self, guide: GuideId, offset: Offset) -> Line {
-  Line { guide, axis: @toward.axis, at: @coordinate(offset), detail: @detail }
+  Line { guide, axis: @toward.axis, at: @coordinate(offset), detail: @split_detail }
 }
 
 spec fn Track.place_of(self, offset: Int) -> Int {
@@ -108,7 +108,7 @@ pub data Search { guide: GuideId, track: Track, cut: Offset, first: Offset, last
 spec fn Search.accepts(self, line: Line, reach: Int) -> Bool {
   line.guide == @guide
     and line.axis == @track.toward.axis
-    and line.detail <= @track.detail
+    and line.detail <= @track.split_detail
     and @first <= @track.offset_of(line.at) <= @last
     and distance(@track.offset_of(line.at), @cut) <= reach
 }
@@ -146,37 +146,38 @@ pub fn Guides.nearest(self, search: Search) -> Offset? {
 
   (a, b) = (track.coordinate(from), track.coordinate(to))
   layers = try @layers.get((guide, track.toward.axis))
-  at = try nearest_seen(layers, track.detail, track.coordinate(cut), min(a, b), max(a, b))
-  prove every detail, positions in layers {
+  at = try nearest_seen(layers, track.split_detail, track.coordinate(cut), min(a, b), max(a, b))
+  prove every line_detail, positions in layers {
     if has_position(positions, at) {
-      @lines.has(Line { guide, axis: track.toward.axis, at, detail })
+      @lines.has(Line { guide, axis: track.toward.axis, at, detail: line_detail })
     }
   }
 
   (at - track.origin).abs()
 }
 
-// Returns the line that's nearest to the target, from `low` to `high`, at this level or a coarser.
+// Returns the line that's nearest to the target, from `low` to `high`, that the split sees.
 fn nearest_seen(
   layers: Map<Detail, Positions>,
-  level: Detail,
+  split_detail: Detail,
   target: Place,
   low: Place,
   high: Place,
 ) -> Place? {
   proved require every _, positions in layers { positions.is_valid() }
   claim if result is some(at) {
-    low <= at <= high
-      and any detail, positions in layers { detail <= level and has_position(positions, at) }
+    low <= at <= high and any line_detail, positions in layers {
+      line_detail <= split_detail and has_position(positions, at)
+    }
   }
 
-  claim every detail, positions in layers {
-    detail > level or beats_all(result, positions, target, low, high)
+  claim every line_detail, positions in layers {
+    line_detail > split_detail or beats_all(result, positions, target, low, high)
   }
 
   var best: Place? = none
-  for detail, positions in layers {
-    if detail <= level {
+  for line_detail, positions in layers {
+    if line_detail <= split_detail {
       best = nearer(best, nearest_in(positions, target, low, high), target)
     }
   }
@@ -210,10 +211,10 @@ fn nearer(a: Place?, b: Place?, target: Place) -> Place? {
 // A search depends on nothing but the lines that its split sees.
 pub proof fn same_lines_give_same_answer(a: Guides, b: Guides, search: Search) {
   require a.reaches == b.reaches and search.guide < a.reaches.size
-  require seen_at(a.lines, search.track.detail) == seen_at(b.lines, search.track.detail)
+  require seen_at(a.lines, search.track.split_detail) == seen_at(b.lines, search.track.split_detail)
   claim a.nearest(search) == b.nearest(search)
 
-  spec (reach, seen) = (a.reaches[search.guide], seen_at(a.lines, search.track.detail))
+  spec (reach, seen) = (a.reaches[search.guide], seen_at(a.lines, search.track.split_detail))
 
   // A line that the search accepts is seen, so each of the two has it if the other does.
   prove every line in a.lines {

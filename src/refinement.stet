@@ -62,75 +62,76 @@ pub proof fn finer_trees_refine(
 spec fn keep_in_step(
   rules: [Rule],
   low: Detail,
-  level: Detail,
+  split_detail: Detail,
   coarse: [Part],
   fine: [Part],
   count: Int,
 ) -> Bool {
   0 <= count <= min(coarse.size, fine.size)
-    and seen_at(marks_of_all(rules, coarse[..count], level), low)
-      == seen_at(marks_of_all(rules, fine[..count], level), low)
+    and seen_at(marks_of_all(rules, coarse[..count], split_detail), low)
+      == seen_at(marks_of_all(rules, fine[..count], split_detail), low)
     and every i in 0..count { refines(fine[i], coarse[i]) }
 }
 
 proof fn one_more_in_step(
   rules: [Rule],
   low: Detail,
-  level: Detail,
+  split_detail: Detail,
   coarse: [Part],
   fine: [Part],
   at: Int,
 ) {
-  require keep_in_step(rules, low, level, coarse, fine, at) and at < min(coarse.size, fine.size)
+  require keep_in_step(rules, low, split_detail, coarse, fine, at)
+    and at < min(coarse.size, fine.size)
   require refines(fine[at], coarse[at])
-  require seen_at(marks_of(rules, coarse[at], level), low)
-    == seen_at(marks_of(rules, fine[at], level), low)
-  claim keep_in_step(rules, low, level, coarse, fine, at + 1)
+  require seen_at(marks_of(rules, coarse[at], split_detail), low)
+    == seen_at(marks_of(rules, fine[at], split_detail), low)
+  claim keep_in_step(rules, low, split_detail, coarse, fine, at + 1)
 }
 
 proof fn finer_tree_refines(
   grammar: Grammar,
   low: Detail,
   high: Detail,
-  level_above: Detail,
+  parent_detail: Detail,
   coarse: Part,
   fine: Part,
   others: [Bounds],
   coarse_lines: [Line],
   fine_lines: [Line],
 ) {
-  require level_above <= low <= high and site_of(coarse) == site_of(fine)
+  require parent_detail <= low <= high and site_of(coarse) == site_of(fine)
   require seen_at(coarse_lines, low) == seen_at(fine_lines, low)
-  require follows_rules(grammar, low, coarse, others, coarse_lines, level_above)
-  require follows_rules(grammar, high, fine, others, fine_lines, level_above)
+  require follows_rules(grammar, low, coarse, others, coarse_lines, parent_detail)
+  require follows_rules(grammar, high, fine, others, fine_lines, parent_detail)
   claim refines(fine, coarse)
-  claim seen_at(marks_of(grammar.rules, coarse, level_above), low)
-    == seen_at(marks_of(grammar.rules, fine, level_above), low)
+  claim seen_at(marks_of(grammar.rules, coarse, parent_detail), low)
+    == seen_at(marks_of(grammar.rules, fine, parent_detail), low)
 
   spec rules = grammar.rules
   spec rule = rules[coarse.rule]
-  spec level = max(level_above, rule.detail)
+  spec split_detail = max(parent_detail, rule.detail)
   if rule.alternatives.value.is_empty() { return }
   if rule.detail > low {
-    marks_are_unseen(rules, fine, level_above, low)
+    marks_are_unseen(rules, fine, parent_detail, low)
     return
   }
 
-  coarser_sees_less(coarse_lines, level, low)
-  coarser_sees_less(fine_lines, level, low)
+  coarser_sees_less(coarse_lines, split_detail, low)
+  coarser_sees_less(fine_lines, split_detail, low)
   choice_is_unique(
     grammar,
     rule.alternatives.value,
     coarse,
     fine,
     others,
-    seen_at(coarse_lines, level),
-    level,
+    seen_at(coarse_lines, split_detail),
+    split_detail,
   )
-  spec marks = own_marks(rules, coarse, level)
-  prove marks == own_marks(rules, fine, level)
+  spec marks = own_marks(rules, coarse, split_detail)
+  prove marks == own_marks(rules, fine, split_detail)
   prove every n in 0..=coarse.children.size {
-    keep_in_step(rules, low, level, coarse.children, fine.children, n)
+    keep_in_step(rules, low, split_detail, coarse.children, fine.children, n)
   } by {
     if n > 0 {
       spec i = n - 1
@@ -138,40 +139,40 @@ proof fn finer_tree_refines(
         grammar,
         low,
         high,
-        level,
+        split_detail,
         coarse.children[i],
         fine.children[i],
         others + solids_beside(sites_of(coarse.children), i),
-        coarse_lines + marks + marks_of_all(rules, coarse.children[..i], level),
-        fine_lines + marks + marks_of_all(rules, fine.children[..i], level),
+        coarse_lines + marks + marks_of_all(rules, coarse.children[..i], split_detail),
+        fine_lines + marks + marks_of_all(rules, fine.children[..i], split_detail),
       )
-      one_more_in_step(rules, low, level, coarse.children, fine.children, i)
+      one_more_in_step(rules, low, split_detail, coarse.children, fine.children, i)
     }
   }
 
-  prove keep_in_step(rules, low, level, coarse.children, fine.children, coarse.children.size)
+  prove keep_in_step(rules, low, split_detail, coarse.children, fine.children, coarse.children.size)
 }
 
-proof fn coarser_sees_less(lines: [Line], level: Int, higher: Int) {
-  require level <= higher
-  claim seen_at(lines, level) == seen_at(seen_at(lines, higher), level)
+proof fn coarser_sees_less(lines: [Line], split_detail: Int, higher: Int) {
+  require split_detail <= higher
+  claim seen_at(lines, split_detail) == seen_at(seen_at(lines, higher), split_detail)
 }
 
 // Whatever a tree marks is at its own level or a finer one.
-proof fn marks_are_unseen(rules: [Rule], part: Part, level_above: Detail, low: Detail) {
-  require level_above > low or (rules.get(part.rule) is some(rule) and rule.detail > low)
-  claim seen_at(marks_of(rules, part, level_above), low).is_empty()
+proof fn marks_are_unseen(rules: [Rule], part: Part, parent_detail: Detail, low: Detail) {
+  require parent_detail > low or (rules.get(part.rule) is some(rule) and rule.detail > low)
+  claim seen_at(marks_of(rules, part, parent_detail), low).is_empty()
 
   if rules.get(part.rule) is some(rule) {
-    spec level = max(level_above, rule.detail)
+    spec split_detail = max(parent_detail, rule.detail)
     prove every child in part.children {
-      seen_at(marks_of(rules, child, level), low).is_empty()
+      seen_at(marks_of(rules, child, split_detail), low).is_empty()
     } by {
-      marks_are_unseen(rules, child, level, low)
+      marks_are_unseen(rules, child, split_detail, low)
     }
 
     prove every n in 0..=part.children.size {
-      seen_at(marks_of_all(rules, part.children[..n], level), low).is_empty()
+      seen_at(marks_of_all(rules, part.children[..n], split_detail), low).is_empty()
     }
   }
 }
@@ -183,11 +184,11 @@ proof fn choice_is_unique(
   b: Part,
   others: [Bounds],
   seen: [Line],
-  level: Detail,
+  split_detail: Detail,
 ) {
   require site_of(a) == site_of(b)
-  require takes_first_that_suits(grammar, alternatives, a, others, seen, level)
-  require takes_first_that_suits(grammar, alternatives, b, others, seen, level)
+  require takes_first_that_suits(grammar, alternatives, a, others, seen, split_detail)
+  require takes_first_that_suits(grammar, alternatives, b, others, seen, split_detail)
   claim a.outcome == b.outcome and sites_of(a.children) == sites_of(b.children)
 
   if a.outcome is :split(choice) {
@@ -197,20 +198,28 @@ proof fn choice_is_unique(
       site_of(a),
       others,
       seen,
-      level,
+      split_detail,
       sites_of(a.children),
     )
   }
 
   if b.outcome is :split(choice) {
     spec chosen = alternatives[choice.alternative]
-    suited_is_not_ruled_out(grammar, chosen, site_of(b), others, seen, level, sites_of(b.children))
+    suited_is_not_ruled_out(
+      grammar,
+      chosen,
+      site_of(b),
+      others,
+      seen,
+      split_detail,
+      sites_of(b.children),
+    )
     pieces_are_unique(
       chosen,
       site_of(b),
       grammar.guide_reaches,
       seen,
-      level,
+      split_detail,
       sites_of(a.children),
       sites_of(b.children),
     )
@@ -223,17 +232,17 @@ proof fn suited_is_not_ruled_out(
   site: Site,
   others: [Bounds],
   seen: [Line],
-  level: Detail,
+  split_detail: Detail,
   pieces: [Site],
 ) {
-  require suits(grammar, alternative, site, others, seen, level, pieces)
-  claim not is_ruled_out(grammar, alternative, site, others, seen, level)
+  require suits(grammar, alternative, site, others, seen, split_detail, pieces)
+  claim not is_ruled_out(grammar, alternative, site, others, seen, split_detail)
 
   spec reaches = grammar.guide_reaches
   prove every other: List<Site> {
-    if gives(alternative, site, reaches, seen, level, other) { other == pieces }
+    if gives(alternative, site, reaches, seen, split_detail, other) { other == pieces }
   } by {
-    pieces_are_unique(alternative, site, reaches, seen, level, other, pieces)
+    pieces_are_unique(alternative, site, reaches, seen, split_detail, other, pieces)
   }
 }
 
@@ -242,16 +251,16 @@ proof fn pieces_are_unique(
   site: Site,
   reaches: [Length],
   seen: [Line],
-  level: Detail,
+  split_detail: Detail,
   a: [Site],
   b: [Site],
 ) {
-  require gives(alternative, site, reaches, seen, level, a)
-    and gives(alternative, site, reaches, seen, level, b)
+  require gives(alternative, site, reaches, seen, split_detail, a)
+    and gives(alternative, site, reaches, seen, split_detail, b)
   claim a == b
 
   spec toward = site.face(alternative.split.toward)
-  spec track = Track { origin: origin_of(site.bounds, toward), toward, detail: level }
+  spec track = Track { origin: origin_of(site.bounds, toward), toward, split_detail }
   if row_length(alternative, site.bounds.length(toward.axis)) is some(length) {
     layout_is_unique(
       alternative.split,

@@ -215,7 +215,7 @@ pub spec fn is_layout(
     and row_size(split, length) is some(size)
     and any guides: Guides {
       guides.reaches == reaches
-        and seen_at(guides.lines, track.detail) == seen
+        and seen_at(guides.lines, track.split_detail) == seen
         and lay_out(split, size, length, guides, track) returns _
         and lay_out(split, size, length, guides, track) == lengths
     }

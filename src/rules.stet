@@ -13,7 +13,8 @@ pub type GuideId = Size
 // Every grammar's first rule is `empty`, which stands for open air.
 pub const empty_rule: RuleId = 0
 
-// A level of detail, where 0 is the coarsest.
+// A level of detail, where 0 is the coarsest. An `asked_detail` is the one in the caller's options.
+// A `split_detail` is a split's own, which is the highest `detail` of its rule and those above it.
 pub type Detail = Int where it >= 0
 
 // What becomes of a box with this label. A rule with no alternatives is a finished part.

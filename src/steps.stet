@@ -36,45 +36,52 @@ spec fn are_in_steps(chosen: Alternative, lengths: [Length]) -> Bool {
 
 pub proof fn all_steps_are_kept(
   grammar: Grammar,
-  detail: Detail,
+  asked_detail: Detail,
   trees: [Part],
   boxes: [Bounds],
   given: [Line],
 ) {
-  require trees_follow_rules(grammar, detail, trees, boxes, given)
+  require trees_follow_rules(grammar, asked_detail, trees, boxes, given)
   claim every i, tree in trees { steps_are_kept(grammar, tree) } by {
     spec lines = given + marks_of_all(grammar.rules, trees[..i], 0)
-    grown_steps_are_kept(grammar, detail, tree, boxes.without(i), lines, 0)
+    grown_steps_are_kept(grammar, asked_detail, tree, boxes.without(i), lines, 0)
   }
 }
 
 proof fn grown_steps_are_kept(
   grammar: Grammar,
-  detail: Detail,
+  asked_detail: Detail,
   part: Part,
   others: [Bounds],
   lines: [Line],
-  level_above: Detail,
+  parent_detail: Detail,
 ) {
-  require follows_rules(grammar, detail, part, others, lines, level_above)
+  require follows_rules(grammar, asked_detail, part, others, lines, parent_detail)
   claim steps_are_kept(grammar, part)
 
   :split(choice) = part.outcome else return
   spec rule = grammar.rules[part.rule]
-  spec (level, pieces) = (max(level_above, rule.detail), sites_of(part.children))
+  spec (split_detail, pieces) = (max(parent_detail, rule.detail), sites_of(part.children))
   pieces_are_in_steps(
     rule.alternatives.value[choice.alternative],
     site_of(part),
     grammar.guide_reaches,
-    seen_at(lines, level),
-    level,
+    seen_at(lines, split_detail),
+    split_detail,
     pieces,
   )
   prove every i, child in part.children { steps_are_kept(grammar, child) } by {
     spec marked = lines
-      + own_marks(grammar.rules, part, level)
-      + marks_of_all(grammar.rules, part.children[..i], level)
-    grown_steps_are_kept(grammar, detail, child, others + solids_beside(pieces, i), marked, level)
+      + own_marks(grammar.rules, part, split_detail)
+      + marks_of_all(grammar.rules, part.children[..i], split_detail)
+    grown_steps_are_kept(
+      grammar,
+      asked_detail,
+      child,
+      others + solids_beside(pieces, i),
+      marked,
+      split_detail,
+    )
   }
 }
 
@@ -83,10 +90,10 @@ proof fn pieces_are_in_steps(
   site: Site,
   reaches: [Length],
   seen: [Line],
-  level: Detail,
+  split_detail: Detail,
   pieces: [Site],
 ) {
-  require gives(chosen, site, reaches, seen, level, pieces)
+  require gives(chosen, site, reaches, seen, split_detail, pieces)
 
   spec toward = site.face(chosen.split.toward)
   claim are_in_steps(chosen, lengths_of(pieces, toward))

@@ -64,7 +64,9 @@ pub spec fn twins_match(grammar: Grammar, part: Part) -> Bool {
 spec fn are_mirror_images(grammar: Grammar, plane: Plane, a: Part, b: Part) -> Bool {
   if a.label != b.label or not plane.swaps(site_of(a), site_of(b)) { return false }
   rule = grammar.rules.get(a.rule) else return false
-  if not every option in rule.alternatives.value { goes_by_size(grammar, option) } { return true }
+  if not every alternative in rule.alternatives.value { goes_by_size(grammar, alternative) } {
+    return true
+  }
 
   end_alike(a.outcome, b.outcome)
     and a.children.size == b.children.size
@@ -72,14 +74,14 @@ spec fn are_mirror_images(grammar: Grammar, plane: Plane, a: Part, b: Part) -> B
 }
 
 // It has no `snap`, `open` or `hidden`, and none of its pieces needs an open face.
-spec fn goes_by_size(grammar: Grammar, option: Alternative) -> Bool {
-  split = option.split
+spec fn goes_by_size(grammar: Grammar, alternative: Alternative) -> Bool {
+  split = alternative.split
   split.never_snaps()
-    and (every condition in option.conditions { condition is :at_least(_, _) })
+    and (every condition in alternative.conditions { condition is :at_least(_, _) })
     and (every piece in split.before + split.repeated + split.after {
       has_no_needs(grammar, piece)
     })
-    and (if option.symmetry is :mirror_around(middle) { has_no_needs(grammar, middle) })
+    and (if alternative.symmetry is :mirror_around(middle) { has_no_needs(grammar, middle) })
 }
 
 spec fn has_no_needs(grammar: Grammar, piece: Piece) -> Bool {
@@ -92,42 +94,47 @@ spec fn end_alike(a: Outcome, b: Outcome) -> Bool {
 }
 
 // All that a part's choices depend on, apart from its own site.
-spec data Setting { detail: Detail, others: List<Bounds>, lines: List<Line>, level_above: Detail }
-
-spec fn Setting.grows(self, grammar: Grammar, part: Part) -> Bool {
-  follows_rules(grammar, @detail, part, @others, @lines, @level_above)
+spec data Setting {
+  asked_detail: Detail,
+  others: List<Bounds>,
+  lines: List<Line>,
+  parent_detail: Detail,
 }
 
-spec fn Setting.level_of(self, grammar: Grammar, part: Part) -> Detail {
-  max(@level_above, grammar.rules.get(part.rule)?.detail else 0)
+spec fn Setting.grows(self, grammar: Grammar, part: Part) -> Bool {
+  follows_rules(grammar, @asked_detail, part, @others, @lines, @parent_detail)
+}
+
+spec fn Setting.split_detail_of(self, grammar: Grammar, part: Part) -> Detail {
+  max(@parent_detail, grammar.rules.get(part.rule)?.detail else 0)
 }
 
 spec fn Setting.of_child(self, grammar: Grammar, part: Part, at: Int) -> Setting {
   if not 0 <= at < part.children.size { return self }
-  level = @level_of(grammar, part)
+  split_detail = @split_detail_of(grammar, part)
   Setting {
-    detail: @detail,
+    asked_detail: @asked_detail,
     others: @others + solids_beside(sites_of(part.children), at),
     lines: @lines
-      + own_marks(grammar.rules, part, level)
-      + marks_of_all(grammar.rules, part.children[..at], level),
-    level_above: level,
+      + own_marks(grammar.rules, part, split_detail)
+      + marks_of_all(grammar.rules, part.children[..at], split_detail),
+    parent_detail: split_detail,
   }
 }
 
 pub proof fn all_twins_match(
   grammar: Grammar,
-  detail: Detail,
+  asked_detail: Detail,
   trees: [Part],
   boxes: [Bounds],
   given: [Line],
 ) {
-  require trees_follow_rules(grammar, detail, trees, boxes, given)
+  require trees_follow_rules(grammar, asked_detail, trees, boxes, given)
   claim every i, tree in trees { twins_match(grammar, tree) } by {
     spec lines = given + marks_of_all(grammar.rules, trees[..i], 0)
     grown_twins_match(
       grammar,
-      Setting { detail, others: boxes.without(i), lines, level_above: 0 },
+      Setting { asked_detail, others: boxes.without(i), lines, parent_detail: 0 },
       tree,
     )
   }
@@ -143,7 +150,7 @@ proof fn grown_twins_match(grammar: Grammar, setting: Setting, part: Part) {
 
   :split(choice) = part.outcome else return
   spec chosen = grammar.rules[part.rule].alternatives.value[choice.alternative]
-  spec (level, last) = (setting.level_of(grammar, part), part.children.size - 1)
+  spec (split_detail, last) = (setting.split_detail_of(grammar, part), part.children.size - 1)
   prove every i in 0..twin_count(grammar, part) {
     are_mirror_images(grammar, center_of(site_of(part)), part.children[i], part.children[last - i])
   } by {
@@ -151,8 +158,8 @@ proof fn grown_twins_match(grammar: Grammar, setting: Setting, part: Part) {
       chosen,
       site_of(part),
       grammar.guide_reaches,
-      seen_at(setting.lines, level),
-      level,
+      seen_at(setting.lines, split_detail),
+      split_detail,
       sites_of(part.children),
       i,
     )
@@ -172,11 +179,11 @@ proof fn twin_is_reflected(
   site: Site,
   reaches: [Length],
   seen: [Line],
-  level: Detail,
+  split_detail: Detail,
   pieces: [Site],
   at: Int,
 ) {
-  require gives(alternative, site, reaches, seen, level, pieces)
+  require gives(alternative, site, reaches, seen, split_detail, pieces)
   require alternative.symmetry is not :plain and 0 <= at < pieces.size / 2
   claim center_of(site).swaps(pieces[at], pieces[pieces.size - 1 - at])
 
@@ -211,18 +218,23 @@ proof fn grow_alike(
   b: Part,
 ) {
   require here.grows(grammar, a) and there.grows(grammar, b)
-  require here.detail == there.detail and here.level_above == there.level_above
+  require here.asked_detail == there.asked_detail and here.parent_detail == there.parent_detail
   require plane.swaps(site_of(a), site_of(b))
   claim are_mirror_images(grammar, plane, a, b)
 
   spec rule = grammar.rules[a.rule]
-  spec (options, level) = (rule.alternatives.value, here.level_of(grammar, a))
-  if options.is_empty() or rule.detail > here.detail { return }
-  if not every option in options { goes_by_size(grammar, option) } { return }
+  spec (alternatives, split_detail) = (rule.alternatives.value, here.split_detail_of(grammar, a))
+  if alternatives.is_empty() or rule.detail > here.asked_detail { return }
+  if not every alternative in alternatives { goes_by_size(grammar, alternative) } { return }
 
-  spec one = View { site: site_of(a), others: here.others, seen: seen_at(here.lines, level) }
-  spec other = View { site: site_of(b), others: there.others, seen: seen_at(there.lines, level) }
-  choose_alike(grammar, plane, options, level, one, a, other, b)
+  spec one = View { site: site_of(a), others: here.others, seen: seen_at(here.lines, split_detail) }
+  spec other = View {
+    site: site_of(b),
+    others: there.others,
+    seen: seen_at(there.lines, split_detail),
+  }
+
+  choose_alike(grammar, plane, alternatives, split_detail, one, a, other, b)
   prove every i, child in a.children {
     are_mirror_images(grammar, plane, child, b.children[i])
   } by {
@@ -243,32 +255,40 @@ spec data View { site: Site, others: List<Bounds>, seen: List<Line> }
 proof fn choose_alike(
   grammar: Grammar,
   plane: Plane,
-  options: [Alternative],
-  level: Detail,
+  alternatives: [Alternative],
+  split_detail: Detail,
   one: View,
   a: Part,
   other: View,
   b: Part,
 ) {
-  require every option in options { goes_by_size(grammar, option) }
+  require every alternative in alternatives { goes_by_size(grammar, alternative) }
   require one.site == site_of(a) and other.site == site_of(b) and plane.swaps(one.site, other.site)
-  require takes_first_that_suits(grammar, options, a, one.others, one.seen, level)
-  require takes_first_that_suits(grammar, options, b, other.others, other.seen, level)
+  require takes_first_that_suits(grammar, alternatives, a, one.others, one.seen, split_detail)
+  require takes_first_that_suits(grammar, alternatives, b, other.others, other.seen, split_detail)
   claim end_alike(a.outcome, b.outcome) and a.children.size == b.children.size
   claim every i, child in a.children { plane.swaps(site_of(child), site_of(b.children[i])) }
 
   if b.outcome is :split(choice) {
-    suits_both(grammar, plane, options[choice.alternative], level, other, sites_of(b.children), one)
+    suits_both(
+      grammar,
+      plane,
+      alternatives[choice.alternative],
+      split_detail,
+      other,
+      sites_of(b.children),
+      one,
+    )
   }
 
   if a.outcome is :split(choice) {
-    spec chosen = options[choice.alternative]
-    suits_both(grammar, plane, chosen, level, one, sites_of(a.children), other)
+    spec chosen = alternatives[choice.alternative]
+    suits_both(grammar, plane, chosen, split_detail, one, sites_of(a.children), other)
     pieces_are_reflected(
       plane,
       chosen,
       grammar.guide_reaches,
-      level,
+      split_detail,
       one,
       sites_of(a.children),
       other,
@@ -280,23 +300,23 @@ proof fn choose_alike(
 proof fn suits_both(
   grammar: Grammar,
   plane: Plane,
-  option: Alternative,
-  level: Detail,
+  alternative: Alternative,
+  split_detail: Detail,
   one: View,
   pieces: [Site],
   other: View,
 ) {
-  require goes_by_size(grammar, option) and plane.swaps(one.site, other.site)
-  require suits(grammar, option, one.site, one.others, one.seen, level, pieces)
-  claim not is_ruled_out(grammar, option, other.site, other.others, other.seen, level)
+  require goes_by_size(grammar, alternative) and plane.swaps(one.site, other.site)
+  require suits(grammar, alternative, one.site, one.others, one.seen, split_detail, pieces)
+  claim not is_ruled_out(grammar, alternative, other.site, other.others, other.seen, split_detail)
 
   prove every row: List<Site> {
-    if gives(option, other.site, grammar.guide_reaches, other.seen, level, row) {
+    if gives(alternative, other.site, grammar.guide_reaches, other.seen, split_detail, row) {
       leave_faces_open(grammar.rules, row, other.others)
     }
   } by {
     prove every i in 0..row.size {
-      child_at(option, row.size, i) is some(piece) and has_no_needs(grammar, piece)
+      child_at(alternative, row.size, i) is some(piece) and has_no_needs(grammar, piece)
     }
   }
 }
@@ -309,26 +329,26 @@ proof fn faces_are_reflected(plane: Plane, a: Site, b: Site, face: Face) {
 
 proof fn pieces_are_reflected(
   plane: Plane,
-  option: Alternative,
+  alternative: Alternative,
   reaches: [Length],
-  level: Detail,
+  split_detail: Detail,
   one: View,
   a: [Site],
   other: View,
   b: [Site],
 ) {
-  require option.split.never_snaps() and plane.swaps(one.site, other.site)
-  require gives(option, one.site, reaches, one.seen, level, a)
-  require gives(option, other.site, reaches, other.seen, level, b)
+  require alternative.split.never_snaps() and plane.swaps(one.site, other.site)
+  require gives(alternative, one.site, reaches, one.seen, split_detail, a)
+  require gives(alternative, other.site, reaches, other.seen, split_detail, b)
   claim a.size == b.size and every i in 0..a.size { plane.swaps(a[i], b[i]) }
 
   spec (toward_a, toward_b) =
-    (one.site.face(option.split.toward), other.site.face(option.split.toward))
+    (one.site.face(alternative.split.toward), other.site.face(alternative.split.toward))
   spec total = one.site.bounds.length(toward_a.axis)
-  faces_are_reflected(plane, one.site, other.site, option.split.toward)
+  faces_are_reflected(plane, one.site, other.site, alternative.split.toward)
 
   // With nothing to snap, `lay_out` gives the same lengths wherever the split is.
-  originals_decide_the_rest(option, lengths_of(a, toward_a), lengths_of(b, toward_b), total)
+  originals_decide_the_rest(alternative, lengths_of(a, toward_a), lengths_of(b, toward_b), total)
   tiles_are_reflected(
     plane,
     one.site.bounds,
@@ -339,7 +359,7 @@ proof fn pieces_are_reflected(
     bounds_of(b),
   )
   prove every i in 0..a.size { plane.swaps(a[i], b[i]) } by {
-    child_is_reflected(plane, option, a.size, i, one.site, a[i], other.site, b[i])
+    child_is_reflected(plane, alternative, a.size, i, one.site, a[i], other.site, b[i])
   }
 }
 
@@ -365,7 +385,7 @@ proof fn tiles_are_reflected(
 
 proof fn child_is_reflected(
   plane: Plane,
-  option: Alternative,
+  alternative: Alternative,
   count: Int,
   at: Int,
   parent_a: Site,
@@ -374,6 +394,7 @@ proof fn child_is_reflected(
   b: Site,
 ) {
   require plane.swaps(parent_a, parent_b) and plane.swaps_boxes(a.bounds, b.bounds)
-  require is_child(option, parent_a, count, at, a) and is_child(option, parent_b, count, at, b)
+  require is_child(alternative, parent_a, count, at, a)
+    and is_child(alternative, parent_b, count, at, b)
   claim plane.swaps(a, b)
 }

@@ -4,7 +4,7 @@
 import boxsplit { Axis, Bounds, Choice, Face, Facing, Options, Outcome, Part, Problem, Span }
 import ./scenes {
   Alternative, Condition, Piece, Scene, all_parts, cells, direction_of, name_of, random_mirror,
-  random_row, random_scene, step_out, with_steps,
+  random_row, random_scene, outward, with_steps,
 }
 
 data Spot { label: Int, bounds: Bounds, facing: Facing, mirrored: Bool }
@@ -13,20 +13,20 @@ data Line { guide: Text, axis: Axis, at: Int, detail: Int }
 // One part of a tree, without its children.
 data Entry { label: Text, bounds: Bounds, facing: Facing, mirrored: Bool, outcome: Outcome }
 
-// What one step of a call counts toward its limits. `tried` is a split's size at its usual count.
+// What one stage of a call counts toward its limits. `tried` is a split's size at its usual count.
 data Cost { tried: Int = 0, kept: Int = 0, rejected: Int = 0 }
 
 // `entries` lists each part before its pieces. The model has no limits, and just lists its `costs`.
 data Model {
   scene: Scene,
-  detail: Int,
+  asked_detail: Int,
   lines: List<Line>,
   entries: List<Entry> = [],
   costs: List<Cost>,
 }
 
 // The box that's being split, the way that its pieces run, and the split's level of detail.
-data Run { bounds: Bounds, toward: Face, detail: Int }
+data Run { bounds: Bounds, toward: Face, split_detail: Int }
 
 fn Run.length(self) -> Int { @bounds.length(@toward.axis) }
 
@@ -52,7 +52,7 @@ fn has_unit(bounds: Bounds, x: Int, y: Int, z: Int) -> Bool {
 }
 
 fn Spot.is_open(self, face: Face, others: [Bounds]) -> Bool {
-  (dx, dy, dz) = step_out(@facing, @mirrored, face)
+  (dx, dy, dz) = outward(@facing, @mirrored, face)
   every (x, y, z) in cells(@bounds) {
     has_unit(@bounds, x + dx, y + dy, z + dz)
       or not others.any(other => has_unit(other, x + dx, y + dy, z + dz))
@@ -136,7 +136,7 @@ fn Model.lined_up(self, pieces: [Piece], run: Run) -> Layout {
     in_reach = List.filled_by(run.length() - 1, n => n + 1).filter(cut => {
       (cut - even[i]).abs() <= @scene.reaches[guide] and @lines.any(line => {
         (line.guide, line.axis, line.at) == (guide, run.toward.axis, run.coordinate(cut))
-          and line.detail <= run.detail
+          and line.detail <= run.split_detail
       })
     })
 
@@ -164,37 +164,37 @@ fn usual_count(counts: [Int], length: Int, row_of: fn(Int) -> List<Piece>) -> In
   try counts.min_by(n => ((row_of(n).sum(each => each.ideal) - length).abs(), -n))
 }
 
-fn Model.layout(edit self, option: Alternative, run: Run) -> Layout? {
-  counts = counts_that_fit(run.length(), n => with_minimums_in_steps(option.row(n)))
-  nearest = try usual_count(counts, run.length(), n => option.row(n))
-  usual = @lined_up(with_minimums_in_steps(option.row(nearest)), run)
-  @costs.push(Cost { tried: option.whole_row(nearest).size })
+fn Model.layout(edit self, alternative: Alternative, run: Run) -> Layout? {
+  counts = counts_that_fit(run.length(), n => with_minimums_in_steps(alternative.row(n)))
+  nearest = try usual_count(counts, run.length(), n => alternative.row(n))
+  usual = @lined_up(with_minimums_in_steps(alternative.row(nearest)), run)
+  @costs.push(Cost { tried: alternative.whole_row(nearest).size })
   if not usual.has_miss {
     if usual.met.is_empty() or not counts.has(nearest + 1) { return usual }
-    more = @lined_up(with_minimums_in_steps(option.row(nearest + 1)), run)
+    more = @lined_up(with_minimums_in_steps(alternative.row(nearest + 1)), run)
     meets_more = more.met.has_all(usual.met) and not usual.met.has_all(more.met)
     return if meets_more and not more.has_miss { more } else { usual }
   }
 
   tried = [nearest, nearest - 1, nearest + 1]
     .filter(n => counts.has(n))
-    .map(n => @lined_up(with_minimums_in_steps(option.row(n)), run))
+    .map(n => @lined_up(with_minimums_in_steps(alternative.row(n)), run))
   leaders = tried.filter(one => one.score > 0 and tried.all(other => other.score <= one.score))
   leaders.first_where(one => not one.has_miss) else leaders.first() else usual
 }
 
-fn middle_size(option: Alternative, length: Int) -> Int? {
-  middle = option.middle else return 0
+fn middle_size(alternative: Alternative, length: Int) -> Int? {
+  middle = alternative.middle else return 0
   if not middle.stretches { return middle.minimum }
 
-  counts = counts_that_fit(length, n => option.whole_row(n))
-  row = option.whole_row(try usual_count(counts, length, n => option.whole_row(n)))
+  counts = counts_that_fit(length, n => alternative.whole_row(n))
+  row = alternative.whole_row(try usual_count(counts, length, n => alternative.whole_row(n)))
   cuts = even_cuts(row, length)
   size = cuts[row.size / 2] - cuts[row.size / 2 - 1]
   var given = if (length - size) % 2 == 1 { size + 1 } else { size }
 
   // It gives way, two units at a time, until the halves have enough for their steps.
-  while counts_that_fit((length - given) / 2, n => with_minimums_in_steps(option.row(n)))
+  while counts_that_fit((length - given) / 2, n => with_minimums_in_steps(alternative.row(n)))
       .is_empty() {
     given -= 2
     if given < middle.minimum { return none }
@@ -203,13 +203,13 @@ fn middle_size(option: Alternative, length: Int) -> Int? {
   given
 }
 
-fn Model.mirror_layout(edit self, option: Alternative, run: Run) -> Layout? {
-  remaining = run.length() - try middle_size(option, run.length())
+fn Model.mirror_layout(edit self, alternative: Alternative, run: Run) -> Layout? {
+  remaining = run.length() - try middle_size(alternative, run.length())
   if remaining <= 0 or remaining % 2 == 1 { return none }
-  half = try @layout(option, Run { ..run, bounds: run.slice(0, remaining / 2) })
+  half = try @layout(alternative, Run { ..run, bounds: run.slice(0, remaining / 2) })
 
   var whole = Layout { row: half.row, cuts: half.cuts, twins: half.row.size }
-  if option.middle is some(middle) {
+  if alternative.middle is some(middle) {
     whole.row.push(middle)
     whole.cuts.push(run.length() - remaining / 2)
   }
@@ -230,9 +230,9 @@ fn Layout.marked_by(self, i: Int, length: Int) -> List<Int> {
 
 fn turned(facing: Facing, mirrored: Bool, piece: Piece, is_twin: Bool) -> Facing {
   own_front = Face.from_name(piece.facing.name) else panic("a facing is named for a face")
-  (x, y, z) = step_out(facing, mirrored, own_front)
+  (x, y, z) = outward(facing, mirrored, own_front)
   front = if is_twin and piece.facing is :left | :right { (-x, y, -z) } else { (x, y, z) }
-  Facing.all.first_where(each => step_out(each, false, :front) == front)
+  Facing.all.first_where(each => outward(each, false, :front) == front)
     else panic("a box only turns about y")
 }
 
@@ -254,17 +254,21 @@ fn Model.record(edit self, spot: Spot, outcome: Outcome) {
 }
 
 // `others` has every solid box outside the spot, however far away it is.
-fn Model.grow(edit self, spot: Spot, others: [Bounds], detail_above: Int) {
+fn Model.grow(edit self, spot: Spot, others: [Bounds], parent_detail: Int) {
   rule = @scene.rules.get(spot.label) else return @record(spot, :finished)
   if rule.alternatives.is_empty() { return @record(spot, :finished) }
-  if rule.detail > @detail { return @record(spot, :coarse) }
+  if rule.detail > @asked_detail { return @record(spot, :coarse) }
 
-  for alternative, option in copy rule.alternatives {
-    if not option.conditions.all(condition => spot.meets(condition, others)) { continue }
-    toward = direction_of(spot.facing, spot.mirrored, option.axis)
-    run = Run { bounds: spot.bounds, toward, detail: max(detail_above, rule.detail) }
-    layout = (if option.is_mirror { @mirror_layout(option, run) } else { @layout(option, run) })
-      else continue
+  for index, alternative in copy rule.alternatives {
+    if not alternative.conditions.all(condition => spot.meets(condition, others)) { continue }
+    toward = direction_of(spot.facing, spot.mirrored, alternative.axis)
+    run = Run { bounds: spot.bounds, toward, split_detail: max(parent_detail, rule.detail) }
+    layout = (if alternative.is_mirror {
+      @mirror_layout(alternative, run)
+    } else {
+      @layout(alternative, run)
+    }) else continue
+
     first_twin = layout.row.size - layout.twins
     spots = List.filled_by(layout.row.size, i => Spot {
       label: layout.row[i].label,
@@ -283,22 +287,30 @@ fn Model.grow(edit self, spot: Spot, others: [Bounds], detail_above: Int) {
       if has_needs_met { Cost { kept: spots.size } } else { Cost { rejected: spots.size } }
     )
     if not has_needs_met { continue }
-    @record(spot, :split(Choice { alternative, toward }))
+    @record(spot, :split(Choice { alternative: index, toward }))
     for i, piece in layout.row {
       guide = piece.mark else continue
       for cut in layout.marked_by(i, run.length()) {
-        @lines.push(Line { guide, axis: toward.axis, at: run.coordinate(cut), detail: run.detail })
+        @lines.push(Line {
+          guide,
+          axis: toward.axis,
+          at: run.coordinate(cut),
+          detail: run.split_detail,
+        })
       }
     }
 
-    for i, piece in spots { @grow(piece, others + solids_beside(spots, i), run.detail) }
+    for i, piece in spots {
+      @grow(piece, others + solids_beside(spots, i), run.split_detail)
+    }
+
     return
   }
 
   @record(spot, :no_fit)
 }
 
-fn model_of(scene: Scene, detail: Int) -> Model {
+fn model_of(scene: Scene, asked_detail: Int) -> Model {
   lines =
     scene.lines.map(line => Line { guide: line.guide, axis: line.axis, at: line.at, detail: 0 })
   spots = scene.starts.map(start => Spot {
@@ -308,7 +320,7 @@ fn model_of(scene: Scene, detail: Int) -> Model {
     mirrored: start.mirrored,
   })
 
-  var model = Model { scene, detail, lines, costs: [Cost { kept: spots.size }] }
+  var model = Model { scene, asked_detail, lines, costs: [Cost { kept: spots.size }] }
   for i, spot in spots { model.grow(spot, solids_beside(spots, i), 0) }
   model
 }
@@ -369,9 +381,9 @@ test "rounding minimums up changes no row that rounding down leaves at its minim
   var kept = 0, clashes = 0
   for seed in 0..5000 {
     scene = Scene { ..with_steps(random_row(seed), seed), lines: [] }
-    (option, length) = (scene.rules[0].alternatives[0], scene.starts[0].bounds.length(:x))
-    counts = counts_that_fit(length, n => option.row(n))
-    written = option.row(usual_count(counts, length, n => option.row(n)) else continue)
+    (alternative, length) = (scene.rules[0].alternatives[0], scene.starts[0].bounds.length(:x))
+    counts = counts_that_fit(length, n => alternative.row(n))
+    written = alternative.row(usual_count(counts, length, n => alternative.row(n)) else continue)
     row = rounded_down(written, length)
     if any i, piece in row { piece.minimum < written[i].minimum } {
       clashes += 1

@@ -5,7 +5,7 @@ import boxsplit { Axis, Part }
 import ./helpers { lengths }
 import ./scenes {
   Alternative, Piece, Scene, all_parts, cells, direction_of, name_of, random_mirror, random_row,
-  random_scene, step_out, with_steps,
+  random_scene, outward, with_steps,
 }
 
 fn own_length(part: Part, axis: Axis) -> Int {
@@ -112,7 +112,7 @@ test "no solid unit is against a face that has to be open" (seed: Int, detail: u
   for part in trees.flat_map(all_parts) {
     rule = scene.rule_of(part) else continue
     for face in rule.needs {
-      (dx, dy, dz) = step_out(part.facing, part.mirrored, face)
+      (dx, dy, dz) = outward(part.facing, part.mirrored, face)
       own = Set.of(cells(part.bounds))
       for (x, y, z) in own {
         beyond = (x + dx, y + dy, z + dz)

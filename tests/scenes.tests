@@ -79,7 +79,7 @@ fn as_mirror(edit rng: Rng, parent: Int, half: Alternative) -> Alternative {
 fn random_rule(edit rng: Rng, label: Int) -> Rule {
   alternatives = List.filled_by(if label < label_count - 1 { rng.between(3, 6) } else { 0 }, _ => {
     repeated = random_pieces(edit rng, label, rng.below(3))
-    option = Alternative {
+    alternative = Alternative {
       axis: pick(edit rng, Axis.all),
       before: random_pieces(
         edit rng,
@@ -91,7 +91,7 @@ fn random_rule(edit rng: Rng, label: Int) -> Rule {
       conditions: List.filled_by(pick(edit rng, [0, 0, 1, 1, 2]), _ => random_condition(edit rng)),
     }
 
-    if rng.chance(0.3) { as_mirror(edit rng, label, option) } else { option }
+    if rng.chance(0.3) { as_mirror(edit rng, label, alternative) } else { alternative }
   })
 
   need_count = if label > 0 { pick(edit rng, [0, 0, 0, 1, 1, 2]) } else { 0 }
@@ -161,11 +161,11 @@ pub fn random_mirror(seed: Int) -> Scene {
 pub fn with_steps(take scene: Scene, seed: Int) -> Scene {
   var rng = random.new(seed +% 1_000_003)
   for edit rule in scene.rules {
-    for edit option in rule.alternatives {
-      var left = option.row(1).count(piece => piece.stretches)
-      add_steps(edit rng, edit option.repeated, edit left)
-      add_steps(edit rng, edit option.after, edit left)
-      add_steps(edit rng, edit option.before, edit left)
+    for edit alternative in rule.alternatives {
+      var left = alternative.row(1).count(piece => piece.stretches)
+      add_steps(edit rng, edit alternative.repeated, edit left)
+      add_steps(edit rng, edit alternative.after, edit left)
+      add_steps(edit rng, edit alternative.before, edit left)
     }
   }
 
@@ -211,15 +211,15 @@ fn Scene.text(self) -> Text {
   for label, rule in @rules {
     needs = clause("needs", rule.needs.map(face => "open {face.name}"))
     text.add("part {name_of(label)} {needs} detail {rule.detail}\n")
-    for option in rule.alternatives {
-      var items = option.before.map(piece => piece.text())
-      group = option.repeated.map(piece => piece.text()).join(", ")
+    for alternative in rule.alternatives {
+      var items = alternative.before.map(piece => piece.text())
+      group = alternative.repeated.map(piece => piece.text()).join(", ")
       if not group.is_empty() { items.push("repeat({group})") }
-      items.append(option.after.map(piece => piece.text()))
-      conditions = clause("if", option.conditions.map(condition => condition.text()))
-      kind = if option.is_mirror { "mirror" } else { "split" }
-      middle = option.middle.map(piece => "around {piece.text()}") else ""
-      text.add("  -> {kind} {option.axis.name} ({items.join(", ")}) {middle} {conditions}\n")
+      items.append(alternative.after.map(piece => piece.text()))
+      conditions = clause("if", alternative.conditions.map(condition => condition.text()))
+      kind = if alternative.is_mirror { "mirror" } else { "split" }
+      middle = alternative.middle.map(piece => "around {piece.text()}") else ""
+      text.add("  -> {kind} {alternative.axis.name} ({items.join(", ")}) {middle} {conditions}\n")
     }
   }
 
@@ -264,9 +264,9 @@ pub fn cells(bounds: Bounds) -> List<(Int, Int, Int)> {
   found
 }
 
-// The step that leads out through a turned or mirrored box's own face.
-pub fn step_out(facing: Facing, mirrored: Bool, face: Face) -> (Int, Int, Int) {
-  var step = match face {
+// The direction that leads out through a turned or mirrored box's own face.
+pub fn outward(facing: Facing, mirrored: Bool, face: Face) -> (Int, Int, Int) {
+  var direction = match face {
     :left => (-1, 0, 0)
     :right => (1, 0, 0)
     :bottom => (0, -1, 0)
@@ -275,19 +275,19 @@ pub fn step_out(facing: Facing, mirrored: Bool, face: Face) -> (Int, Int, Int) {
     :back => (0, 0, 1)
   }
 
-  if mirrored { step = (-step.0, step.1, step.2) }
-  for _ in 0..Int(facing) { step = (-step.2, step.1, step.0) }
-  step
+  if mirrored { direction = (-direction.0, direction.1, direction.2) }
+  for _ in 0..Int(facing) { direction = (-direction.2, direction.1, direction.0) }
+  direction
 }
 
 // Where a turned or mirrored box's own axis points, as seen from outside it.
 pub fn direction_of(facing: Facing, mirrored: Bool, axis: Axis) -> Face {
-  step = step_out(facing, mirrored, match axis {
+  direction = outward(facing, mirrored, match axis {
     :x => :right
     :y => :top
     :z => :back
   })
 
-  Face.all.first_where(face => step_out(:front, false, face) == step)
+  Face.all.first_where(face => outward(:front, false, face) == direction)
     else panic("it's one of the six")
 }

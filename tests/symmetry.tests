@@ -2,7 +2,7 @@
 // just reflect one tree onto another, and know nothing of how either was sized.
 
 import boxsplit { Axis, Bounds, Face, Part, Span, Start }
-import ./scenes { Scene, all_parts, random_scene, step_out, with_steps }
+import ./scenes { Scene, all_parts, random_scene, outward, with_steps }
 
 // The plane across an axis that takes the coordinate `n` to `sum - n`.
 data Plane { axis: Axis, sum: Int }
@@ -15,8 +15,8 @@ fn Plane.reflect(self, bounds: Bounds) -> Bounds {
 // The two have the same label, and their boxes and all of their own faces are reflections.
 fn Plane.pairs(self, a: Part, b: Part) -> Bool {
   a.label == b.label and @reflect(a.bounds) == b.bounds and Face.all.all(face => {
-    (x, y, z) = step_out(a.facing, a.mirrored, face)
-    step_out(b.facing, b.mirrored, face) == if @axis == :x { (-x, y, z) } else { (x, y, -z) }
+    (x, y, z) = outward(a.facing, a.mirrored, face)
+    outward(b.facing, b.mirrored, face) == if @axis == :x { (-x, y, z) } else { (x, y, -z) }
   })
 }
 
@@ -47,11 +47,11 @@ fn twins_in(scene: Scene, detail: Size = 2) -> List<(Plane, Part, Part)> {
 fn without_lines(take scene: Scene) -> Scene {
   scene.lines = []
   for edit rule in scene.rules {
-    for edit option in rule.alternatives {
-      for edit piece in option.before { piece.mark = none }
-      for edit piece in option.repeated { piece.mark = none }
-      for edit piece in option.after { piece.mark = none }
-      if edit option.middle is some(piece) { piece.mark = none }
+    for edit alternative in rule.alternatives {
+      for edit piece in alternative.before { piece.mark = none }
+      for edit piece in alternative.repeated { piece.mark = none }
+      for edit piece in alternative.after { piece.mark = none }
+      if edit alternative.middle is some(piece) { piece.mark = none }
     }
   }
 
@@ -61,8 +61,8 @@ fn without_lines(take scene: Scene) -> Scene {
 fn without_faces(take scene: Scene) -> Scene {
   for edit rule in scene.rules {
     rule.needs = []
-    for edit option in rule.alternatives {
-      option.conditions.retain(condition => condition is :at_least(_, _))
+    for edit alternative in rule.alternatives {
+      alternative.conditions.retain(condition => condition is :at_least(_, _))
     }
   }
 

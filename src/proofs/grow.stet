@@ -3,10 +3,10 @@
 part of grow
 
 // The plan's pieces tile the site as the alternative allows, and it marks the lines that it names.
-spec fn Plan.is_for(self, alternative: Alternative, site: Site, level: Detail) -> Bool {
+spec fn Plan.is_for(self, alternative: Alternative, site: Site, split_detail: Detail) -> Bool {
   @toward == site.face(alternative.split.toward)
     and tile(site.bounds, @toward, bounds_of(@pieces))
-    and @marks == marks_by(alternative, @pieces.size, @toward, @pieces, level)
+    and @marks == marks_by(alternative, @pieces.size, @toward, @pieces, split_detail)
     and is_child_count(alternative, @pieces.size)
     and every i, placed in @pieces {
       child_at(alternative, @pieces.size, i) is some(piece)
@@ -107,63 +107,71 @@ proof fn nearest_decide_needs(
 // The first pieces of a split have grown into `parts`, each by its own rule.
 spec fn pieces_follow_rules(
   grammar: Grammar,
-  detail: Detail,
+  asked_detail: Detail,
   parts: [Part],
   pieces: [Site],
   others: [Bounds],
   lines: [Line],
-  level: Detail,
+  split_detail: Detail,
 ) -> Bool {
   every i, part in parts {
     follows_rules(
       grammar,
-      detail,
+      asked_detail,
       part,
       others + solids_beside(pieces, i),
-      lines + marks_of_all(grammar.rules, parts[..i], level),
-      level,
+      lines + marks_of_all(grammar.rules, parts[..i], split_detail),
+      split_detail,
     )
   }
 }
 
 proof fn one_more_piece(
   grammar: Grammar,
-  detail: Detail,
+  asked_detail: Detail,
   parts: [Part],
   next: Part,
   pieces: [Site],
   others: [Bounds],
   lines: [Line],
-  level: Detail,
+  split_detail: Detail,
 ) {
-  require pieces_follow_rules(grammar, detail, parts, pieces, others, lines, level)
+  require pieces_follow_rules(grammar, asked_detail, parts, pieces, others, lines, split_detail)
   require follows_rules(
     grammar,
-    detail,
+    asked_detail,
     next,
     others + solids_beside(pieces, parts.size),
-    lines + marks_of_all(grammar.rules, parts, level),
-    level,
+    lines + marks_of_all(grammar.rules, parts, split_detail),
+    split_detail,
   )
-  claim pieces_follow_rules(grammar, detail, parts + [next], pieces, others, lines, level)
+  claim pieces_follow_rules(
+    grammar,
+    asked_detail,
+    parts + [next],
+    pieces,
+    others,
+    lines,
+    split_detail,
+  )
 }
 
 proof fn one_more_tree(
   grammar: Grammar,
-  detail: Detail,
+  asked_detail: Detail,
   trees: [Part],
   next: Part,
   boxes: [Bounds],
   given: [Line],
 ) {
-  require trees_follow_rules(grammar, detail, trees, boxes, given) and trees.size < boxes.size
+  require trees_follow_rules(grammar, asked_detail, trees, boxes, given) and trees.size < boxes.size
   require follows_rules(
     grammar,
-    detail,
+    asked_detail,
     next,
     boxes.without(trees.size),
     given + marks_of_all(grammar.rules, trees, 0),
     0,
   )
-  claim trees_follow_rules(grammar, detail, trees + [next], boxes, given)
+  claim trees_follow_rules(grammar, asked_detail, trees + [next], boxes, given)
 }

@@ -58,7 +58,8 @@ spec fn Demand.is_of(self, sizings: [Sizing]) -> Bool {
 }
 
 pub spec fn look_alike(a: Guides, b: Guides, track: Track) -> Bool {
-  a.reaches == b.reaches and seen_at(a.lines, track.detail) == seen_at(b.lines, track.detail)
+  a.reaches == b.reaches
+    and seen_at(a.lines, track.split_detail) == seen_at(b.lines, track.split_detail)
 }
 
 // A row's cuts depend on nothing but the lines that its split sees.
