@@ -267,8 +267,8 @@ These are proved too.
 - `solids()` lists just the parts that aren't split or empty, in order.
 - `Bounds(at, size)` makes the box that's asked for, and fails only outside the limits above.
 
-The claims are in boxsplit.stet and proved.stet, and src/promises.stet, src/choices.stet,
-src/steps.stet and src/symmetry.stet define most of their terms. `stet prove` lists as assumed that
+The claims are in boxsplit.stet and proved.stet, and the files in src/proofs/ define most of their
+terms. `stet prove` lists as assumed that
 `row_size`, `lay_out` and two other functions return, since a claim calls them. Each is proved to end
 and not to panic wherever `apply` calls it.
 

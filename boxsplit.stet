@@ -8,7 +8,7 @@ import sorted
 import ./src/geometry
 import ./src/grow
 import ./src/parse
-import ./src/promises
+import ./src/proofs/promises
 import ./src/rules
 import ./src/tree
 

@@ -6,9 +6,9 @@ import ./src/geometry {
   outer_facing, reached,
 }
 import ./src/grow { given_lines }
-import ./src/refinement { finer_trees_refine, refines }
-import ./src/steps { all_steps_are_kept, steps_are_kept }
-import ./src/symmetry { all_twins_match, twins_match }
+import ./src/proofs/refinement { finer_trees_refine, refines }
+import ./src/proofs/symmetry { all_twins_match, twins_match }
+import ./src/proofs/whole_steps { all_steps_are_kept, steps_are_kept }
 import ./src/tree { Part, Site }
 
 pub data Unit { x: Int, y: Int, z: Int }

@@ -2,7 +2,7 @@
 
 part proofs/grow
 
-import ./choices {
+import ./proofs/choices {
   bounds_of, follows_rules, gives, has_needs_met, is_child, is_hidden, is_met, is_ruled_out,
   leave_faces_open, lengths_of, marks_by, marks_of, marks_of_all, own_marks, site_of, sites_of,
   solids_beside, suits, takes_first_that_suits, trees_follow_rules,
@@ -15,7 +15,7 @@ import ./guides { Guides, Line, Track, seen_at }
 import ./mirrors { are_child_lengths, can_fit, child_lengths, row_length }
 import ./neighbors { Crowd, Member, Neighbors, is_open, members_of }
 import ./parse { Grammar, guide_id, rule_id }
-import ./promises {
+import ./proofs/promises {
   is_clear_of, is_clear_within, minimum_sizes_fit, needed_faces_are_open, sizes_fit,
 }
 import ./rules {

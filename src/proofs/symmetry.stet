@@ -5,12 +5,12 @@ import ./choices {
   marks_of_all, own_marks, site_of, sites_of, solids_beside, suits, takes_first_that_suits,
   trees_follow_rules,
 }
-import ./geometry { Axis, Bounds, Face, Length, far_end, near_end, reached, same_across, tile }
-import ./guides { Line, seen_at }
-import ./mirrors { originals_decide_the_rest }
-import ./parse { Grammar }
-import ./rules { Alternative, Detail, Piece, child_at }
-import ./tree { Outcome, Part, Site }
+import ../geometry { Axis, Bounds, Face, Length, far_end, near_end, reached, same_across, tile }
+import ../guides { Line, seen_at }
+import ../mirrors { originals_decide_the_rest }
+import ../parse { Grammar }
+import ../rules { Alternative, Detail, Piece, child_at }
+import ../tree { Outcome, Part, Site }
 
 // The plane across an axis that takes the coordinate `n` to `sum - n`.
 spec data Plane { axis: Axis, sum: Int }

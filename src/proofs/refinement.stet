@@ -5,13 +5,13 @@ import ./choices {
   bounds_of, follows_rules, gives, is_ruled_out, lengths_of, marks_of, marks_of_all, own_marks,
   site_of, sites_of, solids_beside, suits, takes_first_that_suits, trees_follow_rules,
 }
-import ./geometry { Bounds, Length, origin_of, reached }
-import ./guides { Line, Track, seen_at }
-import ./mirrors { originals_decide_the_rest, row_length }
-import ./parse { Grammar }
-import ./rows { layout_is_unique }
-import ./rules { Alternative, Detail, Rule, originals_in }
-import ./tree { Part, Site }
+import ../geometry { Bounds, Length, origin_of, reached }
+import ../guides { Line, Track, seen_at }
+import ../mirrors { originals_decide_the_rest, row_length }
+import ../parse { Grammar }
+import ../rows { layout_is_unique }
+import ../rules { Alternative, Detail, Rule, originals_in }
+import ../tree { Part, Site }
 
 // The fine tree is the coarse one, except that it may go on from a part that was left coarse.
 pub spec fn refines(fine: Part, coarse: Part) -> Bool {

@@ -1,10 +1,10 @@
 // What it means for a tree to keep the grammar's rules. Only claims use these.
 
 import ./choices { site_of }
-import ./geometry { Bounds, Face, is_against, outer_axis }
-import ./parse { Grammar }
-import ./rules { Alternative, Condition, Rule, child_at, is_child_count }
-import ./tree { Part }
+import ../geometry { Bounds, Face, is_against, outer_axis }
+import ../parse { Grammar }
+import ../rules { Alternative, Condition, Rule, child_at, is_child_count }
+import ../tree { Part }
 
 pub spec fn minimum_sizes_fit(grammar: Grammar, trees: [Part]) -> Bool {
   every tree in trees { sizes_fit(grammar.rules, tree) }

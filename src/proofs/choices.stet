@@ -1,14 +1,16 @@
 // What it means for a tree to make the choices that its rules ask for. Only claims use these.
 
-import ./geometry {
+import ../geometry {
   Bounds, Face, Length, is_against, mirror_facing, origin_of, outer_axis, outer_facing, tile,
 }
-import ./guides { Line, Track, seen_at }
-import ./mirrors { are_child_lengths, can_fit, row_length }
-import ./parse { Grammar }
-import ./rows { is_layout }
-import ./rules { Alternative, Condition, Detail, Rule, child_at, empty_rule, originals_in, role_at }
-import ./tree { Part, Site }
+import ../guides { Line, Track, seen_at }
+import ../mirrors { are_child_lengths, can_fit, row_length }
+import ../parse { Grammar }
+import ../rows { is_layout }
+import ../rules {
+  Alternative, Condition, Detail, Rule, child_at, empty_rule, originals_in, role_at,
+}
+import ../tree { Part, Site }
 
 // Each tree follows the rules, among all the other starts and the lines of the trees before it.
 pub spec fn trees_follow_rules(

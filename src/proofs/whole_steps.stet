@@ -4,13 +4,13 @@ import ./choices {
   follows_rules, gives, lengths_of, marks_of_all, own_marks, site_of, sites_of, solids_beside,
   suits, trees_follow_rules,
 }
-import ./geometry { Bounds, Length }
-import ./guides { Line, seen_at }
-import ./mirrors { are_child_lengths }
-import ./parse { Grammar }
-import ./rows { keeps_steps }
-import ./rules { Alternative, Detail, child_at, originals_in }
-import ./tree { Part, Site }
+import ../geometry { Bounds, Length }
+import ../guides { Line, seen_at }
+import ../mirrors { are_child_lengths }
+import ../parse { Grammar }
+import ../rows { keeps_steps }
+import ../rules { Alternative, Detail, child_at, originals_in }
+import ../tree { Part, Site }
 
 // In every split of the tree, the children keep to the steps of the alternative that was chosen.
 pub spec fn steps_are_kept(grammar: Grammar, part: Part) -> Bool {
