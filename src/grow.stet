@@ -3,9 +3,9 @@
 part proofs/grow
 
 import ./proofs/choices {
-  bounds_of, follows_rules, gives, has_needs_met, is_child, is_hidden, is_met, is_ruled_out,
-  leave_faces_open, lengths_of, marks_by, marks_of, marks_of_all, own_marks, site_of, sites_of,
-  solids_beside, suits, takes_first_that_suits, trees_follow_rules,
+  Setting, start_setting, bounds_of, follows_rules, gives, has_needs_met, is_child, is_hidden,
+  is_met, is_ruled_out, leave_faces_open, lengths_of, marks_by, marks_of, marks_of_all, own_marks,
+  site_of, sites_of, solids_beside, suits, takes_first_that_suits, trees_follow_rules,
 }
 import ./geometry {
   Axis, Bounds, Coordinate, Face, Facing, Length, origin_of, outer_axis, slice, is_against,
@@ -250,13 +250,16 @@ fn grow(
       and every other in others { is_clear_of(grammar.rules, result, other) }
   }
 
-  spec lines = old progress.guides.lines
-  claim if succeeds {
-    follows_rules(grammar, progress.options.detail, result, others, lines, descent.parent_detail)
+  spec setting = Setting {
+    asked_detail: old progress.options.detail,
+    parent_detail: descent.parent_detail,
+    others,
+    lines: old progress.guides.lines,
   }
 
+  claim if succeeds { follows_rules(grammar, setting, result) }
   claim if succeeds {
-    progress.guides.lines == lines + marks_of(grammar.rules, result, descent.parent_detail)
+    progress.guides.lines == setting.lines + marks_of(grammar.rules, result, descent.parent_detail)
   }
 
   rules = grammar.rules
@@ -272,6 +275,7 @@ fn grow(
   progress.count_parts(plan.pieces.size)
   progress.guides.add_all(plan.marks)
 
+  spec inside = setting.inside(split_detail, plan.marks)
   var children = List<Part>()
   children.reserve(plan.pieces.size)
   for i, piece in plan.pieces {
@@ -285,35 +289,17 @@ fn grow(
       == old progress.parts_left - part_count(children) - (plan.pieces.size - i)
     invariant progress.guides.reaches == grammar.guide_reaches
       and progress.options == old progress.options
-    invariant progress.guides.lines
-      == lines + plan.marks + marks_of_all(rules, children, split_detail)
-    invariant pieces_follow_rules(
-      grammar,
-      progress.options.detail,
-      children,
-      plan.pieces,
-      others,
-      lines + plan.marks,
-      split_detail,
-    )
+    invariant progress.guides.lines == inside.lines + marks_of_all(rules, children, split_detail)
+    invariant pieces_follow_rules(grammar, inside, plan.pieces, children)
 
     around = neighbors_of_piece(plan.pieces, i, neighbors)
-    spec beside = others + solids_beside(plan.pieces, i)
+    spec beside = inside.of_piece(grammar, plan.pieces, children).others
     proof piece_has_its_nearest(site.bounds, plan.toward, plan.pieces, i, neighbors, others)
 
     // allow(deep-input): max_levels limits the depth.
     child = grow(grammar, piece, around, proof_only(beside), inner, edit progress)
     prove is_clear_among(rules, child, plan.pieces, i, others)
-    proof one_more_piece(
-      grammar,
-      progress.options.detail,
-      children,
-      child,
-      plan.pieces,
-      others,
-      lines + plan.marks,
-      split_detail,
-    )
+    proof one_more_piece(grammar, inside, plan.pieces, children, child)
     children.push(child)
   }
 

@@ -12,7 +12,53 @@ import ../rules {
 }
 import ../tree { Part, Site }
 
-// Each tree follows the rules, among all the other starts and the lines of the trees before it.
+// What a part grows among, which is all that its choices depend on apart from its own site.
+pub spec data Setting {
+  asked_detail: Detail,
+  parent_detail: Detail,  // The level of detail of the split that made the part.
+  others: List<Bounds>,   // Every solid box outside the part.
+  lines: List<Line>,      // Every guide line so far.
+}
+
+// A start grows among all the other starts, and the lines of the `earlier` trees.
+pub spec fn start_setting(
+  grammar: Grammar,
+  asked_detail: Detail,
+  earlier: [Part],
+  boxes: [Bounds],
+  given: [Line],
+) -> Setting {
+  others = if earlier.size < boxes.size { boxes.without(earlier.size) } else { boxes }
+  lines = given + marks_of_all(grammar.rules, earlier, 0)
+  Setting { asked_detail, parent_detail: 0, others, lines }
+}
+
+pub spec fn Setting.split_detail_of(self, grammar: Grammar, part: Part) -> Detail {
+  max(@parent_detail, grammar.rules.get(part.rule)?.detail else 0)
+}
+
+// What all the pieces of a split have in common, once it has marked these lines.
+pub spec fn Setting.inside(self, split_detail: Detail, marks: [Line]) -> Setting {
+  Setting { ..self, parent_detail: split_detail, lines: @lines + marks }
+}
+
+// Inside a split, a piece also grows among the other pieces, and the lines of the `earlier` ones.
+pub spec fn Setting.of_piece(self, grammar: Grammar, pieces: [Site], earlier: [Part]) -> Setting {
+  Setting {
+    ..self,
+    others: @others + solids_beside(pieces, earlier.size),
+    lines: @lines + marks_of_all(grammar.rules, earlier, @parent_detail),
+  }
+}
+
+// The setting of child number `at` of a part that has this setting.
+pub spec fn Setting.of_child(self, grammar: Grammar, part: Part, at: Int) -> Setting {
+  if not 0 <= at < part.children.size { return self }
+  split_detail = @split_detail_of(grammar, part)
+  inside = @inside(split_detail, own_marks(grammar.rules, part, split_detail))
+  inside.of_piece(grammar, sites_of(part.children), part.children[..at])
+}
+
 pub spec fn trees_follow_rules(
   grammar: Grammar,
   asked_detail: Detail,
@@ -21,53 +67,22 @@ pub spec fn trees_follow_rules(
   given: [Line],
 ) -> Bool {
   trees.size <= boxes.size and every i, tree in trees {
-    follows_rules(
-      grammar,
-      asked_detail,
-      tree,
-      boxes.without(i),
-      given + marks_of_all(grammar.rules, trees[..i], 0),
-      0,
-    )
+    follows_rules(grammar, start_setting(grammar, asked_detail, trees[..i], boxes, given), tree)
   }
 }
 
 // At every depth, a part is finished, is left coarse, or takes the first alternative that suits it.
-// `parent_detail` is the level of detail of the split that made the part. `others` has every solid
-// box outside the part, and `lines` every guide line so far.
-pub spec fn follows_rules(
-  grammar: Grammar,
-  asked_detail: Detail,
-  part: Part,
-  others: [Bounds],
-  lines: [Line],
-  parent_detail: Detail,
-) -> Bool {
+pub spec fn follows_rules(grammar: Grammar, setting: Setting, part: Part) -> Bool {
   rule = grammar.rules.get(part.rule) else return false
   if part.label != rule.label { return false }
   if rule.alternatives.value.is_empty() { return part.outcome == :finished }
-  if rule.detail > asked_detail { return part.outcome == :coarse }
+  if rule.detail > setting.asked_detail { return part.outcome == :coarse }
 
-  split_detail = max(parent_detail, rule.detail)
-  takes_first_that_suits(
-    grammar,
-    rule.alternatives.value,
-    part,
-    others,
-    seen_at(lines, split_detail),
-    split_detail,
-  )
+  split_detail = setting.split_detail_of(grammar, part)
+  seen = seen_at(setting.lines, split_detail)
+  takes_first_that_suits(grammar, rule.alternatives.value, part, setting.others, seen, split_detail)
     and every i, child in part.children {
-      follows_rules(
-        grammar,
-        asked_detail,
-        child,
-        others + solids_beside(sites_of(part.children), i),
-        lines
-          + own_marks(grammar.rules, part, split_detail)
-          + marks_of_all(grammar.rules, part.children[..i], split_detail),
-        split_detail,
-      )
+      follows_rules(grammar, setting.of_child(grammar, part, i), child)
     }
 }
 

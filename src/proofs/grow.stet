@@ -107,53 +107,25 @@ proof fn nearest_decide_needs(
 // The first pieces of a split have grown into `parts`, each by its own rule.
 spec fn pieces_follow_rules(
   grammar: Grammar,
-  asked_detail: Detail,
-  parts: [Part],
+  inside: Setting,
   pieces: [Site],
-  others: [Bounds],
-  lines: [Line],
-  split_detail: Detail,
+  parts: [Part],
 ) -> Bool {
   every i, part in parts {
-    follows_rules(
-      grammar,
-      asked_detail,
-      part,
-      others + solids_beside(pieces, i),
-      lines + marks_of_all(grammar.rules, parts[..i], split_detail),
-      split_detail,
-    )
+    follows_rules(grammar, inside.of_piece(grammar, pieces, parts[..i]), part)
   }
 }
 
 proof fn one_more_piece(
   grammar: Grammar,
-  asked_detail: Detail,
+  inside: Setting,
+  pieces: [Site],
   parts: [Part],
   next: Part,
-  pieces: [Site],
-  others: [Bounds],
-  lines: [Line],
-  split_detail: Detail,
 ) {
-  require pieces_follow_rules(grammar, asked_detail, parts, pieces, others, lines, split_detail)
-  require follows_rules(
-    grammar,
-    asked_detail,
-    next,
-    others + solids_beside(pieces, parts.size),
-    lines + marks_of_all(grammar.rules, parts, split_detail),
-    split_detail,
-  )
-  claim pieces_follow_rules(
-    grammar,
-    asked_detail,
-    parts + [next],
-    pieces,
-    others,
-    lines,
-    split_detail,
-  )
+  require pieces_follow_rules(grammar, inside, pieces, parts)
+  require follows_rules(grammar, inside.of_piece(grammar, pieces, parts), next)
+  claim pieces_follow_rules(grammar, inside, pieces, parts + [next])
 }
 
 proof fn one_more_tree(
@@ -165,13 +137,6 @@ proof fn one_more_tree(
   given: [Line],
 ) {
   require trees_follow_rules(grammar, asked_detail, trees, boxes, given) and trees.size < boxes.size
-  require follows_rules(
-    grammar,
-    asked_detail,
-    next,
-    boxes.without(trees.size),
-    given + marks_of_all(grammar.rules, trees, 0),
-    0,
-  )
+  require follows_rules(grammar, start_setting(grammar, asked_detail, trees, boxes, given), next)
   claim trees_follow_rules(grammar, asked_detail, trees + [next], boxes, given)
 }

@@ -2,8 +2,8 @@
 // and the lines that it sees, and finer splits change none of those. Only claims use this file.
 
 import ./choices {
-  bounds_of, follows_rules, gives, is_ruled_out, lengths_of, marks_of, marks_of_all, own_marks,
-  site_of, sites_of, solids_beside, suits, takes_first_that_suits, trees_follow_rules,
+  Setting, bounds_of, follows_rules, gives, is_ruled_out, lengths_of, marks_of, marks_of_all,
+  own_marks, site_of, sites_of, start_setting, suits, takes_first_that_suits, trees_follow_rules,
 }
 import ../geometry { Bounds, Length, origin_of, reached }
 import ../guides { Line, Track, seen_at }
@@ -38,28 +38,24 @@ pub proof fn finer_trees_refine(
   claim every i, tree in coarse { refines(fine[i], tree) }
 
   spec rules = grammar.rules
-  prove every n in 0..=coarse.size { keep_in_step(rules, low, 0, coarse, fine, n) } by {
+  prove every n in 0..=coarse.size { agree_so_far(rules, low, 0, coarse, fine, n) } by {
     if n > 0 {
       spec i = n - 1
       finer_tree_refines(
         grammar,
-        low,
-        high,
-        0,
+        start_setting(grammar, low, coarse[..i], boxes, given),
         coarse[i],
+        start_setting(grammar, high, fine[..i], boxes, given),
         fine[i],
-        boxes.without(i),
-        given + marks_of_all(rules, coarse[..i], 0),
-        given + marks_of_all(rules, fine[..i], 0),
       )
     }
   }
 
-  prove keep_in_step(rules, low, 0, coarse, fine, coarse.size)
+  prove agree_so_far(rules, low, 0, coarse, fine, coarse.size)
 }
 
 // The first `count` fine parts refine the coarse ones, and mark the same lines up to level `low`.
-spec fn keep_in_step(
+spec fn agree_so_far(
   rules: [Rule],
   low: Detail,
   split_detail: Detail,
@@ -73,7 +69,7 @@ spec fn keep_in_step(
     and every i in 0..count { refines(fine[i], coarse[i]) }
 }
 
-proof fn one_more_in_step(
+proof fn one_more_agrees(
   rules: [Rule],
   low: Detail,
   split_detail: Detail,
@@ -81,76 +77,87 @@ proof fn one_more_in_step(
   fine: [Part],
   at: Int,
 ) {
-  require keep_in_step(rules, low, split_detail, coarse, fine, at)
+  require agree_so_far(rules, low, split_detail, coarse, fine, at)
     and at < min(coarse.size, fine.size)
   require refines(fine[at], coarse[at])
   require seen_at(marks_of(rules, coarse[at], split_detail), low)
     == seen_at(marks_of(rules, fine[at], split_detail), low)
-  claim keep_in_step(rules, low, split_detail, coarse, fine, at + 1)
+  claim agree_so_far(rules, low, split_detail, coarse, fine, at + 1)
+}
+
+// `more` asks for at least as much detail as `less`, and any other lines that it has are finer.
+spec fn differ_only_in_detail(less: Setting, more: Setting) -> Bool {
+  less.parent_detail <= less.asked_detail <= more.asked_detail
+    and less.parent_detail == more.parent_detail
+    and less.others == more.others
+    and seen_at(less.lines, less.asked_detail) == seen_at(more.lines, less.asked_detail)
 }
 
 proof fn finer_tree_refines(
   grammar: Grammar,
-  low: Detail,
-  high: Detail,
-  parent_detail: Detail,
+  less: Setting,
   coarse: Part,
+  more: Setting,
   fine: Part,
-  others: [Bounds],
-  coarse_lines: [Line],
-  fine_lines: [Line],
 ) {
-  require parent_detail <= low <= high and site_of(coarse) == site_of(fine)
-  require seen_at(coarse_lines, low) == seen_at(fine_lines, low)
-  require follows_rules(grammar, low, coarse, others, coarse_lines, parent_detail)
-  require follows_rules(grammar, high, fine, others, fine_lines, parent_detail)
-  claim refines(fine, coarse)
-  claim seen_at(marks_of(grammar.rules, coarse, parent_detail), low)
-    == seen_at(marks_of(grammar.rules, fine, parent_detail), low)
+  require differ_only_in_detail(less, more) and site_of(coarse) == site_of(fine)
+  require follows_rules(grammar, less, coarse) and follows_rules(grammar, more, fine)
 
-  spec rules = grammar.rules
+  spec (rules, low) = (grammar.rules, less.asked_detail)
+  claim refines(fine, coarse)
+  claim seen_at(marks_of(rules, coarse, less.parent_detail), low)
+    == seen_at(marks_of(rules, fine, less.parent_detail), low)
+
   spec rule = rules[coarse.rule]
-  spec split_detail = max(parent_detail, rule.detail)
+  spec split_detail = less.split_detail_of(grammar, coarse)
   if rule.alternatives.value.is_empty() { return }
   if rule.detail > low {
-    marks_are_unseen(rules, fine, parent_detail, low)
+    marks_are_unseen(rules, fine, less.parent_detail, low)
     return
   }
 
-  coarser_sees_less(coarse_lines, split_detail, low)
-  coarser_sees_less(fine_lines, split_detail, low)
-  choice_is_unique(
-    grammar,
-    rule.alternatives.value,
-    coarse,
-    fine,
-    others,
-    seen_at(coarse_lines, split_detail),
-    split_detail,
-  )
-  spec marks = own_marks(rules, coarse, split_detail)
-  prove marks == own_marks(rules, fine, split_detail)
+  coarser_sees_less(less.lines, split_detail, low)
+  coarser_sees_less(more.lines, split_detail, low)
+  spec seen = seen_at(less.lines, split_detail)
+  choice_is_unique(grammar, rule.alternatives.value, coarse, fine, less.others, seen, split_detail)
+  prove own_marks(rules, coarse, split_detail) == own_marks(rules, fine, split_detail)
   prove every n in 0..=coarse.children.size {
-    keep_in_step(rules, low, split_detail, coarse.children, fine.children, n)
+    agree_so_far(rules, low, split_detail, coarse.children, fine.children, n)
   } by {
     if n > 0 {
       spec i = n - 1
+      children_differ_only_in_detail(grammar, less, coarse, more, fine, i)
       finer_tree_refines(
         grammar,
-        low,
-        high,
-        split_detail,
+        less.of_child(grammar, coarse, i),
         coarse.children[i],
+        more.of_child(grammar, fine, i),
         fine.children[i],
-        others + solids_beside(sites_of(coarse.children), i),
-        coarse_lines + marks + marks_of_all(rules, coarse.children[..i], split_detail),
-        fine_lines + marks + marks_of_all(rules, fine.children[..i], split_detail),
       )
-      one_more_in_step(rules, low, split_detail, coarse.children, fine.children, i)
+      one_more_agrees(rules, low, split_detail, coarse.children, fine.children, i)
     }
   }
 
-  prove keep_in_step(rules, low, split_detail, coarse.children, fine.children, coarse.children.size)
+  prove agree_so_far(rules, low, split_detail, coarse.children, fine.children, coarse.children.size)
+}
+
+proof fn children_differ_only_in_detail(
+  grammar: Grammar,
+  less: Setting,
+  coarse: Part,
+  more: Setting,
+  fine: Part,
+  at: Int,
+) {
+  spec (rules, split_detail) = (grammar.rules, less.split_detail_of(grammar, coarse))
+
+  require differ_only_in_detail(less, more) and split_detail <= less.asked_detail
+  require coarse.rule == fine.rule and sites_of(coarse.children) == sites_of(fine.children)
+  require own_marks(rules, coarse, split_detail) == own_marks(rules, fine, split_detail)
+  require agree_so_far(rules, less.asked_detail, split_detail, coarse.children, fine.children, at)
+  require at < coarse.children.size
+
+  claim differ_only_in_detail(less.of_child(grammar, coarse, at), more.of_child(grammar, fine, at))
 }
 
 proof fn coarser_sees_less(lines: [Line], split_detail: Int, higher: Int) {

@@ -1,9 +1,8 @@
 // Why a twin is its piece's mirror image. Only claims use this file.
 
 import ./choices {
-  bounds_of, follows_rules, gives, is_child, is_ruled_out, leave_faces_open, lengths_of,
-  marks_of_all, own_marks, site_of, sites_of, solids_beside, suits, takes_first_that_suits,
-  trees_follow_rules,
+  Setting, bounds_of, follows_rules, gives, is_child, is_ruled_out, leave_faces_open, lengths_of,
+  site_of, sites_of, start_setting, suits, takes_first_that_suits, trees_follow_rules,
 }
 import ../geometry { Axis, Bounds, Face, Length, far_end, near_end, reached, same_across, tile }
 import ../guides { Line, seen_at }
@@ -93,35 +92,6 @@ spec fn end_alike(a: Outcome, b: Outcome) -> Bool {
   b is :split(other) and other.alternative == choice.alternative
 }
 
-// All that a part's choices depend on, apart from its own site.
-spec data Setting {
-  asked_detail: Detail,
-  others: List<Bounds>,
-  lines: List<Line>,
-  parent_detail: Detail,
-}
-
-spec fn Setting.grows(self, grammar: Grammar, part: Part) -> Bool {
-  follows_rules(grammar, @asked_detail, part, @others, @lines, @parent_detail)
-}
-
-spec fn Setting.split_detail_of(self, grammar: Grammar, part: Part) -> Detail {
-  max(@parent_detail, grammar.rules.get(part.rule)?.detail else 0)
-}
-
-spec fn Setting.of_child(self, grammar: Grammar, part: Part, at: Int) -> Setting {
-  if not 0 <= at < part.children.size { return self }
-  split_detail = @split_detail_of(grammar, part)
-  Setting {
-    asked_detail: @asked_detail,
-    others: @others + solids_beside(sites_of(part.children), at),
-    lines: @lines
-      + own_marks(grammar.rules, part, split_detail)
-      + marks_of_all(grammar.rules, part.children[..at], split_detail),
-    parent_detail: split_detail,
-  }
-}
-
 pub proof fn all_twins_match(
   grammar: Grammar,
   asked_detail: Detail,
@@ -131,17 +101,12 @@ pub proof fn all_twins_match(
 ) {
   require trees_follow_rules(grammar, asked_detail, trees, boxes, given)
   claim every i, tree in trees { twins_match(grammar, tree) } by {
-    spec lines = given + marks_of_all(grammar.rules, trees[..i], 0)
-    grown_twins_match(
-      grammar,
-      Setting { asked_detail, others: boxes.without(i), lines, parent_detail: 0 },
-      tree,
-    )
+    grown_twins_match(grammar, start_setting(grammar, asked_detail, trees[..i], boxes, given), tree)
   }
 }
 
 proof fn grown_twins_match(grammar: Grammar, setting: Setting, part: Part) {
-  require setting.grows(grammar, part)
+  require follows_rules(grammar, setting, part)
   claim twins_match(grammar, part)
 
   prove every i, child in part.children { twins_match(grammar, child) } by {
@@ -217,7 +182,7 @@ proof fn grow_alike(
   there: Setting,
   b: Part,
 ) {
-  require here.grows(grammar, a) and there.grows(grammar, b)
+  require follows_rules(grammar, here, a) and follows_rules(grammar, there, b)
   require here.asked_detail == there.asked_detail and here.parent_detail == there.parent_detail
   require plane.swaps(site_of(a), site_of(b))
   claim are_mirror_images(grammar, plane, a, b)

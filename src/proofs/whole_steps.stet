@@ -1,8 +1,7 @@
 // Why the pieces of a tree keep to their steps. Only claims use this file.
 
 import ./choices {
-  follows_rules, gives, lengths_of, marks_of_all, own_marks, site_of, sites_of, solids_beside,
-  suits, trees_follow_rules,
+  Setting, follows_rules, gives, lengths_of, site_of, sites_of, start_setting, trees_follow_rules,
 }
 import ../geometry { Bounds, Length }
 import ../guides { Line, seen_at }
@@ -43,45 +42,30 @@ pub proof fn all_steps_are_kept(
 ) {
   require trees_follow_rules(grammar, asked_detail, trees, boxes, given)
   claim every i, tree in trees { steps_are_kept(grammar, tree) } by {
-    spec lines = given + marks_of_all(grammar.rules, trees[..i], 0)
-    grown_steps_are_kept(grammar, asked_detail, tree, boxes.without(i), lines, 0)
+    grown_steps_are_kept(
+      grammar,
+      start_setting(grammar, asked_detail, trees[..i], boxes, given),
+      tree,
+    )
   }
 }
 
-proof fn grown_steps_are_kept(
-  grammar: Grammar,
-  asked_detail: Detail,
-  part: Part,
-  others: [Bounds],
-  lines: [Line],
-  parent_detail: Detail,
-) {
-  require follows_rules(grammar, asked_detail, part, others, lines, parent_detail)
+proof fn grown_steps_are_kept(grammar: Grammar, setting: Setting, part: Part) {
+  require follows_rules(grammar, setting, part)
   claim steps_are_kept(grammar, part)
 
   :split(choice) = part.outcome else return
-  spec rule = grammar.rules[part.rule]
-  spec (split_detail, pieces) = (max(parent_detail, rule.detail), sites_of(part.children))
+  spec split_detail = setting.split_detail_of(grammar, part)
   pieces_are_in_steps(
-    rule.alternatives.value[choice.alternative],
+    grammar.rules[part.rule].alternatives.value[choice.alternative],
     site_of(part),
     grammar.guide_reaches,
-    seen_at(lines, split_detail),
+    seen_at(setting.lines, split_detail),
     split_detail,
-    pieces,
+    sites_of(part.children),
   )
   prove every i, child in part.children { steps_are_kept(grammar, child) } by {
-    spec marked = lines
-      + own_marks(grammar.rules, part, split_detail)
-      + marks_of_all(grammar.rules, part.children[..i], split_detail)
-    grown_steps_are_kept(
-      grammar,
-      asked_detail,
-      child,
-      others + solids_beside(pieces, i),
-      marked,
-      split_detail,
-    )
+    grown_steps_are_kept(grammar, setting.of_child(grammar, part, i), child)
   }
 }
 
