@@ -5,6 +5,7 @@ pub module
 
 import scan
 import sorted
+import ./src/calls
 import ./src/geometry
 import ./src/grow
 import ./src/parse
@@ -23,9 +24,9 @@ pub type Facing = geometry.Facing
 
 // What goes in.
 pub type Grammar = parse.Grammar
-pub type Start = grow.Start
-pub type Options = grow.Options
-pub type GuideLine = grow.GuideLine
+pub type Start = calls.Start
+pub type Options = calls.Options
+pub type GuideLine = calls.GuideLine
 pub type Detail = rules.Detail
 
 // What comes out.
@@ -36,14 +37,14 @@ pub type Choice = tree.Choice
 // What can go wrong.
 pub type BadBounds = geometry.BadBounds
 pub type ParseError = scan.ParseError
-pub type Problem = grow.Problem
+pub type Problem = calls.Problem
 
 // Applies the grammar to each starting box, and returns their trees in the same order.
 pub fn apply(grammar: Grammar, starts: [Start], options: Options = Options {}) -> List<Part>
     fails Problem {
   // Each tree fills its start, and each alternative that it uses has room for its minimum sizes.
   claim if succeeds {
-    grow.are_trees_of(starts, result) and promises.minimum_sizes_fit(grammar, result)
+    promises.are_trees_of(starts, result) and promises.minimum_sizes_fit(grammar, result)
   }
 
   // A part that needs an open face is never placed against another box.
@@ -51,13 +52,15 @@ pub fn apply(grammar: Grammar, starts: [Start], options: Options = Options {}) -
 
   // Each part takes the first alternative of its rule that suits it, and is `:no_fit` only if none
   // does.
-  claim if succeeds { grow.are_grown_by_rules(grammar, starts, options, result) }
+  claim if succeeds {
+    promises.are_grown_by_rules(grammar, starts, options, result)
+  }
 
   // The trees are within the limits on parts and levels.
-  claim if succeeds { grow.are_within_limits(result, options) }
+  claim if succeeds { promises.are_within_limits(result, options) }
 
   // A start or a line is only refused for a reason that's true.
-  claim if fails problem { grow.is_true_of(problem, grammar, starts, options) }
+  claim if fails problem { promises.is_true_of(problem, grammar, starts, options) }
 
   claim terminates
 

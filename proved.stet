@@ -5,7 +5,7 @@ import ./src/geometry {
   Bounds, Face, Facing, Span, are_slices, is_against, near_end, outer_axis, outer_face,
   outer_facing, reached,
 }
-import ./src/grow { given_lines }
+import ./src/proofs/promises { given_lines }
 import ./src/proofs/refinement { finer_trees_refine, refines }
 import ./src/proofs/symmetry { all_twins_match, twins_match }
 import ./src/proofs/whole_steps { all_steps_are_kept, steps_are_kept }

@@ -2,72 +2,29 @@
 
 part proofs/grow
 
-import ./proofs/choices {
-  Setting, start_setting, bounds_of, follows_rules, gives, has_needs_met, is_child, is_hidden,
-  is_met, is_ruled_out, leave_faces_open, lengths_of, marks_by, marks_of, marks_of_all, own_marks,
-  site_of, sites_of, solids_beside, suits, takes_first_that_suits, trees_follow_rules,
-}
+import ./calls { GuideLine, Options, Problem, Start, max_levels }
 import ./geometry {
-  Axis, Bounds, Coordinate, Face, Facing, Length, origin_of, outer_axis, slice, is_against,
-  only_adjacent_tiles_touch, tile_is_inside, touch, tile, are_slices, reached, near_end,
+  Bounds, Face, Length, are_slices, near_end, only_adjacent_tiles_touch, origin_of, outer_axis,
+  reached, slice, tile, tile_is_inside, touch,
 }
 import ./guides { Guides, Line, Track, seen_at }
 import ./mirrors { are_child_lengths, can_fit, child_lengths, row_length }
-import ./neighbors { Crowd, Member, Neighbors, is_open, members_of }
+import ./neighbors { Crowd, Neighbors, is_open }
 import ./parse { Grammar, guide_id, rule_id }
-import ./proofs/promises {
-  is_clear_of, is_clear_within, minimum_sizes_fit, needed_faces_are_open, sizes_fit,
+import ./proofs/choices {
+  Setting, bounds_of, follows_rules, gives, has_needs_met, is_child, is_met, is_ruled_out,
+  leave_faces_open, lengths_of, marks_by, marks_of, marks_of_all, site_of, sites_of, solids_beside,
+  start_setting, suits, trees_follow_rules,
 }
-import ./rules {
-  is_child_count, child_at, children_are_linked, Alternative, Condition, Detail, GuideId, Rule,
-  RuleId, empty_rule,
+import ./proofs/promises {
+  are_grown_by_rules, are_trees_of, are_within_limits, given_lines, is_clear_of, is_clear_within,
+  is_true_of, minimum_sizes_fit, needed_faces_are_open, sizes_fit,
 }
 import ./rows { lay_out, row_size }
+import ./rules {
+  Alternative, Condition, Detail, Rule, child_at, children_are_linked, empty_rule, is_child_count,
+}
 import ./tree { Choice, Part, Site, has_levels_within, new_part, part_count, size_of }
-
-// A rule may use itself, so it may never stop. A tree of this depth still fits on the stack.
-pub const max_levels = 1000
-
-// A box to begin from, and the label whose rule applies to it.
-pub data Start { label: Text, bounds: Bounds, facing: Facing = :front, mirrored: Bool = false }
-
-// A line of one of the grammar's guides: the plane where `axis` has this coordinate.
-pub data GuideLine { guide: Text, axis: Axis, at: Coordinate }
-
-pub data Options {
-  // Only rules of this level or a lower one are applied. By default, all of them are.
-  detail: Detail = Int.max_value(),
-  guide_lines: List<GuideLine> = [],
-  // The most parts that the trees may have in all, so that a slip in a size can't use up memory.
-  max_parts: Size = 10_000_000,
-  // The most pieces that may be laid out and then dropped because one needs a face that's hidden,
-  // so that such a slip can't stall the caller either.
-  max_rejected: Size = 100_000_000,
-}
-
-pub type Problem =
-  | unknown_label(Text)
-  | unknown_guide(Text)
-  | hidden_start(Size, Face)
-  | too_deep(Text)
-  | too_many_parts(Size)
-  | too_many_rejected(Size)
-
-pub Problem is Shown {
-  fn text(self) -> Text {
-    match self {
-      :unknown_label(label) => "the grammar has no part called {label}"
-      :unknown_guide(name) => "the grammar has no guide called {name}"
-      :hidden_start(index, face) =>
-        "start {index} needs an open {face.name}, but another start is against it"
-      :too_deep(label) =>
-        "{label} is over {max_levels} levels deep: does a rule use itself without end?"
-      :too_many_parts(limit) => "the rules need more parts than max_parts, which is {limit}"
-      :too_many_rejected(limit) =>
-        "the rules try and reject more pieces than max_rejected, which is {limit}"
-    }
-  }
-}
 
 // Returns a tree for each start, in the same order.
 pub fn grow_all(grammar: Grammar, starts: [Start], options: Options) -> List<Part> fails Problem {
@@ -117,70 +74,6 @@ pub fn grow_all(grammar: Grammar, starts: [Start], options: Options) -> List<Par
   }
 
   trees
-}
-
-pub spec fn are_trees_of(starts: [Start], trees: [Part]) -> Bool {
-  trees.size == starts.size and every i in 0..trees.size {
-    trees[i].label == starts[i].label
-      and trees[i].bounds == starts[i].bounds
-      and trees[i].facing == starts[i].facing
-      and trees[i].mirrored == starts[i].mirrored
-  }
-}
-
-pub spec fn are_grown_by_rules(
-  grammar: Grammar,
-  starts: [Start],
-  options: Options,
-  trees: [Part],
-) -> Bool {
-  boxes = starts.map(start => start.bounds)
-  trees_follow_rules(
-    grammar,
-    options.detail,
-    trees,
-    boxes,
-    given_lines(grammar, options.guide_lines),
-  )
-}
-
-pub spec fn are_within_limits(trees: [Part], options: Options) -> Bool {
-  part_count(trees) <= options.max_parts
-    and every tree in trees { has_levels_within(tree, max_levels) }
-}
-
-// When the three limits are reached is only tested.
-pub spec fn is_true_of(
-  problem: Problem,
-  grammar: Grammar,
-  starts: [Start],
-  options: Options,
-) -> Bool {
-  match problem {
-    :unknown_label(label) => starts.any(start => start.label == label)
-      and not grammar.rules.any(rule => rule.label == label)
-    :unknown_guide(name) =>
-      options.guide_lines.any(line => line.guide == name) and guide_id(grammar, name) is none
-    :hidden_start(index, face) => starts.get(index) is some(start)
-      and rule_id(grammar, start.label) is some(rule)
-      and grammar.rules[rule].open_faces.has(face)
-      and is_hidden(
-        Site { rule, bounds: start.bounds, facing: start.facing, mirrored: start.mirrored },
-        face,
-        starts.map(each => each.bounds).without(index),
-      )
-    :too_deep(_) | :too_many_parts(_) | :too_many_rejected(_) => true
-  }
-}
-
-// The caller's lines are at level 0, so every split sees them.
-pub spec fn given_lines(grammar: Grammar, lines: [GuideLine]) -> [Line] {
-  lines.flat_map(line => given_line(grammar, line))
-}
-
-spec fn given_line(grammar: Grammar, line: GuideLine) -> [Line] {
-  guide = guide_id(grammar, line.guide) else return []
-  [Line { guide, axis: line.axis, at: line.at, detail: 0 }]
 }
 
 fn given_guides(grammar: Grammar, lines: [GuideLine]) -> Guides fails Problem {

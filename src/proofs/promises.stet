@@ -1,10 +1,12 @@
-// What it means for a tree to keep the grammar's rules. Only claims use these.
+// The terms of `apply`'s claims, which say what a call promises. Only claims use these.
 
-import ./choices { site_of }
+import ./choices { is_hidden, site_of, trees_follow_rules }
+import ../calls { GuideLine, Options, Problem, Start, max_levels }
 import ../geometry { Bounds, Face, is_against, outer_axis }
-import ../parse { Grammar }
+import ../guides { Line }
+import ../parse { Grammar, guide_id, rule_id }
 import ../rules { Alternative, Condition, Rule, child_at, is_child_count }
-import ../tree { Part }
+import ../tree { Part, Site, has_levels_within, part_count }
 
 pub spec fn minimum_sizes_fit(grammar: Grammar, trees: [Part]) -> Bool {
   every tree in trees { sizes_fit(grammar.rules, tree) }
@@ -64,4 +66,68 @@ pub spec fn is_clear_within(rules: [Rule], part: Part) -> Bool {
         j == i or other.is_empty() or is_clear_of(rules, child, other.bounds)
       }
     }
+}
+
+pub spec fn are_trees_of(starts: [Start], trees: [Part]) -> Bool {
+  trees.size == starts.size and every i in 0..trees.size {
+    trees[i].label == starts[i].label
+      and trees[i].bounds == starts[i].bounds
+      and trees[i].facing == starts[i].facing
+      and trees[i].mirrored == starts[i].mirrored
+  }
+}
+
+pub spec fn are_grown_by_rules(
+  grammar: Grammar,
+  starts: [Start],
+  options: Options,
+  trees: [Part],
+) -> Bool {
+  boxes = starts.map(start => start.bounds)
+  trees_follow_rules(
+    grammar,
+    options.detail,
+    trees,
+    boxes,
+    given_lines(grammar, options.guide_lines),
+  )
+}
+
+pub spec fn are_within_limits(trees: [Part], options: Options) -> Bool {
+  part_count(trees) <= options.max_parts
+    and every tree in trees { has_levels_within(tree, max_levels) }
+}
+
+// When the three limits are reached is only tested.
+pub spec fn is_true_of(
+  problem: Problem,
+  grammar: Grammar,
+  starts: [Start],
+  options: Options,
+) -> Bool {
+  match problem {
+    :unknown_label(label) => starts.any(start => start.label == label)
+      and not grammar.rules.any(rule => rule.label == label)
+    :unknown_guide(name) =>
+      options.guide_lines.any(line => line.guide == name) and guide_id(grammar, name) is none
+    :hidden_start(index, face) => starts.get(index) is some(start)
+      and rule_id(grammar, start.label) is some(rule)
+      and grammar.rules[rule].open_faces.has(face)
+      and is_hidden(
+        Site { rule, bounds: start.bounds, facing: start.facing, mirrored: start.mirrored },
+        face,
+        starts.map(each => each.bounds).without(index),
+      )
+    :too_deep(_) | :too_many_parts(_) | :too_many_rejected(_) => true
+  }
+}
+
+// The caller's lines are at level 0, so every split sees them.
+pub spec fn given_lines(grammar: Grammar, lines: [GuideLine]) -> [Line] {
+  lines.flat_map(line => given_line(grammar, line))
+}
+
+spec fn given_line(grammar: Grammar, line: GuideLine) -> [Line] {
+  guide = guide_id(grammar, line.guide) else return []
+  [Line { guide, axis: line.axis, at: line.at, detail: 0 }]
 }
