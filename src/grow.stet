@@ -1,29 +1,25 @@
-// Applies a grammar's rules to boxes.
+// Grows a tree from each start, by splitting it and then each of its pieces in turn.
 
 part proofs/grow
 
 import ./calls { GuideLine, Options, Problem, Start, max_levels }
-import ./geometry {
-  Bounds, Face, Length, are_slices, near_end, only_adjacent_tiles_touch, origin_of, outer_axis,
-  reached, slice, tile, tile_is_inside, touch,
+import ./choosing {
+  are_nearest, choose, neighbors_of_piece, piece_has_its_nearest, start_has_the_others, unmet_need,
 }
-import ./guides { Guides, Line, Track, seen_at }
-import ./mirrors { are_child_lengths, can_fit, child_lengths, row_length }
-import ./neighbors { Crowd, Neighbors, is_open }
+import ./geometry { Bounds }
+import ./guides { Guides, Line }
+import ./neighbors { Crowd, Neighbors }
 import ./parse { Grammar, guide_id, rule_id }
+import ./progress { Progress }
 import ./proofs/choices {
-  Setting, bounds_of, follows_rules, gives, has_needs_met, is_child, is_met, is_ruled_out,
-  leave_faces_open, lengths_of, marks_by, marks_of, marks_of_all, site_of, sites_of, solids_beside,
-  start_setting, suits, trees_follow_rules,
+  Setting, bounds_of, follows_rules, has_needs_met, marks_of, marks_of_all, site_of, sites_of,
+  start_setting, trees_follow_rules,
 }
 import ./proofs/promises {
   are_grown_by_rules, are_trees_of, are_within_limits, given_lines, is_clear_of, is_clear_within,
   is_true_of, minimum_sizes_fit, needed_faces_are_open, sizes_fit,
 }
-import ./rows { lay_out, row_size }
-import ./rules {
-  Alternative, Condition, Detail, Rule, child_at, children_are_linked, empty_rule, is_child_count,
-}
+import ./rules { Detail, Rule, empty_rule }
 import ./tree { Choice, Part, Site, has_levels_within, new_part, part_count, size_of }
 
 // Returns a tree for each start, in the same order.
@@ -93,24 +89,8 @@ fn given_guides(grammar: Grammar, lines: [GuideLine]) -> Guides fails Problem {
   guides
 }
 
-// How an alternative would split a site.
-data Plan { toward: Face, pieces: List<Site>, marks: List<Line> }
-
 // How far down its tree a site is, and the level of detail of the split that made it.
 data Descent { tree_level: Int = 1, parent_detail: Detail = 0 }
-
-// What one call keeps track of across all of its trees.
-data Progress { options: Options, guides: Guides, parts_left: Size, rejections_left: Size }
-
-fn Progress.count_parts(edit self, count: Size) fails Problem {
-  if count > @parts_left { fail :too_many_parts(@options.max_parts) }
-  @parts_left -= count
-}
-
-fn Progress.count_rejected(edit self, count: Size) fails Problem {
-  if count > @rejections_left { fail :too_many_rejected(@options.max_rejected) }
-  @rejections_left -= count
-}
 
 // `neighbors` has the solid boxes outside the site that may hide its faces. `others` has the rest
 // of them too, for the claims.
@@ -199,185 +179,4 @@ fn grow(
   prove children.map(child => child.bounds) == bounds_of(plan.pieces)
   prove sites_of(children) == plan.pieces
   new_part(rule.label, site, :split(Choice { alternative: index, toward: plan.toward }), children)
-}
-
-// Returns the first of the site's alternatives that suits it, and its position among them.
-fn choose(
-  grammar: Grammar,
-  site: Site,
-  neighbors: Neighbors,
-  others: ProofOnly<List<Bounds>>,
-  split_detail: Detail,
-  edit progress: Progress,
-) -> (Size, Plan)? fails Problem {
-  proved require site.rule < grammar.rules.size
-    and are_nearest(neighbors.boxes(), others, site.bounds)
-  proved require progress.guides.reaches == grammar.guide_reaches
-  claim identical(progress, Progress { ..old progress, rejections_left: progress.rejections_left })
-  claim if fails problem { problem is :too_many_parts(_) | :too_many_rejected(_) }
-  spec alternatives = grammar.rules[site.rule].alternatives.value
-  spec seen = seen_at(old progress.guides.lines, split_detail)
-  claim if succeeds and result is none {
-    every skipped in alternatives {
-      is_ruled_out(grammar, skipped, site, others, seen, split_detail)
-    }
-  }
-
-  claim if succeeds and result is some((index, plan)) {
-    index < alternatives.size
-      and plan.is_for(alternatives[index], site, split_detail)
-      and suits(grammar, alternatives[index], site, others, seen, split_detail, plan.pieces)
-      and (every condition in alternatives[index].conditions { is_met(condition, site, others) })
-      and leave_faces_open(grammar.rules, plan.pieces, others)
-      and every k in 0..index {
-        is_ruled_out(grammar, alternatives[k], site, others, seen, split_detail)
-      }
-  }
-
-  for index, alternative in grammar.rules[site.rule].alternatives.value {
-    // So the one that's returned is the first that suits.
-    invariant every k in 0..index {
-      is_ruled_out(grammar, alternatives[k], site, others, seen, split_detail)
-    }
-
-    prove every condition in alternative.conditions {
-      is_met(condition, site, neighbors.boxes()) == is_met(condition, site, others)
-    }
-
-    if not alternative.conditions.all(condition => holds(condition, site, neighbors)) { continue }
-    plan = plan_for(alternative, site, split_detail, progress) else continue
-    proof children_are_linked(
-      alternative, plan.pieces.size, grammar.rules.size, grammar.guide_reaches.size,
-    )
-    proof nearest_decide_needs(
-      grammar.rules, site.bounds, plan.toward, plan.pieces, neighbors, others,
-    )
-    if meets_needs(grammar.rules, plan.pieces, neighbors) { return (index, plan) }
-    progress.count_rejected(plan.pieces.size)
-  }
-
-  none
-}
-
-fn holds(condition: Condition, site: Site, neighbors: Neighbors) -> Bool {
-  claim result == is_met(condition, site, neighbors.boxes())
-
-  match condition {
-    :at_least(axis, length) => site.bounds.length(outer_axis(site.facing, axis)) >= length
-    :open(face) => is_open(site.bounds, site.face(face), neighbors)
-    :hidden(face) => not is_open(site.bounds, site.face(face), neighbors)
-  }
-}
-
-// Returns a face that the site's label needs open, and that isn't.
-fn unmet_need(rules: [Rule], site: Site, neighbors: Neighbors) -> Face? {
-  proved require site.rule < rules.size
-
-  try rules[site.rule].open_faces.first_where(
-    face => not is_open(site.bounds, site.face(face), neighbors)
-  )
-}
-
-fn meets_needs(rules: [Rule], pieces: [Site], outside: Neighbors) -> Bool {
-  proved require every piece in pieces { piece.rule < rules.size }
-  claim result == every i, piece in pieces {
-    has_needs_met(rules, piece, around_piece(pieces, i, outside))
-  }
-
-  for i, piece in pieces {
-    if rules[piece.rule].open_faces.is_empty() { continue }
-    if unmet_need(rules, piece, neighbors_of_piece(pieces, i, outside)) is not none { return false }
-  }
-
-  true
-}
-
-// The pieces on either side count as solid even if their own rules hollow them out later, so that a
-// choice never depends on one that's still to be made.
-fn neighbors_of_piece(pieces: [Site], at: Size, outside: Neighbors) -> Neighbors {
-  require at < pieces.size
-  claim result.boxes() == around_piece(pieces, at, outside)
-
-  var touching = outside.pieces.filter(other => touch(pieces[at].bounds, other))
-  if at > 0 and pieces[at - 1].rule != empty_rule { touching.push(pieces[at - 1].bounds) }
-  if at + 1 < pieces.size and pieces[at + 1].rule != empty_rule {
-    touching.push(pieces[at + 1].bounds)
-  }
-
-  Neighbors { starts: outside.starts, own_start: outside.own_start, pieces: touching }
-}
-
-// Returns none if the alternative's pieces can't fill the site.
-fn plan_for(alternative: Alternative, site: Site, split_detail: Detail, progress: Progress) -> Plan?
-    fails Problem {
-  proved require alternative.split.uses_guides_below(progress.guides.reaches.size)
-  claim if fails problem { problem is :too_many_parts(_) }
-  claim if succeeds and result is none {
-    not can_fit(alternative, site.bounds.length(site.face(alternative.split.toward).axis))
-  }
-
-  claim if succeeds and result is some(plan) { plan.is_for(alternative, site, split_detail) }
-  claim if succeeds and result is some(plan) {
-    gives(
-      alternative,
-      site,
-      progress.guides.reaches,
-      seen_at(progress.guides.lines, split_detail),
-      split_detail,
-      plan.pieces,
-    )
-  }
-
-  split = alternative.split
-  toward = site.face(split.toward)
-  total = site.bounds.length(toward.axis)
-  length = try row_length(alternative, total)
-  size = try row_size(split, length)
-
-  // This comes before the row is built, since that alone could use up memory.
-  if alternative.child_count(size) > progress.options.max_parts {
-    fail :too_many_parts(progress.options.max_parts)
-  }
-
-  track = Track { origin: origin_of(site.bounds, toward), toward, split_detail }
-  row = lay_out(split, size, length, progress.guides, track)
-  place(alternative, site, track, child_lengths(alternative, row, length, total))
-}
-
-// Cuts the site into children of these lengths.
-fn place(alternative: Alternative, site: Site, track: Track, lengths: [Length]) -> Plan {
-  proved require track.toward == site.face(alternative.split.toward)
-    and track.origin == origin_of(site.bounds, track.toward)
-  proved require are_child_lengths(alternative, lengths, site.bounds.length(track.toward.axis))
-  claim result.is_for(alternative, site, track.split_detail)
-  claim lengths_of(result.pieces, track.toward) == lengths
-  claim every i, placed in result.pieces { is_child(alternative, site, lengths.size, i, placed) }
-
-  toward = track.toward
-  var pieces = List<Site>(), marks = List<Line>(), offset = 0
-  pieces.reserve(lengths.size)
-  for i, piece_length in lengths {
-    invariant pieces.size == i and offset == lengths[..i].sum()
-    invariant every j in 0..i {
-      is_child(alternative, site, lengths.size, j, pieces[j])
-        and pieces[j].bounds.length(toward.axis) == lengths[j]
-    }
-
-    invariant marks == marks_by(alternative, lengths.size, toward, pieces, track.split_detail)
-    invariant are_slices(site.bounds, toward, bounds_of(pieces))
-    invariant reached(site.bounds, toward, bounds_of(pieces), i)
-      == near_end(site.bounds, toward) + offset
-
-    piece = alternative.child(lengths.size, i)
-    role = alternative.role(lengths.size, i)
-    pieces.push(site.child(piece, role, slice(site.bounds, toward, offset, piece_length)))
-    if piece.mark is some(guide) {
-      if role.marks_near_end { marks.push(track.line(guide, offset)) }
-      if role.marks_far_end { marks.push(track.line(guide, offset + piece_length)) }
-    }
-
-    offset += piece_length
-  }
-
-  Plan { toward, pieces, marks }
 }

@@ -6,7 +6,7 @@ import ./geometry { Length, max_coordinate }
 import ./guides { Guides, Line, Track, seen_at }
 import ./rules { Piece, Split, is_row_size, least_in_steps, minimum_in_steps, piece_at }
 import ./sizing {
-  Rate, Sizing, allows, filled_row_is_fillable, fills, fixed, is_fillable, rate_of, share_out,
+  Rate, Sizing, filled_row_is_fillable, fills, fixed, is_fillable, rate_of, share_out,
 }
 import ./snapping { FreeCuts, look_alike, meets_line_of, share_between, snap_cuts, snapped_alike }
 
