@@ -67,6 +67,9 @@ type Parser {
   grammar: Grammar,
   // A label may be used above its rule. This has the offset where each such label was first used.
   undeclared: Map<Text, Size> = Map(),
+  // The offset of the first `step` in the brackets that are being read, for a mistake that's only
+  // known where they close.
+  first_step: Size? = none,
 }
   claim every method { @input.remaining() <= (old self).input.remaining() }
   // So an id stays valid once it's given out.
@@ -75,22 +78,13 @@ type Parser {
       and @grammar.guide_reaches.size >= (old self).grammar.guide_reaches.size
   }
 
-// The part of a split that's been read so far. `first_step` is the offset of its first `step`.
-data Brackets {
-  before: List<Piece> = [],
-  repeated: List<Piece> = [],
-  after: List<Piece> = [],
-  first_step: Size? = none,
-}
+// The part of a split that's been read so far.
+data Brackets { before: List<Piece> = [], repeated: List<Piece> = [], after: List<Piece> = [] }
 
 spec fn Parser.has_read(self, brackets: Brackets) -> Bool {
-  (every piece in brackets.before { @has_read_piece(piece, brackets.first_step) })
-    and (every piece in brackets.repeated { @has_read_piece(piece, brackets.first_step) })
-    and (every piece in brackets.after { @has_read_piece(piece, brackets.first_step) })
-}
-
-spec fn Parser.has_read_piece(self, piece: Piece, first_step: Size?) -> Bool {
-  @knows_piece(piece) and (piece.step is none or first_step is not none)
+  every piece in brackets.before + brackets.repeated + brackets.after {
+    @knows_piece(piece) and (piece.step is none or @first_step is not none)
+  }
 }
 
 spec fn Parser.knows(self, split: Split) -> Bool {
@@ -163,7 +157,7 @@ fn Parser.alternative(edit self) -> Alternative {
     @mirror()
   } else {
     // Giving a box another label is a split into one piece.
-    Alternative { split: Split(:right, [@piece_of(stretchy(1))]) }
+    Alternative { split: Split(:right, [@labeled_piece(stretchy(1))]) }
   }
 
   while @eat(if alternative.conditions.is_empty() { "if" } else { "and" }) {
@@ -188,21 +182,12 @@ fn Parser.mirror(edit self) -> Alternative {
 fn Parser.middle(edit self) -> Piece {
   claim if succeeds { @knows_piece(result) and result.step is none }
 
-  at = @next_offset()
-  if @eat("repeat") {
-    fail @input.error_at(at, "a middle is one piece, so give this `repeat` a rule of its own")
-  }
-
+  @refuse("repeat", "a middle is one piece, so give this `repeat` a rule of its own")
   sizing = @sizing()
-  step_at = @next_offset()
-  if @eat("step") {
-    fail @input.error_at(
-      step_at,
-      "a middle can't have a `step`, since it takes what the halves leave",
-    )
-  }
-
-  @piece_of(sizing, is_middle: true)
+  @refuse("step", "a middle can't have a `step`, since it takes what the halves leave")
+  (rule, facing) = (@use_label(), @facing())
+  @refuse("snap", "a middle can't `snap`, since it stays in the center")
+  Piece { sizing, rule, facing, mark: @guide_after("mark") }
 }
 
 fn Parser.condition(edit self) -> Condition {
@@ -242,14 +227,15 @@ fn Parser.split(edit self, toward: Face) -> Split {
   claim if succeeds { @knows(result) }
 
   @input.expect_token("(")
+  @first_step = none
   var brackets = Brackets {}
   loop {
     @add_item(edit brackets)
     if @is_list_over() { break }
   }
 
-  Brackets { before, repeated, after, first_step } = take brackets
-  if first_step is some(at) and not any_gives_way(before, repeated, after) {
+  Brackets { before, repeated, after } = take brackets
+  if @first_step is some(at) and not any_gives_way(before, repeated, after) {
     fail @input.error_at(
       at,
       "these brackets need a stretchy piece with no `step`, to take the rest",
@@ -265,7 +251,7 @@ fn Parser.add_item(edit self, edit brackets: Brackets) {
 
   at = @next_offset()
   if not @eat("repeat") {
-    piece = @piece(edit brackets.first_step)
+    piece = @piece()
     if brackets.repeated.is_empty() {
       brackets.before.push(piece)
     } else {
@@ -282,7 +268,7 @@ fn Parser.add_item(edit self, edit brackets: Brackets) {
 
   @input.expect_token("(")
   loop {
-    brackets.repeated.push(@piece(edit brackets.first_step))
+    brackets.repeated.push(@piece())
     if @is_list_over() { return }
   }
 }
@@ -295,20 +281,23 @@ fn Parser.is_list_over(edit self) -> Bool {
   false
 }
 
-fn Parser.piece(edit self, edit first_step: Size?) -> Piece {
-  claim if succeeds { @has_read_piece(result, first_step) }
-  claim old first_step is none or first_step == old first_step
+fn Parser.piece(edit self) -> Piece {
+  claim if succeeds { @knows_piece(result) }
 
   sizing = @sizing()
+  step = @step(sizing)
+  Piece { ..@labeled_piece(sizing), step }
+}
+
+fn Parser.step(edit self, sizing: Sizing) -> Length? {
   at = @next_offset()
-  if not @eat("step") { return @piece_of(sizing) }
+  if not @eat("step") { return none }
   if not sizing.stretches {
     fail @input.error_at(at, "only a stretchy piece can have a `step`")
   }
 
-  if first_step is none { first_step = at }
-  step = @length()
-  Piece { ..@piece_of(sizing), step }
+  if @first_step is none { @first_step = at }
+  @length()
 }
 
 fn Parser.sizing(edit self) -> Sizing {
@@ -324,28 +313,23 @@ fn Parser.sizing(edit self) -> Sizing {
   stretchy(ideal, minimum)
 }
 
-fn Parser.piece_of(edit self, sizing: Sizing, is_middle: Bool = false) -> Piece {
+// Reads the rest of a piece that has this size: its label, and any `facing`, `snap` and `mark`
+// after it.
+fn Parser.labeled_piece(edit self, sizing: Sizing) -> Piece {
   claim if succeeds {
     @knows_piece(result) and result.sizing == sizing and result.step is none
   }
 
-  var piece = Piece { sizing, rule: @use_label() }
-  if @eat("facing") { piece.facing = @facing() }
-  at = @next_offset()
-  if @eat("snap") {
-    if is_middle {
-      fail @input.error_at(at, "a middle can't `snap`, since it stays in the center")
-    }
-
-    piece.snap = @use_guide()
-  }
-
-  if @eat("mark") { piece.mark = @use_guide() }
-  piece
+  (rule, facing) = (@use_label(), @facing())
+  (snap, mark) = (@guide_after("snap"), @guide_after("mark"))
+  Piece { sizing, rule, facing, snap, mark }
 }
 
-fn Parser.use_guide(edit self) -> GuideId {
-  claim if succeeds { result < @grammar.guide_reaches.size }
+// Returns none if the keyword doesn't come next.
+fn Parser.guide_after(edit self, keyword: Str) -> GuideId? {
+  claim if succeeds and result is some(id) { id < @grammar.guide_reaches.size }
+
+  if not @eat(keyword) { return none }
 
   at = @next_offset()
   name = @guide_name()
@@ -359,6 +343,8 @@ fn Parser.guide_name(edit self) -> Text {
 }
 
 fn Parser.facing(edit self) -> Facing {
+  if not @eat("facing") { return :front }
+
   at = @next_offset()
   Facing.from_name(@input.eat_word(name_bytes))
     else fail @input.error_at(at, "expected front, right, back or left")
@@ -425,6 +411,12 @@ fn Parser.number(edit self, what: Str, low: Int, high: Int) -> Int {
 }
 
 fn Parser.eat(edit self, keyword: Str) -> Bool { @input.eat_keyword(keyword, name_bytes) }
+
+// Fails if the keyword comes next.
+fn Parser.refuse(edit self, keyword: Str, message: Str) {
+  at = @next_offset()
+  if @eat(keyword) { fail @input.error_at(at, message) }
+}
 
 fn Parser.next_offset(edit self) -> Size {
   _ = @input.skip_to_token()
