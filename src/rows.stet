@@ -159,16 +159,19 @@ fn with_steps_fixed(split: Split, size: Size, length: Length) -> List<Sizing>? {
 
   rate = try rate_of(row, length)
   prove every at in 0..size { rate.share_of(row[at]) <= length }
-  stepped = List.filled_by(size, at => sizing_at_rate(row[at], split.piece(size, at).step, rate))
+  stepped = List.filled_by(size, at => sizing_at_rate(split.piece(size, at), row[at], rate))
   proof steps_leave_room(split, row, stepped, rate, length)
   stepped
 }
 
-fn sizing_at_rate(sizing: Sizing, step: Length?, rate: Rate) -> Sizing {
-  require rate.share_of(sizing) <= 2 * max_coordinate
+// `in_steps` is the piece's sizing from the row, which saves rounding its minimum again.
+fn sizing_at_rate(piece: Piece, in_steps: Sizing, rate: Rate) -> Sizing {
+  proved require in_steps == piece.sizing_in_steps()
+  require rate.share_of(in_steps) <= 2 * max_coordinate
+  claim is_fixed_in_steps(piece, result) and result.minimum <= rate.share_of(in_steps)
 
-  length = step else return sizing
-  fixed(rate.share_of(sizing) / length * length)
+  step = piece.step else return in_steps
+  fixed(rate.share_of(in_steps) / step * step)
 }
 
 fn written_out(split: Split, size: Size) -> List<Sizing> {
