@@ -147,6 +147,8 @@ fn section(sizings: [Sizing], length: Length) -> List<Length> {
   proved require is_fillable(sizings, length)
   claim fills(sizings, result, length)
 
+  // A lone piece has nothing to share, and a row whose cuts all snap has just those.
+  if sizings.size == 1 { return [length] }
   share_out(sizings, length) else never
 }
 
